@@ -1,12 +1,14 @@
 // testqueue --listen HOST:PORT [--data DIR]
 //
-// A work queue for browser conformance tests. README.md describes the protocol.
+// A work queue for browser conformance tests. README.md describes the protocol, and the tokens that
+// go in TEAM_TOKENS and RUNNER_TOKENS.
 import cli
 import net
 import system
 import tasks
 import server/listener
 import server/saved_state
+import ./access { Roster }
 import ./state { database }
 import ./talk
 
@@ -15,13 +17,13 @@ data Options is cli.Cli {
   data: cli.File?,      // the folder that holds the queue (data by default)
 }
 
-fn run_listener(address: net.Address) {
+fn run_listener(address: net.Address, roster: Roster) {
   has_listened = listener.serve(
     address.host,
     address.port,
     talk.options,
     port => Console.line("listening on {address.line_with_port(port)}"),
-    connection => talk.handle_connection(edit connection),
+    connection => talk.handle_connection(edit connection, roster),
     talk.send_goodbye,
   )
   if not has_listened { tasks.quit(1) }
@@ -32,8 +34,9 @@ fn run_listener(address: net.Address) {
 fn main() {
   system.private_file_modes()  // so that this machine's other users can't read what it saves
   options = cli.read<Options>("testqueue")
+  roster = Roster.from_env()
   folder: Path = options.data?.path() else "data"
   with saved_state.Store = database.open_in(folder) {
-    database.upkeep().run(() => run_listener(options.listen))
+    database.upkeep().run(() => run_listener(options.listen, roster))
   }
 }

@@ -4,6 +4,11 @@ import ./rejection { Rejection }
 
 pub type TeamRequest = create(run: Name, build: Name, previous_build: Name)
 
+// Returns the token in a connection's first line.
+pub fn parse_sign_in(line: [u8]) -> Text {
+  parse_text(line).strip_prefix("AUTH ") else fail Rejection.malformed
+}
+
 pub fn parse_team_request(line: [u8]) -> TeamRequest {
   match parse_text(line).split(' ').list()[..] {
     ["CREATE", run, build, previous_build] =>

@@ -1,4 +1,11 @@
-// Why a request was rejected. The client gets "ERR" and the case's name.
-pub type Rejection =
-  | malformed  // The request isn't a command, or an argument has the wrong form.
-  | exists     // A run already has that name.
+// Why a request was rejected. The client gets "ERR" and the case's name. A request that's rejected
+// changes nothing.
+//
+// After a rejection that `closes`, the server closes the connection. The client may be speaking
+// another protocol, so its later lines mustn't run as commands.
+pub table Rejection | closes: Bool {
+  malformed         | true  // It isn't a command for this client, or an argument has the wrong form.
+  denied            | true  // The token is wrong.
+  busy              | true  // There are too many connections, or have been too many wrong tokens.
+  exists            | false  // A run already has that name.
+}

@@ -4,6 +4,7 @@ import error
 import net
 import server/listener
 import server/rules
+import ./access { Client, Roster }
 import ./protocol
 import ./rejection { Rejection }
 import ./runs
@@ -18,14 +19,20 @@ pub const options: listener.Options = listener.Options {
   files_per_connection: 0,
 }
 
-pub fn handle_connection(edit connection: listener.Connection) {
+pub fn handle_connection(edit connection: listener.Connection, roster: Roster) {
+  connection.mark_idle()  // A shutdown doesn't wait for a connection that is between requests.
+  client = sign_in(edit connection, roster) catch Rejection(reason) {
+    return connection.send("ERR {reason.name}\n")
+  }
+
   loop {
-    connection.mark_idle()  // A shutdown doesn't wait for a connection that is between requests.
-    serve_team_request(edit connection) catch e {
+    connection.mark_idle()
+    serve_request(edit connection, client) catch e {
       match e {
-        // The client may be speaking another protocol, so its later lines mustn't run as commands.
-        Rejection(:malformed) => return connection.send("ERR malformed\n")
-        Rejection(reason) => connection.send("ERR {reason.name}\n")
+        Rejection(reason) => {
+          connection.send("ERR {reason.name}\n")
+          if reason.closes { return }
+        }
         listener.EndReason(reason) => fail reason
         error.Error(failure) => {
           Log.line("can't save a change: {failure}")
@@ -36,8 +43,27 @@ pub fn handle_connection(edit connection: listener.Connection) {
   }
 }
 
-fn serve_team_request(edit connection: listener.Connection) {
-  match protocol.parse_team_request(connection.read_line(max_line_size)) {
+fn sign_in(edit connection: listener.Connection, roster: Roster) -> Client {
+  token = protocol.parse_sign_in(connection.read_line(max_line_size))
+  client = roster.identify(connection.socket, token)
+  connection.send(match client {
+    :team => "OK team\n"
+    :runner(name) => "OK runner {name}\n"
+  })
+
+  client
+}
+
+fn serve_request(edit connection: listener.Connection, client: Client) {
+  line = connection.read_line(max_line_size)
+  match client {
+    :team => serve_team(edit connection, protocol.parse_team_request(line))
+    :runner(_) => fail Rejection.malformed
+  }
+}
+
+fn serve_team(edit connection: listener.Connection, request: protocol.TeamRequest) {
+  match request {
     :create(run, build, previous_build) => {
       database.change(
         rules.no_caller(),
