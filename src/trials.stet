@@ -1,0 +1,139 @@
+// A trial is one test within one run. It collects up to three answers, which decide its label:
+// 1. Any runner tries the test on the current build. If the outcome is as expected, that's all.
+// 2. A different runner tries it on the current build.
+// 3. Any runner but the first tries it on the previous build.
+import server/store
+import ./names { Name }
+
+pub type Outcome = pass | fail | crash | timeout | error
+pub type Build = current | previous
+
+pub type Label =
+  | expected         // The first outcome was the expected one.
+  | regression       // It failed on two runners, and passed on the previous build.
+  | flaky            // The second runner didn't bear out the first.
+  | already_failing  // It failed on two runners, and didn't pass on the previous build either.
+  | unexpected_pass  // It was expected to fail, and passed on two runners.
+  | unfinished       // It needs another answer.
+
+pub data Answer { runner: Name, build: Build, outcome: Outcome }
+
+// The runner that has the test now, and the build that it was told to try.
+pub data Hold { runner: Name, build: Build }
+
+pub type Trial {
+  pub readonly expected: Outcome,
+  pub readonly answers: List<Answer> = [],
+  pub readonly hold: Hold? = none,
+}
+  claim @answers.size <= 3
+  claim every step, answer in @answers { answer.build == build_for(step) }
+
+  // **Redelivery.** A runner never checks its own result, and an expected one isn't checked.
+  claim every step in 1..@answers.size {
+    @answers[step].runner != @answers[0].runner and @answers[0].outcome != @expected
+  }
+  claim if @hold is some(hold) {
+    @answers.size < 3
+      and hold.build == build_for(@answers.size)
+      and if @answers.first() is some(first) {
+        first.runner != hold.runner and first.outcome != @expected
+      } else {
+        true
+      }
+  }
+
+pub Trial is store.Row
+
+fn build_for(step: Int) -> Build {
+  if step < 2 { :current } else { :previous }
+}
+
+pub fn Trial.new(expected: Outcome) -> Trial { Trial { expected } }
+
+// The build that the next answer has to come from, or none if the trial needs no more.
+pub fn Trial.next_build(self) -> Build? {
+  claim (result is none) == (@label() is not :unfinished)
+
+  if @answers.size == 3 or @answers.first()?.outcome == some(@expected) { return none }
+  build_for(@answers.size)
+}
+
+// The runner whose result is being checked, and which mustn't be given this test again.
+pub fn Trial.first_runner(self) -> Name? { @answers.first()?.runner }
+
+pub fn Trial.may_go_to(self, runner: Name) -> Bool {
+  @hold is none and @next_build() is not none and @first_runner() != some(runner)
+}
+
+pub fn Trial.hand_to(edit self, runner: Name) {
+  require @may_go_to(runner)
+  claim @hold?.runner == some(runner) and @answers == old @answers
+
+  @hold = Hold { runner, build: build_for(@answers.size) }
+}
+
+// Records the outcome as the answer of the runner that holds the test.
+pub fn Trial.answer(edit self, outcome: Outcome) {
+  require @hold is not none
+  claim @hold is none and @answers.size == (old @answers).size + 1
+  claim @answers[..@answers.size - 1] == old @answers
+  claim @answers.last() is some(last)
+    and last.outcome == outcome
+    and some(last.runner) == (old @hold)?.runner
+    and some(last.build) == (old @hold)?.build
+
+  hold = @hold.take() else panic("it's required")
+  @answers.push(Answer { runner: hold.runner, build: hold.build, outcome })
+}
+
+pub fn Trial.label(self) -> Label {
+  // **Regressions.** These two are the spec's rule, in both directions.
+  claim if result is :regression { @failed_on_two_runners() and @passed_on_previous_build() }
+  claim if @expected is :pass and @failed_on_two_runners() and @passed_on_previous_build() {
+    result is :regression
+  }
+
+  // A surprise is never hidden, and a test that nobody ran is never called fine.
+  claim (result is :expected)
+    == (not @answers.is_empty() and @answers.all(answer => answer.outcome == @expected))
+
+  // A test whose outcome on this build never varied isn't called flaky.
+  claim if result is :flaky {
+    @answers[0].outcome != @answers[1].outcome and @answers[1].build is :current
+  }
+
+  match @answers[..] {
+    [first, ..] if first.outcome == @expected => :expected
+    [first, second, previous] => {
+      if second.outcome == @expected { return :flaky }
+      label_surprise(first.outcome, second.outcome, previous.outcome)
+    }
+    else => :unfinished
+  }
+}
+
+// The label when neither runner got the expected outcome. Two kinds of failure count as agreeing.
+table label_surprise(first: Outcome, second: Outcome, previous: Outcome) -> Label {
+  :pass | :pass | _     => :unexpected_pass
+  :pass | _     | _     => :flaky
+  _     | :pass | _     => :flaky
+  _     | _     | :pass => :regression
+  _     | _     | _     => :already_failing
+}
+
+spec fn Trial.failed_on_two_runners(self) -> Bool {
+  any one in @answers {
+    any other in @answers {
+      is_failure(one) and is_failure(other) and one.runner != other.runner
+    }
+  }
+}
+
+spec fn is_failure(answer: Answer) -> Bool {
+  answer.build is :current and answer.outcome is not :pass
+}
+
+spec fn Trial.passed_on_previous_build(self) -> Bool {
+  any answer in @answers { answer.build is :previous and answer.outcome is :pass }
+}

@@ -1,0 +1,52 @@
+const runners: List<Name> = ["ann", "bo", "cy"]
+
+// A trial that ann, bo and cy have answered in turn.
+fn answered(expected: Outcome, outcomes: [Outcome]) -> Trial {
+  var trial = Trial(expected)
+  for step, outcome in outcomes {
+    trial.hand_to(runners[step])
+    trial.answer(outcome)
+  }
+
+  trial
+}
+
+fn label_after(expected: Outcome, outcomes: [Outcome]) -> Label {
+  answered(expected, outcomes).label()
+}
+
+test label_after {
+  :pass, []                        => :unfinished
+  :pass, [:pass]                   => :expected
+  :fail, [:fail]                   => :expected
+  :pass, [:fail]                   => :unfinished
+  :pass, [:fail, :fail]            => :unfinished
+  :pass, [:fail, :pass]            => :unfinished
+  :pass, [:fail, :fail, :pass]     => :regression
+  :pass, [:crash, :timeout, :pass] => :regression
+  :fail, [:crash, :crash, :pass]   => :regression
+  :pass, [:fail, :pass, :pass]     => :flaky
+  :pass, [:fail, :pass, :fail]     => :flaky
+  :fail, [:crash, :fail, :pass]    => :flaky
+  :fail, [:pass, :crash, :pass]    => :flaky
+  :fail, [:crash, :pass, :pass]    => :flaky
+  :pass, [:fail, :fail, :error]    => :already_failing
+  :fail, [:crash, :crash, :fail]   => :already_failing
+  :fail, [:pass, :pass, :fail]     => :unexpected_pass
+}
+
+test "an unexpected result goes to a different runner, and then to the previous build" {
+  once = answered(:pass, [:fail])
+  expect once.next_build() == :current and not once.may_go_to("ann") and once.may_go_to("bo")
+
+  twice = answered(:pass, [:fail, each(Outcome.all)])
+  expect twice.next_build() == :previous and not twice.may_go_to("ann") and twice.may_go_to("bo")
+}
+
+test "a test that's held or finished goes to nobody" {
+  var held = Trial(:pass)
+  held.hand_to("ann")
+  for trial in [held, answered(:pass, [:pass]), answered(:pass, [:fail, :fail, :pass])] {
+    expect not trial.may_go_to("di")
+  }
+}
