@@ -87,6 +87,64 @@ test "the server doesn't start with a token that has two roles, or a bad runner'
   })
 }
 
+// ## Runs
+
+// Creates the run "nightly" and starts it. Each of `tests` is an expected outcome and a name.
+fn start_nightly(tests: [Str]) {
+  expect send("team", "CREATE nightly b2 b1") == "OK"
+  expect send("team", "ADD nightly {tests.size}\n{tests.join("\n")}") == "OK {tests.size}"
+  expect send("team", "START nightly") == "OK"
+}
+
+test "a run that's stopped reports each of its tests as unfinished" {
+  with_server(() => {
+    start_nightly(["pass dom/b.html?name=é b", "crash dom/a.html"])
+    expect send("team", "REPORT nightly") == "ERR unfinished"
+    expect send("team", "STOP nightly") == "OK"
+    expect send("team", "STATUS nightly")
+      == "OK finished tests=2 expected=0 regression=0 flaky=0 already_failing=0 unexpected_pass=0 unfinished=2"
+    expect send("team", "REPORT nightly")
+      == "OK 2\nunfinished crash - dom/a.html\nunfinished pass - dom/b.html?name=é b"
+  })
+}
+
+test "an ADD may be repeated, but one that conflicts or comes late adds nothing" {
+  with_server(() => {
+    expect send("team", "CREATE nightly b2 b1") == "OK"
+    for _ in 0..2 {
+      expect send("team", "ADD nightly 2\npass a\npass a") == "OK 1"
+    }
+
+    expect send("team", "ADD nightly 2\npass b\nfail a") == "ERR conflict"
+    expect send("team", "ADD nightly 0") == "OK 1"
+    expect send("team", "START nightly") == "OK"
+    expect send("team", "START nightly") == "ERR started"
+    expect send("team", "ADD nightly 1\npass c") == "ERR started"
+  })
+}
+
+test "a malformed ADD closes the connection" {
+  with_server(() => {
+    rest = each("1001", "-1", "1\nmaybe a", "1\npass", "1\npass  a", "1\npass a\tb", "2\npass a")
+    expect_closed("team", "ADD nightly {rest}", "ERR malformed")
+  })
+}
+
+test "a run with no tests finishes at once" {
+  with_server(() => {
+    for request in ["CREATE empty b2 b1", "START empty"] { expect send("team", request) == "OK" }
+    expect send("team", "REPORT empty") == "OK 0"
+  })
+}
+
+test "a run that doesn't exist is missing" {
+  with_server(() => {
+    for request in ["ADD x 1\npass a", "START x", "STOP x", "STATUS x", "REPORT x"] {
+      expect send("team", request) == "ERR missing"
+    }
+  })
+}
+
 // ## Saving
 
 test "a run that was confirmed survives a power failure" {

@@ -1,10 +1,51 @@
-// What the team does to a run. Each function edits a draft of the State, which is discarded if it
-// fails.
-import ./names { Name }
+// The life of a run. Each function edits a draft of the State, which is discarded if it fails.
+import ./names { Name, TestName }
 import ./rejection { Rejection }
-import ./state { Run, State }
+import ./state { Phase, Run, State }
+import ./trials { Outcome, Trial }
 
-pub fn create(edit state: State, name: Name, build: Name, previous_build: Name) {
-  if state.runs.has(name) { fail Rejection.exists }
-  state.runs.insert(name, Run { build, previous_build })
+pub data Submission { test: TestName, expected: Outcome }
+
+pub fn create(edit state: State, run: Name, build: Name, previous_build: Name) {
+  if state.runs.has(run) { fail Rejection.exists }
+  state.runs_created += 1
+  state.runs.insert(run, Run { number: state.runs_created, build, previous_build })
+}
+
+// Returns how many tests the run now has. Adding a test again changes nothing, so a client that
+// lost its reply can repeat the request.
+pub fn add(edit state: State, run: Name, submissions: [Submission]) -> Int {
+  if state.run(run).phase is not :loading { fail Rejection.started }
+  for Submission { test, expected } in submissions {
+    match state.trials.get((run, test)) {
+      some(trial) => if trial.expected != expected { fail Rejection.conflict }
+      none => state.trials.insert((run, test), Trial(expected))
+    }
+  }
+
+  state.trials.count_under(run)
+}
+
+pub fn start(edit state: State, run: Name) {
+  if state.run(run).phase is not :loading { fail Rejection.started }
+  set_phase(edit state, run, :running)
+  finish_if_done(edit state, run)
+}
+
+// Ends a run without waiting for its remaining tests.
+pub fn stop(edit state: State, run: Name) {
+  match state.run(run).phase {
+    :loading | :running => set_phase(edit state, run, :finished)
+    :finished => {}
+  }
+}
+
+pub fn finish_if_done(edit state: State, run: Name) {
+  if state.phase_of(run) == :running and state.count_labeled(run, :unfinished) == 0 {
+    set_phase(edit state, run, :finished)
+  }
+}
+
+fn set_phase(edit state: State, run: Name, phase: Phase) {
+  if not state.runs.update(run, row => { row.phase = phase }) { panic("the run exists") }
 }

@@ -1,17 +1,66 @@
 // The stored data, and the rules that every change to it has to follow.
 import server/saved_state
 import server/store
-import ./names { Name }
+import ./names { Name, TestName }
+import ./rejection { Rejection }
+import ./trials { Trial }
 
-// A run is one pass of a suite over one build of the browser.
-pub data Run { build: Name, previous_build: Name }
+pub type Phase =
+  | loading   // The team is adding tests.
+  | running   // Tests are being dealt.
+  | finished  // The report is final.
 
-pub type State { pub runs: store.Table<Name, Run> = store.Table() }
+// A run is one pass of a suite over one build of the browser. Runs are numbered as they're created.
+pub data Run { number: Int, build: Name, previous_build: Name, phase: Phase = :loading }
+
+// The run's name and the test's.
+pub type TrialKey = (Name, TestName)
+
+pub data TrialIndexes {
+  label: store.Index<(Name, Text)>,  // by run and label
+}
+
+pub TrialIndexes is store.Indexes<TrialKey, Trial> {
+  fn add_keys(edit self, key: TrialKey, trial: Trial) {
+    (run, _) = key
+    @label.add((run, trial.label().name))
+  }
+}
+
+pub type State {
+  pub runs_created: Int = 0,
+  pub runs: store.Table<Name, Run> = store.Table(),
+  pub trials: store.Table<TrialKey, Trial, store.InMemory, TrialIndexes> = store.Table(),
+}
 
 pub State is store.Tables
 
 pub const database = saved_state.Database<State>.new()
 
 pub State is saved_state.Stored {
-  fn rules(_before: State, _after: State, edit _tx: saved_state.Tx) {}
+  // This runs after every change, and nothing is saved if a rule is broken.
+  fn rules(before: State, after: State, edit tx: saved_state.Tx) {
+    suite_is_fixed = after.trials.all_changes(before.trials, (key, was, now) => {
+      if was is none { before.phase_of(key.0) == :loading } else { now?.expected == was?.expected }
+    })
+
+    tx.guard_rule("tests are added only before the start, and are never lost", suite_is_fixed)
+
+    report_is_final = after.runs.all_old_rows(before.runs, run => run.phase is not :finished)
+      and after.trials.all_changes(
+        before.trials,
+        (key, _, _) => before.phase_of(key.0) != :finished,
+      )
+    tx.guard_rule("a final report never changes", report_is_final)
+  }
+}
+
+pub fn State.new() -> State { State {} }
+
+pub fn State.run(self, name: Name) -> Run { @runs.get(name) else fail Rejection.missing }
+
+pub fn State.phase_of(self, run: Name) -> Phase? { @runs.get(run)?.phase }
+
+pub fn State.count_labeled(self, run: Name, label: trials.Label) -> Int {
+  @trials.count_by(it => it.label, (run, label.name))
 }

@@ -2,15 +2,19 @@
 // what's on disk.
 import error
 import net
+import tasks
 import server/listener
 import server/rules
 import ./access { Client, Roster }
+import ./names { Name }
 import ./protocol
 import ./rejection { Rejection }
+import ./report
 import ./runs
-import ./state { database }
+import ./state { database, State }
 
 const max_line_size = 2_048
+const report_page_size = 200
 
 pub const options: listener.Options = listener.Options {
   idle_timeout: 10m,
@@ -65,13 +69,43 @@ fn serve_request(edit connection: listener.Connection, client: Client) {
 fn serve_team(edit connection: listener.Connection, request: protocol.TeamRequest) {
   match request {
     :create(run, build, previous_build) => {
-      database.change(
-        rules.no_caller(),
-        (state, _) => runs.create(edit state, run, build, previous_build),
-      )
+      change(state => runs.create(edit state, run, build, previous_build))
       connection.send("OK\n")
     }
+    :add(run, count) => {
+      var submissions = List<runs.Submission>()
+      for _ in 0..count {
+        submissions.push(protocol.parse_submission(connection.read_line(max_line_size)))
+      }
+
+      total = change(state => runs.add(edit state, run, submissions))
+      connection.send("OK {total}\n")
+    }
+    :start(run) => {
+      change(state => runs.start(edit state, run))
+      connection.send("OK\n")
+    }
+    :stop(run) => {
+      change(state => runs.stop(edit state, run))
+      connection.send("OK\n")
+    }
+    :status(run) => connection.send("OK {report.status(database.state(), run)}\n")
+    :report(run) => send_report(edit connection, run)
   }
+}
+
+fn send_report(edit connection: listener.Connection, run: Name) {
+  var reader = report.Reader(database.state(), run)
+  connection.send("OK {reader.size}\n")
+  while reader.next_page(database.state(), report_page_size) is some(page) {
+    connection.send(page)
+    _ = tasks.yield_now()  // Runners needn't wait for the whole of a large report.
+  }
+}
+
+// Runs `apply` on a draft of the State, and waits until its edits are on disk.
+fn change<T: Copy + Owned>(apply: pure fn(edit State) -> T fails Rejection uses nothing) -> T {
+  database.change(rules.no_caller(), (state, _) => apply(edit state))
 }
 
 // The listener calls this whenever a connection ends, unless handle_connection returned normally.
