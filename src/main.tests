@@ -1,4 +1,5 @@
 // These tests run the real main on a simulated network, disk and clock.
+import tasks
 import server/scenarios { checkpoint, close, power_loss, set_disk_fault, start, write_bytes }
 
 with scenarios
@@ -142,6 +143,48 @@ test "a run that doesn't exist is missing" {
     for request in ["ADD x 1\npass a", "START x", "STOP x", "STATUS x", "REPORT x"] {
       expect send("team", request) == "ERR missing"
     }
+  })
+}
+
+// ## Runners
+
+test "a failure that's confirmed, and that passes on the previous build, is a regression" {
+  with_server(() => {
+    start_nightly(["pass a b"])
+    expect send("ann", "FETCH") == "OK 1 1 nightly b2\na b"
+    expect send("ann", "RESULT 1 fail a b") == "OK"
+    expect send("ann", "FETCH") == "OK 0"
+    expect send("bo", "FETCH") == "OK 1 2 nightly b2\na b"
+    expect send("bo", "RESULT 2 crash a b") == "OK"
+    expect send("cy", "FETCH") == "OK 1 3 nightly b1\na b"
+    expect send("team", "REPORT nightly") == "ERR unfinished"
+    expect send("cy", "RESULT 3 pass a b") == "OK"
+    expect send("team", "REPORT nightly") == "OK 1\nregression pass ann:fail,bo:crash,cy:pass a b"
+  })
+}
+
+test "the team can't answer as a runner" {
+  with_server(() => expect_closed("team", "FETCH", "ERR malformed"))
+}
+
+test "when runners fetch at once, only one gets the test" {
+  with_server(() => {
+    start_nightly(["pass a"])
+    replies = simulate(only: [], () => tasks.map(runners, runner => send(runner, "FETCH")))
+    expect replies.sorted() == ["OK 0", "OK 0", "OK 1 1 nightly b2\na"]
+  })
+}
+
+test "when a result races with a STOP, it's in the report exactly if it was confirmed" {
+  with_server(() => {
+    start_nightly(["pass a"])
+    expect send("ann", "FETCH") == "OK 1 1 nightly b2\na"
+    (reply, _) = simulate(only: [], () => {
+      tasks.all(() => send("ann", "RESULT 1 pass a"), () => send("team", "STOP nightly"))
+    })
+
+    expect (reply, send("team", "REPORT nightly")) is ("OK", "OK 1\nexpected pass ann:pass a")
+      | ("ERR expired", "OK 1\nunfinished pass - a")
   })
 }
 

@@ -1,6 +1,7 @@
 // Parses lines into requests. README.md describes the protocol.
 import ./names { Name, TestName }
 import ./rejection { Rejection }
+import ./results { Result }
 import ./runs { Submission }
 import ./trials { Outcome }
 
@@ -14,6 +15,8 @@ pub type TeamRequest =
   | stop(run: Name)
   | status(run: Name)
   | report(run: Name)
+
+pub type RunnerRequest = fetch | record(Result)
 
 // Returns the token in a connection's first line.
 pub fn parse_sign_in(line: [u8]) -> Text {
@@ -30,6 +33,19 @@ pub fn parse_team_request(line: [u8]) -> TeamRequest {
     ["STOP", run] => :stop(parse_name(run))
     ["STATUS", run] => :status(parse_name(run))
     ["REPORT", run] => :report(parse_name(run))
+    else => fail Rejection.malformed
+  }
+}
+
+pub fn parse_runner_request(line: [u8]) -> RunnerRequest {
+  words = parse_text(line).split(' ').list()
+  match words[..] {
+    ["FETCH"] => :fetch
+    ["RESULT", batch, outcome, ..] => :record(Result {
+      batch: parse_number(batch),
+      test: parse_test_name(words[3..].join(" ")),
+      outcome: parse_outcome(outcome),
+    })
     else => fail Rejection.malformed
   }
 }

@@ -12,4 +12,6 @@ pub table Rejection | closes: Bool {
   started           | false  // The run is past the phase in which tests are added.
   conflict          | false  // A test was already added with another expected outcome.
   unfinished        | false  // The report isn't final yet.
+  expired           | false  // The runner doesn't have that batch any more, and should fetch another.
+  stale             | false  // The batch isn't waiting for that test's result.
 }

@@ -13,23 +13,54 @@ pub type Phase =
 // A run is one pass of a suite over one build of the browser. Runs are numbered as they're created.
 pub data Run { number: Int, build: Name, previous_build: Name, phase: Phase = :loading }
 
+pub data RunIndexes { running: store.Index<Int> }
+
+pub RunIndexes is store.Indexes<Name, Run> {
+  fn add_keys(edit self, _name: Name, run: Run) {
+    if run.phase is :running { @running.add(run.number) }
+  }
+}
+
+pub data Batch { id: Int, run: Name }
+pub data Runner { batch: Batch? = none }
+
+// A run's queue is an index of its trials, so it can't disagree with them. It's divided into lanes,
+// and those of a lower rank are dealt first. Checks are urgent, since they expose faulty runners.
+// `not_for` is the runner whose results the lane's tests would check, or else empty.
+pub data Lane { rank: Int, not_for: Text }
+
+pub fn Lane.of(trial: Trial) -> Lane {
+  Lane { rank: 2 - trial.answers.size, not_for: trial.first_runner() else "" }
+}
+
+pub fn Lane.is_for_previous_build(self) -> Bool { @rank == 0 }
+
 // The run's name and the test's.
 pub type TrialKey = (Name, TestName)
 
 pub data TrialIndexes {
-  label: store.Index<(Name, Text)>,  // by run and label
+  label: store.Index<(Name, Text)>,       // by run and label
+  queue: store.Index<(Name, Int, Text)>,  // by run and lane
+  held: store.Index<(Int, Int)>,          // by batch and position
 }
 
 pub TrialIndexes is store.Indexes<TrialKey, Trial> {
   fn add_keys(edit self, key: TrialKey, trial: Trial) {
     (run, _) = key
     @label.add((run, trial.label().name))
+    if trial.hold is some(hold) { @held.add((hold.place.batch, hold.place.position)) }
+    if trial.is_queued() {
+      lane = Lane.of(trial)
+      @queue.add((run, lane.rank, lane.not_for))
+    }
   }
 }
 
 pub type State {
   pub runs_created: Int = 0,
-  pub runs: store.Table<Name, Run> = store.Table(),
+  pub batches_dealt: Int = 0,
+  pub runs: store.Table<Name, Run, store.InMemory, RunIndexes> = store.Table(),
+  pub runners: store.Table<Name, Runner> = store.Table(),
   pub trials: store.Table<TrialKey, Trial, store.InMemory, TrialIndexes> = store.Table(),
 }
 
@@ -63,4 +94,10 @@ pub fn State.phase_of(self, run: Name) -> Phase? { @runs.get(run)?.phase }
 
 pub fn State.count_labeled(self, run: Name, label: trials.Label) -> Int {
   @trials.count_by(it => it.label, (run, label.name))
+}
+
+pub fn State.batch_of(self, runner: Name) -> Batch? { @runners.get(runner)?.batch }
+
+pub fn State.update_trial(edit self, key: TrialKey, make_edit: fn(edit Trial)) {
+  if not @trials.update(key, trial => make_edit(edit trial)) { panic("the trial exists") }
 }

@@ -6,10 +6,12 @@ import tasks
 import server/listener
 import server/rules
 import ./access { Client, Roster }
+import ./dealing
 import ./names { Name }
 import ./protocol
 import ./rejection { Rejection }
 import ./report
+import ./results
 import ./runs
 import ./state { database, State }
 
@@ -62,7 +64,7 @@ fn serve_request(edit connection: listener.Connection, client: Client) {
   line = connection.read_line(max_line_size)
   match client {
     :team => serve_team(edit connection, protocol.parse_team_request(line))
-    :runner(_) => fail Rejection.malformed
+    :runner(name) => connection.send(serve_runner(name, protocol.parse_runner_request(line)))
   }
 }
 
@@ -100,6 +102,20 @@ fn send_report(edit connection: listener.Connection, run: Name) {
   while reader.next_page(database.state(), report_page_size) is some(page) {
     connection.send(page)
     _ = tasks.yield_now()  // Runners needn't wait for the whole of a large report.
+  }
+}
+
+// Returns the reply.
+fn serve_runner(runner: Name, request: protocol.RunnerRequest) -> Text {
+  match request {
+    :fetch => {
+      deal = change(state => dealing.fetch(edit state, runner)) else return "OK 0\n"
+      "OK {deal.tests.size} {deal.batch} {deal.run} {deal.build}\n{deal.tests.join("\n")}\n"
+    }
+    :record(given) => {
+      change(state => results.record(edit state, runner, given))
+      "OK\n"
+    }
   }
 }
 

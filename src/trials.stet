@@ -19,7 +19,8 @@ pub type Label =
 pub data Answer { runner: Name, build: Build, outcome: Outcome }
 
 // The runner that has the test now, and the build that it was told to try.
-pub data Hold { runner: Name, build: Build }
+pub data Hold { runner: Name, build: Build, place: Place }
+pub data Place { batch: Int, position: Int }
 
 pub type Trial {
   pub readonly expected: Outcome,
@@ -62,15 +63,23 @@ pub fn Trial.next_build(self) -> Build? {
 // The runner whose result is being checked, and which mustn't be given this test again.
 pub fn Trial.first_runner(self) -> Name? { @answers.first()?.runner }
 
+pub fn Trial.is_queued(self) -> Bool { @hold is none and @next_build() is not none }
+
 pub fn Trial.may_go_to(self, runner: Name) -> Bool {
-  @hold is none and @next_build() is not none and @first_runner() != some(runner)
+  @is_queued() and @first_runner() != some(runner)
 }
 
-pub fn Trial.hand_to(edit self, runner: Name) {
+pub fn Trial.hand_to(edit self, runner: Name, place: Place) {
   require @may_go_to(runner)
   claim @hold?.runner == some(runner) and @answers == old @answers
 
-  @hold = Hold { runner, build: build_for(@answers.size) }
+  @hold = Hold { runner, build: build_for(@answers.size), place }
+}
+
+pub fn Trial.release(edit self) {
+  claim @hold is none and @answers == old @answers
+
+  @hold = none
 }
 
 // Records the outcome as the answer of the runner that holds the test.

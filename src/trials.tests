@@ -1,10 +1,11 @@
 const runners: List<Name> = ["ann", "bo", "cy"]
+const place = Place { batch: 1, position: 0 }
 
 // A trial that ann, bo and cy have answered in turn.
 fn answered(expected: Outcome, outcomes: [Outcome]) -> Trial {
   var trial = Trial(expected)
   for step, outcome in outcomes {
-    trial.hand_to(runners[step])
+    trial.hand_to(runners[step], place)
     trial.answer(outcome)
   }
 
@@ -45,7 +46,7 @@ test "an unexpected result goes to a different runner, and then to the previous 
 
 test "a test that's held or finished goes to nobody" {
   var held = Trial(:pass)
-  held.hand_to("ann")
+  held.hand_to("ann", place)
   for trial in [held, answered(:pass, [:pass]), answered(:pass, [:fail, :fail, :pass])] {
     expect not trial.may_go_to("di")
   }

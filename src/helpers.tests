@@ -1,0 +1,44 @@
+// Helpers for the tests that work on a plain State, with no server.
+import ./dealing { Deal }
+import ./names { Name, TestName }
+import ./results { Result }
+import ./runs { Submission }
+import ./state { State }
+import ./trials { Label, Outcome }
+
+pub fn test_name(text: Str) -> TestName { TestName.of(text) else panic("it's a test's name") }
+
+// Starts a run of build b2 after b1, in which each test is expected to pass.
+pub fn start_run(edit state: State, run: Name, tests: [Str]) {
+  runs.create(edit state, run, "b2", "b1")
+  submissions = tests.map(test => Submission { test: test_name(test), expected: :pass })
+  _ = runs.add(edit state, run, submissions)
+  runs.start(edit state, run)
+}
+
+pub fn nightly(tests: [Str]) -> State {
+  var state = State()
+  start_run(edit state, "nightly", tests)
+  state
+}
+
+pub fn fetch(edit state: State, runner: Name) -> Deal? { dealing.fetch(edit state, runner) }
+
+pub fn must_fetch(edit state: State, runner: Name) -> Deal {
+  fetch(edit state, runner) else panic("there's work for {runner}")
+}
+
+pub fn answer(edit state: State, runner: Name, deal: Deal, test: TestName, outcome: Outcome) {
+  results.record(edit state, runner, Result { batch: deal.batch, test, outcome })
+}
+
+// Has the runner fetch a batch, and give all of its tests this outcome.
+pub fn work(edit state: State, runner: Name, outcome: Outcome) -> Deal {
+  deal = must_fetch(edit state, runner)
+  for test in deal.tests { answer(edit state, runner, deal, test, outcome) }
+  deal
+}
+
+pub fn label_of(state: State, test: TestName) -> Label? {
+  state.trials.get(("nightly", test))?.label()
+}

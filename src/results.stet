@@ -1,0 +1,19 @@
+// Takes in the runners' results.
+import ./dealing
+import ./names { Name, TestName }
+import ./rejection { Rejection }
+import ./runs
+import ./state { State }
+import ./trials { Outcome }
+
+pub data Result { batch: Int, test: TestName, outcome: Outcome }
+
+// If the test needs another answer, recording this one puts it back in the queue.
+pub fn record(edit state: State, runner: Name, given: Result) {
+  batch = dealing.current_batch(state, runner, given.batch)
+  key = (batch.run, given.test)
+  if state.trials.get(key)?.hold?.place.batch != batch.id { fail Rejection.stale }
+
+  state.update_trial(key, trial => trial.answer(given.outcome))
+  runs.finish_if_done(edit state, batch.run)
+}
