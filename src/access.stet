@@ -24,6 +24,8 @@ pub fn Roster.from_env() -> Roster {
   Roster { team, runners }
 }
 
+pub fn Roster.runner_count(self) -> Size { @runners.names().size }
+
 pub fn Roster.identify(self, socket: net.Conn, token: Str) -> Client {
   if auth_throttle.verify_token_text(socket, token, @runners) is :valid(name) {
     return :runner(Name.of(name) else panic("the names were checked at startup"))

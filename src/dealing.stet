@@ -1,21 +1,22 @@
 // Deals batches of tests to runners, and takes back the tests that they leave unanswered.
 import ./names { Name, TestName }
+import ./policy { Policy }
 import ./rejection { Rejection }
-import ./state { Batch, Lane, Runner, State }
-import ./trials { Place }
+import ./state { Batch, Lane, Runner, State, TrialKey }
+import ./trials { Place, Trial }
 
 const max_batch_size = 500
 
 // A batch as its runner sees it. It isn't told what's expected, or that it's checking a result.
-pub data Deal { batch: Int, run: Name, build: Name, tests: List<TestName> }
+pub data Deal { batch: Int, run: Name, build: Name, tests: List<TestName> = [], estimate: Int = 0 }
 
 // Deals from the oldest run that has work for this runner. A runner has one batch at a time, so
 // asking for another gives up the rest of its last.
-pub fn fetch(edit state: State, runner: Name) -> Deal? {
+pub fn fetch(edit state: State, policy: Policy, runner: Name) -> Deal? {
   last_batch = state.batch_of(runner)
 
   // Deal first, or a machine that keeps restarting would always win its own tests back.
-  deal = deal_next(edit state, runner)
+  deal = deal_next(edit state, policy, runner)
   if last_batch is some(batch) { release(edit state, batch) }
 
   next_batch = deal.map(dealt => Batch { id: dealt.batch, run: dealt.run })
@@ -23,26 +24,44 @@ pub fn fetch(edit state: State, runner: Name) -> Deal? {
   deal
 }
 
-fn deal_next(edit state: State, runner: Name) -> Deal? {
+fn deal_next(edit state: State, policy: Policy, runner: Name) -> Deal? {
   for name in state.runs.all_by(it => it.running).keys() {
     lane = first_lane_for(state, name, runner) else continue
     run = state.run(name)
+    budget = policy.batch_ms(state.trials.sum_by(it => it.queued_ms, name))
+    build = if lane.is_for_previous_build() { run.previous_build } else { run.build }
     state.batches_dealt += 1
-    batch = state.batches_dealt
+    var deal = Deal { batch: state.batches_dealt, run: name, build }
 
-    tests = state.trials
-      .all_with_key(it => it.queue, (name, lane.rank, lane.not_for))
-      .limit(max_batch_size)
-      .map(row => row.key().1)
-    for position, test in tests {
-      state.update_trial((name, test), trial => trial.hand_to(runner, Place { batch, position }))
+    fill(edit state, edit deal, runner, lane, budget)
+    if not lane.is_for_previous_build() {
+      fill(edit state, edit deal, runner, Lane.first_tries(), budget)
     }
 
-    build = if lane.is_for_previous_build() { run.previous_build } else { run.build }
-    return Deal { batch, run: name, build, tests }
+    return deal
   }
 
   none
+}
+
+// Keeps adding the lane's longest test that fits. The first is added even if it doesn't fit.
+fn fill(edit state: State, edit deal: Deal, runner: Name, lane: Lane, budget: Int) {
+  while deal.tests.size < max_batch_size {
+    room = if deal.tests.is_empty() { trials.max_millis } else { budget - deal.estimate }
+    (key, trial) = longest_within(state, deal.run, lane, room) else return
+    place = Place { batch: deal.batch, position: deal.tests.size }
+    state.update_trial(key, queued => queued.hand_to(runner, place))
+    deal.tests.push(key.1)
+    deal.estimate += trial.estimate
+  }
+}
+
+fn longest_within(state: State, run: Name, lane: Lane, room: Int) -> (TrialKey, Trial)? {
+  var fitting = state.trials
+    .all_by(it => it.queue)
+    .under((run, lane.rank, lane.not_for))
+    .from((run, lane.rank, lane.not_for, -room))
+  fitting.next().map(row => (row.key(), row.value()))
 }
 
 // Finds the most urgent lane that this runner may take tests from. It steps over a whole lane at

@@ -1,4 +1,5 @@
-import ./helpers { answer, label_of, must_fetch, nightly, start_run, work }
+import ./helpers { answer, label_of, must_fetch, nightly, roomy, start_run, test_name, work }
+import ./trials { Millis }
 
 test "checks come before new tests, and never go to the runner that's being checked" {
   var state = nightly(List.filled_by(2 * max_batch_size + 1, i => "t{i}").map(name => name[..]))
@@ -34,4 +35,60 @@ test "fetching again gives up the rest of the last batch" {
   expect helpers.fetch(edit state, "ann") is none
   expect answer(edit state, "ann", deal, "b", :pass) fails :expired
   expect must_fetch(edit state, "bo").tests == ["b"]
+}
+
+// ## Balance
+
+// Starts a run whose tests, t0, t1 and so on, took this long last time.
+fn with_history(durations: [Millis]) -> State {
+  var state = State()
+  names = List.filled_by(durations.size, i => "t{i}")
+  for i, name in names { state.durations.put(test_name(name), durations[i]) }
+  start_run(edit state, "nightly", names.map(name => name[..]))
+  state
+}
+
+test "a batch begins with the longest test, and is topped up with those that fit" {
+  var state = with_history([10, 70, 40, 500, 30, 50, 20])
+  policy = Policy { ..roomy, batch_time: 100ms }
+  for tests in ["t3", "t1 t4", "t5 t2 t0"] {
+    deal = must_fetch(edit state, "ann", policy)
+    expect deal.tests.join(" ") == tests
+    for test in deal.tests { answer(edit state, "ann", deal, test, :pass) }
+  }
+}
+
+test "a small run is shared among the pool" {
+  var state = with_history([10; 9])
+  expect must_fetch(edit state, "ann", Policy { ..roomy, pool_size: 3 }).tests.size == 3
+}
+
+test "a batch of checks is topped up with new tests for the same build" {
+  var state = with_history([20, 10])
+  first = must_fetch(edit state, "ann", Policy { ..roomy, batch_time: 20ms })
+  answer(edit state, "ann", first, "t0", :fail)
+  expect must_fetch(edit state, "bo").tests == ["t0", "t1"]
+}
+
+type ShortMillis = Int where 0 <= it <= 200
+
+test "runners that keep to the estimates finish at about the same time" (
+  durations: List<ShortMillis>,
+  batch_ms: ShortMillis,
+) {
+  var state = with_history(durations.map(ms => Millis(ms)))
+  policy = Policy { ..roomy, pool_size: 3, batch_time: Duration.from_ms(batch_ms) }
+  var busy_until = [0, 0, 0]
+  loop {
+    next = busy_until.find_min_by(ms => ms) else panic("there are runners")
+    deal = helpers.fetch(edit state, "ann", policy) else break
+    took = deal.tests.sum(test => durations[test[1..].to_int() else panic("it's numbered")])
+    expect took <= batch_ms or deal.tests.size == 1
+    busy_until[next] += took
+    for test in deal.tests { answer(edit state, "ann", deal, test, :pass) }
+  }
+
+  expect state.phase_of("nightly") == :finished
+  longest = durations.max() else 0
+  expect busy_until.all(ms => ms <= durations.sum().ceil_div(3) + longest)
 }

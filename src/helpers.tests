@@ -1,10 +1,14 @@
 // Helpers for the tests that work on a plain State, with no server.
 import ./dealing { Deal }
 import ./names { Name, TestName }
+import ./policy { Policy }
 import ./results { Result }
 import ./runs { Submission }
 import ./state { State }
 import ./trials { Label, Outcome }
+
+// With a pool of one, batches don't shrink at the end of a run.
+pub const roomy = Policy { pool_size: 1, batch_time: 1h }
 
 pub fn test_name(text: Str) -> TestName { TestName.of(text) else panic("it's a test's name") }
 
@@ -22,14 +26,16 @@ pub fn nightly(tests: [Str]) -> State {
   state
 }
 
-pub fn fetch(edit state: State, runner: Name) -> Deal? { dealing.fetch(edit state, runner) }
+pub fn fetch(edit state: State, runner: Name, policy: Policy = roomy) -> Deal? {
+  dealing.fetch(edit state, policy, runner)
+}
 
-pub fn must_fetch(edit state: State, runner: Name) -> Deal {
-  fetch(edit state, runner) else panic("there's work for {runner}")
+pub fn must_fetch(edit state: State, runner: Name, policy: Policy = roomy) -> Deal {
+  fetch(edit state, runner, policy) else panic("there's work for {runner}")
 }
 
 pub fn answer(edit state: State, runner: Name, deal: Deal, test: TestName, outcome: Outcome) {
-  results.record(edit state, runner, Result { batch: deal.batch, test, outcome })
+  results.record(edit state, runner, Result { batch: deal.batch, test, outcome, duration: 10 })
 }
 
 // Has the runner fetch a batch, and give all of its tests this outcome.

@@ -1,4 +1,4 @@
-// testqueue --listen HOST:PORT [--data DIR]
+// testqueue --listen HOST:PORT [--data DIR] [--batch-time 1m]
 //
 // A work queue for browser conformance tests. README.md describes the protocol, and the tokens that
 // go in TEAM_TOKENS and RUNNER_TOKENS.
@@ -6,24 +6,33 @@ import cli
 import net
 import system
 import tasks
+import server/config
 import server/listener
 import server/saved_state
 import ./access { Roster }
+import ./policy { Policy, PoolSize }
 import ./state { database }
 import ./talk
 
 data Options is cli.Cli {
-  listen: net.Address,  // where clients connect
-  data: cli.File?,      // the folder that holds the queue (data by default)
+  listen: net.Address,        // where clients connect
+  data: cli.File?,            // the folder that holds the queue (data by default)
+  batch_time: Duration = 1m,  // how long a batch should take
 }
 
-fn run_listener(address: net.Address, roster: Roster) {
+fn policy_for(options: Options, roster: Roster) -> Policy {
+  pool_size = PoolSize.of(roster.runner_count())
+    else fail config.exit_error(2, "RUNNER_TOKENS names no runner")
+  Policy { pool_size, batch_time: options.batch_time }
+}
+
+fn run_listener(address: net.Address, roster: Roster, policy: Policy) {
   has_listened = listener.serve(
     address.host,
     address.port,
     talk.options,
     port => Console.line("listening on {address.line_with_port(port)}"),
-    connection => talk.handle_connection(edit connection, roster),
+    connection => talk.handle_connection(edit connection, roster, policy),
     talk.send_goodbye,
   )
   if not has_listened { tasks.quit(1) }
@@ -35,8 +44,9 @@ fn main() {
   system.private_file_modes()  // so that this machine's other users can't read what it saves
   options = cli.read<Options>("testqueue")
   roster = Roster.from_env()
+  policy = policy_for(options, roster)
   folder: Path = options.data?.path() else "data"
   with saved_state.Store = database.open_in(folder) {
-    database.upkeep().run(() => run_listener(options.listen, roster))
+    database.upkeep().run(() => run_listener(options.listen, roster, policy))
   }
 }

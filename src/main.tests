@@ -152,14 +152,22 @@ test "a failure that's confirmed, and that passes on the previous build, is a re
   with_server(() => {
     start_nightly(["pass a b"])
     expect send("ann", "FETCH") == "OK 1 1 nightly b2\na b"
-    expect send("ann", "RESULT 1 fail a b") == "OK"
+    expect send("ann", "RESULT 1 fail 20 a b") == "OK"
     expect send("ann", "FETCH") == "OK 0"
     expect send("bo", "FETCH") == "OK 1 2 nightly b2\na b"
-    expect send("bo", "RESULT 2 crash a b") == "OK"
+    expect send("bo", "RESULT 2 crash 20 a b") == "OK"
     expect send("cy", "FETCH") == "OK 1 3 nightly b1\na b"
     expect send("team", "REPORT nightly") == "ERR unfinished"
-    expect send("cy", "RESULT 3 pass a b") == "OK"
+    expect send("cy", "RESULT 3 pass 20 a b") == "OK"
     expect send("team", "REPORT nightly") == "OK 1\nregression pass ann:fail,bo:crash,cy:pass a b"
+  })
+}
+
+test "a malformed result closes the connection" {
+  with_server(() => {
+    rest =
+      each("1 pass 20", "1 pass a", "1 pass -1 a", "1 pass 604800001 a", "x pass 20 a", "1 ok 20 a")
+    expect_closed("ann", "RESULT {rest}", "ERR malformed")
   })
 }
 
@@ -180,7 +188,7 @@ test "when a result races with a STOP, it's in the report exactly if it was conf
     start_nightly(["pass a"])
     expect send("ann", "FETCH") == "OK 1 1 nightly b2\na"
     (reply, _) = simulate(only: [], () => {
-      tasks.all(() => send("ann", "RESULT 1 pass a"), () => send("team", "STOP nightly"))
+      tasks.all(() => send("ann", "RESULT 1 pass 20 a"), () => send("team", "STOP nightly"))
     })
 
     expect (reply, send("team", "REPORT nightly")) is ("OK", "OK 1\nexpected pass ann:pass a")

@@ -3,7 +3,7 @@ import ./names { Name, TestName }
 import ./rejection { Rejection }
 import ./results { Result }
 import ./runs { Submission }
-import ./trials { Outcome }
+import ./trials { Millis, Outcome }
 
 // The number of tests in one ADD, each on a line of its own.
 pub type AddCount = Int where 0 <= it <= 1_000
@@ -41,10 +41,11 @@ pub fn parse_runner_request(line: [u8]) -> RunnerRequest {
   words = parse_text(line).split(' ').list()
   match words[..] {
     ["FETCH"] => :fetch
-    ["RESULT", batch, outcome, ..] => :record(Result {
+    ["RESULT", batch, outcome, duration, ..] => :record(Result {
       batch: parse_number(batch),
-      test: parse_test_name(words[3..].join(" ")),
+      test: parse_test_name(words[4..].join(" ")),
       outcome: parse_outcome(outcome),
+      duration: Millis.of(parse_number(duration)) else fail Rejection.malformed,
     })
     else => fail Rejection.malformed
   }

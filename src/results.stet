@@ -4,9 +4,9 @@ import ./names { Name, TestName }
 import ./rejection { Rejection }
 import ./runs
 import ./state { State }
-import ./trials { Outcome }
+import ./trials { Millis, Outcome }
 
-pub data Result { batch: Int, test: TestName, outcome: Outcome }
+pub data Result { batch: Int, test: TestName, outcome: Outcome, duration: Millis }
 
 // If the test needs another answer, recording this one puts it back in the queue.
 pub fn record(edit state: State, runner: Name, given: Result) {
@@ -14,6 +14,10 @@ pub fn record(edit state: State, runner: Name, given: Result) {
   key = (batch.run, given.test)
   if state.trials.get(key)?.hold?.place.batch != batch.id { fail Rejection.stale }
 
-  state.update_trial(key, trial => trial.answer(given.outcome))
+  state.update_trial(key, trial => trial.answer(given.outcome, given.duration))
+  if state.trial(key).measured_duration() is some(duration) {
+    state.durations.put(given.test, duration)
+  }
+
   runs.finish_if_done(edit state, batch.run)
 }

@@ -24,3 +24,15 @@ test "a run that was stopped takes no more results" {
   runs.stop(edit state, "nightly")
   expect answer(edit state, "ann", deal, "a", :pass) fails :expired
 }
+
+test "a later run expects a test to take as long as its longest answer" {
+  var state = nightly(["a"])
+  turns: [(Name, Outcome, Millis)] = [("ann", :crash, 1), ("bo", :crash, 2), ("cy", :pass, 900)]
+  for (runner, outcome, duration) in turns {
+    batch = must_fetch(edit state, runner).batch
+    record(edit state, runner, Result { batch, test: "a", outcome, duration })
+  }
+
+  helpers.start_run(edit state, "later", ["a"])
+  expect must_fetch(edit state, "ann").estimate == 900
+}

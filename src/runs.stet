@@ -2,7 +2,10 @@
 import ./names { Name, TestName }
 import ./rejection { Rejection }
 import ./state { Phase, Run, State }
-import ./trials { Outcome, Trial }
+import ./trials { Millis, Outcome, Trial }
+
+// The estimate for a test that has never been run.
+const default_estimate: Millis = 5_000
 
 pub data Submission { test: TestName, expected: Outcome }
 
@@ -19,7 +22,10 @@ pub fn add(edit state: State, run: Name, submissions: [Submission]) -> Int {
   for Submission { test, expected } in submissions {
     match state.trials.get((run, test)) {
       some(trial) => if trial.expected != expected { fail Rejection.conflict }
-      none => state.trials.insert((run, test), Trial(expected))
+      none => {
+        estimate = state.durations.get(test) else default_estimate
+        state.trials.insert((run, test), Trial(expected, estimate))
+      }
     }
   }
 

@@ -3,7 +3,7 @@ import server/saved_state
 import server/store
 import ./names { Name, TestName }
 import ./rejection { Rejection }
-import ./trials { Trial }
+import ./trials { Millis, Trial }
 
 pub type Phase =
   | loading   // The team is adding tests.
@@ -29,6 +29,8 @@ pub data Runner { batch: Batch? = none }
 // `not_for` is the runner whose results the lane's tests would check, or else empty.
 pub data Lane { rank: Int, not_for: Text }
 
+pub fn Lane.first_tries() -> Lane { Lane { rank: 2, not_for: "" } }
+
 pub fn Lane.of(trial: Trial) -> Lane {
   Lane { rank: 2 - trial.answers.size, not_for: trial.first_runner() else "" }
 }
@@ -39,9 +41,10 @@ pub fn Lane.is_for_previous_build(self) -> Bool { @rank == 0 }
 pub type TrialKey = (Name, TestName)
 
 pub data TrialIndexes {
-  label: store.Index<(Name, Text)>,       // by run and label
-  queue: store.Index<(Name, Int, Text)>,  // by run and lane
-  held: store.Index<(Int, Int)>,          // by batch and position
+  label: store.Index<(Name, Text)>,            // by run and label
+  queue: store.Index<(Name, Int, Text, Int)>,  // by run and lane, with the longest first
+  queued_ms: store.Index<Name>,                // for the total of each run's queued estimates
+  held: store.Index<(Int, Int)>,               // by batch and position
 }
 
 pub TrialIndexes is store.Indexes<TrialKey, Trial> {
@@ -51,7 +54,8 @@ pub TrialIndexes is store.Indexes<TrialKey, Trial> {
     if trial.hold is some(hold) { @held.add((hold.place.batch, hold.place.position)) }
     if trial.is_queued() {
       lane = Lane.of(trial)
-      @queue.add((run, lane.rank, lane.not_for))
+      @queue.add((run, lane.rank, lane.not_for, -trial.estimate))
+      @queued_ms.add_amount(run, trial.estimate)
     }
   }
 }
@@ -62,6 +66,9 @@ pub type State {
   pub runs: store.Table<Name, Run, store.InMemory, RunIndexes> = store.Table(),
   pub runners: store.Table<Name, Runner> = store.Table(),
   pub trials: store.Table<TrialKey, Trial, store.InMemory, TrialIndexes> = store.Table(),
+
+  // How long each test took when it was last finished, in any run.
+  pub durations: store.Table<TestName, Millis> = store.Table(),
 }
 
 pub State is store.Tables
@@ -97,6 +104,8 @@ pub fn State.count_labeled(self, run: Name, label: trials.Label) -> Int {
 }
 
 pub fn State.batch_of(self, runner: Name) -> Batch? { @runners.get(runner)?.batch }
+
+pub fn State.trial(self, key: TrialKey) -> Trial { @trials.get(key) else panic("the trial exists") }
 
 pub fn State.update_trial(edit self, key: TrialKey, make_edit: fn(edit Trial)) {
   if not @trials.update(key, trial => make_edit(edit trial)) { panic("the trial exists") }

@@ -22,19 +22,19 @@ fn is_allowed(before: State, make_edit: fn(edit State)) -> Bool {
 fn answer_as_ann(edit state: State) {
   _ = state.trials.update(key, trial => {
     trial.hand_to("ann", trials.Place { batch: 1, position: 0 })
-    trial.answer(:pass)
+    trial.answer(:pass, 10)
   })
 }
 
 test "a test can be added only while its run is loading" {
   phase = each(Phase.all)
-  expect is_allowed(in_phase(phase), state => state.trials.put(("nightly", "b"), Trial(:pass)))
+  expect is_allowed(in_phase(phase), state => state.trials.put(("nightly", "b"), Trial(:pass, 10)))
     == (phase is :loading)
 }
 
 test "a test can't be removed, or be given another expected outcome" {
   expect not is_allowed(in_phase(:running), state => state.trials.remove(key))
-  expect not is_allowed(in_phase(:running), state => state.trials.put(key, Trial(:fail)))
+  expect not is_allowed(in_phase(:running), state => state.trials.put(key, Trial(:fail, 10)))
 }
 
 test "a finished run can't be answered or restarted" {

@@ -8,6 +8,7 @@ import server/rules
 import ./access { Client, Roster }
 import ./dealing
 import ./names { Name }
+import ./policy { Policy }
 import ./protocol
 import ./rejection { Rejection }
 import ./report
@@ -25,7 +26,7 @@ pub const options: listener.Options = listener.Options {
   files_per_connection: 0,
 }
 
-pub fn handle_connection(edit connection: listener.Connection, roster: Roster) {
+pub fn handle_connection(edit connection: listener.Connection, roster: Roster, policy: Policy) {
   connection.mark_idle()  // A shutdown doesn't wait for a connection that is between requests.
   client = sign_in(edit connection, roster) catch Rejection(reason) {
     return connection.send("ERR {reason.name}\n")
@@ -33,7 +34,7 @@ pub fn handle_connection(edit connection: listener.Connection, roster: Roster) {
 
   loop {
     connection.mark_idle()
-    serve_request(edit connection, client) catch e {
+    serve_request(edit connection, client, policy) catch e {
       match e {
         Rejection(reason) => {
           connection.send("ERR {reason.name}\n")
@@ -60,11 +61,12 @@ fn sign_in(edit connection: listener.Connection, roster: Roster) -> Client {
   client
 }
 
-fn serve_request(edit connection: listener.Connection, client: Client) {
+fn serve_request(edit connection: listener.Connection, client: Client, policy: Policy) {
   line = connection.read_line(max_line_size)
   match client {
     :team => serve_team(edit connection, protocol.parse_team_request(line))
-    :runner(name) => connection.send(serve_runner(name, protocol.parse_runner_request(line)))
+    :runner(name) =>
+      connection.send(serve_runner(name, protocol.parse_runner_request(line), policy))
   }
 }
 
@@ -106,10 +108,10 @@ fn send_report(edit connection: listener.Connection, run: Name) {
 }
 
 // Returns the reply.
-fn serve_runner(runner: Name, request: protocol.RunnerRequest) -> Text {
+fn serve_runner(runner: Name, request: protocol.RunnerRequest, policy: Policy) -> Text {
   match request {
     :fetch => {
-      deal = change(state => dealing.fetch(edit state, runner)) else return "OK 0\n"
+      deal = change(state => dealing.fetch(edit state, policy, runner)) else return "OK 0\n"
       "OK {deal.tests.size} {deal.batch} {deal.run} {deal.build}\n{deal.tests.join("\n")}\n"
     }
     :record(given) => {

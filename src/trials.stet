@@ -8,6 +8,11 @@ import ./names { Name }
 pub type Outcome = pass | fail | crash | timeout | error
 pub type Build = current | previous
 
+pub const max_millis = 7 * 24 * 3_600_000  // a week
+
+// How long a test takes.
+pub type Millis = Int where 0 <= it <= max_millis
+
 pub type Label =
   | expected         // The first outcome was the expected one.
   | regression       // It failed on two runners, and passed on the previous build.
@@ -16,7 +21,7 @@ pub type Label =
   | unexpected_pass  // It was expected to fail, and passed on two runners.
   | unfinished       // It needs another answer.
 
-pub data Answer { runner: Name, build: Build, outcome: Outcome }
+pub data Answer { runner: Name, build: Build, outcome: Outcome, duration: Millis }
 
 // The runner that has the test now, and the build that it was told to try.
 pub data Hold { runner: Name, build: Build, place: Place }
@@ -24,6 +29,7 @@ pub data Place { batch: Int, position: Int }
 
 pub type Trial {
   pub readonly expected: Outcome,
+  pub readonly estimate: Millis,
   pub readonly answers: List<Answer> = [],
   pub readonly hold: Hold? = none,
 }
@@ -50,7 +56,7 @@ fn build_for(step: Int) -> Build {
   if step < 2 { :current } else { :previous }
 }
 
-pub fn Trial.new(expected: Outcome) -> Trial { Trial { expected } }
+pub fn Trial.new(expected: Outcome, estimate: Millis) -> Trial { Trial { expected, estimate } }
 
 // The build that the next answer has to come from, or none if the trial needs no more.
 pub fn Trial.next_build(self) -> Build? {
@@ -83,7 +89,7 @@ pub fn Trial.release(edit self) {
 }
 
 // Records the outcome as the answer of the runner that holds the test.
-pub fn Trial.answer(edit self, outcome: Outcome) {
+pub fn Trial.answer(edit self, outcome: Outcome, duration: Millis) {
   require @hold is not none
   claim @hold is none and @answers.size == (old @answers).size + 1
   claim @answers[..@answers.size - 1] == old @answers
@@ -93,7 +99,13 @@ pub fn Trial.answer(edit self, outcome: Outcome) {
     and some(last.build) == (old @hold)?.build
 
   hold = @hold.take() else panic("it's required")
-  @answers.push(Answer { runner: hold.runner, build: hold.build, outcome })
+  @answers.push(Answer { runner: hold.runner, build: hold.build, outcome, duration })
+}
+
+// How long the test took, once it's finished. This is the longest of its answers, so a build that
+// crashes at once doesn't make the test look quick.
+pub fn Trial.measured_duration(self) -> Millis? {
+  if @next_build() is none { @answers.map(answer => answer.duration).max() } else { none }
 }
 
 pub fn Trial.label(self) -> Label {

@@ -3,10 +3,10 @@ const place = Place { batch: 1, position: 0 }
 
 // A trial that ann, bo and cy have answered in turn.
 fn answered(expected: Outcome, outcomes: [Outcome]) -> Trial {
-  var trial = Trial(expected)
+  var trial = Trial(expected, 10)
   for step, outcome in outcomes {
     trial.hand_to(runners[step], place)
-    trial.answer(outcome)
+    trial.answer(outcome, 10)
   }
 
   trial
@@ -45,7 +45,7 @@ test "an unexpected result goes to a different runner, and then to the previous 
 }
 
 test "a test that's held or finished goes to nobody" {
-  var held = Trial(:pass)
+  var held = Trial(:pass, 10)
   held.hand_to("ann", place)
   for trial in [held, answered(:pass, [:pass]), answered(:pass, [:fail, :fail, :pass])] {
     expect not trial.may_go_to("di")
