@@ -92,3 +92,39 @@ test "runners that keep to the estimates finish at about the same time" (
   longest = durations.max() else 0
   expect busy_until.all(ms => ms <= durations.sum().ceil_div(3) + longest)
 }
+
+// ## Leases
+
+test "a test that keeps killing its runner is dealt last and alone" {
+  var state = nightly(["killer", "x", "y"])
+  for _ in 0..2 {
+    expect must_fetch(edit state, "ann").tests == ["killer", "x", "y"]
+    expire(edit state, "ann")
+  }
+
+  expect work(edit state, "ann", :pass).tests == ["x", "y"]
+  expect must_fetch(edit state, "ann").tests == ["killer"]
+}
+
+test "isolated tests take turns, so a killer doesn't hold up one that was unlucky" {
+  var state = nightly(["killer", "unlucky"])
+  for _ in 0..4 {
+    _ = must_fetch(edit state, "ann")
+    expire(edit state, "ann")
+  }
+
+  expect must_fetch(edit state, "ann").tests == ["killer"]
+  expire(edit state, "ann")
+  expect work(edit state, "ann", :pass).tests == ["unlucky"]
+}
+
+test "an isolated check still goes to another runner, and to the right build" {
+  var state = nightly(["a"])
+  _ = work(edit state, "ann", :fail)
+  _ = work(edit state, "bo", :fail)
+  for _ in 0..3 {
+    expect helpers.fetch(edit state, "ann") is none
+    expect must_fetch(edit state, "bo").build == "b1"
+    expire(edit state, "bo")
+  }
+}

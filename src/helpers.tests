@@ -8,7 +8,7 @@ import ./state { State }
 import ./trials { Label, Outcome }
 
 // With a pool of one, batches don't shrink at the end of a run.
-pub const roomy = Policy { pool_size: 1, batch_time: 1h }
+pub const roomy = Policy { pool_size: 1, batch_time: 1h, lease: 5m }
 
 pub fn test_name(text: Str) -> TestName { TestName.of(text) else panic("it's a test's name") }
 
@@ -27,7 +27,7 @@ pub fn nightly(tests: [Str]) -> State {
 }
 
 pub fn fetch(edit state: State, runner: Name, policy: Policy = roomy) -> Deal? {
-  dealing.fetch(edit state, policy, runner)
+  dealing.fetch(edit state, policy, runner, Moment.epoch())
 }
 
 pub fn must_fetch(edit state: State, runner: Name, policy: Policy = roomy) -> Deal {
@@ -35,7 +35,12 @@ pub fn must_fetch(edit state: State, runner: Name, policy: Policy = roomy) -> De
 }
 
 pub fn answer(edit state: State, runner: Name, deal: Deal, test: TestName, outcome: Outcome) {
-  results.record(edit state, runner, Result { batch: deal.batch, test, outcome, duration: 10 })
+  results.record(
+    edit state,
+    runner,
+    Result { batch: deal.batch, test, outcome, duration: 10 },
+    Moment.epoch(),
+  )
 }
 
 // Has the runner fetch a batch, and give all of its tests this outcome.

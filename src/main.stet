@@ -1,4 +1,4 @@
-// testqueue --listen HOST:PORT [--data DIR] [--batch-time 1m]
+// testqueue --listen HOST:PORT [--data DIR] [--batch-time 1m] [--lease 5m]
 //
 // A work queue for browser conformance tests. README.md describes the protocol, and the tokens that
 // go in TEAM_TOKENS and RUNNER_TOKENS.
@@ -10,6 +10,7 @@ import server/config
 import server/listener
 import server/saved_state
 import ./access { Roster }
+import ./chores
 import ./policy { Policy, PoolSize }
 import ./state { database }
 import ./talk
@@ -18,12 +19,14 @@ data Options is cli.Cli {
   listen: net.Address,        // where clients connect
   data: cli.File?,            // the folder that holds the queue (data by default)
   batch_time: Duration = 1m,  // how long a batch should take
+  lease: Duration = 5m,       // how long a runner may be silent and keep its batch
 }
 
 fn policy_for(options: Options, roster: Roster) -> Policy {
   pool_size = PoolSize.of(roster.runner_count())
     else fail config.exit_error(2, "RUNNER_TOKENS names no runner")
-  Policy { pool_size, batch_time: options.batch_time }
+  if options.lease < 1s { fail config.exit_error(2, "--lease must be at least 1s") }
+  Policy { pool_size, batch_time: options.batch_time, lease: options.lease }
 }
 
 fn run_listener(address: net.Address, roster: Roster, policy: Policy) {
@@ -34,6 +37,7 @@ fn run_listener(address: net.Address, roster: Roster, policy: Policy) {
     port => Console.line("listening on {address.line_with_port(port)}"),
     connection => talk.handle_connection(edit connection, roster, policy),
     talk.send_goodbye,
+    background: () => chores.run(policy),
   )
   if not has_listened { tasks.quit(1) }
 }

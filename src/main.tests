@@ -1,10 +1,11 @@
 // These tests run the real main on a simulated network, disk and clock.
 import tasks
-import server/scenarios { checkpoint, close, power_loss, set_disk_fault, start, write_bytes }
+import server/scenarios { checkpoint, close, power_loss, set_disk_fault, start, wait, write_bytes }
 
 with scenarios
 
 const runners: List<Text> = ["ann", "bo", "cy"]
+const lease = 30s
 
 fn token_of(client: Str) -> Text { "secret-token-of-{client}" }
 
@@ -15,7 +16,7 @@ fn with_server(scene: fn()) {
   runner_setting = "RUNNER_TOKENS={runner_tokens}"
   scenarios.run(
     main,
-    settings: ["--listen", "127.0.0.1:8090", team_setting, runner_setting],
+    settings: ["--listen", "127.0.0.1:8090", "--lease", "{lease}", team_setting, runner_setting],
     () => {
       for client in clients() { sign_in(client) }
       scene()
@@ -193,6 +194,45 @@ test "when a result races with a STOP, it's in the report exactly if it was conf
 
     expect (reply, send("team", "REPORT nightly")) is ("OK", "OK 1\nexpected pass ann:pass a")
       | ("ERR expired", "OK 1\nunfinished pass - a")
+  })
+}
+
+// ## Leases
+
+test "a silent runner's unanswered tests go to another, and its late result doesn't count" {
+  with_server(() => {
+    start_nightly(["pass a", "pass b", "pass c", "pass d", "pass e", "pass f"])
+    expect send("ann", "FETCH") == "OK 2 1 nightly b2\na\nb"
+    expect send("ann", "RESULT 1 pass 20 a") == "OK"
+    wait(lease + 2s)
+    expect send("ann", "RESULT 1 fail 20 b") == "ERR expired"
+    expect send("bo", "FETCH") == "OK 1 2 nightly b2\nb"
+  })
+}
+
+test "a result or a RENEW keeps a batch for another lease" {
+  with_server(() => {
+    start_nightly(["pass a", "pass b", "pass c", "pass d", "pass e", "pass f"])
+    expect send("ann", "FETCH") == "OK 2 1 nightly b2\na\nb"
+    for request in ["RENEW 1", "RESULT 1 pass 20 a", "RENEW 1", "RESULT 1 pass 20 b"] {
+      wait(lease - 2s)
+      expect send("ann", request) == "OK"
+    }
+
+    expect send("bo", "RENEW 1") == "ERR expired"
+  })
+}
+
+test "a runner keeps its batch through a long outage of the server" {
+  with_server(() => {
+    start_nightly(["pass a"])
+    expect send("ann", "FETCH") == "OK 1 1 nightly b2\na"
+    power_loss()
+    wait(1h)
+    start([])
+    wait(lease - 2s)
+    reconnect()
+    expect send("ann", "RESULT 1 pass 20 a") == "OK"
   })
 }
 

@@ -5,6 +5,7 @@ pub type PoolSize = Int where it >= 1
 pub data Policy {
   pool_size: PoolSize,  // the number of runners that have a token
   batch_time: Duration,
+  lease: Duration,  // how long a runner may be silent and keep its batch
 }
 
 // The expected duration of the next batch, in milliseconds. Near the end of a run batches shrink,

@@ -16,7 +16,7 @@ pub type TeamRequest =
   | status(run: Name)
   | report(run: Name)
 
-pub type RunnerRequest = fetch | record(Result)
+pub type RunnerRequest = fetch | record(Result) | renew(batch: Int)
 
 // Returns the token in a connection's first line.
 pub fn parse_sign_in(line: [u8]) -> Text {
@@ -41,6 +41,7 @@ pub fn parse_runner_request(line: [u8]) -> RunnerRequest {
   words = parse_text(line).split(' ').list()
   match words[..] {
     ["FETCH"] => :fetch
+    ["RENEW", batch] => :renew(parse_number(batch))
     ["RESULT", batch, outcome, duration, ..] => :record(Result {
       batch: parse_number(batch),
       test: parse_test_name(words[4..].join(" ")),

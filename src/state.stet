@@ -1,6 +1,7 @@
 // The stored data, and the rules that every change to it has to follow.
 import server/saved_state
 import server/store
+import ./lanes { Lane }
 import ./names { Name, TestName }
 import ./rejection { Rejection }
 import ./trials { Millis, Trial }
@@ -21,30 +22,25 @@ pub RunIndexes is store.Indexes<Name, Run> {
   }
 }
 
-pub data Batch { id: Int, run: Name }
+pub data Batch { id: Int, run: Name, heard_at: Moment }
 pub data Runner { batch: Batch? = none }
 
-// A run's queue is an index of its trials, so it can't disagree with them. It's divided into lanes,
-// and those of a lower rank are dealt first. Checks are urgent, since they expose faulty runners.
-// `not_for` is the runner whose results the lane's tests would check, or else empty.
-pub data Lane { rank: Int, not_for: Text }
+pub data RunnerIndexes { heard_at: store.Index<Moment> }
 
-pub fn Lane.first_tries() -> Lane { Lane { rank: 2, not_for: "" } }
-
-pub fn Lane.of(trial: Trial) -> Lane {
-  Lane { rank: 2 - trial.answers.size, not_for: trial.first_runner() else "" }
+pub RunnerIndexes is store.Indexes<Name, Runner> {
+  fn add_keys(edit self, _name: Name, runner: Runner) {
+    if runner.batch is some(batch) { @heard_at.add(batch.heard_at) }
+  }
 }
-
-pub fn Lane.is_for_previous_build(self) -> Bool { @rank == 0 }
 
 // The run's name and the test's.
 pub type TrialKey = (Name, TestName)
 
 pub data TrialIndexes {
-  label: store.Index<(Name, Text)>,            // by run and label
-  queue: store.Index<(Name, Int, Text, Int)>,  // by run and lane, with the longest first
-  queued_ms: store.Index<Name>,                // for the total of each run's queued estimates
-  held: store.Index<(Int, Int)>,               // by batch and position
+  label: store.Index<(Name, Text)>,       // by run and label
+  queue: store.Index<(Name, Lane, Int)>,  // by run and lane, with the longest first
+  queued_ms: store.Index<Name>,           // for the total of each run's queued estimates
+  held: store.Index<(Int, Int)>,          // by batch and position
 }
 
 pub TrialIndexes is store.Indexes<TrialKey, Trial> {
@@ -53,8 +49,7 @@ pub TrialIndexes is store.Indexes<TrialKey, Trial> {
     @label.add((run, trial.label().name))
     if trial.hold is some(hold) { @held.add((hold.place.batch, hold.place.position)) }
     if trial.is_queued() {
-      lane = Lane.of(trial)
-      @queue.add((run, lane.rank, lane.not_for, -trial.estimate))
+      @queue.add((run, Lane.of(trial), -trial.estimate))
       @queued_ms.add_amount(run, trial.estimate)
     }
   }
@@ -64,7 +59,7 @@ pub type State {
   pub runs_created: Int = 0,
   pub batches_dealt: Int = 0,
   pub runs: store.Table<Name, Run, store.InMemory, RunIndexes> = store.Table(),
-  pub runners: store.Table<Name, Runner> = store.Table(),
+  pub runners: store.Table<Name, Runner, store.InMemory, RunnerIndexes> = store.Table(),
   pub trials: store.Table<TrialKey, Trial, store.InMemory, TrialIndexes> = store.Table(),
 
   // How long each test took when it was last finished, in any run.
@@ -104,6 +99,10 @@ pub fn State.count_labeled(self, run: Name, label: trials.Label) -> Int {
 }
 
 pub fn State.batch_of(self, runner: Name) -> Batch? { @runners.get(runner)?.batch }
+
+pub fn State.set_batch(edit self, runner: Name, batch: Batch?) {
+  @runners.put(runner, Runner { batch })
+}
 
 pub fn State.trial(self, key: TrialKey) -> Trial { @trials.get(key) else panic("the trial exists") }
 

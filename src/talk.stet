@@ -73,7 +73,7 @@ fn serve_request(edit connection: listener.Connection, client: Client, policy: P
 fn serve_team(edit connection: listener.Connection, request: protocol.TeamRequest) {
   match request {
     :create(run, build, previous_build) => {
-      change(state => runs.create(edit state, run, build, previous_build))
+      change((state, _) => runs.create(edit state, run, build, previous_build))
       connection.send("OK\n")
     }
     :add(run, count) => {
@@ -82,15 +82,15 @@ fn serve_team(edit connection: listener.Connection, request: protocol.TeamReques
         submissions.push(protocol.parse_submission(connection.read_line(max_line_size)))
       }
 
-      total = change(state => runs.add(edit state, run, submissions))
+      total = change((state, _) => runs.add(edit state, run, submissions))
       connection.send("OK {total}\n")
     }
     :start(run) => {
-      change(state => runs.start(edit state, run))
+      change((state, _) => runs.start(edit state, run))
       connection.send("OK\n")
     }
     :stop(run) => {
-      change(state => runs.stop(edit state, run))
+      change((state, _) => runs.stop(edit state, run))
       connection.send("OK\n")
     }
     :status(run) => connection.send("OK {report.status(database.state(), run)}\n")
@@ -111,19 +111,26 @@ fn send_report(edit connection: listener.Connection, run: Name) {
 fn serve_runner(runner: Name, request: protocol.RunnerRequest, policy: Policy) -> Text {
   match request {
     :fetch => {
-      deal = change(state => dealing.fetch(edit state, policy, runner)) else return "OK 0\n"
+      deal =
+        change((state, now) => dealing.fetch(edit state, policy, runner, now)) else return "OK 0\n"
       "OK {deal.tests.size} {deal.batch} {deal.run} {deal.build}\n{deal.tests.join("\n")}\n"
     }
     :record(given) => {
-      change(state => results.record(edit state, runner, given))
+      change((state, now) => results.record(edit state, runner, given, now))
+      "OK\n"
+    }
+    :renew(batch) => {
+      _ = change((state, now) => dealing.renew(edit state, runner, batch, now))
       "OK\n"
     }
   }
 }
 
 // Runs `apply` on a draft of the State, and waits until its edits are on disk.
-fn change<T: Copy + Owned>(apply: pure fn(edit State) -> T fails Rejection uses nothing) -> T {
-  database.change(rules.no_caller(), (state, _) => apply(edit state))
+fn change<T: Copy + Owned>(
+  apply: pure fn(edit State, Moment) -> T fails Rejection uses nothing,
+) -> T {
+  database.change(rules.no_caller(), (state, tx) => apply(edit state, tx.now))
 }
 
 // The listener calls this whenever a connection ends, unless handle_connection returned normally.

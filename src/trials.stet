@@ -32,6 +32,7 @@ pub type Trial {
   pub readonly estimate: Millis,
   pub readonly answers: List<Answer> = [],
   pub readonly hold: Hold? = none,
+  pub readonly losses: Size = 0,  // times that a runner vanished during it, since its last answer
 }
   claim @answers.size <= 3
   claim every step, answer in @answers { answer.build == build_for(step) }
@@ -88,6 +89,8 @@ pub fn Trial.release(edit self) {
   @hold = none
 }
 
+pub fn Trial.count_loss(edit self) { @losses += 1 }
+
 // Records the outcome as the answer of the runner that holds the test.
 pub fn Trial.answer(edit self, outcome: Outcome, duration: Millis) {
   require @hold is not none
@@ -100,6 +103,7 @@ pub fn Trial.answer(edit self, outcome: Outcome, duration: Millis) {
 
   hold = @hold.take() else panic("it's required")
   @answers.push(Answer { runner: hold.runner, build: hold.build, outcome, duration })
+  @losses = 0
 }
 
 // How long the test took, once it's finished. This is the longest of its answers, so a build that

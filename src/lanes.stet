@@ -1,0 +1,34 @@
+// A run's queue is an index of its trials, so it can't disagree with them. It's divided into lanes,
+// which are dealt in their order.
+import ./trials { Trial }
+
+// One loss is probably the machine's fault. After this many, the test may be what kills machines.
+const losses_to_isolate = 2
+
+pub data Lane {
+  // Zero unless the tests are isolated, and then dealt last and alone so that they hold up no
+  // other.
+  losses: Int = 0,
+
+  // Checks come before first tries, since they're what exposes a faulty runner.
+  answers_left: Int = 3,
+
+  // The runner whose results these tests would check, or else empty.
+  not_for: Text = "",
+}
+
+pub Lane is Ordered
+
+pub fn Lane.first_tries() -> Lane { Lane {} }
+
+pub fn Lane.of(trial: Trial) -> Lane {
+  Lane {
+    losses: if trial.losses >= losses_to_isolate { trial.losses } else { 0 },
+    answers_left: 3 - trial.answers.size,
+    not_for: trial.first_runner() else "",
+  }
+}
+
+pub fn Lane.is_isolated(self) -> Bool { @losses > 0 }
+
+pub fn Lane.is_for_previous_build(self) -> Bool { @answers_left == 1 }
