@@ -14,7 +14,8 @@ pub fn record(edit state: State, runner: Name, given: Result, now: Moment) {
   key = (run, given.test)
   if state.trials.get(key)?.hold?.place.batch != given.batch { fail Rejection.stale }
 
-  state.update_trial(key, trial => trial.answer(given.outcome, given.duration))
+  number = state.count_answer(runner)
+  state.update_trial(key, trial => trial.answer(number, given.outcome, given.duration))
   if state.trial(key).measured_duration() is some(duration) {
     state.durations.put(given.test, duration)
   }

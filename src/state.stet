@@ -23,7 +23,7 @@ pub RunIndexes is store.Indexes<Name, Run> {
 }
 
 pub data Batch { id: Int, run: Name, heard_at: Moment }
-pub data Runner { batch: Batch? = none }
+pub data Runner { batch: Batch? = none, answers_given: Size = 0 }
 
 pub data RunnerIndexes { heard_at: store.Index<Moment> }
 
@@ -98,10 +98,20 @@ pub fn State.count_labeled(self, run: Name, label: trials.Label) -> Int {
   @trials.count_by(it => it.label, (run, label.name))
 }
 
-pub fn State.batch_of(self, runner: Name) -> Batch? { @runners.get(runner)?.batch }
+// A runner has no row until it's first dealt a batch.
+fn State.runner(self, name: Name) -> Runner { @runners.get(name) else Runner {} }
+
+pub fn State.batch_of(self, runner: Name) -> Batch? { @runner(runner).batch }
 
 pub fn State.set_batch(edit self, runner: Name, batch: Batch?) {
-  @runners.put(runner, Runner { batch })
+  @runners.put(runner, Runner { ..@runner(runner), batch })
+}
+
+// Returns the number of the runner's next answer, and counts that answer.
+pub fn State.count_answer(edit self, name: Name) -> Size {
+  runner = @runner(name)
+  @runners.put(name, Runner { ..runner, answers_given: runner.answers_given + 1 })
+  runner.answers_given
 }
 
 pub fn State.trial(self, key: TrialKey) -> Trial { @trials.get(key) else panic("the trial exists") }

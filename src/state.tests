@@ -22,7 +22,7 @@ fn is_allowed(before: State, make_edit: fn(edit State)) -> Bool {
 fn answer_as_ann(edit state: State) {
   _ = state.trials.update(key, trial => {
     trial.hand_to("ann", trials.Place { batch: 1, position: 0 })
-    trial.answer(:pass, 10)
+    trial.answer(0, :pass, 10)
   })
 }
 

@@ -21,7 +21,8 @@ pub type Label =
   | unexpected_pass  // It was expected to fail, and passed on two runners.
   | unfinished       // It needs another answer.
 
-pub data Answer { runner: Name, build: Build, outcome: Outcome, duration: Millis }
+// `number` counts its runner's answers, so it shows how close together two of them were.
+pub data Answer { runner: Name, number: Size, build: Build, outcome: Outcome, duration: Millis }
 
 // The runner that has the test now, and the build that it was told to try.
 pub data Hold { runner: Name, build: Build, place: Place }
@@ -92,7 +93,7 @@ pub fn Trial.release(edit self) {
 pub fn Trial.count_loss(edit self) { @losses += 1 }
 
 // Records the outcome as the answer of the runner that holds the test.
-pub fn Trial.answer(edit self, outcome: Outcome, duration: Millis) {
+pub fn Trial.answer(edit self, number: Size, outcome: Outcome, duration: Millis) {
   require @hold is not none
   claim @hold is none and @answers.size == (old @answers).size + 1
   claim @answers[..@answers.size - 1] == old @answers
@@ -102,8 +103,45 @@ pub fn Trial.answer(edit self, outcome: Outcome, duration: Millis) {
     and some(last.build) == (old @hold)?.build
 
   hold = @hold.take() else panic("it's required")
-  @answers.push(Answer { runner: hold.runner, build: hold.build, outcome, duration })
+  @answers.push(Answer { runner: hold.runner, number, build: hold.build, outcome, duration })
   @losses = 0
+}
+
+pub fn Trial.has_answer_from(self, runner: Name) -> Bool {
+  @answers.any(answer => answer.runner == runner)
+}
+
+// Removes the runner's answer, along with any later ones, which were only asked for because of it.
+// A check that's under way is called off, since it may now be for the wrong build.
+pub fn Trial.withdraw(edit self, runner: Name) {
+  // **Withdrawal.** Nothing that the runner said is left, and the test is queued again.
+  claim every answer in @answers { answer.runner != runner }
+  claim if (old @answers).any(answer => answer.runner == runner) {
+    @hold is none and @label() is :unfinished
+  } else {
+    identical(self, old self)
+  }
+
+  // The answers that came before its own are kept.
+  claim @answers == (old @answers)[..@answers.size]
+  claim @answers.size == (old @answers).size or (old @answers)[@answers.size].runner == runner
+
+  step = @answers.find_where(answer => answer.runner == runner) else return
+  @hold = none
+  @answers.truncate(step)
+}
+
+// The first answer, if it's a strike against its runner, because no other answer was unexpected.
+pub fn Trial.strike(self) -> Answer? {
+  // **Blame.** A runner isn't blamed for finding a regression, or on its own word.
+  claim if result is some(blamed) {
+    @label() is :flaky
+      and blamed.outcome != @expected
+      and @answers.count(other => other.runner != blamed.runner and other.outcome == @expected) == 2
+  }
+
+  [first, second, previous] = @answers[..] else return none
+  if second.outcome == @expected and previous.outcome == @expected { first } else { none }
 }
 
 // How long the test took, once it's finished. This is the longest of its answers, so a build that

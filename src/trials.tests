@@ -6,7 +6,7 @@ fn answered(expected: Outcome, outcomes: [Outcome]) -> Trial {
   var trial = Trial(expected, 10)
   for step, outcome in outcomes {
     trial.hand_to(runners[step], place)
-    trial.answer(outcome, 10)
+    trial.answer(0, outcome, 10)
   }
 
   trial
@@ -50,4 +50,23 @@ test "a test that's held or finished goes to nobody" {
   for trial in [held, answered(:pass, [:pass]), answered(:pass, [:fail, :fail, :pass])] {
     expect not trial.may_go_to("di")
   }
+}
+
+fn blamed_after(expected: Outcome, outcomes: [Outcome]) -> Name? {
+  answered(expected, outcomes).strike()?.runner
+}
+
+test blamed_after {
+  :pass, [:fail, :pass, :pass] => "ann"
+  :fail, [:pass, :fail, :fail] => "ann"
+  :pass, [:fail, :pass]        => none
+  :pass, [:fail, :pass, :fail] => none
+  :pass, [:fail, :fail, :pass] => none
+}
+
+test "withdrawing an answer asks its question again" {
+  step = each(0..3)
+  var trial = answered(:pass, [:fail, :fail, :pass])
+  trial.withdraw(runners[step])
+  expect trial.answers.map(answer => answer.runner) == runners[..step] and trial.is_queued()
 }
