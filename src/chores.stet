@@ -2,25 +2,45 @@
 import tasks
 import server/rules
 import ./dealing
+import ./names { Name }
 import ./policy { Policy }
 import ./state { database, State }
+import ./suspects
 
 const check_interval = 1s
 
+type Chore = expire(runner: Name) | withdraw(run: Name)
+
 pub fn run(policy: Policy) {
-  // Runners can't be heard while the server is down, so each gets a whole lease after it starts.
-  if tasks.sleep(policy.lease) is not :woke { return }
+  started = Clock.monotonic()
   while tasks.sleep(check_interval) is :woke {
-    while dealing.overdue_runner(database.state(), policy, Clock.now()) is not none {
-      database.change(rules.no_caller(), (state, tx) => {
-        if dealing.overdue_runner(state, policy, tx.now) is some(runner) {
-          dealing.expire(edit state, runner)
-          tx.log_after_commit("the lease of {runner} ran out")
-        }
-      }) catch e {
-        Log.line("can't end a lease: {e}")
-        break
-      }
+    // Runners can't be heard while the server is down, so each gets a whole lease after it starts.
+    ends_leases = Clock.monotonic() - started > policy.lease
+    tasks.isolated(() => catch_up(policy, ends_leases)) catch e {
+      Log.line("a chore failed, and will be tried again: {e}")
     }
   }
+}
+
+// Each chore is a change of its own, so clients are served in between.
+fn catch_up(policy: Policy, ends_leases: Bool) {
+  while next_chore(database.state(), policy, ends_leases, Clock.now()) is not none {
+    database.change(rules.no_caller(), (state, tx) => {
+      match next_chore(state, policy, ends_leases, tx.now) else return {
+        :expire(runner) => {
+          dealing.take_back(edit state, runner)
+          tx.log_after_commit("the lease of {runner} ran out")
+        }
+        :withdraw(run) => suspects.withdraw_some(edit state, policy, run)
+      }
+    })
+  }
+}
+
+fn next_chore(state: State, policy: Policy, ends_leases: Bool, now: Moment) -> Chore? {
+  if ends_leases and dealing.overdue_runner(state, policy, now) is some(runner) {
+    return :expire(runner)
+  }
+
+  :withdraw(try suspects.run_with_answers_to_withdraw(state))
 }

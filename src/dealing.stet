@@ -26,9 +26,10 @@ pub fn fetch(edit state: State, policy: Policy, runner: Name, now: Moment) -> De
 }
 
 fn deal_next(edit state: State, policy: Policy, runner: Name) -> Deal? {
-  for name in state.runs.all_by(it => it.running).keys() {
-    lane = first_lane_for(state, name, runner) else continue
+  for name in state.runs.all_by(it => it.active).keys() {
     run = state.run(name)
+    if run.phase is not :running or run.set_aside.has(runner) { continue }
+    lane = first_lane_for(state, name, runner) else continue
     budget = policy.batch_ms(state.trials.sum_by(it => it.queued_ms, name))
     build = if lane.is_for_previous_build() { run.previous_build } else { run.build }
     state.batches_dealt += 1
@@ -92,7 +93,7 @@ pub fn overdue_runner(state: State, policy: Policy, now: Moment) -> Name? {
   if now - quietest.walk_key() > policy.lease { quietest.key() } else { none }
 }
 
-pub fn expire(edit state: State, runner: Name) {
+pub fn take_back(edit state: State, runner: Name) {
   abandon(edit state, state.batch_of(runner) else return)
   state.set_batch(runner, none)
 }

@@ -99,7 +99,7 @@ test "a test that keeps killing its runner is dealt last and alone" {
   var state = nightly(["killer", "x", "y"])
   for _ in 0..2 {
     expect must_fetch(edit state, "ann").tests == ["killer", "x", "y"]
-    expire(edit state, "ann")
+    take_back(edit state, "ann")
   }
 
   expect work(edit state, "ann", :pass).tests == ["x", "y"]
@@ -110,11 +110,11 @@ test "isolated tests take turns, so a killer doesn't hold up one that was unluck
   var state = nightly(["killer", "unlucky"])
   for _ in 0..4 {
     _ = must_fetch(edit state, "ann")
-    expire(edit state, "ann")
+    take_back(edit state, "ann")
   }
 
   expect must_fetch(edit state, "ann").tests == ["killer"]
-  expire(edit state, "ann")
+  take_back(edit state, "ann")
   expect work(edit state, "ann", :pass).tests == ["unlucky"]
 }
 
@@ -125,6 +125,6 @@ test "an isolated check still goes to another runner, and to the right build" {
   for _ in 0..3 {
     expect helpers.fetch(edit state, "ann") is none
     expect must_fetch(edit state, "bo").build == "b1"
-    expire(edit state, "bo")
+    take_back(edit state, "bo")
   }
 }

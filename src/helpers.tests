@@ -8,7 +8,7 @@ import ./state { State }
 import ./trials { Label, Outcome }
 
 // With a pool of one, batches don't shrink at the end of a run.
-pub const roomy = Policy { pool_size: 1, batch_time: 1h, lease: 5m }
+pub const roomy = Policy { pool_size: 1, batch_time: 1h, lease: 5m, strikes: 1_000, window: 1_000 }
 
 pub fn test_name(text: Str) -> TestName { TestName.of(text) else panic("it's a test's name") }
 
@@ -34,9 +34,17 @@ pub fn must_fetch(edit state: State, runner: Name, policy: Policy = roomy) -> De
   fetch(edit state, runner, policy) else panic("there's work for {runner}")
 }
 
-pub fn answer(edit state: State, runner: Name, deal: Deal, test: TestName, outcome: Outcome) {
-  results.record(
+pub fn answer(
+  edit state: State,
+  runner: Name,
+  deal: Deal,
+  test: TestName,
+  outcome: Outcome,
+  policy: Policy = roomy,
+) {
+  _ = results.record(
     edit state,
+    policy,
     runner,
     Result { batch: deal.batch, test, outcome, duration: 10 },
     Moment.epoch(),
@@ -44,9 +52,9 @@ pub fn answer(edit state: State, runner: Name, deal: Deal, test: TestName, outco
 }
 
 // Has the runner fetch a batch, and give all of its tests this outcome.
-pub fn work(edit state: State, runner: Name, outcome: Outcome) -> Deal {
-  deal = must_fetch(edit state, runner)
-  for test in deal.tests { answer(edit state, runner, deal, test, outcome) }
+pub fn work(edit state: State, runner: Name, outcome: Outcome, policy: Policy = roomy) -> Deal {
+  deal = must_fetch(edit state, runner, policy)
+  for test in deal.tests { answer(edit state, runner, deal, test, outcome, policy) }
   deal
 }
 

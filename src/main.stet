@@ -1,4 +1,5 @@
-// testqueue --listen HOST:PORT [--data DIR] [--batch-time 1m] [--lease 5m]
+// testqueue --listen HOST:PORT [--data DIR] [--batch-time 1m] [--lease 5m] [--strikes 10] [--window
+// 30]
 //
 // A work queue for browser conformance tests. README.md describes the protocol, and the tokens that
 // go in TEAM_TOKENS and RUNNER_TOKENS.
@@ -11,7 +12,7 @@ import server/listener
 import server/saved_state
 import ./access { Roster }
 import ./chores
-import ./policy { Policy, PoolSize }
+import ./policy { Policy, Count }
 import ./state { database }
 import ./talk
 
@@ -20,13 +21,25 @@ data Options is cli.Cli {
   data: cli.File?,            // the folder that holds the queue (data by default)
   batch_time: Duration = 1m,  // how long a batch should take
   lease: Duration = 5m,       // how long a runner may be silent and keep its batch
+  strikes: Count = 10,        // how many strikes within a window set a runner aside
+  window: Count = 30,         // how many of a runner's answers in a row make a window
 }
 
 fn policy_for(options: Options, roster: Roster) -> Policy {
-  pool_size = PoolSize.of(roster.runner_count())
-    else fail config.exit_error(2, "RUNNER_TOKENS names no runner")
+  pool_size = Count.of(roster.runner_count())
+    else fail config.exit_error(2, "RUNNER_TOKENS must name 1 to 1,000,000 runners")
   if options.lease < 1s { fail config.exit_error(2, "--lease must be at least 1s") }
-  Policy { pool_size, batch_time: options.batch_time, lease: options.lease }
+  if options.window < options.strikes {
+    fail config.exit_error(2, "--window must be at least --strikes")
+  }
+
+  Policy {
+    pool_size,
+    batch_time: options.batch_time,
+    lease: options.lease,
+    strikes: options.strikes,
+    window: options.window,
+  }
 }
 
 fn run_listener(address: net.Address, roster: Roster, policy: Policy) {

@@ -104,7 +104,7 @@ test "a run that's stopped reports each of its tests as unfinished" {
     expect send("team", "REPORT nightly") == "ERR unfinished"
     expect send("team", "STOP nightly") == "OK"
     expect send("team", "STATUS nightly")
-      == "OK finished tests=2 expected=0 regression=0 flaky=0 already_failing=0 unexpected_pass=0 unfinished=2"
+      == "OK finished tests=2 expected=0 regression=0 flaky=0 already_failing=0 unexpected_pass=0 unfinished=2 set_aside=-"
     expect send("team", "REPORT nightly")
       == "OK 2\nunfinished crash - dom/a.html\nunfinished pass - dom/b.html?name=é b"
   })
@@ -233,6 +233,32 @@ test "a runner keeps its batch through a long outage of the server" {
     wait(lease - 2s)
     reconnect()
     expect send("ann", "RESULT 1 pass 20 a") == "OK"
+  })
+}
+
+// ## Suspects
+
+// Has the runner fetch a batch and give all of its tests this outcome. Returns the batch's size.
+fn work(runner: Str, outcome: Str) -> Size {
+  lines = send(runner, "FETCH").lines().map(line => Text(line))
+  batch = lines[0].words().get(2) else return 0
+  for test in lines[1..] {
+    expect send(runner, "RESULT {batch} {outcome} 20 {test}") == "OK"
+  }
+
+  lines.size - 1
+}
+
+test "a runner that fails everything is set aside, and the others finish the run" {
+  with_server(() => {
+    tests = List.filled_by(12, i => "pass t{i}")
+    start_nightly(tests.map(test => test[..]))
+    while work("cy", "crash") > 0 {}
+    while work("ann", "pass") + work("bo", "pass") > 0 {}
+
+    expect send("team", "STATUS nightly")
+      == "OK finished tests=12 expected=12 regression=0 flaky=0 already_failing=0 unexpected_pass=0 unfinished=0 set_aside=cy"
+    expect not send("team", "REPORT nightly").contains("cy:")
   })
 }
 

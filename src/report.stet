@@ -7,7 +7,7 @@ import ./trials { Label, Trial }
 pub fn status(state: State, name: Name) -> Text {
   run = state.run(name)
   counts = Label.all.map(label => "{label.name}={state.count_labeled(name, label)}").join(" ")
-  "{run.phase.name} tests={state.trials.count_under(name)} {counts}"
+  "{run.phase.name} tests={state.trials.count_under(name)} {counts} set_aside={listed(run.set_aside.map(runner => Text(runner)))}"
 }
 
 // Reads a final report a page at a time, so that a slow client doesn't hold on to an old State.
@@ -30,6 +30,10 @@ pub fn Reader.next_page(edit self, state: State, page_size: Int) -> Text? {
 
 fn line(test: TestName, trial: Trial) -> Text {
   answers = trial.answers.map(answer => "{answer.runner}:{answer.outcome.name}")
-  evidence = if answers.is_empty() { "-" } else { answers.join(",") }
-  "{trial.label().name} {trial.expected.name} {evidence} {test}\n"
+  "{trial.label().name} {trial.expected.name} {listed(answers)} {test}\n"
+}
+
+// Makes one word of a list, even if it's empty.
+fn listed(items: [Text]) -> Text {
+  if items.is_empty() { "-" } else { items.join(",") }
 }

@@ -30,7 +30,13 @@ test "a later run expects a test to take as long as its longest answer" {
   turns: [(Name, Outcome, Millis)] = [("ann", :crash, 1), ("bo", :crash, 2), ("cy", :pass, 900)]
   for (runner, outcome, duration) in turns {
     batch = must_fetch(edit state, runner).batch
-    record(edit state, runner, Result { batch, test: "a", outcome, duration }, Moment.epoch())
+    _ = record(
+      edit state,
+      helpers.roomy,
+      runner,
+      Result { batch, test: "a", outcome, duration },
+      Moment.epoch(),
+    )
   }
 
   helpers.start_run(edit state, "later", ["a"])

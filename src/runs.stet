@@ -40,18 +40,22 @@ pub fn start(edit state: State, run: Name) {
 
 // Ends a run without waiting for its remaining tests.
 pub fn stop(edit state: State, run: Name) {
-  match state.run(run).phase {
-    :loading | :running => set_phase(edit state, run, :finished)
-    :finished => {}
-  }
+  if state.run(run).phase is :loading | :running { set_phase(edit state, run, :stopping) }
+  finish_if_done(edit state, run)
 }
 
 pub fn finish_if_done(edit state: State, run: Name) {
-  if state.phase_of(run) == :running and state.count_labeled(run, :unfinished) == 0 {
+  needs_no_answers = match state.run(run).phase {
+    :running => state.count_labeled(run, :unfinished) == 0
+    :stopping => true
+    :loading | :finished => return
+  }
+
+  if needs_no_answers and state.runner_to_withdraw(run) is none {
     set_phase(edit state, run, :finished)
   }
 }
 
 fn set_phase(edit state: State, run: Name, phase: Phase) {
-  if not state.runs.update(run, row => { row.phase = phase }) { panic("the run exists") }
+  state.update_run(run, row => { row.phase = phase })
 }

@@ -9,16 +9,23 @@ import ./trials { Millis, Trial }
 pub type Phase =
   | loading   // The team is adding tests.
   | running   // Tests are being dealt.
+  | stopping  // It was stopped, and some answers have still to be withdrawn.
   | finished  // The report is final.
 
 // A run is one pass of a suite over one build of the browser. Runs are numbered as they're created.
-pub data Run { number: Int, build: Name, previous_build: Name, phase: Phase = :loading }
+pub data Run {
+  number: Int,
+  build: Name,
+  previous_build: Name,
+  phase: Phase = :loading,
+  set_aside: List<Name> = [],
+}
 
-pub data RunIndexes { running: store.Index<Int> }
+pub data RunIndexes { active: store.Index<Int> }
 
 pub RunIndexes is store.Indexes<Name, Run> {
   fn add_keys(edit self, _name: Name, run: Run) {
-    if run.phase is :running { @running.add(run.number) }
+    if run.phase is :running | :stopping { @active.add(run.number) }
   }
 }
 
@@ -37,10 +44,12 @@ pub RunnerIndexes is store.Indexes<Name, Runner> {
 pub type TrialKey = (Name, TestName)
 
 pub data TrialIndexes {
-  label: store.Index<(Name, Text)>,       // by run and label
-  queue: store.Index<(Name, Lane, Int)>,  // by run and lane, with the longest first
-  queued_ms: store.Index<Name>,           // for the total of each run's queued estimates
-  held: store.Index<(Int, Int)>,          // by batch and position
+  label: store.Index<(Name, Text)>,         // by run and label
+  queue: store.Index<(Name, Lane, Int)>,    // by run and lane, with the longest first
+  queued_ms: store.Index<Name>,             // for the total of each run's queued estimates
+  held: store.Index<(Int, Int)>,            // by batch and position
+  answered_by: store.Index<(Name, Name)>,   // by run and runner
+  strikes: store.Index<(Name, Name, Int)>,  // by run, runner and the answer's number
 }
 
 pub TrialIndexes is store.Indexes<TrialKey, Trial> {
@@ -52,6 +61,9 @@ pub TrialIndexes is store.Indexes<TrialKey, Trial> {
       @queue.add((run, Lane.of(trial), -trial.estimate))
       @queued_ms.add_amount(run, trial.estimate)
     }
+
+    for answer in trial.answers { @answered_by.add((run, answer.runner)) }
+    if trial.strike() is some(answer) { @strikes.add((run, answer.runner, answer.number)) }
   }
 }
 
@@ -85,6 +97,12 @@ pub State is saved_state.Stored {
         (key, _, _) => before.phase_of(key.0) != :finished,
       )
     tx.guard_rule("a final report never changes", report_is_final)
+
+    report_is_clean = after.runs.all_changes(before.runs, (name, _, now) => {
+      now?.phase != :finished or after.runner_to_withdraw(name) is none
+    })
+
+    tx.guard_rule("a final report has no answer from a set-aside runner", report_is_clean)
   }
 }
 
@@ -93,6 +111,19 @@ pub fn State.new() -> State { State {} }
 pub fn State.run(self, name: Name) -> Run { @runs.get(name) else fail Rejection.missing }
 
 pub fn State.phase_of(self, run: Name) -> Phase? { @runs.get(run)?.phase }
+
+pub fn State.update_run(edit self, name: Name, make_edit: fn(edit Run)) {
+  if not @runs.update(name, run => make_edit(edit run)) { panic("the run exists") }
+}
+
+// Finds a runner that's set aside in this run, and still has answers in it.
+pub fn State.runner_to_withdraw(self, name: Name) -> Name? {
+  for runner in (try @runs.get(name)).set_aside {
+    if @trials.count_by(it => it.answered_by, (name, runner)) > 0 { return runner }
+  }
+
+  none
+}
 
 pub fn State.count_labeled(self, run: Name, label: trials.Label) -> Int {
   @trials.count_by(it => it.label, (run, label.name))

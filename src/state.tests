@@ -44,3 +44,14 @@ test "a finished run can't be answered or restarted" {
     _ = state.runs.update("nightly", run => { run.phase = :running })
   })
 }
+
+test "a run can't finish with an answer from a set-aside runner" {
+  suspect: Name = each("ann", "bo")
+  expect is_allowed(in_phase(:running), state => {
+    answer_as_ann(edit state)
+    state.update_run("nightly", run => {
+      run.set_aside.push(suspect)
+      run.phase = :finished
+    })
+  }) == (suspect == "bo")
+}

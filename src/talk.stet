@@ -116,7 +116,8 @@ fn serve_runner(runner: Name, request: protocol.RunnerRequest, policy: Policy) -
       "OK {deal.tests.size} {deal.batch} {deal.run} {deal.build}\n{deal.tests.join("\n")}\n"
     }
     :record(given) => {
-      change((state, now) => results.record(edit state, runner, given, now))
+      suspect = change((state, now) => results.record(edit state, policy, runner, given, now))
+      if suspect is some(name) { Log.line("{name} is set aside") }
       "OK\n"
     }
     :renew(batch) => {

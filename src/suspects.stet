@@ -1,0 +1,54 @@
+// Sets aside the runners that are contradicted too often, and withdraws what they said.
+//
+// A runner may have answered more tests than one change can edit. So it's set aside at once, and
+// its answers are withdrawn in steps. A run can't finish until the last of those.
+import ./dealing
+import ./names { Name }
+import ./policy { Policy }
+import ./runs
+import ./state { State }
+import ./trials { Answer }
+
+// Whether a new strike, along with those near it, is enough to set its runner aside.
+pub fn is_last_straw(state: State, policy: Policy, run: Name, strike: Answer) -> Bool {
+  set_aside = state.run(run).set_aside
+  nearby = state.trials
+    .all_by(it => it.strikes)
+    .after((run, strike.runner, strike.number - policy.window))
+    .before((run, strike.runner, strike.number + policy.window))
+
+  var numbers = List<Size>()
+  for row in nearby {
+    // An answer that's waiting to be withdrawn is no evidence against anyone.
+    if row.value().answers.any(answer => set_aside.has(answer.runner)) { continue }
+    numbers.push(row.walk_key().2)
+  }
+
+  policy.is_suspect(numbers)
+}
+
+pub fn set_aside(edit state: State, policy: Policy, run: Name, runner: Name) {
+  state.update_run(run, row => row.set_aside.push(runner))
+  if state.batch_of(runner)?.run == run { dealing.take_back(edit state, runner) }
+  withdraw_some(edit state, policy, run)
+}
+
+// Takes one step in withdrawing the answers of the run's set-aside runners.
+pub fn withdraw_some(edit state: State, policy: Policy, run: Name) {
+  runner = state.runner_to_withdraw(run) else return
+  answered = state.trials.all_with_key(it => it.answered_by, (run, runner))
+  for key, trial in answered.limit(policy.rows_per_change).to_map() {
+    if trial.measured_duration() is not none { state.durations.put(key.1, trial.estimate) }
+    state.update_trial(key, answered_trial => answered_trial.withdraw(runner))
+  }
+
+  runs.finish_if_done(edit state, run)
+}
+
+pub fn run_with_answers_to_withdraw(state: State) -> Name? {
+  for run in state.runs.all_by(it => it.active).keys() {
+    if state.runner_to_withdraw(run) is not none { return run }
+  }
+
+  none
+}

@@ -1,0 +1,117 @@
+import ./names { TestName }
+import ./policy { Count }
+import ./helpers { answer, fetch, label_of, must_fetch, nightly, roomy, start_run, work }
+
+const slow_withdrawal = Policy { ..roomy, rows_per_change: 1 }
+
+// Ann passes "fine" and fails "x" and "y", and Bo contradicts both failures. Ann's second strike
+// sets her aside.
+fn after_two_strikes(policy: Policy) -> State {
+  var state = nightly(["fine", "x", "y"])
+  deal = must_fetch(edit state, "ann")
+  for test in deal.tests {
+    answer(edit state, "ann", deal, test, if test == "fine" { :pass } else { :fail })
+  }
+
+  for _ in 0..2 {
+    _ = work(edit state, "bo", :pass, Policy { ..policy, strikes: 2 })
+  }
+
+  state
+}
+
+test "all of a set-aside runner's results are withdrawn, and their tests are queued again" {
+  var state = after_two_strikes(roomy)
+  expect state.run("nightly").set_aside == ["ann"] and state.phase_of("nightly") == :running
+  expect fetch(edit state, "ann") is none
+  expect work(edit state, "bo", :pass).tests == ["fine", "x", "y"]
+  expect state.count_labeled("nightly", :expected) == 3 and state.phase_of("nightly") == :finished
+}
+
+test "a run doesn't finish while answers are waiting to be withdrawn" {
+  var state = after_two_strikes(slow_withdrawal)
+  expect work(edit state, "bo", :pass).tests == ["fine"]
+  expect state.count_labeled("nightly", :unfinished) == 0 and state.phase_of("nightly") == :running
+  expect run_with_answers_to_withdraw(state) == "nightly"
+}
+
+test "a run that's stopped finishes its withdrawals first" {
+  var state = after_two_strikes(slow_withdrawal)
+  runs.stop(edit state, "nightly")
+  for _ in 0..2 {
+    expect state.phase_of("nightly") == :stopping and fetch(edit state, "bo") is none
+    withdraw_some(edit state, slow_withdrawal, "nightly")
+  }
+
+  expect state.phase_of("nightly") == :finished and state.count_labeled("nightly", :unfinished) == 3
+}
+
+test "a set-aside runner may work on a later run, which doesn't use the times that it gave" {
+  var state = after_two_strikes(roomy)
+  start_run(edit state, "later", ["fine"])
+  deal = must_fetch(edit state, "ann")
+  expect deal.run == "later" and deal.estimate == 5_000
+}
+
+test "a set-aside runner loses its batch" {
+  var state = nightly(["x", "y"])
+  deal = must_fetch(edit state, "ann")
+  set_aside(edit state, roomy, "nightly", "ann")
+  expect answer(edit state, "ann", deal, "x", :pass) fails :expired
+  expect must_fetch(edit state, "bo").tests == ["x", "y"]
+}
+
+test "a regression is taken back if the runner that confirmed it is set aside" {
+  var state = nightly(["a", "b"])
+  deal = must_fetch(edit state, "ann")
+  answer(edit state, "ann", deal, "a", :fail)
+  _ = work(edit state, "bo", :fail)
+  _ = work(edit state, "cy", :pass)
+  expect label_of(state, "a") == :regression
+
+  set_aside(edit state, roomy, "nightly", "bo")
+  expect label_of(state, "a") == :unfinished
+  expect work(edit state, "cy", :pass).build == "b2"
+}
+
+test "a check of a withdrawn result is called off" {
+  var state = nightly(["a"])
+  _ = work(edit state, "ann", :fail)
+  _ = work(edit state, "bo", :fail)
+  deal = must_fetch(edit state, "cy")
+  set_aside(edit state, roomy, "nightly", "ann")
+  expect answer(edit state, "cy", deal, "a", :pass) fails :stale
+}
+
+test "a set-aside runner's answers get nobody else set aside, even before they're withdrawn" {
+  var state = nightly(["x", "y"])
+  _ = work(edit state, "ann", :fail)
+  _ = work(edit state, "bo", :pass)
+  set_aside(edit state, slow_withdrawal, "nightly", "bo")
+  expect work(edit state, "cy", :pass, Policy { ..slow_withdrawal, strikes: 1 }).tests == ["y"]
+  expect state.run("nightly").set_aside == ["bo"]
+}
+
+test "only strikes that fall within one window count, in whatever order they're found" {
+  var state = nightly(["a", "b", "c", "d"])
+  window: Count = each(3, 4)
+  policy = Policy { ..roomy, strikes: 2, window }
+  deal = must_fetch(edit state, "ann")
+  order: [TestName] = if each(true, false) { ["a", "b", "c", "d"] } else { ["d", "c", "b", "a"] }
+  for test in order {
+    answer(edit state, "ann", deal, test, if test is "a" | "d" { :fail } else { :pass })
+  }
+
+  for _ in 0..2 { _ = work(edit state, "bo", :pass, policy) }
+  expect state.run("nightly").set_aside.has("ann") == (window == 4)
+}
+
+test "a build that breaks every test gets nobody set aside" {
+  var state = nightly(["x", "y"])
+  policy = Policy { ..roomy, strikes: 1 }
+  _ = work(edit state, "ann", :crash, policy)
+  _ = work(edit state, "bo", :crash, policy)
+  _ = work(edit state, "cy", :pass, policy)
+  expect state.count_labeled("nightly", :regression) == 2
+  expect state.run("nightly").set_aside.is_empty()
+}
