@@ -4,12 +4,13 @@ import server/rules
 import ./dealing
 import ./names { Name }
 import ./policy { Policy }
+import ./runs
 import ./state { database, State }
 import ./suspects
 
 const check_interval = 1s
 
-type Chore = expire(runner: Name) | withdraw(run: Name)
+type Chore = expire(runner: Name) | withdraw(run: Name) | drop(run: Name)
 
 pub fn run(policy: Policy) {
   started = Clock.monotonic()
@@ -32,6 +33,10 @@ fn catch_up(policy: Policy, ends_leases: Bool) {
           tx.log_after_commit("the lease of {runner} ran out")
         }
         :withdraw(run) => suspects.withdraw_some(edit state, policy, run)
+        :drop(run) => {
+          tx.allow_when_full()
+          runs.drop_some(edit state, policy, run)
+        }
       }
     })
   }
@@ -42,5 +47,10 @@ fn next_chore(state: State, policy: Policy, ends_leases: Bool, now: Moment) -> C
     return :expire(runner)
   }
 
-  :withdraw(try suspects.run_with_answers_to_withdraw(state))
+  for run in state.runs.all_by(it => it.active).keys() {
+    if state.phase_of(run) == :dropping { return :drop(run) }
+    if state.runner_to_withdraw(run) is not none { return :withdraw(run) }
+  }
+
+  none
 }

@@ -132,6 +132,33 @@ test "a malformed ADD closes the connection" {
   })
 }
 
+test "a finished run can be dropped, and its name used again" {
+  with_server(() => {
+    start_nightly(["pass a"])
+    expect send("team", "DROP nightly") == "ERR unfinished"
+    for request in ["STOP nightly", "DROP nightly"] { expect send("team", request) == "OK" }
+    expect send("team", "REPORT nightly") == "ERR missing"
+    start_nightly(["fail a"])
+  })
+}
+
+test "dropping a large run goes on after a crash" {
+  with_server(() => {
+    expect send("team", "CREATE big b2 b1") == "OK"
+    for part in 1..=3 {
+      tests = List.filled_by(700, i => "pass {part}/{i}").join("\n")
+      expect send("team", "ADD big 700\n{tests}") == "OK {700 * part}"
+    }
+
+    expect send("team", "STOP big\nDROP big\nREPORT big") == "OK\nOK\nERR missing"
+    power_loss()
+    start([])
+    wait(2s)
+    reconnect()
+    expect send("team", "CREATE big b3 b2\nADD big 0") == "OK\nOK 0"
+  })
+}
+
 test "a run with no tests finishes at once" {
   with_server(() => {
     for request in ["CREATE empty b2 b1", "START empty"] { expect send("team", request) == "OK" }
@@ -141,7 +168,7 @@ test "a run with no tests finishes at once" {
 
 test "a run that doesn't exist is missing" {
   with_server(() => {
-    for request in ["ADD x 1\npass a", "START x", "STOP x", "STATUS x", "REPORT x"] {
+    for request in ["ADD x 1\npass a", "START x", "STOP x", "DROP x", "STATUS x", "REPORT x"] {
       expect send("team", request) == "ERR missing"
     }
   })

@@ -13,6 +13,7 @@ pub type TeamRequest =
   | add(run: Name, count: AddCount)
   | start(run: Name)
   | stop(run: Name)
+  | drop(run: Name)
   | status(run: Name)
   | report(run: Name)
 
@@ -31,6 +32,7 @@ pub fn parse_team_request(line: [u8]) -> TeamRequest {
       :add(parse_name(run), AddCount.of(parse_number(count)) else fail Rejection.malformed)
     ["START", run] => :start(parse_name(run))
     ["STOP", run] => :stop(parse_name(run))
+    ["DROP", run] => :drop(parse_name(run))
     ["STATUS", run] => :status(parse_name(run))
     ["REPORT", run] => :report(parse_name(run))
     else => fail Rejection.malformed

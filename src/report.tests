@@ -1,3 +1,4 @@
+import ./helpers
 import ./runs { Submission }
 
 type Suite = List<u8> where it.size <= 40
@@ -23,4 +24,16 @@ test "a report has each submitted test once, and no other run's" (
 
   lines = Set.of(suite.map(n => "unfinished pass - n/{n}\n")).keys().sorted()
   expect text == lines.join("") and reader.size == lines.size
+}
+
+test "a report isn't continued from a later run of the same name" {
+  var state = helpers.nightly(["a", "b"])
+  runs.stop(edit state, "nightly")
+  var reader = Reader(state, "nightly")
+  expect reader.next_page(state, 1) == "unfinished pass - a\n"
+
+  runs.drop(edit state, helpers.roomy, "nightly")
+  helpers.start_run(edit state, "nightly", ["c"])
+  runs.stop(edit state, "nightly")
+  expect reader.next_page(state, 1) fails Dropped {}
 }

@@ -1,5 +1,6 @@
 // The life of a run. Each function edits a draft of the State, which is discarded if it fails.
 import ./names { Name, TestName }
+import ./policy { Policy }
 import ./rejection { Rejection }
 import ./state { Phase, Run, State }
 import ./trials { Millis, Outcome, Trial }
@@ -48,12 +49,26 @@ pub fn finish_if_done(edit state: State, run: Name) {
   needs_no_answers = match state.run(run).phase {
     :running => state.count_labeled(run, :unfinished) == 0
     :stopping => true
-    :loading | :finished => return
+    :loading | :finished | :dropping => return
   }
 
   if needs_no_answers and state.runner_to_withdraw(run) is none {
     set_phase(edit state, run, :finished)
   }
+}
+
+// Deletes a finished run, or makes a start on a large one, which `drop_some` continues. How long
+// its tests took is remembered.
+pub fn drop(edit state: State, policy: Policy, run: Name) {
+  if state.run(run).phase is not :finished | :dropping { fail Rejection.unfinished }
+  set_phase(edit state, run, :dropping)
+  drop_some(edit state, policy, run)
+}
+
+pub fn drop_some(edit state: State, policy: Policy, run: Name) {
+  keys = state.trials.all().under(run).limit(policy.rows_per_change).keys()
+  for key in keys { state.trials.remove(key) }
+  if state.trials.count_under(run) == 0 { state.runs.remove(run) }
 }
 
 fn set_phase(edit state: State, run: Name, phase: Phase) {

@@ -11,6 +11,7 @@ pub type Phase =
   | running   // Tests are being dealt.
   | stopping  // It was stopped, and some answers have still to be withdrawn.
   | finished  // The report is final.
+  | dropping  // Its tests are being deleted, and then the run will be.
 
 // A run is one pass of a suite over one build of the browser. Runs are numbered as they're created.
 pub data Run {
@@ -25,7 +26,7 @@ pub data RunIndexes { active: store.Index<Int> }
 
 pub RunIndexes is store.Indexes<Name, Run> {
   fn add_keys(edit self, _name: Name, run: Run) {
-    if run.phase is :running | :stopping { @active.add(run.number) }
+    if run.phase is :running | :stopping | :dropping { @active.add(run.number) }
   }
 }
 
@@ -85,17 +86,24 @@ pub const database = saved_state.Database<State>.new()
 pub State is saved_state.Stored {
   // This runs after every change, and nothing is saved if a rule is broken.
   fn rules(before: State, after: State, edit tx: saved_state.Tx) {
-    suite_is_fixed = after.trials.all_changes(before.trials, (key, was, now) => {
-      if was is none { before.phase_of(key.0) == :loading } else { now?.expected == was?.expected }
+    suite_is_fixed = after.trials.all_changes(before.trials, (key, was, now) => match (was, now) {
+      (none, _) => before.phase_of(key.0) == :loading
+      (_, none) => after.is_dropped(key.0)
+      (some(old_trial), some(new_trial)) => old_trial.expected == new_trial.expected
     })
 
     tx.guard_rule("tests are added only before the start, and are never lost", suite_is_fixed)
 
-    report_is_final = after.runs.all_old_rows(before.runs, run => run.phase is not :finished)
-      and after.trials.all_changes(
-        before.trials,
-        (key, _, _) => before.phase_of(key.0) != :finished,
-      )
+    nothing_is_left = after.runs.all_changes(before.runs, (name, _, now) => {
+      now is not none or after.trials.count_under(name) == 0
+    })
+
+    tx.guard_rule("a run that's gone leaves no tests for the next of its name", nothing_is_left)
+
+    report_is_final = after.runs.all_changes(
+      before.runs,
+      (name, _, _) => may_edit(before, after, name),
+    ) and after.trials.all_changes(before.trials, (key, _, _) => may_edit(before, after, key.0))
     tx.guard_rule("a final report never changes", report_is_final)
 
     report_is_clean = after.runs.all_changes(before.runs, (name, _, now) => {
@@ -105,6 +113,12 @@ pub State is saved_state.Stored {
     tx.guard_rule("a final report has no answer from a set-aside runner", report_is_clean)
   }
 }
+
+fn may_edit(before: State, after: State, run: Name) -> Bool {
+  before.phase_of(run) != :finished or after.is_dropped(run)
+}
+
+fn State.is_dropped(self, run: Name) -> Bool { @phase_of(run) is none | some(:dropping) }
 
 pub fn State.new() -> State { State {} }
 

@@ -55,3 +55,7 @@ test "a run can't finish with an answer from a set-aside runner" {
     })
   }) == (suspect == "bo")
 }
+
+test "a run can't be removed before its tests" {
+  expect not is_allowed(in_phase(:dropping), state => state.runs.remove("nightly"))
+}

@@ -44,11 +44,3 @@ pub fn withdraw_some(edit state: State, policy: Policy, run: Name) {
 
   runs.finish_if_done(edit state, run)
 }
-
-pub fn run_with_answers_to_withdraw(state: State) -> Name? {
-  for run in state.runs.all_by(it => it.active).keys() {
-    if state.runner_to_withdraw(run) is not none { return run }
-  }
-
-  none
-}

@@ -32,7 +32,7 @@ test "a run doesn't finish while answers are waiting to be withdrawn" {
   var state = after_two_strikes(slow_withdrawal)
   expect work(edit state, "bo", :pass).tests == ["fine"]
   expect state.count_labeled("nightly", :unfinished) == 0 and state.phase_of("nightly") == :running
-  expect run_with_answers_to_withdraw(state) == "nightly"
+  expect state.runner_to_withdraw("nightly") == "ann"
 }
 
 test "a run that's stopped finishes its withdrawals first" {

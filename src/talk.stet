@@ -64,13 +64,13 @@ fn sign_in(edit connection: listener.Connection, roster: Roster) -> Client {
 fn serve_request(edit connection: listener.Connection, client: Client, policy: Policy) {
   line = connection.read_line(max_line_size)
   match client {
-    :team => serve_team(edit connection, protocol.parse_team_request(line))
+    :team => serve_team(edit connection, protocol.parse_team_request(line), policy)
     :runner(name) =>
       connection.send(serve_runner(name, protocol.parse_runner_request(line), policy))
   }
 }
 
-fn serve_team(edit connection: listener.Connection, request: protocol.TeamRequest) {
+fn serve_team(edit connection: listener.Connection, request: protocol.TeamRequest, policy: Policy) {
   match request {
     :create(run, build, previous_build) => {
       change((state, _) => runs.create(edit state, run, build, previous_build))
@@ -93,8 +93,18 @@ fn serve_team(edit connection: listener.Connection, request: protocol.TeamReques
       change((state, _) => runs.stop(edit state, run))
       connection.send("OK\n")
     }
+    :drop(run) => {
+      database.change(rules.no_caller(), (state, tx) => {
+        tx.allow_when_full()  // This is how the team makes room.
+        runs.drop(edit state, policy, run)
+      })
+
+      connection.send("OK\n")
+    }
     :status(run) => connection.send("OK {report.status(database.state(), run)}\n")
-    :report(run) => send_report(edit connection, run)
+    :report(run) => send_report(edit connection, run) catch report.Dropped(_) {
+      fail listener.EndReason.aborted
+    }
   }
 }
 
