@@ -5,12 +5,12 @@ import server/scenarios { checkpoint, close, power_loss, set_disk_fault, start, 
 with scenarios
 
 const runners: List<Text> = ["ann", "bo", "cy"]
-const lease = 30s
+const short_lease = 30s
 
 fn token_of(client: Str) -> Text { "secret-token-of-{client}" }
 
 // Starts the server. The team and each runner get a connection by their name, which is signed in.
-fn with_server(scene: fn()) {
+fn with_server(lease: Duration = short_lease, scene: fn()) {
   runner_tokens = runners.map(name => "{name}:{token_of(name)}").join(",")
   team_setting = "TEAM_TOKENS=lead:{token_of("team")}"
   runner_setting = "RUNNER_TOKENS={runner_tokens}"
@@ -231,7 +231,7 @@ test "a silent runner's unanswered tests go to another, and its late result does
     start_nightly(["pass a", "pass b", "pass c", "pass d", "pass e", "pass f"])
     expect send("ann", "FETCH") == "OK 2 1 nightly b2\na\nb"
     expect send("ann", "RESULT 1 pass 20 a") == "OK"
-    wait(lease + 2s)
+    wait(short_lease + 2s)
     expect send("ann", "RESULT 1 fail 20 b") == "ERR expired"
     expect send("bo", "FETCH") == "OK 1 2 nightly b2\nb"
   })
@@ -242,7 +242,7 @@ test "a result or a RENEW keeps a batch for another lease" {
     start_nightly(["pass a", "pass b", "pass c", "pass d", "pass e", "pass f"])
     expect send("ann", "FETCH") == "OK 2 1 nightly b2\na\nb"
     for request in ["RENEW 1", "RESULT 1 pass 20 a", "RENEW 1", "RESULT 1 pass 20 b"] {
-      wait(lease - 2s)
+      wait(short_lease - 2s)
       expect send("ann", request) == "OK"
     }
 
@@ -257,7 +257,7 @@ test "a runner keeps its batch through a long outage of the server" {
     power_loss()
     wait(1h)
     start([])
-    wait(lease - 2s)
+    wait(short_lease - 2s)
     reconnect()
     expect send("ann", "RESULT 1 pass 20 a") == "OK"
   })
@@ -308,5 +308,21 @@ test "a write that can't be saved isn't confirmed" {
     set_disk_fault(:ok)
     reconnect()
     expect send("team", "CREATE nightly b2 b1") == "OK"
+  })
+}
+
+// This runs many times, each with a different fault inside `simulate`: a crash, a power loss, a
+// full disk or a failed sync, at each write and sync in turn.
+test "whatever fails, a confirmed result is kept, and a repeated one counts once" {
+  // `simulate` gives the server a minute to recover from a fault, which the lease has to outlast.
+  with_server(lease: 5m, () => {
+    start_nightly(["pass a"])
+    expect send("ann", "FETCH") == "OK 1 1 nightly b2\na"
+    reply = simulate(() => send("ann", "RESULT 1 fail 20 a"))
+
+    reconnect()
+    repeat_reply = send("ann", "RESULT 1 fail 20 a")
+    expect repeat_reply == "ERR stale" or (repeat_reply == "OK" and reply != "OK")
+    expect send("team", "STOP nightly\nREPORT nightly") == "OK\nOK 1\nunfinished pass ann:fail a"
   })
 }

@@ -107,10 +107,6 @@ pub fn Trial.answer(edit self, number: Size, outcome: Outcome, duration: Millis)
   @losses = 0
 }
 
-pub fn Trial.has_answer_from(self, runner: Name) -> Bool {
-  @answers.any(answer => answer.runner == runner)
-}
-
 // Removes the runner's answer, along with any later ones, which were only asked for because of it.
 // A check that's under way is called off, since it may now be for the wrong build.
 pub fn Trial.withdraw(edit self, runner: Name) {

@@ -1,0 +1,137 @@
+// Plays whole runs with a pool of runners that lie, repeat themselves and vanish. The report is
+// then checked against a diary of what the runners were told and what they said.
+import random
+import server/saved_state
+import ./dealing { Deal }
+import ./helpers { test_name }
+import ./names { Name, TestName }
+import ./policy { Policy }
+import ./rejection { Rejection }
+import ./report
+import ./runs { Submission }
+import ./state { State }
+import ./suspects
+import ./trials { Outcome }
+
+const unruly: List<Name> = ["ann", "bo", "cy", "di"]
+const outcomes: List<Outcome> = [:pass, :pass, :fail, :crash]
+const suite_size = 24
+
+const touchy = Policy {
+  pool_size: 4,
+  batch_time: 1m,
+  lease: 5m,
+  strikes: 2,
+  window: 12,
+  rows_per_change: 1,
+}
+
+// An answer that the server accepted, as in ("t1", "b2", "ann:fail").
+type Said = (Text, Text, Text)
+
+type Pool {
+  state: State,
+  deals: List<(Name, Deal)> = [],  // all of them, including those that have ended
+  // the batch that each test was last dealt in, until answered
+  holders: Map<TestName, Int> = Map(),
+  diary: Set<Said> = Set(),
+}
+
+fn expected_of(number: Int) -> Outcome {
+  if number % 4 == 0 { :fail } else { :pass }
+}
+
+fn Pool.new() -> Pool {
+  var state = State()
+  runs.create(edit state, "nightly", "b2", "b1")
+  suite = List.filled_by(suite_size, i => {
+    Submission { test: test_name("t{i}"), expected: expected_of(i) }
+  })
+
+  _ = runs.add(edit state, "nightly", suite)
+  runs.start(edit state, "nightly")
+  Pool { state }
+}
+
+fn Pool.fetch(edit self, runner: Name) -> Deal? {
+  deal = try helpers.fetch(edit @state, runner, touchy)
+  expect not @state.run("nightly").set_aside.has(runner)
+  for test in deal.tests { @holders[test] = deal.batch }
+  @deals.push((runner, deal))
+  deal
+}
+
+fn Pool.answer(edit self, runner: Name, deal: Deal, test: TestName, outcome: Outcome) {
+  helpers.answer(edit @state, runner, deal, test, outcome, touchy) catch Rejection(_) { return }
+  expect @holders.swap_remove(test) == deal.batch
+  @diary.add((test, deal.build, "{runner}:{outcome.name}"))
+}
+
+fn Pool.take_random_step(edit self, edit rng: random.Rng) {
+  runner = unruly[rng.below(unruly.size)]
+  match rng.below(12) {
+    0 => dealing.take_back(edit @state, runner)
+    1 => suspects.withdraw_some(edit @state, touchy, "nightly")
+    2..=4 => _ = @fetch(runner)
+    else => {
+      (owner, deal) = copy (rng.choice(@deals.last_items(4)) else return)
+      for test in deal.tests.first_items(1 + rng.below(3)) {
+        @answer(owner, deal, test, outcomes[rng.below(outcomes.size)])
+      }
+    }
+  }
+}
+
+// Two more runners, which fail every test alike and so can't be outvoted, do what's left.
+fn Pool.finish(edit self) {
+  for runner in unruly { dealing.take_back(edit @state, runner) }
+  steady: List<Name> = ["eve", "flo"]
+  for _ in 0..10 * suite_size {
+    if @state.phase_of("nightly") == :finished { return }
+    suspects.withdraw_some(edit @state, touchy, "nightly")
+    for runner in steady {
+      deal = @fetch(runner) else continue
+      for test in deal.tests { @answer(runner, deal, test, :timeout) }
+    }
+  }
+}
+
+fn Pool.check_line(self, line: Str) {
+  [label, expected, evidence, test] = line.words().list() else panic("a line has four words")
+  answers = if evidence == "-" { [] } else { evidence.split(',').list() }
+  runners = answers.map(answer => answer.cut(':').0)
+  results = answers.map(answer => answer.cut(':').1 else panic("an answer has an outcome"))
+  for step, answer in answers {
+    expect @diary.has((test, if step < 2 { "b2" } else { "b1" }, answer))
+    expect not @state.run("nightly").set_aside.any(runner => runner == runners[step])
+  }
+
+  expect (label == "expected") == (results == [expected])
+  expect (label == "regression")
+    == (results is [first, second, "pass"]
+      and runners[0] != runners[1]
+      and [first, second].all(outcome => outcome != "pass" and outcome != expected))
+}
+
+test "whatever the runners do, the run ends with an honest report" (seed: u64, is_stopped: Bool) {
+  var pool = Pool(), rng = random.new(seed)
+  for _ in 0..rng.below(200) {
+    before = copy pool.state
+    pool.take_random_step(edit rng)
+
+    var tx = saved_state.fake_tx("", Moment.epoch())
+    saved_state.run_rules(before, pool.state, edit tx)
+    expect tx.broken_rule is none
+  }
+
+  if is_stopped { runs.stop(edit pool.state, "nightly") }
+  pool.finish()
+
+  var reader = report.Reader(pool.state, "nightly")
+  page = reader.next_page(pool.state, 2 * suite_size) else panic("the report isn't empty")
+  for line in page.lines() { pool.check_line(line) }
+
+  expect is_stopped or not page.contains("unfinished")
+  expect page.lines().map(line => Text(line.cut_last(' ').1 else "")).sorted()
+    == List.filled_by(suite_size, i => "t{i}").sorted()
+}
