@@ -9,7 +9,7 @@ pub data Policy {
   lease: Duration,                 // how long a runner may be silent and keep its batch
   strikes: Count,                  // A runner is set aside for this many strikes
   window: Count,                   // within this many of its answers in a row.
-  rows_per_change: Count = 2_000,  // Longer jobs are done in steps, since writers wait for each.
+  rows_per_change: Count = 1_000,  // Longer jobs are done in steps, since writers wait for each.
 }
 
 // The expected duration of the next batch, in milliseconds. Near the end of a run batches shrink,

@@ -1,0 +1,188 @@
+// Takes a large suite through the built server, with a pool of runners on real sockets. One runner
+// breaks down, one vanishes with its batch, and the server is killed in the middle of the run.
+//
+// PROGRAM is the server's path, PORT is a free port, and TESTS may set the size of the suite.
+import exec
+import net
+import settings
+import tasks
+import server/listener
+
+// A child's settings are built from literals. The healthy runners are r00 to r99.
+const digits: [Literal] = ["0", "1", "2", "3", "4", "5", "6", "7", "8", "9"]
+const healthy_runners = 100
+
+const max_line_size = 2_048
+const longest_name = 1_024
+const tests_per_add = 1_000
+
+fn start_server(port: net.Port) -> exec.Child {
+  var runners: Setting = "broken:secret-token-of-broken,vanishing:secret-token-of-vanishing"
+  for tens in digits {
+    for ones in digits {
+      runners = "{runners},r{tens}{ones}:secret-token-of-r{tens}{ones}"
+    }
+  }
+
+  tokens = [
+    exec.EnvVar { name: "TEAM_TOKENS", value: "lead:secret-token-of-team" },
+    exec.EnvVar { name: "RUNNER_TOKENS", value: runners },
+  ]
+  program = Env.get("PROGRAM") else panic("PROGRAM isn't set")
+  command = exec.any_program(program, [
+    "--listen",
+    "127.0.0.1:{port}",
+    "--lease",
+    "5s",
+    "--batch-time",
+    "1h",
+  ])
+  options = exec.Start { output: :pipe, error: :inherit, settings: tokens }
+  :started(server) = exec.start(command, options) else panic("the server didn't start")
+  if Exec.stream(server, :output)?.next() is none { panic("the server didn't start") }
+  server
+}
+
+fn as_client(
+  port: net.Port,
+  name: Str,
+  session: fn(edit listener.Connection) fails listener.EndReason,
+) {
+  socket = net.connect("127.0.0.1", port)
+  var connection = listener.wrap_outgoing(socket.id(), 1m)
+  expect_ok(ask(edit connection, "AUTH secret-token-of-{name}"))
+  session(edit connection)
+}
+
+fn read_line(edit connection: listener.Connection) -> Text {
+  connection.read_line(max_line_size).utf8_lossy()
+}
+
+fn ask(edit connection: listener.Connection, request: Str) -> Text {
+  connection.send("{request}\n")
+  read_line(edit connection)
+}
+
+fn expect_ok(reply: Str) {
+  if not reply.starts_with("OK") { panic("the server said {reply}") }
+}
+
+// ## The suite
+
+// Each test's name ends with the label that it should get. The first ADD is the largest allowed.
+fn test_name(number: Int) -> Text {
+  label = match number % 100 {
+    1 => "regression"
+    2 => "already_failing"
+    else => "expected"
+  }
+
+  name = "suite/folder-{number / 100}/test-{number}.html#{label}"
+  if number < tests_per_add { name.pad_start(longest_name, '_') } else { name }
+}
+
+fn true_outcome(test: Str, build: Str) -> Str {
+  is_broken =
+    test.ends_with("#already_failing") or (test.ends_with("#regression") and build == "b2")
+  if is_broken { "fail" } else { "pass" }
+}
+
+fn submit(edit team: listener.Connection, size: Int) {
+  expect_ok(ask(edit team, "CREATE big b2 b1"))
+  for first in 0..size by tests_per_add {
+    lines = List.filled_by(min(tests_per_add, size - first), i => "pass {test_name(first + i)}")
+    expect_ok(ask(edit team, "ADD big {lines.size}\n{lines.join("\n")}"))
+  }
+
+  expect_ok(ask(edit team, "START big"))
+}
+
+fn check_report(edit team: listener.Connection, size: Int) {
+  if ask(edit team, "REPORT big") != "OK {size}" { panic("the report has the wrong size") }
+  var missing = Set.of(List.filled_by(size, i => test_name(i)))
+  for _ in 0..size {
+    line = read_line(edit team)
+    [label, "pass", answers, test] = line.words().list() else panic("a bad line: {line}")
+    if not missing.swap_remove(test) { panic("a repeated or unknown test: {line}") }
+    if not test.ends_with("#{label}") or answers.contains("broken") { panic("wrong: {line}") }
+  }
+}
+
+// ## Runners
+
+// Fetches a batch and answers it. Returns how many tests it had.
+fn work(edit runner: listener.Connection, crashes: Bool = false) -> Int {
+  header = ask(edit runner, "FETCH")
+  if header == "OK 0" { return 0 }
+  ["OK", count, batch, "big", build] = header.words().list() else panic("a bad reply: {header}")
+
+  var tests = List<Text>()
+  for _ in 0..(count.to_int() else panic("a bad count")) { tests.push(read_line(edit runner)) }
+  for test in tests {
+    outcome = if crashes { "crash" } else { true_outcome(test, build) }
+    reply = ask(edit runner, "RESULT {batch} {outcome} 250 {test}")
+
+    // A withdrawal may have called the test off, or a slow machine may have outlasted the lease.
+    if reply is not "ERR stale" | "ERR expired" { expect_ok(reply) }
+  }
+
+  tests.size
+}
+
+// Does more good work than one change can withdraw, and then crashes every test.
+fn break_down(edit runner: listener.Connection) {
+  for _ in 0..6 { _ = work(edit runner) }
+  _ = work(edit runner, crashes: true)
+}
+
+fn work_until_finished(port: net.Port, name: Str) {
+  var is_finished = false
+  while not is_finished {
+    as_client(port, name, runner => {
+      while work(edit runner) > 0 {}
+    })
+
+    _ = tasks.sleep(200ms)
+    as_client(port, "team", team => {
+      is_finished = ask(edit team, "STATUS big").starts_with("OK finished")
+    })
+  }
+}
+
+fn timed<E>(step: Literal, action: fn() fails E) {
+  started = Clock.monotonic()
+  action()
+  Console.print("{step}: {Clock.monotonic() - started}")
+}
+
+fn main() {
+  port = settings.port("PORT") else panic("PORT isn't set")
+  size = (Env.get("TESTS") else "30000").to_int() else panic("TESTS isn't a number")
+
+  var server = start_server(port)
+  timed("submit", () => as_client(port, "team", team => submit(edit team, size)))
+  as_client(port, "broken", runner => break_down(edit runner))
+  as_client(port, "vanishing", runner => expect_ok(ask(edit runner, "FETCH")))
+
+  timed("restart", () => {
+    _ = exec.stop(server, :kill, 10s)
+    server = start_server(port)
+  })
+
+  timed("run", () => _ = tasks.map_index(healthy_runners, i => {
+    work_until_finished(port, "r{i.zero_pad(2)}") catch e { panic("a runner lost the server: {e}") }
+  }))
+
+  timed("report", () => as_client(port, "team", team => {
+    status = ask(edit team, "STATUS big")
+    if not status.ends_with(" set_aside=broken") { panic("the wrong suspects: {status}") }
+    check_report(edit team, size)
+  }))
+
+  timed("drop", () => as_client(port, "team", team => {
+    expect_ok(ask(edit team, "DROP big"))
+    while ask(edit team, "STATUS big") != "ERR missing" { _ = tasks.sleep(200ms) }
+  }))
+
+  if exec.stop(server, :term, 10s) is not :exited(0) { panic("the server didn't stop cleanly") }
+}
