@@ -27,16 +27,14 @@ pub fn run(policy: Policy) {
 fn catch_up(policy: Policy, ends_leases: Bool) {
   while next_chore(database.state(), policy, ends_leases, Clock.now()) is not none {
     database.change(rules.no_caller(), (state, tx) => {
+      tx.allow_when_full()  // A run can't be dropped to make room until its chores are done.
       match next_chore(state, policy, ends_leases, tx.now) else return {
         :expire(runner) => {
           dealing.take_back(edit state, runner)
           tx.log_after_commit("the lease of {runner} ran out")
         }
         :withdraw(run) => suspects.withdraw_some(edit state, policy, run)
-        :drop(run) => {
-          tx.allow_when_full()
-          runs.drop_some(edit state, policy, run)
-        }
+        :drop(run) => runs.drop_some(edit state, policy, run)
       }
     })
   }

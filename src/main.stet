@@ -1,5 +1,4 @@
-// testqueue --listen HOST:PORT [--data DIR] [--batch-time 1m] [--lease 5m] [--strikes 10] [--window
-// 30]
+// testqueue --listen HOST:PORT [--data DIR] [OPTIONS]
 //
 // A work queue for browser conformance tests. README.md describes the protocol, and the tokens that
 // go in TEAM_TOKENS and RUNNER_TOKENS.
@@ -12,7 +11,7 @@ import server/listener
 import server/saved_state
 import ./access { Roster }
 import ./chores
-import ./policy { Policy, Count }
+import ./policy { Count, Policy }
 import ./state { database }
 import ./talk
 

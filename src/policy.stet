@@ -4,12 +4,15 @@
 pub type Count = Int where 1 <= it <= 1_000_000
 
 pub data Policy {
-  pool_size: Count,  // the number of runners that have a token
-  batch_time: Duration,
-  lease: Duration,                 // how long a runner may be silent and keep its batch
-  strikes: Count,                  // A runner is set aside for this many strikes
-  window: Count,                   // within this many of its answers in a row.
-  rows_per_change: Count = 1_000,  // Longer jobs are done in steps, since writers wait for each.
+  pool_size: Count,      // the number of runners that have a token
+  batch_time: Duration,  // how long a batch should take
+  lease: Duration,       // how long a runner may be silent and keep its batch
+  strikes: Count,        // how many strikes within a window set a runner aside
+  window: Count,         // how many of a runner's answers in a row make a window
+
+  // A long job is done in steps of this size. Other writers wait for each step, and it has to fit
+  // in the memory that's left when the store is full, even if the tests' names are long.
+  rows_per_change: Count = 200,
 }
 
 // The expected duration of the next batch, in milliseconds. Near the end of a run batches shrink,

@@ -90,14 +90,11 @@ fn serve_team(edit connection: listener.Connection, request: protocol.TeamReques
       connection.send("OK\n")
     }
     :stop(run) => {
-      change((state, _) => runs.stop(edit state, run))
+      make_room(state => runs.stop(edit state, run))
       connection.send("OK\n")
     }
     :drop(run) => {
-      database.change(rules.no_caller(), (state, tx) => {
-        tx.allow_when_full()  // This is how the team makes room.
-        runs.drop(edit state, policy, run)
-      })
+      make_room(state => runs.drop(edit state, policy, run))
 
       connection.send("OK\n")
     }
@@ -142,6 +139,14 @@ fn change<T: Copy + Owned>(
   apply: pure fn(edit State, Moment) -> T fails Rejection uses nothing,
 ) -> T {
   database.change(rules.no_caller(), (state, tx) => apply(edit state, tx.now))
+}
+
+// Like `change`, for the steps of getting rid of a run, which have to work when the store is full.
+fn make_room(apply: pure fn(edit State) fails Rejection uses nothing) {
+  database.change(rules.no_caller(), (state, tx) => {
+    tx.allow_when_full()
+    apply(edit state)
+  })
 }
 
 // The listener calls this whenever a connection ends, unless handle_connection returned normally.
