@@ -89,6 +89,21 @@ test "the server doesn't start with a token that has two roles, or a bad runner'
   })
 }
 
+test "the server doesn't start with no lease, or with a window that can't hold enough strikes" {
+  scenarios.run(main, autostart: false, () => {
+    flag = each("--lease=0s", "--window=9", "--strikes=0")
+    since = checkpoint()
+    start([
+      "--listen",
+      "127.0.0.1:8090",
+      flag,
+      "TEAM_TOKENS=lead:{token_of("team")}",
+      "RUNNER_TOKENS=ann:{token_of("ann")}",
+    ])
+    expect since.exit_codes() == [2] and since.was_logged(flag.cut('=').0)
+  })
+}
+
 // ## Runs
 
 // Creates the run "nightly" and starts it. Each of `tests` is an expected outcome and a name.
@@ -156,6 +171,12 @@ test "dropping a large run goes on after a crash" {
     wait(2s)
     reconnect()
     expect send("team", "CREATE big b3 b2\nADD big 0") == "OK\nOK 0"
+  })
+}
+
+test "a build can't be compared with itself" {
+  with_server(() => {
+    expect send("team", "CREATE nightly b2 b2") == "ERR same_build"
   })
 }
 

@@ -8,6 +8,7 @@ pub table Rejection | closes: Bool {
   denied            | true  // The token is wrong.
   busy              | true  // There are too many connections, or have been too many wrong tokens.
   exists            | false  // A run already has that name.
+  same_build        | false  // The build is its own previous build, so no regression could be real.
   missing           | false  // There's no such run.
   started           | false  // The run is past the phase in which tests are added.
   conflict          | false  // A test was already added with another expected outcome.

@@ -12,6 +12,7 @@ pub data Submission { test: TestName, expected: Outcome }
 
 pub fn create(edit state: State, run: Name, build: Name, previous_build: Name) {
   if state.runs.has(run) { fail Rejection.exists }
+  if build == previous_build { fail Rejection.same_build }
   state.runs_created += 1
   state.runs.insert(run, Run { number: state.runs_created, build, previous_build })
 }
