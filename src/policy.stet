@@ -12,7 +12,7 @@ pub data Policy {
 
   // A long job is done in steps of this size. Other writers wait for each step, and it has to fit
   // in the memory that's left when the store is full, even if the tests' names are long.
-  rows_per_change: Count = 200,
+  rows_per_change: Count = 50,
 }
 
 // The expected duration of the next batch, in milliseconds. Near the end of a run batches shrink,
