@@ -24,3 +24,29 @@
 5. Whatever the server has confirmed survives a crash.
 6. A final report never changes.
 7. Only the team can manage runs, and a runner can answer only as itself.
+
+## Other rules
+- Two kinds of failure, such as a crash and a timeout, confirm each other.
+- The previous build may be tried by the second runner, so a pool of two can finish a run.
+- Withdrawing an answer also discards that test's later answers, which were asked for because of it.
+- A runner stays set aside even if one that contradicted it is set aside later.
+- Only a first try can earn a strike, and an expected result is never checked. So a runner that
+  wrongly gives the expected outcome isn't caught, nor is one that has only done checks. One with
+  too few strikes leaves its tests labeled flaky.
+- Runners aren't told a test's expected outcome, or that they're checking another's result.
+- The oldest run is dealt first. Within it, checks come before first tries, and long tests before
+  short ones.
+- A batch is for one build, and has at most 500 tests. It's no longer than `--batch-time`, or than
+  an equal share of the queued work among all the runners that have tokens, unless it's one test.
+- A test is expected to take as long as its longest answer when it was last finished, or 5 seconds
+  if it's new. That's remembered after its run is dropped. A result may say up to a week.
+- A test that was running twice when its batch was lost or given up is dealt last and alone. The
+  server never gives up on it, and losing batches earns no strikes.
+- A batch outlives its connection. No lease ends until the server has been up for a whole lease.
+- Adding a test again does nothing, unless the expected outcome differs, which rejects the whole ADD.
+- A run is `loading`, `running` and then `finished`. After a STOP it's `stopping` while answers are
+  still being withdrawn, and after a DROP it's `dropping` until its name is free.
+- Runs are kept in memory until they're dropped. STOP and DROP work even when that's full.
+- The report is in the order of the tests' names. If its run is dropped while it's being sent, the
+  connection is reset.
+- A connection that's idle for ten minutes is closed.
