@@ -136,6 +136,10 @@ pub fn Trial.strike(self) -> Answer? {
       and @answers.count(other => other.runner != blamed.runner and other.outcome == @expected) == 2
   }
 
+  // A runner that alone was surprised is always blamed.
+  claim (result is not none) == (@answers.count(answer => answer.outcome == @expected) == 2)
+  claim if result is some(blamed) { @answers.has(blamed) }
+
   [first, second, previous] = @answers[..] else return none
   if second.outcome == @expected and previous.outcome == @expected { first } else { none }
 }
@@ -161,6 +165,15 @@ pub fn Trial.label(self) -> Label {
   claim if result is :flaky {
     @answers[0].outcome != @answers[1].outcome and @answers[1].build is :current
   }
+
+  // **The other labels.** Each of these says exactly which tests get its label.
+  claim (result is :regression) == (@failed_unexpectedly() and @passed_on_previous_build())
+  claim (result is :already_failing) == (@failed_unexpectedly() and @failed_on_previous_build())
+  claim (result is :flaky) == (@is_inconsistent() and @tried_previous_build())
+  claim (result is :unexpected_pass)
+    == (@expected is not :pass and @passed_on_two_runners() and @tried_previous_build())
+  claim (result is :unfinished)
+    == (@answers.is_empty() or (@had_surprise() and not @tried_previous_build()))
 
   match @answers[..] {
     [first, ..] if first.outcome == @expected => :expected
@@ -189,10 +202,46 @@ spec fn Trial.failed_on_two_runners(self) -> Bool {
   }
 }
 
+spec fn Trial.passed_on_two_runners(self) -> Bool {
+  any one in @answers {
+    any other in @answers {
+      is_pass(one) and is_pass(other) and one.runner != other.runner
+    }
+  }
+}
+
+spec fn Trial.failed_unexpectedly(self) -> Bool {
+  @failed_on_two_runners() and not @went_as_expected()
+}
+
+// On the current build it both passed and failed, or went both as expected and not.
+spec fn Trial.is_inconsistent(self) -> Bool {
+  ((any one in @answers { is_pass(one) }) and (any other in @answers { is_failure(other) }))
+    or (@went_as_expected() and @had_surprise())
+}
+
+spec fn Trial.went_as_expected(self) -> Bool {
+  any answer in @answers { answer.build is :current and answer.outcome == @expected }
+}
+
+spec fn Trial.had_surprise(self) -> Bool {
+  any answer in @answers { answer.build is :current and answer.outcome != @expected }
+}
+
+spec fn is_pass(answer: Answer) -> Bool { answer.build is :current and answer.outcome is :pass }
+
 spec fn is_failure(answer: Answer) -> Bool {
   answer.build is :current and answer.outcome is not :pass
 }
 
 spec fn Trial.passed_on_previous_build(self) -> Bool {
   any answer in @answers { answer.build is :previous and answer.outcome is :pass }
+}
+
+spec fn Trial.failed_on_previous_build(self) -> Bool {
+  any answer in @answers { answer.build is :previous and answer.outcome is not :pass }
+}
+
+spec fn Trial.tried_previous_build(self) -> Bool {
+  any answer in @answers { answer.build is :previous }
 }
