@@ -2,7 +2,7 @@
 import ./names { Name, TestName }
 import ./policy { Policy }
 import ./rejection { Rejection }
-import ./state { Phase, Run, State }
+import ./state { Phase, Run, State, TrialKey }
 import ./trials { Millis, Outcome, Trial }
 
 // The estimate for a test that has never been run.
@@ -20,6 +20,36 @@ pub fn create(edit state: State, run: Name, build: Name, previous_build: Name) {
 // Returns how many tests the run now has. Adding a test again changes nothing, so a client that
 // lost its reply can repeat the request.
 pub fn add(edit state: State, run: Name, submissions: [Submission]) -> Int {
+  // **Submission.** All that's confirmed is stored, with its expected outcome.
+  claim if succeeds {
+    every given in submissions {
+      state.trials.row((run, given.test))?.expected == given.expected
+    }
+  }
+
+  claim if succeeds { result == state.trials.count_under(run) }
+
+  // Nothing else is stored, and a new test starts out in the queue.
+  claim every key: TrialKey {
+    identical(state.trials.row(key), (old state).trials.row(key))
+      or (key.0 == run
+        and state.phase_of(run) == :loading
+        and (old state).trials.row(key) is none
+        and state.trials.row(key) is some(trial)
+        and submissions.any(given => given.test == key.1 and given.expected == trial.expected)
+        and trial.answers.is_empty()
+        and trial.hold is none)
+  }
+
+  claim identical(state, State { ..old state, trials: state.trials })
+
+  // It's refused only if it comes too late, or gives a test two expected outcomes.
+  claim if fails {
+    state.phase_of(run) != :loading or any given in submissions {
+      state.trials.row((run, given.test)) is some(trial) and trial.expected != given.expected
+    }
+  }
+
   if state.run(run).phase is not :loading { fail Rejection.started }
   for Submission { test, expected } in submissions {
     match state.trials.get((run, test)) {
