@@ -125,6 +125,42 @@ test "a run that's stopped reports each of its tests as unfinished" {
   })
 }
 
+// Creates the run "big" with this many tests, and stops it. Returns the lines of its report.
+fn stop_big_run(size: Size, padding: Size = 0) -> List<Text> {
+  tests = List.filled_by(size, i => "{"_".repeat(padding)}{i.zero_pad(4)}")
+  expect send("team", "CREATE big b2 b1") == "OK"
+  submissions = tests.reversed().map(test => "pass {test}").join("\n")
+  expect send("team", "ADD big {size}\n{submissions}") == "OK {size}"
+  expect send("team", "STOP big") == "OK"
+  tests.map(test => "unfinished pass - {test}")
+}
+
+test "a report of several pages has each test once" {
+  with_server(() => {
+    lines = stop_big_run(each(400, 401))
+    expect send("team", "REPORT big") == "OK {lines.size}\n{lines.join("\n")}"
+  })
+}
+
+test "a report whose run is dropped while it's being sent is cut off" {
+  with_server(() => {
+    lines = stop_big_run(600, padding: 1_000)
+    expect send("slow", "AUTH {token_of("team")}") == "OK team"
+
+    // The slow disk holds the replies back until this client has stopped reading.
+    set_disk_fault(:slow(2s))
+    expect write_bytes("slow", "CREATE other b2 b1\nREPORT big\n", 1s).bytes().is_empty()
+    set_disk_fault(:ok)
+    wait(5s)
+    expect send("team", "DROP big") == "OK"
+
+    rest = write_bytes("slow", "", 10s)
+    received = rest.bytes()
+    whole = "OK\nOK 600\n{lines.join("\n")}\n"
+    expect rest.is_closed() and 0 < received.size < whole.size and whole.bytes.starts_with(received)
+  })
+}
+
 test "an ADD may be repeated, but one that conflicts or comes late adds nothing" {
   with_server(() => {
     expect send("team", "CREATE nightly b2 b1") == "OK"
