@@ -1,5 +1,5 @@
 // Deals batches of tests to runners, and takes back the tests that they leave unanswered.
-import ./lanes { Lane }
+import ./lanes { Lane, LaneKey }
 import ./names { Name, TestName }
 import ./policy { Policy }
 import ./rejection { Rejection }
@@ -14,6 +14,30 @@ pub data Deal { batch: Int, run: Name, build: Name, tests: List<TestName> = [], 
 // Deals from the oldest run that has work for this runner. A runner has one batch at a time, so
 // asking for another gives up the rest of its last.
 pub fn fetch(edit state: State, policy: Policy, runner: Name, now: Moment) -> Deal? {
+  require (state.batch_of(runner)?.id else 0) <= state.batches_dealt  // so the next id is new
+
+  // **The right build.** Each test that the runner is told of is held for it, on the build that
+  // it's told to try.
+  claim if result is some(deal) { deal.is_held_by(runner, state) }
+  claim state.batch_of(runner)?.id == result?.batch and state.batch_of(runner)?.run == result?.run
+
+  // Nothing else is dealt, and nothing is taken from another batch.
+  claim every key: TrialKey {
+    if (old state).trials.row(key) is some(was)
+        and (old state).batch_of(runner) is some(last)
+        and is_in_batch(key, was, last)
+        and state.phase_of(last.run) == :running {
+      state.trials.row(key) is some(trial) and trial.has_record_of(was) and trial.hold is none
+    } else if result is some(deal) and deal.has(key) {
+      (old state).trials.row(key) is some(was)
+        and state.trials.row(key) is some(trial)
+        and trial.has_record_of(was)
+        and was.hold is none
+    } else {
+      identical(state.trials.row(key), (old state).trials.row(key))
+    }
+  }
+
   last_batch = state.batch_of(runner)
 
   // Deal first, or a machine that keeps restarting would always win its own tests back.
@@ -25,19 +49,53 @@ pub fn fetch(edit state: State, policy: Policy, runner: Name, now: Moment) -> De
   deal
 }
 
+spec fn Deal.has(self, key: TrialKey) -> Bool { key.0 == @run and @tests.has(key.1) }
+
+spec fn Deal.is_held_by(self, runner: Name, state: State) -> Bool {
+  state.runs.row(@run) is some(run) and run.is_open_to(runner) and every test in @tests {
+    state.trials.row((@run, test))?.hold is some(hold)
+      and hold.runner == runner
+      and hold.place.batch == @batch
+      and run.name_of(hold.build) == @build
+  }
+}
+
+// Whether the deal's tests had no runner, and nothing but their holds has changed in the table.
+spec fn Deal.is_only_edit(self, before: State, after: State) -> Bool {
+  every key: TrialKey {
+    if @has(key) {
+      before.trials.row(key) is some(was)
+        and after.trials.row(key) is some(trial)
+        and was.hold is none
+        and trial.has_record_of(was)
+    } else {
+      identical(after.trials.row(key), before.trials.row(key))
+    }
+  }
+}
+
 fn deal_next(edit state: State, policy: Policy, runner: Name) -> Deal? {
-  for name in state.runs.all_by(it => it.active).keys() {
-    run = state.run(name)
-    if run.phase is not :running or run.set_aside.has(runner) { continue }
+  claim match result {
+    some(deal) => deal.is_held_by(runner, state)
+      and deal.is_only_edit(old state, state)
+      and deal.batch == old state.batches_dealt + 1
+      and identical(state, State { ..old state, trials: state.trials, batches_dealt: deal.batch })
+    none => identical(state, old state)
+  }
+
+  for (name, run) in state.runs.all_by(it => it.active).to_list() {
+    invariant identical(state, old state)
+
+    if not run.is_open_to(runner) { continue }
     lane = first_lane_for(state, name, runner) else continue
     budget = policy.batch_ms(state.trials.sum_by(it => it.queued_ms, name))
     build = if lane.is_for_previous_build() { run.previous_build } else { run.build }
     state.batches_dealt += 1
     var deal = Deal { batch: state.batches_dealt, run: name, build }
 
-    fill(edit state, edit deal, runner, lane, budget)
+    fill(edit state, edit deal, runner, lane, budget, proof_only(old state))
     if not lane.is_for_previous_build() and not lane.is_isolated() {
-      fill(edit state, edit deal, runner, Lane.first_tries(), budget)
+      fill(edit state, edit deal, runner, Lane.first_tries(), budget, proof_only(old state))
     }
 
     return deal
@@ -47,9 +105,28 @@ fn deal_next(edit state: State, policy: Policy, runner: Name) -> Deal? {
 }
 
 // Keeps adding the lane's longest test that fits. The first is added even if it doesn't fit.
-fn fill(edit state: State, edit deal: Deal, runner: Name, lane: Lane, budget: Int) {
+fn fill(
+  edit state: State,
+  edit deal: Deal,
+  runner: Name,
+  lane: Lane,
+  budget: Int,
+  start: ProofOnly<State>,
+) {
+  proved require deal.is_only_edit(start, state)
+  proved require deal.is_held_by(runner, state)
+  proved require state.runs.row(deal.run) is some(run) and deal.build == run.name_of(lane.build())
+  claim deal.is_held_by(runner, state) and deal.is_only_edit(start, state)
+  claim identical(deal, Deal { ..old deal, tests: deal.tests, estimate: deal.estimate })
+  claim identical(state, State { ..old state, trials: state.trials })
+
   max_size = if lane.is_isolated() { 1 } else { max_batch_size }
   while deal.tests.size < max_size {
+    invariant identical(deal, Deal { ..old deal, tests: deal.tests, estimate: deal.estimate })
+    invariant identical(state, State { ..old state, trials: state.trials })
+    invariant deal.is_held_by(runner, state)
+    invariant deal.is_only_edit(start, state)
+
     room = if deal.tests.is_empty() { trials.max_millis } else { budget - deal.estimate }
     (key, trial) = longest_within(state, deal.run, lane, room) else return
     place = Place { batch: deal.batch, position: deal.tests.size }
@@ -60,19 +137,27 @@ fn fill(edit state: State, edit deal: Deal, runner: Name, lane: Lane, budget: In
 }
 
 fn longest_within(state: State, run: Name, lane: Lane, room: Int) -> (TrialKey, Trial)? {
-  var fitting = state.trials.all_by(it => it.queue).under((run, lane)).from((run, lane, -room))
+  claim if result is some((key, trial)) {
+    key.0 == run and identical(state.trials.row(key), some(trial))
+  }
+
+  claim if result is some((_, trial)) { trial.is_queued() }
+  claim if result is some((_, trial)) { lane.answers_left == 3 - trial.answers.size }
+
+  var fitting =
+    state.trials.all_by(it => it.queue).under(lane.key(run)).from(lane.queue_key(run, room))
   fitting.next().map(row => (row.key(), row.value()))
 }
 
 // Finds the most urgent lane that this runner may take tests from. It steps over a whole lane at
 // once, since a faulty runner may have a great many results waiting for others to check.
 fn first_lane_for(state: State, run: Name, runner: Name) -> Lane? {
-  var skipped: (Name, Lane)? = none
+  var skipped: LaneKey? = none
   loop {
     var waiting = state.trials.all_by(it => it.queue).under(run).after(skipped)
-    (_, lane, _) = (try waiting.next()).walk_key()
+    lane = Lane.of_key((try waiting.next()).walk_key())
     if lane.not_for != runner { return lane }
-    skipped = (run, lane)
+    skipped = lane.key(run)
   }
 }
 
@@ -101,11 +186,47 @@ pub fn take_back(edit state: State, runner: Name) {
 // Puts a batch's unanswered tests back in the queue. Runners go through a batch in order, so the
 // first of those is the one that was running.
 fn abandon(edit state: State, batch: Batch) {
+  claim identical(state, State { ..old state, trials: state.trials })
+  claim every key: TrialKey {
+    if (old state).trials.row(key) is some(was)
+        and is_in_batch(key, was, batch)
+        and state.phase_of(batch.run) == :running {
+      state.trials.row(key) is some(now) and now.has_record_of(was) and now.hold is none
+    } else {
+      identical(state.trials.row(key), (old state).trials.row(key))
+    }
+  }
+
   if state.phase_of(batch.run) != :running { return }
-  for index, key in state.trials.all_by(it => it.held).under(batch.id).keys() {
+  held = state.trials.all_by(it => it.held).under((batch.run, batch.id)).keys()
+  prove every key in held {
+    state.trials.row(key) is some(trial) and is_in_batch(key, trial, batch)
+  }
+
+  prove every key: TrialKey {
+    if state.trials.row(key) is some(trial) and is_in_batch(key, trial, batch) { held.has(key) }
+  }
+
+  for index, key in held {
+    invariant identical(state, State { ..old state, trials: state.trials })
+    invariant every other: TrialKey {
+      if held[..index].has(other) {
+        (old state).trials.row(other) is some(was)
+          and state.trials.row(other) is some(now)
+          and now.has_record_of(was)
+          and now.hold is none
+      } else {
+        identical(state.trials.row(other), (old state).trials.row(other))
+      }
+    }
+
     state.update_trial(key, trial => {
       trial.release()
       if index == 0 { trial.count_loss() }
     })
   }
+}
+
+spec fn is_in_batch(key: TrialKey, trial: Trial, batch: Batch) -> Bool {
+  key.0 == batch.run and trial.hold?.place.batch == batch.id
 }

@@ -1,6 +1,7 @@
 // A run's queue is an index of its trials, so it can't disagree with them. It's divided into lanes,
 // which are dealt in their order.
-import ./trials { Trial }
+import ./names { Name }
+import ./trials { Build, Trial }
 
 // One loss is probably the machine's fault. After this many, the test may be what kills machines.
 const losses_to_isolate = 2
@@ -17,7 +18,21 @@ pub data Lane {
   not_for: Text = "",
 }
 
-pub Lane is Ordered
+// A key of the queue spells its lane out, since a proof can't follow a record that's inside a key.
+pub type LaneKey = (Name, Int, Int, Text)
+pub type QueueKey = (Name, Int, Int, Text, Int)
+
+pub fn Lane.key(self, run: Name) -> LaneKey { (run, @losses, @answers_left, @not_for) }
+
+// Where a test with this estimate stands in the queue. The longest come first.
+pub fn Lane.queue_key(self, run: Name, estimate: Int) -> QueueKey {
+  (run, @losses, @answers_left, @not_for, -estimate)
+}
+
+pub fn Lane.of_key(key: QueueKey) -> Lane {
+  (_, losses, answers_left, not_for, _) = key
+  Lane { losses, answers_left, not_for }
+}
 
 pub fn Lane.first_tries() -> Lane { Lane {} }
 
@@ -32,3 +47,7 @@ pub fn Lane.of(trial: Trial) -> Lane {
 pub fn Lane.is_isolated(self) -> Bool { @losses > 0 }
 
 pub fn Lane.is_for_previous_build(self) -> Bool { @answers_left == 1 }
+
+pub spec fn Lane.build(self) -> Build {
+  if @answers_left == 1 { :previous } else { :current }
+}

@@ -54,8 +54,15 @@ fn Pool.new() -> Pool {
 }
 
 fn Pool.fetch(edit self, runner: Name) -> Deal? {
-  deal = try helpers.fetch(edit @state, runner, touchy)
-  expect not @state.run("nightly").set_aside.has(runner)
+  run = @state.run("nightly")
+  has_work = run.phase is :running
+    and not run.set_aside.has(runner)
+    and @state.trials.all().values().any(trial => trial.may_go_to(runner))
+  dealt = helpers.fetch(edit @state, runner, touchy)
+  expect (dealt is not none) == has_work
+
+  deal = try dealt
+  expect not deal.tests.is_empty() and not @state.run("nightly").set_aside.has(runner)
   for test in deal.tests { @holders[test] = deal.batch }
   @deals.push((runner, deal))
   deal

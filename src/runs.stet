@@ -11,6 +11,13 @@ const default_estimate: Millis = 5_000
 pub data Submission { test: TestName, expected: Outcome }
 
 pub fn create(edit state: State, run: Name, build: Name, previous_build: Name) {
+  claim succeeds == (not (old state).runs.has(run) and build != previous_build)
+  claim if succeeds {
+    state.runs.row(run) is some(made)
+      and made.name_of(:current) == build
+      and made.name_of(:previous) == previous_build
+  }
+
   if state.runs.has(run) { fail Rejection.exists }
   if build == previous_build { fail Rejection.same_build }
   state.runs_created += 1

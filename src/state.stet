@@ -1,10 +1,10 @@
 // The stored data, and the rules that every change to it has to follow.
 import server/saved_state
 import server/store
-import ./lanes { Lane }
+import ./lanes { Lane, QueueKey }
 import ./names { Name, TestName }
 import ./rejection { Rejection }
-import ./trials { Millis, Trial }
+import ./trials { Build, Millis, Trial }
 
 pub type Phase =
   | loading   // The team is adding tests.
@@ -20,6 +20,17 @@ pub data Run {
   previous_build: Name,
   phase: Phase = :loading,
   set_aside: List<Name> = [],
+}
+
+pub fn Run.is_open_to(self, runner: Name) -> Bool {
+  @phase is :running and not @set_aside.has(runner)
+}
+
+pub spec fn Run.name_of(self, build: Build) -> Name {
+  match build {
+    :current => @build
+    :previous => @previous_build
+  }
 }
 
 pub data RunIndexes { active: store.Index<Int> }
@@ -46,9 +57,9 @@ pub type TrialKey = (Name, TestName)
 
 pub data TrialIndexes {
   label: store.Index<(Name, Text)>,         // by run and label
-  queue: store.Index<(Name, Lane, Int)>,    // by run and lane, with the longest first
+  queue: store.Index<QueueKey>,             // by run and lane, with the longest first
   queued_ms: store.Index<Name>,             // for the total of each run's queued estimates
-  held: store.Index<(Int, Int)>,            // by batch and position
+  held: store.Index<(Name, Int, Int)>,      // by run, batch and position
   answered_by: store.Index<(Name, Name)>,   // by run and runner
   strikes: store.Index<(Name, Name, Int)>,  // by run, runner and the answer's number
 }
@@ -57,13 +68,16 @@ pub TrialIndexes is store.Indexes<TrialKey, Trial> {
   fn add_keys(edit self, key: TrialKey, trial: Trial) {
     (run, _) = key
     @label.add((run, trial.label().name))
-    if trial.hold is some(hold) { @held.add((hold.place.batch, hold.place.position)) }
+    if trial.hold is some(hold) { @held.add((run, hold.place.batch, hold.place.position)) }
     if trial.is_queued() {
-      @queue.add((run, Lane.of(trial), -trial.estimate))
+      @queue.add(Lane.of(trial).queue_key(run, trial.estimate))
       @queued_ms.add_amount(run, trial.estimate)
     }
 
-    for answer in trial.answers { @answered_by.add((run, answer.runner)) }
+    // A proof couldn't tell which rows a walk finds if this were a loop.
+    if trial.answers.get(0) is some(first) { @answered_by.add((run, first.runner)) }
+    if trial.answers.get(1) is some(second) { @answered_by.add((run, second.runner)) }
+    if trial.answers.get(2) is some(third) { @answered_by.add((run, third.runner)) }
     if trial.strike() is some(answer) { @strikes.add((run, answer.runner, answer.number)) }
   }
 }

@@ -80,6 +80,7 @@ pub fn Trial.may_go_to(self, runner: Name) -> Bool {
 pub fn Trial.hand_to(edit self, runner: Name, place: Place) {
   require @may_go_to(runner)
   claim @hold?.runner == some(runner) and @answers == old @answers
+  claim @hold?.build == (old self).next_build() and @hold?.place == some(place)
 
   @hold = Hold { runner, build: build_for(@answers.size), place }
 }
@@ -88,6 +89,11 @@ pub fn Trial.release(edit self) {
   claim @hold is none and @answers == old @answers
 
   @hold = none
+}
+
+// Whether it's `was` with the same answers, though it may have another hold.
+pub spec fn Trial.has_record_of(self, was: Trial) -> Bool {
+  @expected == was.expected and @answers == was.answers
 }
 
 pub fn Trial.count_loss(edit self) { @losses += 1 }
