@@ -84,6 +84,10 @@ pub fn stop(edit state: State, run: Name) {
 }
 
 pub fn finish_if_done(edit state: State, run: Name) {
+  claim identical(state, State { ..old state, runs: state.runs })
+  claim succeeds == (old state).runs.has(run)
+  claim is_settled(old state, state, run)
+
   needs_no_answers = match state.run(run).phase {
     :running => state.count_labeled(run, :unfinished) == 0
     :stopping => true
@@ -93,6 +97,22 @@ pub fn finish_if_done(edit state: State, run: Name) {
   if needs_no_answers and state.runner_to_withdraw(run) is none {
     set_phase(edit state, run, :finished)
   }
+}
+
+// Whether the runs are as they were, except that this one has finished if it's now done.
+pub spec fn is_settled(before: State, after: State, name: Name) -> Bool {
+  if before.runs.row(name) is some(was) and is_done(was, after, name) {
+    after.runs.differs_only_at(before.runs, name)
+      and after.runs.row(name) == Run { ..was, phase: :finished }
+  } else {
+    identical(after.runs, before.runs)
+  }
+}
+
+spec fn is_done(run: Run, state: State, name: Name) -> Bool {
+  state.is_clean(name)
+    and (run.phase is :stopping
+      or (run.phase is :running and state.count_labeled(name, :unfinished) == 0))
 }
 
 // Deletes a finished run, or makes a start on a large one, which `drop_some` continues. How long

@@ -146,14 +146,42 @@ pub fn State.update_run(edit self, name: Name, make_edit: fn(edit Run)) {
 
 // Finds a runner that's set aside in this run, and still has answers in it.
 pub fn State.runner_to_withdraw(self, name: Name) -> Name? {
+  claim (result is none) == @is_clean(name)
+  claim if result is some(runner) { @has_set_aside(name, runner) }
+
   for runner in (try @runs.get(name)).set_aside {
-    if @trials.count_by(it => it.answered_by, (name, runner)) > 0 { return runner }
+    if @has_answers_from(name, runner) { return runner }
   }
 
   none
 }
 
+fn State.has_answers_from(self, run: Name, runner: Name) -> Bool {
+  claim result == any key: TrialKey {
+    key.0 == run
+      and @trials.row(key) is some(trial)
+      and trial.answers.any(answer => answer.runner == runner)
+  }
+
+  @trials.count_by(it => it.answered_by, (run, runner)) > 0
+}
+
+pub fn State.has_set_aside(self, run: Name, runner: Name) -> Bool {
+  @runs.get(run) is some(row) and row.set_aside.has(runner)
+}
+
+// Whether none of the run's tests has an answer from a runner that it has set aside.
+pub spec fn State.is_clean(self, run: Name) -> Bool {
+  every key: TrialKey {
+    if key.0 == run and @trials.row(key) is some(trial) {
+      every answer in trial.answers { not @has_set_aside(run, answer.runner) }
+    }
+  }
+}
+
 pub fn State.count_labeled(self, run: Name, label: trials.Label) -> Int {
+  claim (result == 0) == every key: TrialKey { key.0 != run or @trials.row(key)?.label() != label }
+
   @trials.count_by(it => it.label, (run, label.name))
 }
 

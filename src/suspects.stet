@@ -6,7 +6,7 @@ import ./dealing
 import ./names { Name }
 import ./policy { Policy }
 import ./runs
-import ./state { State }
+import ./state { State, TrialKey }
 import ./trials { Answer }
 
 // Whether a new strike, along with those near it, is enough to set its runner aside.
@@ -35,12 +35,57 @@ pub fn set_aside(edit state: State, policy: Policy, run: Name, runner: Name) {
 
 // Takes one step in withdrawing the answers of the run's set-aside runners.
 pub fn withdraw_some(edit state: State, policy: Policy, run: Name) {
+  // **Withdrawal.** A test is only edited to take out a set-aside runner's answer, and is then
+  // queued again.
+  claim every key: TrialKey {
+    identical(state.trials.row(key), (old state).trials.row(key))
+      or (key.0 == run and is_withdrawn(old state, state, key))
+  }
+
+  claim succeeds and identical(state, State {
+    ..old state,
+    trials: state.trials,
+    durations: state.durations,
+    runs: state.runs,
+  })
+
+  claim if (old state).is_clean(run) {
+    identical(state, old state)
+  } else {
+    runs.is_settled(old state, state, run)
+  }
+
   runner = state.runner_to_withdraw(run) else return
   answered = state.trials.all_with_key(it => it.answered_by, (run, runner))
-  for key, trial in answered.limit(policy.rows_per_change).to_map() {
+  rows = answered.limit(policy.rows_per_change).to_list()
+  prove every (key, trial) in rows {
+    key.0 == run
+      and identical(state.trials.row(key), some(trial))
+      and trial.answers.any(answer => answer.runner == runner)
+  }
+
+  for (key, trial) in rows {
+    invariant identical(state, State {
+      ..old state,
+      trials: state.trials,
+      durations: state.durations,
+    })
+
+    invariant every other: TrialKey {
+      identical(state.trials.row(other), (old state).trials.row(other))
+        or (other.0 == run and is_withdrawn(old state, state, other))
+    }
+
     if trial.measured_duration() is not none { state.durations.put(key.1, trial.estimate) }
     state.update_trial(key, answered_trial => answered_trial.withdraw(runner))
   }
 
   runs.finish_if_done(edit state, run)
+}
+
+spec fn is_withdrawn(before: State, after: State, key: TrialKey) -> Bool {
+  before.trials.row(key) is some(was)
+    and after.trials.row(key) is some(trial)
+    and trial.is_cut_from(was)
+    and before.has_set_aside(key.0, was.answers[trial.answers.size].runner)
 }

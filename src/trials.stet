@@ -133,6 +133,14 @@ pub fn Trial.withdraw(edit self, runner: Name) {
   @answers.truncate(step)
 }
 
+// Whether it's `was`, back in the queue without one of its answers or any that came later.
+pub spec fn Trial.is_cut_from(self, was: Trial) -> Bool {
+  @expected == was.expected
+    and @answers.size < was.answers.size
+    and @answers == was.answers[..@answers.size]
+    and @is_queued()
+}
+
 // The first answer, if it's a strike against its runner, because no other answer was unexpected.
 pub fn Trial.strike(self) -> Answer? {
   // **Blame.** A runner isn't blamed for finding a regression, or on its own word.
