@@ -166,7 +166,8 @@ fn first_lane_for(state: State, run: Name, runner: Name) -> Lane? {
 // Notes that the runner is still at work on the batch with this id, and returns the batch's run.
 pub fn renew(edit state: State, runner: Name, id: Int, now: Moment) -> Name {
   batch = state.batch_of(runner) else fail Rejection.expired
-  if batch.id != id or state.phase_of(batch.run) != :running { fail Rejection.expired }
+  is_open = state.runs.get(batch.run) is some(run) and run.is_open_to(runner)
+  if batch.id != id or not is_open { fail Rejection.expired }
   state.set_batch(runner, Batch { ..batch, heard_at: now })
   batch.run
 }

@@ -4,9 +4,9 @@ import ./names { Name, TestName }
 import ./policy { Policy }
 import ./rejection { Rejection }
 import ./runs
-import ./state { State }
+import ./state { State, TrialKey }
 import ./suspects
-import ./trials { Millis, Outcome }
+import ./trials { Millis, Outcome, Trial }
 
 pub data Result { batch: Int, test: TestName, outcome: Outcome, duration: Millis }
 
@@ -19,9 +19,38 @@ pub fn record(
   given: Result,
   now: Moment,
 ) -> Name? {
+  // A result is taken exactly if its sender holds the test. So a refusal says nothing of the
+  // outcome.
+  claim succeeds == (awaited(old state, runner, given) is not none)
+
+  // **Credit.** It's saved as the sender's answer, for the build that the sender was told to try.
+  // It's only missing if this same change has withdrawn it.
+  claim if succeeds and awaited(old state, runner, given) is some((key, was)) {
+    state.trials.row(key) is some(trial)
+      and trial.expected == was.expected
+      and trial.hold is none
+      and (is_answered(was, trial, runner, given)
+        or (result is not none
+          and (suspects.is_withdrawn(old state, state, key)
+            or (trial.answers == was.answers and state.has_set_aside(key.0, runner)))))
+  }
+
+  // No other test gets an answer.
+  claim if succeeds and awaited(old state, runner, given) is some((key, _)) {
+    every other: TrialKey {
+      other == key
+        or identical(state.trials.row(other), (old state).trials.row(other))
+        or (result is not none
+          and other.0 == key.0
+          and (suspects.is_withdrawn(old state, state, other)
+            or suspects.is_released(old state, state, other)))
+    }
+  }
+
   run = dealing.renew(edit state, runner, given.batch, now)
   key = (run, given.test)
-  if state.trials.get(key)?.hold?.place.batch != given.batch { fail Rejection.stale }
+  hold = state.trials.get(key)?.hold else fail Rejection.stale
+  if hold.runner != runner or hold.place.batch != given.batch { fail Rejection.stale }
 
   number = state.count_answer(runner)
   state.update_trial(key, held => held.answer(number, given.outcome, given.duration))
@@ -35,4 +64,24 @@ pub fn record(
 
   runs.finish_if_done(edit state, run)
   none
+}
+
+// The test that the result is for, if this runner holds it in the batch that it names.
+spec fn awaited(state: State, runner: Name, given: Result) -> (TrialKey, Trial)? {
+  batch = try state.batch_of(runner)
+  key = (batch.run, given.test)
+  trial = try state.trials.row(key)
+  hold = try trial.hold
+  is_held = batch.id == given.batch and hold.place.batch == given.batch and hold.runner == runner
+  is_open = state.phase_of(batch.run) == :running and not state.has_set_aside(batch.run, runner)
+  if is_held and is_open { (key, trial) } else { none }
+}
+
+spec fn is_answered(was: Trial, trial: Trial, runner: Name, given: Result) -> Bool {
+  trial.answers.last() is some(answer)
+    and trial.answers == was.answers + [answer]
+    and answer.runner == runner
+    and answer.build == was.hold?.build
+    and answer.outcome == given.outcome
+    and answer.duration == given.duration
 }

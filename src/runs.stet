@@ -109,7 +109,7 @@ pub spec fn is_settled(before: State, after: State, name: Name) -> Bool {
   }
 }
 
-spec fn is_done(run: Run, state: State, name: Name) -> Bool {
+pub spec fn is_done(run: Run, state: State, name: Name) -> Bool {
   state.is_clean(name)
     and (run.phase is :stopping
       or (run.phase is :running and state.count_labeled(name, :unfinished) == 0))

@@ -6,7 +6,7 @@ import ./dealing
 import ./names { Name }
 import ./policy { Policy }
 import ./runs
-import ./state { State, TrialKey }
+import ./state { Run, State, TrialKey }
 import ./trials { Answer }
 
 // Whether a new strike, along with those near it, is enough to set its runner aside.
@@ -28,6 +28,23 @@ pub fn is_last_straw(state: State, policy: Policy, run: Name, strike: Answer) ->
 }
 
 pub fn set_aside(edit state: State, policy: Policy, run: Name, runner: Name) {
+  proved require state.phase_of(run) == :running
+  claim succeeds and state.batches_dealt == old state.batches_dealt
+
+  // The runner joins those that were set aside before. The run may finish, if it's done.
+  claim state.runs.differs_only_at((old state).runs, run)
+  claim (old state).runs.row(run) is some(was)
+    and state.runs.row(run) is some(row)
+    and row == Run { ..was, set_aside: was.set_aside + [runner], phase: row.phase }
+    and (row.phase is :running or (row.phase is :finished and runs.is_done(was, state, run)))
+
+  // A test can only lose its hold, or be withdrawn.
+  claim every key: TrialKey {
+    identical(state.trials.row(key), (old state).trials.row(key))
+      or (key.0 == run
+        and (is_withdrawn(old state, state, key) or is_released(old state, state, key)))
+  }
+
   state.update_run(run, row => row.set_aside.push(runner))
   if state.batch_of(runner)?.run == run { dealing.take_back(edit state, runner) }
   withdraw_some(edit state, policy, run)
@@ -83,9 +100,16 @@ pub fn withdraw_some(edit state: State, policy: Policy, run: Name) {
   runs.finish_if_done(edit state, run)
 }
 
-spec fn is_withdrawn(before: State, after: State, key: TrialKey) -> Bool {
+pub spec fn is_withdrawn(before: State, after: State, key: TrialKey) -> Bool {
   before.trials.row(key) is some(was)
     and after.trials.row(key) is some(trial)
     and trial.is_cut_from(was)
-    and before.has_set_aside(key.0, was.answers[trial.answers.size].runner)
+    and after.has_set_aside(key.0, was.answers[trial.answers.size].runner)
+}
+
+pub spec fn is_released(before: State, after: State, key: TrialKey) -> Bool {
+  before.trials.row(key) is some(was)
+    and after.trials.row(key) is some(trial)
+    and trial.has_record_of(was)
+    and trial.hold is none
 }
