@@ -5,6 +5,7 @@ import net
 import tasks
 import server/listener
 import server/rules
+import server/saved_state
 import ./access { Client, Roster }
 import ./dealing
 import ./names { Name }
@@ -27,6 +28,20 @@ pub const options: listener.Options = listener.Options {
 }
 
 pub fn handle_connection(edit connection: listener.Connection, roster: Roster, policy: Policy) {
+  // **Roles.** A runner acts only as the one whose token it gave, and only the team manages runs.
+  claim before dealing.fetch(_, _, runner, _) { Roster.identify returned :runner(runner) }
+  claim before dealing.renew(_, runner, _, _) { Roster.identify returned :runner(runner) }
+  claim before results.record(_, _, runner, _, _) { Roster.identify returned :runner(runner) }
+  claim before serve_team(_, _, _) { Roster.identify returned :team }
+  claim Roster.identify.calls.size <= 1
+  claim never uses runs.create except [serve_team]
+  claim never uses runs.add except [serve_team]
+  claim never uses runs.start except [serve_team]
+  claim never uses runs.stop except [serve_team]
+  claim never uses runs.drop except [serve_team]
+  claim never uses report.status except [serve_team]
+  claim never uses report.Reader.new except [serve_team]
+
   connection.mark_idle()  // A shutdown doesn't wait for a connection that is between requests.
   client = sign_in(edit connection, roster) catch Rejection(reason) {
     return connection.send("ERR {reason.name}\n")
@@ -71,17 +86,26 @@ fn serve_request(edit connection: listener.Connection, client: Client, policy: P
 }
 
 fn serve_team(edit connection: listener.Connection, request: protocol.TeamRequest, policy: Policy) {
+  // An ADD stores every line that was read for it, and no change is confirmed until it's saved.
+  claim before runs.add(_, run, submissions) {
+    request is :add(named, count)
+      and run == named
+      and read_submissions(_, count) returned submissions
+  }
+
+  claim before listener.Connection.send(_, _) {
+    request is :status(_) | :report(_) or saved_state.Database.change returned _
+  }
+
+  claim before listener.Connection.send(_, _) { request is not :add(_, _) or runs.add returned _ }
+
   match request {
     :create(run, build, previous_build) => {
       change((state, _) => runs.create(edit state, run, build, previous_build))
       connection.send("OK\n")
     }
     :add(run, count) => {
-      var submissions = List<runs.Submission>()
-      for _ in 0..count {
-        submissions.push(protocol.parse_submission(connection.read_line(max_line_size)))
-      }
-
+      submissions = read_submissions(edit connection, count)
       total = change((state, _) => runs.add(edit state, run, submissions))
       connection.send("OK {total}\n")
     }
@@ -105,7 +129,30 @@ fn serve_team(edit connection: listener.Connection, request: protocol.TeamReques
   }
 }
 
+fn read_submissions(
+  edit connection: listener.Connection,
+  count: protocol.AddCount,
+) -> List<runs.Submission> {
+  claim if succeeds {
+    result.size == count and every protocol.parse_submission(_) returned given { result.has(given) }
+  }
+
+  var submissions = List<runs.Submission>()
+  for _ in 0..count {
+    submissions.push(protocol.parse_submission(connection.read_line(max_line_size)))
+  }
+
+  submissions
+}
+
 fn send_report(edit connection: listener.Connection, run: Name) {
+  // It sends every page, to the last.
+  claim after report.Reader.next_page(_, _, _) returned some(page) {
+    listener.Connection.send(_, page) called
+  }
+
+  claim if succeeds { last report.Reader.next_page returned none }
+
   var reader = report.Reader(database.state(), run)
   connection.send("OK {reader.size}\n")
   while reader.next_page(database.state(), report_page_size) is some(page) {
@@ -116,6 +163,27 @@ fn send_report(edit connection: listener.Connection, run: Name) {
 
 // Returns the reply.
 fn serve_runner(runner: Name, request: protocol.RunnerRequest, policy: Policy) -> Text {
+  // Nothing is confirmed unless the store has saved it.
+  claim if succeeds { saved_state.Database.change returned _ }
+
+  // A result is recorded as it was sent, and its reply is the same whatever the outcome.
+  claim before results.record(_, _, sender, given, _) {
+    sender == runner and request == :record(given)
+  }
+
+  claim if succeeds and request is :record(_) { results.record returned _ and result == "OK\n" }
+
+  // A runner is told the batch that it was dealt, and nothing else.
+  claim if succeeds and request is :fetch {
+    any dealing.fetch(_, _, _, _) returned dealt {
+      match dealt {
+        some(deal) => result
+          == "OK {deal.tests.size} {deal.batch} {deal.run} {deal.build}\n{deal.tests.join("\n")}\n"
+        none => result == "OK 0\n"
+      }
+    }
+  }
+
   match request {
     :fetch => {
       deal =
