@@ -41,6 +41,9 @@ fn catch_up(policy: Policy, ends_leases: Bool) {
 }
 
 fn next_chore(state: State, policy: Policy, ends_leases: Bool, now: Moment) -> Chore? {
+  claim if result is some(:withdraw(run)) { state.phase_of(run) is some(:running | :stopping) }
+  claim if result is some(:drop(run)) { state.phase_of(run) == :dropping }
+
   if ends_leases and dealing.overdue_runner(state, policy, now) is some(runner) {
     return :expire(runner)
   }

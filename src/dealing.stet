@@ -21,6 +21,8 @@ pub fn fetch(edit state: State, policy: Policy, runner: Name, now: Moment) -> De
   claim if result is some(deal) { deal.is_held_by(runner, state) }
   claim state.batch_of(runner)?.id == result?.batch and state.batch_of(runner)?.run == result?.run
 
+  claim identical(state.runs, (old state).runs)
+
   // Nothing else is dealt, and nothing is taken from another batch.
   claim every key: TrialKey {
     if (old state).trials.row(key) is some(was)

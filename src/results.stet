@@ -4,7 +4,7 @@ import ./names { Name, TestName }
 import ./policy { Policy }
 import ./rejection { Rejection }
 import ./runs
-import ./state { State, TrialKey }
+import ./state { Run, State, TrialKey }
 import ./suspects
 import ./trials { Millis, Outcome, Trial }
 
@@ -45,6 +45,17 @@ pub fn record(
           and (suspects.is_withdrawn(old state, state, other)
             or suspects.is_released(old state, state, other)))
     }
+  }
+
+  // Its run may set a runner aside, or finish.
+  claim if succeeds and awaited(old state, runner, given) is some(((name, _), _)) {
+    (identical(state.runs, (old state).runs) or state.runs.differs_only_at((old state).runs, name))
+      and (old state).runs.row(name) is some(was)
+      and state.runs.row(name) is some(row)
+      and row == Run { ..was, set_aside: row.set_aside, phase: row.phase }
+      and row.set_aside
+        == (if result is some(suspect) { was.set_aside + [suspect] } else { was.set_aside })
+      and (row.phase is :running or (row.phase is :finished and runs.is_done(was, state, name)))
   }
 
   run = dealing.renew(edit state, runner, given.batch, now)

@@ -124,6 +124,18 @@ pub fn drop(edit state: State, policy: Policy, run: Name) {
 }
 
 pub fn drop_some(edit state: State, policy: Policy, run: Name) {
+  proved require state.phase_of(run) == :dropping
+  claim identical(state, State { ..old state, trials: state.trials, runs: state.runs })
+  claim every key: TrialKey {
+    identical(state.trials.row(key), (old state).trials.row(key))
+      or (key.0 == run and state.trials.row(key) is none)
+  }
+
+  claim identical(state.runs, (old state).runs)
+    or (state.runs.differs_only_at((old state).runs, run)
+      and state.runs.row(run) is none
+      and state.trials.count_in(:under(run)) == 0)
+
   keys = state.trials.all().under(run).limit(policy.rows_per_change).keys()
   for key in keys { state.trials.remove(key) }
   if state.trials.count_under(run) == 0 { state.runs.remove(run) }

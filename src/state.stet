@@ -106,25 +106,36 @@ pub State is saved_state.Stored {
       (some(old_trial), some(new_trial)) => old_trial.expected == new_trial.expected
     })
 
-    tx.guard_rule("tests are added only before the start, and are never lost", suite_is_fixed)
+    kept_suite_is_fixed =
+      tx.keeps_rule("tests are added only before the start, and are never lost", suite_is_fixed)
+    proved require kept_suite_is_fixed
 
     nothing_is_left = after.runs.all_changes(before.runs, (name, _, now) => {
       now is not none or after.trials.count_under(name) == 0
     })
 
-    tx.guard_rule("a run that's gone leaves no tests for the next of its name", nothing_is_left)
+    kept_nothing_is_left =
+      tx.keeps_rule("a run that's gone leaves no tests for the next of its name", nothing_is_left)
+    proved require kept_nothing_is_left
 
     report_is_final = after.runs.all_changes(
       before.runs,
       (name, _, _) => may_edit(before, after, name),
     ) and after.trials.all_changes(before.trials, (key, _, _) => may_edit(before, after, key.0))
-    tx.guard_rule("a final report never changes", report_is_final)
+    kept_report_is_final = tx.keeps_rule("a final report never changes", report_is_final)
+    proved require kept_report_is_final
 
     report_is_clean = after.runs.all_changes(before.runs, (name, _, now) => {
-      now?.phase != :finished or after.runner_to_withdraw(name) is none
+      if now is some(run) and run.phase is :finished {
+        run.set_aside.all(runner => not after.has_answers_from(name, runner))
+      } else {
+        true
+      }
     })
 
-    tx.guard_rule("a final report has no answer from a set-aside runner", report_is_clean)
+    kept_report_is_clean =
+      tx.keeps_rule("a final report has no answer from a set-aside runner", report_is_clean)
+    proved require kept_report_is_clean
   }
 }
 
