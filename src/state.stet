@@ -1,4 +1,6 @@
-// The stored data, and the rules that every change to it has to follow.
+// The stored data. state_rules.stet has the rules that every change to it has to follow.
+part state_rules
+
 import server/saved_state
 import server/store
 import ./lanes { Lane, QueueKey }
@@ -96,54 +98,6 @@ pub type State {
 pub State is store.Tables
 
 pub const database = saved_state.Database<State>.new()
-
-pub State is saved_state.Stored {
-  // This runs after every change, and nothing is saved if a rule is broken.
-  fn rules(before: State, after: State, edit tx: saved_state.Tx) {
-    suite_is_fixed = after.trials.all_changes(before.trials, (key, was, now) => match (was, now) {
-      (none, _) => before.phase_of(key.0) == :loading
-      (_, none) => after.is_dropped(key.0)
-      (some(old_trial), some(new_trial)) => old_trial.expected == new_trial.expected
-    })
-
-    kept_suite_is_fixed =
-      tx.keeps_rule("tests are added only before the start, and are never lost", suite_is_fixed)
-    proved require kept_suite_is_fixed
-
-    nothing_is_left = after.runs.all_changes(before.runs, (name, _, now) => {
-      now is not none or after.trials.count_under(name) == 0
-    })
-
-    kept_nothing_is_left =
-      tx.keeps_rule("a run that's gone leaves no tests for the next of its name", nothing_is_left)
-    proved require kept_nothing_is_left
-
-    report_is_final = after.runs.all_changes(
-      before.runs,
-      (name, _, _) => may_edit(before, after, name),
-    ) and after.trials.all_changes(before.trials, (key, _, _) => may_edit(before, after, key.0))
-    kept_report_is_final = tx.keeps_rule("a final report never changes", report_is_final)
-    proved require kept_report_is_final
-
-    report_is_clean = after.runs.all_changes(before.runs, (name, _, now) => {
-      if now is some(run) and run.phase is :finished {
-        run.set_aside.all(runner => not after.has_answers_from(name, runner))
-      } else {
-        true
-      }
-    })
-
-    kept_report_is_clean =
-      tx.keeps_rule("a final report has no answer from a set-aside runner", report_is_clean)
-    proved require kept_report_is_clean
-  }
-}
-
-fn may_edit(before: State, after: State, run: Name) -> Bool {
-  before.phase_of(run) != :finished or after.is_dropped(run)
-}
-
-fn State.is_dropped(self, run: Name) -> Bool { @phase_of(run) is none | some(:dropping) }
 
 pub fn State.new() -> State { State {} }
 
