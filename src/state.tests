@@ -12,18 +12,35 @@ fn in_phase(phase: Phase) -> State {
   state
 }
 
-fn is_allowed(before: State, make_edit: fn(edit State)) -> Bool {
+// The same, once Ann has been dealt the test.
+fn held_by_ann(phase: Phase) -> State {
+  var state = in_phase(phase)
+  hand_to(edit state, "ann")
+  state
+}
+
+// Returns the name of the first rule that the edit breaks.
+fn broken_by(before: State, make_edit: fn(edit State)) -> Text? {
   var after = copy before, tx = saved_state.fake_tx("", Moment.epoch())
   make_edit(edit after)
   saved_state.run_rules(before, after, edit tx)
-  tx.broken_rule is none
+  tx.broken_rule.map(rule => Text(rule.text()))
 }
 
-fn answer_as_ann(edit state: State) {
-  _ = state.trials.update(key, trial => {
-    trial.hand_to("ann", trials.Place { batch: 1, position: 0 })
-    trial.answer(0, :pass, 10)
-  })
+fn is_allowed(before: State, make_edit: fn(edit State)) -> Bool {
+  broken_by(before, make_edit) is none
+}
+
+fn hand_to(edit state: State, runner: Name) {
+  state.update_trial(key, trial => trial.hand_to(runner, trials.Place { batch: 1, position: 0 }))
+}
+
+fn answer(edit state: State, outcome: trials.Outcome = :pass) {
+  state.update_trial(key, trial => trial.answer(0, outcome, 10))
+}
+
+fn set_aside(edit state: State, runner: Name) {
+  state.update_run("nightly", run => run.set_aside.push(runner))
 }
 
 test "a test can be added only while its run is loading" {
@@ -38,8 +55,8 @@ test "a test can't be removed, or be given another expected outcome" {
 }
 
 test "a finished run can't be answered or restarted" {
-  expect is_allowed(in_phase(:running), answer_as_ann)
-  expect not is_allowed(in_phase(:finished), answer_as_ann)
+  expect is_allowed(held_by_ann(:running), state => answer(edit state))
+  expect not is_allowed(held_by_ann(:finished), state => answer(edit state))
   expect not is_allowed(in_phase(:finished), state => {
     _ = state.runs.update("nightly", run => { run.phase = :running })
   })
@@ -47,8 +64,8 @@ test "a finished run can't be answered or restarted" {
 
 test "a run can't finish with an answer from a set-aside runner" {
   suspect: Name = each("ann", "bo")
-  expect is_allowed(in_phase(:running), state => {
-    answer_as_ann(edit state)
+  expect is_allowed(held_by_ann(:running), state => {
+    answer(edit state)
     state.update_run("nightly", run => {
       run.set_aside.push(suspect)
       run.phase = :finished
@@ -58,4 +75,60 @@ test "a run can't finish with an answer from a set-aside runner" {
 
 test "a run can't be removed before its tests" {
   expect not is_allowed(in_phase(:dropping), state => state.runs.remove("nightly"))
+}
+
+// ## Runners and their answers
+
+test "a runner can't stop being set aside" {
+  var before = in_phase(:running)
+  set_aside(edit before, "ann")
+  expect is_allowed(before, state => set_aside(edit state, "bo"))
+  expect broken_by(before, state => state.update_run("nightly", run => { run.set_aside = ["bo"] }))
+    == "a runner that's set aside stays so"
+}
+
+test "a set-aside runner can't be dealt a test, or answer one" {
+  rule = "a set-aside runner gets and answers no test"
+  var queued = in_phase(:running), held = held_by_ann(:running)
+  set_aside(edit queued, "ann")
+  set_aside(edit held, "ann")
+  expect is_allowed(queued, state => hand_to(edit state, "bo"))
+  expect broken_by(queued, state => hand_to(edit state, "ann")) == rule
+  expect broken_by(held, state => answer(edit state)) == rule
+}
+
+test "a test can't be answered by a runner that doesn't hold it, or be taken from one that does" {
+  rule = "only a test's holder answers it, once"
+  before = if each(true, false) { held_by_ann(:running) } else { in_phase(:running) }
+  expect broken_by(before, state => {
+    state.update_trial(key, trial => trial.release())
+    hand_to(edit state, "bo")
+    answer(edit state)
+  }) == rule
+
+  expect broken_by(held_by_ann(:running), state => {
+    state.update_trial(key, trial => trial.release())
+    hand_to(edit state, "bo")
+  }) == rule
+
+  expect broken_by(held_by_ann(:running), state => {
+    answer(edit state, :fail)
+    hand_to(edit state, "bo")
+    answer(edit state, :fail)
+  }) == rule
+}
+
+test "an answer can't be changed, and can be withdrawn only if its runner is set aside" {
+  rule = "an answer is kept unless it's withdrawn"
+  var before = held_by_ann(:running)
+  answer(edit before)
+  expect broken_by(before, state => state.update_trial(key, trial => trial.withdraw("ann"))) == rule
+  expect broken_by(before, state => {
+    state.update_trial(key, trial => trial.withdraw("ann"))
+    hand_to(edit state, "ann")
+    answer(edit state, :fail)
+  }) == rule
+
+  set_aside(edit before, "ann")
+  expect is_allowed(before, state => state.update_trial(key, trial => trial.withdraw("ann")))
 }

@@ -24,6 +24,21 @@ pub State is saved_state.Stored {
       report_is_clean(before, after),
     )
     proved require kept_clean
+
+    kept_aside = tx.keeps_rule("a runner that's set aside stays so", stays_aside(before, after))
+    proved require kept_aside
+
+    kept_out =
+      tx.keeps_rule("a set-aside runner gets and answers no test", is_shut_out(before, after))
+    proved require kept_out
+
+    kept_credit =
+      tx.keeps_rule("only a test's holder answers it, once", holder_answers(before, after))
+    proved require kept_credit
+
+    kept_answers =
+      tx.keeps_rule("an answer is kept unless it's withdrawn", answers_are_kept(before, after))
+    proved require kept_answers
   }
 }
 
@@ -61,3 +76,53 @@ fn may_edit(before: State, after: State, run: Name) -> Bool {
 }
 
 fn State.is_dropped(self, run: Name) -> Bool { @phase_of(run) is none | some(:dropping) }
+
+// ## Runners and their answers
+
+fn stays_aside(before: State, after: State) -> Bool {
+  after.runs.all_changes(before.runs, (_, was, now) => {
+    (some(old_run), some(new_run)) = (was, now) else return true
+    old_run.set_aside.all(runner => new_run.set_aside.has(runner))
+  })
+}
+
+fn is_shut_out(before: State, after: State) -> Bool {
+  after.trials.all_changes(before.trials, (key, was, now) => {
+    trial = now else return true
+    if trial.hold is some(hold) and after.has_set_aside(key.0, hold.runner) { return false }
+    answer = trial.answers.get(was?.answers.size else 0) else return true
+    not before.has_set_aside(key.0, answer.runner)
+  })
+}
+
+// A test gains an answer only from the runner that had it, for the build that it was held for. And
+// it has to go back to the queue before it's held again.
+fn holder_answers(before: State, after: State) -> Bool {
+  after.trials.all_changes(before.trials, (_, was, now) => match (was, now) {
+    (_, none) => true
+    (none, some(trial)) => trial.answers.is_empty() and trial.hold is none
+    (some(old_trial), some(trial)) => {
+      if old_trial.hold is not none and trial.hold is not none {
+        return old_trial.hold == trial.hold
+      }
+
+      answer = trial.answers.get(old_trial.answers.size) else return true
+      trial.answers.size == old_trial.answers.size + 1
+        and old_trial.hold is some(hold)
+        and hold.runner == answer.runner
+        and hold.build == answer.build
+    }
+  })
+}
+
+// No answer is edited. A test loses answers only from a set-aside runner's onward, and is then
+// queued again.
+fn answers_are_kept(before: State, after: State) -> Bool {
+  after.trials.all_changes(before.trials, (key, was, now) => {
+    (some(old_trial), some(trial)) = (was, now) else return true
+    shared_size = min(old_trial.answers.size, trial.answers.size)
+    if trial.answers[..shared_size] != old_trial.answers[..shared_size] { return false }
+    first_lost = old_trial.answers.get(shared_size) else return true
+    after.has_set_aside(key.0, first_lost.runner) and trial.is_queued()
+  })
+}
