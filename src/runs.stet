@@ -79,7 +79,13 @@ pub fn start(edit state: State, run: Name) {
 
 // Ends a run without waiting for its remaining tests.
 pub fn stop(edit state: State, run: Name) {
-  if state.run(run).phase is :loading | :running { set_phase(edit state, run, :stopping) }
+  if state.run(run).phase is :loading | :running {
+    state.update_run(run, row => {
+      row.phase = :stopping
+      row.was_stopped = true
+    })
+  }
+
   finish_if_done(edit state, run)
 }
 

@@ -22,6 +22,10 @@ pub data Run {
   previous_build: Name,
   phase: Phase = :loading,
   set_aside: List<Name> = [],
+
+  // Set by a STOP, which may take the run straight to :finished. It's how the rules tell that from
+  // a run that finishes too early. Runs that were stopped before it was added don't have it.
+  was_stopped: Bool = false,
 }
 
 pub fn Run.is_open_to(self, runner: Name) -> Bool {

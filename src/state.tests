@@ -77,6 +77,40 @@ test "a run can't be removed before its tests" {
   expect not is_allowed(in_phase(:dropping), state => state.runs.remove("nightly"))
 }
 
+fn move_to(edit state: State, phase: Phase) {
+  state.update_run("nightly", run => { run.phase = phase })
+}
+
+test "a run can't go back to an earlier phase, or be dropped before it has finished" {
+  (was, now) = (each(Phase.all), each(Phase.all))
+  is_in_order = was == now or (Int(was) < Int(now) and (now is not :dropping or was is :finished))
+  expect is_allowed(in_phase(was), state => {
+    move_to(edit state, now)
+    if was is :loading | :running {
+      state.update_run("nightly", run => { run.was_stopped = true })
+    }
+  }) == is_in_order
+}
+
+test "a run can't be given another build" {
+  is_previous = each(true, false)
+  expect broken_by(in_phase(:running), state => state.update_run("nightly", run => {
+    if is_previous { run.previous_build = "b0" } else { run.build = "b3" }
+  })) == "a run only moves forward, and keeps its builds"
+}
+
+test "a run can't end with an unfinished test unless it's stopped" {
+  phase: Phase = each(:stopping, :finished)
+  before = held_by_ann(each(:loading, :running))
+  expect broken_by(before, state => move_to(edit state, phase))
+    == "a run that isn't stopped finishes every test"
+  expect is_allowed(before, state => runs.stop(edit state, "nightly"))
+  expect is_allowed(before, state => {
+    answer(edit state)
+    move_to(edit state, :finished)
+  })
+}
+
 // ## Runners and their answers
 
 test "a runner can't stop being set aside" {

@@ -25,6 +25,14 @@ pub State is saved_state.Stored {
     )
     proved require kept_clean
 
+    kept_order =
+      tx.keeps_rule("a run only moves forward, and keeps its builds", moves_forward(before, after))
+    proved require kept_order
+
+    kept_full =
+      tx.keeps_rule("a run that isn't stopped finishes every test", ends_in_full(before, after))
+    proved require kept_full
+
     kept_aside = tx.keeps_rule("a runner that's set aside stays so", stays_aside(before, after))
     proved require kept_aside
 
@@ -68,6 +76,38 @@ fn report_is_clean(before: State, after: State) -> Bool {
     run = now else return true
     run.phase is not :finished
       or run.set_aside.all(runner => not after.has_answers_from(name, runner))
+  })
+}
+
+fn moves_forward(before: State, after: State) -> Bool {
+  after.runs.all_changes(before.runs, (_, was, now) => {
+    keeps_builds = match (was, now) {
+      (some(old_run), some(run)) =>
+        old_run.build == run.build and old_run.previous_build == run.previous_build
+      else => true
+    }
+
+    keeps_builds and (was?.phase == now?.phase or may_follow(was?.phase, now?.phase))
+  })
+}
+
+// None stands for a run that doesn't exist. One change may pass through several phases.
+fn may_follow(was: Phase?, now: Phase?) -> Bool {
+  match was {
+    none => now is some(:loading)
+    some(:loading) => now is some(:running | :stopping | :finished)
+    some(:running) => now is some(:stopping | :finished)
+    some(:stopping) => now is some(:finished)
+    some(:finished) => now is some(:dropping) | none
+    some(:dropping) => now is none
+  }
+}
+
+fn ends_in_full(before: State, after: State) -> Bool {
+  after.runs.all_changes(before.runs, (name, was, now) => {
+    run = now else return true
+    has_ended = was?.phase is some(:loading | :running) and run.phase is :stopping | :finished
+    not has_ended or run.was_stopped or after.count_labeled(name, :unfinished) == 0
   })
 }
 
