@@ -22,6 +22,7 @@ pub fn fetch(edit state: State, policy: Policy, runner: Name, now: Moment) -> De
   claim state.batch_of(runner)?.id == result?.batch and state.batch_of(runner)?.run == result?.run
 
   claim identical(state.runs, (old state).runs)
+  claim if (old state).holds_are_live() { state.holds_are_live() }
 
   // Nothing else is dealt, and nothing is taken from another batch.
   claim every key: TrialKey {
@@ -182,6 +183,15 @@ pub fn overdue_runner(state: State, policy: Policy, now: Moment) -> Name? {
 }
 
 pub fn take_back(edit state: State, runner: Name) {
+  claim if (old state).holds_are_live() { state.holds_are_live() }
+
+  // **A dead machine.** All that it had of a running run is back in the queue.
+  claim if (old state).holds_are_live() {
+    every key: TrialKey {
+      state.phase_of(key.0) != :running or state.trials.row(key)?.hold?.runner != runner
+    }
+  }
+
   abandon(edit state, state.batch_of(runner) else return)
   state.set_batch(runner, none)
 }

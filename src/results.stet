@@ -58,6 +58,8 @@ pub fn record(
       and (row.phase is :running or (row.phase is :finished and runs.is_done(was, state, name)))
   }
 
+  claim if succeeds and (old state).holds_are_live() { state.holds_are_live() }
+
   run = dealing.renew(edit state, runner, given.batch, now)
   key = (run, given.test)
   hold = state.trials.get(key)?.hold else fail Rejection.stale

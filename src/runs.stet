@@ -142,6 +142,8 @@ pub fn drop_some(edit state: State, policy: Policy, run: Name) {
       and state.runs.row(run) is none
       and state.trials.count_in(:under(run)) == 0)
 
+  claim if (old state).holds_are_live() { state.holds_are_live() }
+
   keys = state.trials.all().under(run).limit(policy.rows_per_change).keys()
   for key in keys { state.trials.remove(key) }
   if state.trials.count_under(run) == 0 { state.runs.remove(run) }

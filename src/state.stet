@@ -160,6 +160,12 @@ fn State.runner(self, name: Name) -> Runner { @runners.get(name) else Runner {} 
 pub fn State.batch_of(self, runner: Name) -> Batch? { @runner(runner).batch }
 
 pub fn State.set_batch(edit self, runner: Name, batch: Batch?) {
+  claim every name: Name {
+    @batch_of(name) == if name == runner { batch } else { (old self).batch_of(name) }
+  }
+
+  claim identical(self, State { ..old self, runners: @runners })
+
   @runners.put(runner, Runner { ..@runner(runner), batch })
 }
 

@@ -47,6 +47,11 @@ pub State is saved_state.Stored {
     kept_answers =
       tx.keeps_rule("an answer is kept unless it's withdrawn", answers_are_kept(before, after))
     proved require kept_answers
+
+    // This one is about rows that a change doesn't touch, so it's proved but isn't tested here.
+    if not tx.skips_proof {
+      proved require if before.holds_are_live() { after.holds_are_live() }
+    }
   }
 }
 
@@ -166,3 +171,29 @@ fn answers_are_kept(before: State, after: State) -> Bool {
     after.has_set_aside(key.0, first_lost.runner) and trial.is_queued()
   })
 }
+
+// ## Leases
+
+// Whether each held test of a running run is in its runner's present batch. No test can then be
+// stranded, since it's released when that batch ends. Nor does a set-aside runner hold any.
+pub spec fn State.holds_are_live(self) -> Bool {
+  (every runner: Name {
+    if @batch_of(runner) is some(batch) { batch.id <= @batches_dealt }
+  })
+    and every key: TrialKey {
+      if @trials.row(key)?.hold is some(hold) { @is_live(key.0, hold) }
+    }
+}
+
+spec fn State.is_live(self, run: Name, hold: trials.Hold) -> Bool {
+  match @phase_of(run) {
+    none | some(:loading) => false
+    some(:running) => @batch_of(hold.runner) is some(batch)
+      and batch.run == run
+      and batch.id == hold.place.batch
+      and not @has_set_aside(run, hold.runner)
+    some(:stopping | :finished | :dropping) => true
+  }
+}
+
+pub proof fn new_state_has_live_holds() { claim State {}.holds_are_live() }

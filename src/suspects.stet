@@ -29,7 +29,8 @@ pub fn is_last_straw(state: State, policy: Policy, run: Name, strike: Answer) ->
 
 pub fn set_aside(edit state: State, policy: Policy, run: Name, runner: Name) {
   proved require state.phase_of(run) == :running
-  claim succeeds and state.batches_dealt == old state.batches_dealt
+  claim succeeds
+  claim if (old state).holds_are_live() { state.holds_are_live() }
 
   // The runner joins those that were set aside before. The run may finish, if it's done.
   claim state.runs.differs_only_at((old state).runs, run)
@@ -45,8 +46,9 @@ pub fn set_aside(edit state: State, policy: Policy, run: Name, runner: Name) {
         and (is_withdrawn(old state, state, key) or is_released(old state, state, key)))
   }
 
-  state.update_run(run, row => row.set_aside.push(runner))
   if state.batch_of(runner)?.run == run { dealing.take_back(edit state, runner) }
+  state.update_run(run, row => row.set_aside.push(runner))
+  prove if (old state).holds_are_live() { state.holds_are_live() }
   withdraw_some(edit state, policy, run)
 }
 
@@ -71,6 +73,8 @@ pub fn withdraw_some(edit state: State, policy: Policy, run: Name) {
   } else {
     runs.is_settled(old state, state, run)
   }
+
+  claim if (old state).holds_are_live() { state.holds_are_live() }
 
   runner = state.runner_to_withdraw(run) else return
   answered = state.trials.all_with_key(it => it.answered_by, (run, runner))
