@@ -1,6 +1,11 @@
 # Notes
 
 ## Open questions about the spec
+- **Does it matter that a runner can work out that it's doing a check?** It has to be told which
+  build to try, and a batch for the previous build is always a check. It can also guess from a test
+  that it's given twice, or from the order or size of a batch, and from those it may infer an
+  expected outcome. Hiding that would take decoy runs, which the spec doesn't ask for. So runners
+  are taken to be faulty, but not to cheat.
 - **What makes a runner suspect?** The spec doesn't say. Here a runner gets a strike when it alone
   was surprised: another runner got the expected outcome, and so did the previous build. It's set
   aside for ten strikes within thirty answers in a row. Flags change both numbers.
@@ -33,7 +38,9 @@
 - Only a first try can earn a strike, and an expected result is never checked. So a runner that
   wrongly gives the expected outcome isn't caught, nor is one that has only done checks. One with
   too few strikes leaves its tests labeled flaky.
-- Runners aren't told a test's expected outcome, or that they're checking another's result.
+- Runners aren't told a test's expected outcome, or that they're checking another's result: no reply
+  says so, and a check on the current build is worded just as a first try is. The first open
+  question says what they can work out.
 - The oldest run is dealt first. Within it, checks come before first tries, and long tests before
   short ones.
 - A batch is for one build, and has at most 500 tests. It's no longer than `--batch-time`, or than

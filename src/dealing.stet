@@ -168,11 +168,21 @@ fn first_lane_for(state: State, run: Name, runner: Name) -> Lane? {
 
 // Notes that the runner is still at work on the batch with this id, and returns the batch's run.
 pub fn renew(edit state: State, runner: Name, id: Int, now: Moment) -> Name {
+  claim if has_batch(old state, runner, id) { succeeds } else { fails Rejection.expired }
+
   batch = state.batch_of(runner) else fail Rejection.expired
   is_open = state.runs.get(batch.run) is some(run) and run.is_open_to(runner)
   if batch.id != id or not is_open { fail Rejection.expired }
   state.set_batch(runner, Batch { ..batch, heard_at: now })
   batch.run
+}
+
+// Whether the batch with this id is the runner's, and its run still takes that runner's results.
+pub spec fn has_batch(state: State, runner: Name, id: Int) -> Bool {
+  state.batch_of(runner) is some(batch)
+    and batch.id == id
+    and state.phase_of(batch.run) == :running
+    and not state.has_set_aside(batch.run, runner)
 }
 
 // Finds a runner that has a batch, and has been silent for longer than a lease.

@@ -1,4 +1,5 @@
 // These tests run the real main on a simulated network, disk and clock.
+import random
 import tasks
 import server/scenarios { checkpoint, close, power_loss, set_disk_fault, start, wait, write_bytes }
 
@@ -10,13 +11,22 @@ const short_lease = 30s
 fn token_of(client: Str) -> Text { "secret-token-of-{client}" }
 
 // Starts the server. The team and each runner get a connection by their name, which is signed in.
-fn with_server(lease: Duration = short_lease, scene: fn()) {
+fn with_server(lease: Duration = short_lease, strikes: Int = 10, scene: fn()) {
   runner_tokens = runners.map(name => "{name}:{token_of(name)}").join(",")
   team_setting = "TEAM_TOKENS=lead:{token_of("team")}"
   runner_setting = "RUNNER_TOKENS={runner_tokens}"
   scenarios.run(
     main,
-    settings: ["--listen", "127.0.0.1:8090", "--lease", "{lease}", team_setting, runner_setting],
+    settings: [
+      "--listen",
+      "127.0.0.1:8090",
+      "--lease",
+      "{lease}",
+      "--strikes",
+      "{strikes}",
+      team_setting,
+      runner_setting,
+    ],
     () => {
       for client in clients() { sign_in(client) }
       scene()
@@ -343,6 +353,57 @@ test "a runner that fails everything is set aside, and the others finish the run
     expect send("team", "STATUS nightly")
       == "OK finished tests=12 expected=12 regression=0 flaky=0 already_failing=0 unexpected_pass=0 unfinished=0 set_aside=cy"
     expect not send("team", "REPORT nightly").contains("cy:")
+  })
+}
+
+// ## What a runner is told
+
+const outcomes: List<Text> = ["pass", "fail", "crash", "timeout", "error"]
+
+// Plays a run in which test i is expected to have `outcomes[expected[i]]`, and returns every reply
+// to a runner. The seed decides who asks for what, and which results are unexpected.
+fn replies_to_runners(expected: [Size], seed: u64) -> List<Text> {
+  var replies = List<Text>(), rng = random.new(seed)
+  with_server(strikes: 2, () => {
+    tests = List.filled_by(expected.size, i => "{outcomes[expected[i]]} {i}")
+    start_nightly(tests.map(test => test[..]))
+    for _ in 0..16 {
+      runner = runners[rng.below(runners.size)]
+      deal = send(runner, "FETCH")
+      replies.push(deal)
+      lines = deal.lines()
+      batch = lines[0].words().get(2) else continue
+
+      // Besides its own tests, it answers one that it may not have.
+      dealt = lines[1..].map(test => test.to_int() else panic("a test's name is a number"))
+      for test in dealt + [rng.below(expected.size)] {
+        is_surprise = rng.below(4) < if runner == "cy" { 3 } else { 1 }
+        outcome = outcomes[(expected[test] + if is_surprise { 1 } else { 0 }) % outcomes.size]
+        replies.push(send(runner, "RESULT {batch} {outcome} 20 {test}\nRENEW {batch}"))
+      }
+    }
+  })
+
+  replies
+}
+
+test "the runners are sent the same bytes whichever outcomes are expected" (seed: u64) {
+  expect replies_to_runners([0; 10], seed)
+    == replies_to_runners([0, 1, 2, 3, 4, 4, 3, 2, 1, 1], seed)
+}
+
+test "a check on the current build is sent the same bytes as a first try" {
+  with_server(() => {
+    start_nightly(["{each(outcomes[..4])} a"])
+    expect send("ann", "FETCH") == "OK 1 1 nightly b2\na"
+    is_check = each(true, false)
+    if is_check { expect send("ann", "RESULT 1 error 20 a") == "OK" }
+    expect send("ann", "FETCH") == "OK 0"
+
+    expect send("bo", "FETCH") == "OK 1 2 nightly b2\na"
+    expect send("bo", "RENEW 2\nRESULT 2 pass 20 b\nRESULT 1 pass 20 a")
+      == "OK\nERR stale\nERR expired"
+    expect send("bo", "RESULT 2 {each("pass", "fail")} 20 a") == "OK"
   })
 }
 

@@ -19,9 +19,15 @@ pub fn record(
   given: Result,
   now: Moment,
 ) -> Name? {
-  // A result is taken exactly if its sender holds the test. So a refusal says nothing of the
-  // outcome.
-  claim succeeds == (awaited(old state, runner, given) is not none)
+  // A result is taken exactly if its sender holds the test. So neither that nor the kind of refusal
+  // depends on the expected outcome, or on whether the test is being checked.
+  claim if awaited(old state, runner, given) is not none {
+    succeeds
+  } else if dealing.has_batch(old state, runner, given.batch) {
+    fails Rejection.stale
+  } else {
+    fails Rejection.expired
+  }
 
   // **Credit.** It's saved as the sender's answer, for the build that the sender was told to try.
   // It's only missing if this same change has withdrawn it.
@@ -85,9 +91,8 @@ spec fn awaited(state: State, runner: Name, given: Result) -> (TrialKey, Trial)?
   key = (batch.run, given.test)
   trial = try state.trials.row(key)
   hold = try trial.hold
-  is_held = batch.id == given.batch and hold.place.batch == given.batch and hold.runner == runner
-  is_open = state.phase_of(batch.run) == :running and not state.has_set_aside(batch.run, runner)
-  if is_held and is_open { (key, trial) } else { none }
+  is_held = hold.place.batch == given.batch and hold.runner == runner
+  if is_held and dealing.has_batch(state, runner, given.batch) { (key, trial) } else { none }
 }
 
 spec fn is_answered(was: Trial, trial: Trial, runner: Name, given: Result) -> Bool {

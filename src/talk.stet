@@ -173,6 +173,8 @@ fn serve_runner(runner: Name, request: protocol.RunnerRequest, policy: Policy) -
 
   claim if succeeds and request is :record(_) { results.record returned _ and result == "OK\n" }
 
+  claim if succeeds and request is :renew(_) { dealing.renew returned _ and result == "OK\n" }
+
   // A runner is told the batch that it was dealt, and nothing else.
   claim if succeeds and request is :fetch {
     any dealing.fetch(_, _, _, _) returned dealt {
