@@ -14,8 +14,6 @@ pub data Deal { batch: Int, run: Name, build: Name, tests: List<TestName> = [], 
 // Deals from the oldest run that has work for this runner. A runner has one batch at a time, so
 // asking for another gives up the rest of its last.
 pub fn fetch(edit state: State, policy: Policy, runner: Name, now: Moment) -> Deal? {
-  require (state.batch_of(runner)?.id else 0) <= state.batches_dealt  // so the next id is new
-
   // **The right build.** Each test that the runner is told of is held for it, on the build that
   // it's told to try.
   claim if result is some(deal) { deal.is_held_by(runner, state) }
@@ -42,6 +40,7 @@ pub fn fetch(edit state: State, policy: Policy, runner: Name, now: Moment) -> De
   }
 
   last_batch = state.batch_of(runner)
+  if last_batch is some(batch) and batch.id > state.batches_dealt { panic("ids only rise") }
 
   // Deal first, or a machine that keeps restarting would always win its own tests back.
   deal = deal_next(edit state, policy, runner)
