@@ -1,23 +1,34 @@
 // The work that no client asks for. It's all found from the saved State, so a restart resumes it.
+import error
 import tasks
 import server/rules
 import ./dealing
 import ./names { Name }
 import ./policy { Policy }
+import ./rejection { Rejection }
 import ./runs
 import ./state { database, State }
 import ./suspects
 
 const check_interval = 1s
 
-type Chore = expire(runner: Name) | withdraw(run: Name) | drop(run: Name)
+type Chore = expire(runner: Name) | withdraw(run: Name)
 
 pub fn run(policy: Policy) {
   started = Clock.monotonic()
-  while tasks.sleep(check_interval) is :woke {
+  _ = tasks.all(
     // Runners can't be heard while the server is down, so each gets a whole lease after it starts.
-    ends_leases = Clock.monotonic() - started > policy.lease
-    tasks.isolated(() => catch_up(policy, ends_leases)) catch e {
+    () => repeat(() => catch_up(policy, ends_leases: Clock.monotonic() - started > policy.lease)),
+
+    // The other chores may be failing for lack of the memory that this frees, so it can't wait for
+    // them.
+    () => repeat(() => finish_drops(policy)),
+  )
+}
+
+fn repeat(chore: fn() fails error.Error | Rejection) {
+  while tasks.sleep(check_interval) is :woke {
+    tasks.isolated(() => chore()) catch e {
       Log.line("a chore failed, and will be tried again: {e}")
     }
   }
@@ -34,7 +45,6 @@ fn catch_up(policy: Policy, ends_leases: Bool) {
           tx.log_after_commit("the lease of {runner} ran out")
         }
         :withdraw(run) => suspects.withdraw_some(edit state, policy, run)
-        :drop(run) => runs.drop_some(edit state, policy, run)
       }
     })
   }
@@ -42,16 +52,30 @@ fn catch_up(policy: Policy, ends_leases: Bool) {
 
 fn next_chore(state: State, policy: Policy, ends_leases: Bool, now: Moment) -> Chore? {
   claim if result is some(:withdraw(run)) { state.phase_of(run) is some(:running | :stopping) }
-  claim if result is some(:drop(run)) { state.phase_of(run) == :dropping }
 
   if ends_leases and dealing.overdue_runner(state, policy, now) is some(runner) {
     return :expire(runner)
   }
 
   for run in state.runs.all_by(it => it.active).keys() {
-    if state.phase_of(run) == :dropping { return :drop(run) }
+    if state.phase_of(run) == :dropping { continue }
     if state.runner_to_withdraw(run) is not none { return :withdraw(run) }
   }
 
   none
+}
+
+fn finish_drops(policy: Policy) {
+  while next_to_drop(database.state()) is not none {
+    database.change(rules.no_caller(), (state, tx) => {
+      tx.allow_when_full()
+      runs.drop_some(edit state, policy, next_to_drop(state) else return)
+    })
+  }
+}
+
+fn next_to_drop(state: State) -> Name? {
+  claim if result is some(run) { state.phase_of(run) == :dropping }
+
+  state.runs.all_by(it => it.active).keys().first_where(run => state.phase_of(run) == :dropping)
 }

@@ -71,6 +71,16 @@ pub fn add(edit state: State, run: Name, submissions: [Submission]) -> Int {
   state.trials.count_under(run)
 }
 
+// Goes back to the estimate that a test had before it was finished. If that was the default, its
+// row is removed, so that a withdrawal needs no more memory than the run did at its start.
+pub fn restore_estimate(edit state: State, test: TestName, estimate: Millis) {
+  if estimate == default_estimate {
+    state.durations.remove(test)
+  } else {
+    state.durations.put(test, estimate)
+  }
+}
+
 pub fn start(edit state: State, run: Name) {
   if state.run(run).phase is not :loading { fail Rejection.started }
   set_phase(edit state, run, :running)

@@ -97,7 +97,10 @@ pub fn withdraw_some(edit state: State, policy: Policy, run: Name) {
         or (other.0 == run and is_withdrawn(old state, state, other))
     }
 
-    if trial.measured_duration() is not none { state.durations.put(key.1, trial.estimate) }
+    if trial.measured_duration() is not none {
+      runs.restore_estimate(edit state, key.1, trial.estimate)
+    }
+
     state.update_trial(key, answered_trial => answered_trial.withdraw(runner))
   }
 

@@ -53,6 +53,17 @@ test "a set-aside runner may work on a later run, which doesn't use the times th
   expect deal.run == "later" and deal.estimate == 5_000
 }
 
+test "a withdrawal gives a test back the estimate that it had" {
+  var state = State()
+  state.durations.put("known", 70)
+  start_run(edit state, "nightly", ["known", "new", "last"])
+  deal = must_fetch(edit state, "ann")
+  answer(edit state, "ann", deal, "known", :pass)
+  answer(edit state, "ann", deal, "new", :pass)
+  set_aside(edit state, roomy, "nightly", "ann")
+  expect state.durations.all().to_list() == [("known", 70)]
+}
+
 test "a set-aside runner loses its batch" {
   var state = nightly(["x", "y"])
   deal = must_fetch(edit state, "ann")

@@ -7,12 +7,12 @@ import net
 import settings
 import tasks
 import server/listener
+import ./support/client { as_client, ask, expect_ok, read_line }
 
 // A child's settings are built from literals. The healthy runners are r00 to r99.
 const digits: [Literal] = ["0", "1", "2", "3", "4", "5", "6", "7", "8", "9"]
 const healthy_runners = 100
 
-const max_line_size = 2_048
 const longest_name = 1_024
 const tests_per_add = 1_000
 
@@ -41,30 +41,6 @@ fn start_server(port: net.Port) -> exec.Child {
   :started(server) = exec.start(command, options) else panic("the server didn't start")
   if Exec.stream(server, :output)?.next() is none { panic("the server didn't start") }
   server
-}
-
-fn as_client(
-  port: net.Port,
-  name: Str,
-  session: fn(edit listener.Connection) fails listener.EndReason,
-) {
-  socket = net.connect("127.0.0.1", port)
-  var connection = listener.wrap_outgoing(socket.id(), 1m)
-  expect_ok(ask(edit connection, "AUTH secret-token-of-{name}"))
-  session(edit connection)
-}
-
-fn read_line(edit connection: listener.Connection) -> Text {
-  connection.read_line(max_line_size).utf8_lossy()
-}
-
-fn ask(edit connection: listener.Connection, request: Str) -> Text {
-  connection.send("{request}\n")
-  read_line(edit connection)
-}
-
-fn expect_ok(reply: Str) {
-  if not reply.starts_with("OK") { panic("the server said {reply}") }
 }
 
 // ## The suite
