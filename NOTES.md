@@ -53,7 +53,9 @@
 - Adding a test again does nothing, unless the expected outcome differs, which rejects the whole ADD.
 - A run is `loading`, `running` and then `finished`. After a STOP it's `stopping` while answers are
   still being withdrawn, and after a DROP it's `dropping` until its name is free.
-- Runs are kept in memory until they're dropped. STOP and DROP work even when that's full.
+- Runs are kept in memory until they're dropped. STOP and DROP work even when that's full. A
+  withdrawal may then have to wait until another run is dropped, or its own is. A run that's dropped
+  while it's `stopping` leaves behind the durations that hadn't been withdrawn yet.
 - The report is in the order of the tests' names. If its run is dropped while it's being sent, the
   connection is reset.
 - A connection that's idle for ten minutes is closed.

@@ -51,7 +51,7 @@ have spaces inside.
 | `STATUS run` | `OK phase tests=n`, then `label=n` for each label, then `set_aside=cy,di` or `set_aside=-` |
 | `REPORT run`, once its phase is `finished` | `OK n`, and then n lines of `label expected-outcome answers test` |
 | `STOP run`, to finish without the remaining tests | `OK` |
-| `DROP run`, to delete a finished run | `OK` |
+| `DROP run`, to delete a run that has finished or been stopped | `OK` |
 
 | A runner sends | And gets |
 |-|-|

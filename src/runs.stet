@@ -133,8 +133,11 @@ pub spec fn is_done(run: Run, state: State, name: Name) -> Bool {
 
 // Deletes a finished run, or makes a start on a large one, which `drop_some` continues. How long
 // its tests took is remembered.
+//
+// A run that's still stopping may be dropped too. Its withdrawals may be waiting for memory, and
+// then this may be the only way to free any.
 pub fn drop(edit state: State, policy: Policy, run: Name) {
-  if state.run(run).phase is not :finished | :dropping { fail Rejection.unfinished }
+  if state.run(run).phase is :loading | :running { fail Rejection.unfinished }
   set_phase(edit state, run, :dropping)
   drop_some(edit state, policy, run)
 }

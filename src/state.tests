@@ -81,9 +81,10 @@ fn move_to(edit state: State, phase: Phase) {
   state.update_run("nightly", run => { run.phase = phase })
 }
 
-test "a run can't go back to an earlier phase, or be dropped before it has finished" {
+test "a run can't go back to an earlier phase, or be dropped before it has ended" {
   (was, now) = (each(Phase.all), each(Phase.all))
-  is_in_order = was == now or (Int(was) < Int(now) and (now is not :dropping or was is :finished))
+  is_in_order =
+    was == now or (Int(was) < Int(now) and (now is not :dropping or was is :stopping | :finished))
   expect is_allowed(in_phase(was), state => {
     move_to(edit state, now)
     if was is :loading | :running {

@@ -102,7 +102,7 @@ fn may_follow(was: Phase?, now: Phase?) -> Bool {
     none => now is some(:loading)
     some(:loading) => now is some(:running | :stopping | :finished)
     some(:running) => now is some(:stopping | :finished)
-    some(:stopping) => now is some(:finished)
+    some(:stopping) => now is some(:finished | :dropping) | none
     some(:finished) => now is some(:dropping) | none
     some(:dropping) => now is none
   }

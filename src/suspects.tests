@@ -46,6 +46,16 @@ test "a run that's stopped finishes its withdrawals first" {
   expect state.phase_of("nightly") == :finished and state.count_labeled("nightly", :unfinished) == 3
 }
 
+test "a run that's stopped can be dropped without waiting for its withdrawals" {
+  var state = after_two_strikes(slow_withdrawal)
+  expect runs.drop(edit state, roomy, "nightly") fails :unfinished
+  runs.stop(edit state, "nightly")
+  expect state.phase_of("nightly") == :stopping
+
+  runs.drop(edit state, roomy, "nightly")
+  expect state.phase_of("nightly") is none and state.trials.size() == 0
+}
+
 test "a set-aside runner may work on a later run, which doesn't use the times that it gave" {
   var state = after_two_strikes(roomy)
   start_run(edit state, "later", ["fine"])
