@@ -356,6 +356,46 @@ test "a runner that fails everything is set aside, and the others finish the run
   })
 }
 
+// Cy has answered all 61 tests, which take two steps to withdraw. Returns the result that will
+// set Cy aside, for Ann to send.
+fn prepare_last_straw() -> Text {
+  tests = List.filled_by(60, i => "pass t{i}") + ["pass z"]
+  start_nightly(tests.map(test => test[..]))
+  var answered = 0
+  while answered < 60 {
+    lines = send("cy", "FETCH").lines().map(line => Text(line))
+    batch = lines[0].words().get(2) else panic("there's work for Cy")
+    replies = send("cy", lines[1..].map(test => "RESULT {batch} pass 20 {test}").join("\n"))
+    expect replies.lines().all(reply => reply == "OK")
+    answered += lines.size - 1
+  }
+
+  expect work("cy", "crash") == 1 and work("ann", "pass") == 1
+  ["OK", "1", batch, "nightly", "b1", "z"] =
+    send("ann", "FETCH").words().list() else panic("z is checked")
+  "RESULT {batch} pass 20 z"
+}
+
+test "whatever fails during a withdrawal, all of the runner's tests are queued again" {
+  set_time_limit(120s)
+  with_server(lease: 5m, strikes: 1, () => {
+    last_straw = prepare_last_straw()
+    reply = simulate(() => {
+      first_reply = send("ann", last_straw)
+      wait(2s)
+      first_reply
+    })
+
+    reconnect()
+    repeat_reply = send("ann", last_straw)
+    expect repeat_reply == "ERR stale" or (repeat_reply == "OK" and reply != "OK")
+    wait(2s)
+    expect send("team", "STATUS nightly")
+      == "OK running tests=61 expected=0 regression=0 flaky=0 already_failing=0 unexpected_pass=0 unfinished=61 set_aside=cy"
+    expect send("cy", "FETCH") == "OK 0" and work("bo", "pass") == 12
+  })
+}
+
 // ## What a runner is told
 
 const outcomes: List<Text> = ["pass", "fail", "crash", "timeout", "error"]
