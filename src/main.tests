@@ -79,6 +79,15 @@ test "a wrong token is refused" {
   with_server(() => expect_closed("stranger", "AUTH {each("guess", "", "ann")}", "ERR denied"))
 }
 
+test "a connection is closed once it has been idle for ten minutes" {
+  with_server(() => {
+    wait(9m)
+    expect send("ann", "FETCH") == "OK 0"
+    wait(2m)
+    expect write_bytes("bo", "", 1s).is_closed() and send("ann", "FETCH") == "OK 0"
+  })
+}
+
 test "a runner can't use the team's commands, or sign in again" {
   with_server(() => {
     expect_closed("ann", each("CREATE nightly b2 b1", "AUTH {token_of("team")}"), "ERR malformed")
