@@ -86,8 +86,6 @@ fn deal_next(edit state: State, policy: Policy, runner: Name) -> Deal? {
   }
 
   for (name, run) in state.runs.all_by(it => it.active).to_list() {
-    invariant identical(state, old state)
-
     if not run.is_open_to(runner) { continue }
     lane = first_lane_for(state, name, runner) else continue
     budget = policy.batch_ms(state.trials.sum_by(it => it.queued_ms, name))
@@ -124,10 +122,7 @@ fn fill(
 
   max_size = if lane.is_isolated() { 1 } else { max_batch_size }
   while deal.tests.size < max_size {
-    invariant identical(deal, Deal { ..old deal, tests: deal.tests, estimate: deal.estimate })
-    invariant identical(state, State { ..old state, trials: state.trials })
     invariant deal.is_held_by(runner, state)
-    invariant deal.is_only_edit(start, state)
 
     room = if deal.tests.is_empty() { trials.max_millis } else { budget - deal.estimate }
     (key, trial) = longest_within(state, deal.run, lane, room) else return

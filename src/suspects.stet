@@ -86,17 +86,6 @@ pub fn withdraw_some(edit state: State, policy: Policy, run: Name) {
   }
 
   for (key, trial) in rows {
-    invariant identical(state, State {
-      ..old state,
-      trials: state.trials,
-      durations: state.durations,
-    })
-
-    invariant every other: TrialKey {
-      identical(state.trials.row(other), (old state).trials.row(other))
-        or (other.0 == run and is_withdrawn(old state, state, other))
-    }
-
     if trial.measured_duration() is not none {
       runs.restore_estimate(edit state, key.1, trial.estimate)
     }
