@@ -23,12 +23,14 @@
    previous build.
 2. Every test that we submitted is in the report exactly once.
 3. Nothing that a set-aside runner said is in the report, and the tests that it answered are queued
-   again.
+   again. It stays set aside, and is dealt nothing more of that run.
 4. A test is with one runner at a time, and only that runner's answer counts, once. If the machine
    dies, the test goes back in the queue.
 5. Whatever the server has confirmed survives a crash.
 6. A final report never changes.
 7. Only the team can manage runs, and a runner can answer only as itself.
+8. An answer is saved under the build that its runner was told to try.
+9. A run that isn't stopped finishes with no unfinished test.
 
 ## Other rules
 - Two kinds of failure, such as a crash and a timeout, confirm each other.

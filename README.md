@@ -70,7 +70,7 @@ In a report, the answers are the first runner's, the second runner's and the pre
 |-|-|
 | `expected` | The first outcome was the expected one |
 | `regression` | It failed unexpectedly on two runners, and passed on the previous build |
-| `flaky` | The second runner got the expected outcome, or only one of the two got a pass |
+| `flaky` | The first outcome was unexpected, and the second runner got the expected one, or only one of the two got a pass |
 | `already_failing` | It failed unexpectedly on two runners, and didn't pass on the previous build either |
 | `unexpected_pass` | It was expected to fail, and passed on two runners |
 | `unfinished` | The run was stopped before it had enough answers |
@@ -79,23 +79,57 @@ A runner gets a strike when its result was unexpected, but both later answers we
 NOTES.md has the finer rules.
 
 ## What's proved, and what isn't
-These are proved, of one test's record in src/trials.stet, which no other module can write:
+The proofs take the store's word for how its tables and indexes behave, and for saving a change
+whole or not at all. They're about requests that get a reply, and don't rule out a panic.
+
+**Labels** (src/trials.stet). These are proved of every test's record:
 - A test is labeled a regression only if it has failures from two different runners and a pass on
   the previous build. One that's expected to pass, and has those, always is.
-- A test is labeled expected exactly when it has an answer and none was unexpected. It's labeled
-  flaky only if two answers on the current build differ.
+- Each label goes to exactly the tests that the table above describes. After an unexpected result, a
+  test stays `unfinished` until the previous build has been tried.
 - Neither later answer comes from the runner that gave the first.
-- Withdrawing a runner from a test that it answered removes all that it said, and leaves the test
-  unfinished and with no runner.
-- A strike takes two expected answers that its runner didn't give, and never comes from a regression.
+- An answer is a strike exactly when it was unexpected and the other two, which came from other
+  runners, were as expected. Deciding whom to set aside from the strikes is only tested.
 
-These are checked on every change, which isn't saved if it breaks one:
+**Every change** (src/state_rules.stet). These are proved for every command and chore, including any
+that's added later. They're also checked as the server runs, and a change that breaks one isn't saved:
 - No test is added to a run after it starts, or removed from it until it's dropped.
+- A run never goes back to an earlier phase, and its builds never change.
+- A test is with one runner at a time, and only that runner's answer is saved, once, for the build
+  that the test was held for.
+- An answer is never edited. It's removed only if it or an earlier one came from a set-aside runner,
+  and then its test is queued again. Dropping the run also removes it.
+- A runner that's set aside stays so for the run, and is dealt and can answer none of its tests.
 - A final report has no answer from a set-aside runner, and never changes.
+- A run has no unfinished test when it finishes, unless it's marked as stopped. That only STOP sets
+  the mark isn't proved.
 
-The rest is only tested. That includes telling a runner the right build, crediting a result to the
-right runner, balancing batches, leases, deciding whom to set aside, printing each test once in the
-report, sign-in, and surviving crashes.
+It's also proved, starting from an empty store, that each test that a running run has dealt is in
+its runner's present batch. So taking that batch back leaves the runner with none. This isn't
+checked as the server runs. Noticing that a lease has run out is only tested.
 
+**Requests.** These are proved too:
+- The reply to a FETCH lists exactly the tests that it dealt to that runner, and names the build that
+  their answers will be saved under. That a runner gets work whenever there's some for it is only
+  tested, as are the order and the balance of batches.
+- A RESULT is accepted exactly if its sender holds the test in that batch of a running run, and
+  hasn't been set aside. It's saved as that runner's answer, with the outcome that was given.
+- A connection fetches and answers only as the runner that its token was found to belong to, and only
+  the team's can manage runs. Finding a token's owner is only tested, and so is parsing a request.
+- An ADD that's confirmed has stored each of its tests with its expected outcome, and nothing else.
+- A report's pages have a line for each of the run's tests, once, and no others. There are as many as
+  the report's first line says, each starts with the test's label and ends with its name, and every
+  page is sent. This assumes that the run's tests stay the same between pages, which is the rule on
+  final reports above. The answers in a line, and the text of STATUS, are only tested.
+- No change is confirmed until the store says that it's saved. Surviving crashes and disk faults is
+  only tested.
+
+**What a runner is told.** It's proved that the reply to a RESULT or a RENEW is decided by who holds
+what, and not by the outcome that's expected or given, or by whether it's a check. For FETCH that's
+only tested: whole runs that differ only in their expected outcomes send the runners the same bytes,
+if the same results are unexpected. A runner can still work some things out, as NOTES.md explains.
+
+That a run does finish, and that a withdrawal gets to its end, are only tested.
+test/full_store.sh and test/full_withdrawal.stet stop, drop and withdraw with the memory full.
 test/large_run.stet takes 30,000 tests through the built server with 100 runners, and kills the
 server on the way. With a million tests, that took about two minutes and 200 MB of memory.
