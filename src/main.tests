@@ -1,4 +1,5 @@
 // These tests run the real main on a simulated network, disk and clock.
+import fake_net
 import random
 import tasks
 import server/scenarios { checkpoint, close, power_loss, set_disk_fault, start, wait, write_bytes }
@@ -77,6 +78,28 @@ test "a client has to sign in first" {
 
 test "a wrong token is refused" {
   with_server(() => expect_closed("stranger", "AUTH {each("guess", "", "ann")}", "ERR denied"))
+}
+
+// Starts a server whose tokens are short enough to be throttled, and has a client at a public
+// address give each of `tokens`. Returns the replies.
+fn sign_in_from_afar(tokens: [Str]) -> List<Text> {
+  var replies = List<Text>()
+  settings: [Str] = ["--listen", "127.0.0.1:8090", "TEAM_TOKENS=lead:team", "RUNNER_TOKENS=ann:ann"]
+  scenarios.run(main, settings: settings, () => {
+    fake_net.at("8.0.0.1")
+    for token in tokens {
+      socket = net.connect("127.0.0.1", 8090)
+      var connection = listener.wrap_outgoing(socket.id(), 1m)
+      connection.send("AUTH {token}\n")
+      replies.push(connection.read_line(100).utf8_lossy())
+    }
+  })
+
+  replies
+}
+
+test "the team can sign in as often as it likes" {
+  expect sign_in_from_afar(["team"; 40]) == List.filled(40, Text("OK team"))
 }
 
 test "a connection is closed once it has been idle for ten minutes" {
