@@ -102,6 +102,23 @@ test "the team can sign in as often as it likes" {
   expect sign_in_from_afar(["team"; 40]) == List.filled(40, Text("OK team"))
 }
 
+test "only wrong tokens count against an address, and each counts once" (seed: u64) {
+  allowed_mistakes = 30
+  choices: [Str] = ["team", "ann", "guess", "guess"]
+  var rng = random.new(seed), mistakes = 0
+  tokens = List.filled_by(70, _ => choices[rng.below(choices.size)])
+  for i, reply in sign_in_from_afar(tokens) {
+    expect reply == match tokens[i] {
+      _ if mistakes >= allowed_mistakes => "ERR busy"
+      "team" => "OK team"
+      "ann" => "OK runner ann"
+      else => "ERR denied"
+    }
+
+    if tokens[i] == "guess" { mistakes += 1 }
+  }
+}
+
 test "a connection is closed once it has been idle for ten minutes" {
   with_server(() => {
     wait(9m)
