@@ -1,6 +1,7 @@
 // Who may connect. A client's name and role come from its token, so one machine can't pass for two
 // runners, and a runner that's set aside can't come back under another name.
 import net
+import server/auth
 import server/auth_throttle
 import server/config
 import ./names { Name }
@@ -27,13 +28,17 @@ pub fn Roster.from_env() -> Roster {
 pub fn Roster.runner_count(self) -> Size { @runners.names().size }
 
 pub fn Roster.identify(self, socket: net.Conn, token: Str) -> Client {
-  if auth_throttle.verify_token_text(socket, token, @runners) is :valid(name) {
-    return :runner(Name.of(name) else panic("the names were checked at startup"))
-  }
-
-  match auth_throttle.verify_token_text(socket, token, @team) {
-    :valid(_) => :team
+  // Both lists are searched in one attempt, since a miss in just one of them isn't a wrong guess.
+  source = auth_throttle.from_conn(socket).unless_long_token_text(token)
+  match auth_throttle.attempt(source, () => @owner_of(token)) {
+    :valid(client) => client
     :invalid => fail Rejection.denied
     :try_later => fail Rejection.busy
   }
+}
+
+fn Roster.owner_of(self, token: Str) -> Client? {
+  if auth.verify_token_text(token, @team) is not none { return :team }
+  runner = try auth.verify_token_text(token, @runners)
+  :runner(Name.of(runner.subject) else panic("the names were checked at startup"))
 }
