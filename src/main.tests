@@ -366,6 +366,16 @@ test "a result or a RENEW keeps a batch for another lease" {
   })
 }
 
+test "a batch of a dropped run doesn't come back to life in the next run of that name" {
+  with_server(() => {
+    start_nightly(["pass a"])
+    expect send("ann", "FETCH") == "OK 1 1 nightly b2\na"
+    expect send("team", "STOP nightly\nDROP nightly") == "OK\nOK"
+    start_nightly(["pass a"])
+    expect send("ann", "RENEW 1\nRESULT 1 pass 20 a") == "ERR expired\nERR expired"
+  })
+}
+
 test "a runner keeps its batch through a long outage of the server" {
   with_server(() => {
     start_nightly(["pass a"])
