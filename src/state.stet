@@ -50,11 +50,13 @@ pub RunIndexes is store.Indexes<Name, Run> {
 pub data Batch { id: Int, run: Name, heard_at: Moment }
 pub data Runner { batch: Batch? = none, answers_given: Size = 0 }
 
-pub data RunnerIndexes { heard_at: store.Index<Moment> }
+pub data RunnerIndexes { heard_at: store.Index<Moment>, run: store.Index<Name> }
 
 pub RunnerIndexes is store.Indexes<Name, Runner> {
   fn add_keys(edit self, _name: Name, runner: Runner) {
-    if runner.batch is some(batch) { @heard_at.add(batch.heard_at) }
+    batch = runner.batch else return
+    @heard_at.add(batch.heard_at)
+    @run.add(batch.run)
   }
 }
 
@@ -158,6 +160,13 @@ pub fn State.count_labeled(self, run: Name, label: trials.Label) -> Int {
 fn State.runner(self, name: Name) -> Runner { @runners.get(name) else Runner {} }
 
 pub fn State.batch_of(self, runner: Name) -> Batch? { @runner(runner).batch }
+
+// Whether any runner has a batch of this run.
+pub fn State.has_batches(self, run: Name) -> Bool {
+  claim result == any runner: Name { @batch_of(runner)?.run == run }
+
+  @runners.count_by(it => it.run, run) > 0
+}
 
 pub fn State.set_batch(edit self, runner: Name, batch: Batch?) {
   claim every name: Name {

@@ -77,6 +77,16 @@ test "a run can't be removed before its tests" {
   expect not is_allowed(in_phase(:dropping), state => state.runs.remove("nightly"))
 }
 
+test "a run can't be removed while a runner has a batch of it" {
+  var before = in_phase(:dropping)
+  run: Name = each("nightly", "other")
+  before.set_batch("ann", Batch { id: 0, run, heard_at: Moment.epoch() })
+  expect is_allowed(before, state => {
+    state.trials.remove(key)
+    state.runs.remove("nightly")
+  }) == (run == "other")
+}
+
 fn move_to(edit state: State, phase: Phase) {
   state.update_run("nightly", run => { run.phase = phase })
 }

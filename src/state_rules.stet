@@ -10,11 +10,11 @@ pub State is saved_state.Stored {
     )
     proved require kept_suite
 
-    kept_no_tests = tx.keeps_rule(
-      "a run that's gone leaves no tests for the next of its name",
+    left_nothing = tx.keeps_rule(
+      "a run that's gone leaves no tests or batches for the next of its name",
       nothing_is_left(before, after),
     )
-    proved require kept_no_tests
+    proved require left_nothing
 
     kept_final = tx.keeps_rule("a final report never changes", report_is_final(before, after))
     proved require kept_final
@@ -67,7 +67,7 @@ fn suite_is_fixed(before: State, after: State) -> Bool {
 
 fn nothing_is_left(before: State, after: State) -> Bool {
   after.runs.all_changes(before.runs, (name, _, now) => {
-    now is not none or after.trials.count_under(name) == 0
+    now is not none or (after.trials.count_under(name) == 0 and not after.has_batches(name))
   })
 }
 
