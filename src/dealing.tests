@@ -1,5 +1,6 @@
 import ./helpers { answer, label_of, must_fetch, nightly, roomy, start_run, test_name, work }
 import ./trials { Millis }
+import ./runs
 
 test "checks come before new tests, and never go to the runner that's being checked" {
   var state = nightly(List.filled_by(2 * max_batch_size + 1, i => "t{i}").map(name => name[..]))
@@ -35,6 +36,20 @@ test "fetching again gives up the rest of the last batch" {
   expect helpers.fetch(edit state, "ann") is none
   expect answer(edit state, "ann", deal, "b", :pass) fails :expired
   expect must_fetch(edit state, "bo").tests == ["b"]
+}
+
+test "dropping a run ends its batches, a step at a time, and no other run's" {
+  var state = nightly(["a", "b"])
+  start_run(edit state, "later", ["a"])
+  policy = Policy { ..roomy, batch_time: 1ms, rows_per_change: 1 }
+  runners: [Name] = ["ann", "bo", "cy"]
+  for runner in runners { _ = must_fetch(edit state, runner, policy) }
+
+  runs.stop(edit state, "nightly")
+  runs.drop(edit state, policy, "nightly")
+  runs.drop_some(edit state, policy, "nightly")
+  expect state.phase_of("nightly") is none
+  expect runners.filter(runner => state.batch_of(runner) is not none) == ["cy"]
 }
 
 // ## Balance

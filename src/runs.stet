@@ -144,7 +144,13 @@ pub fn drop(edit state: State, policy: Policy, run: Name) {
 
 pub fn drop_some(edit state: State, policy: Policy, run: Name) {
   proved require state.phase_of(run) == :dropping
-  claim identical(state, State { ..old state, trials: state.trials, runs: state.runs })
+  claim identical(state, State {
+    ..old state,
+    trials: state.trials,
+    runs: state.runs,
+    runners: state.runners,
+  })
+
   claim every key: TrialKey {
     identical(state.trials.row(key), (old state).trials.row(key))
       or (key.0 == run and state.trials.row(key) is none)
@@ -153,13 +159,24 @@ pub fn drop_some(edit state: State, policy: Policy, run: Name) {
   claim identical(state.runs, (old state).runs)
     or (state.runs.differs_only_at((old state).runs, run)
       and state.runs.row(run) is none
-      and state.trials.count_in(:under(run)) == 0)
+      and state.trials.count_in(:under(run)) == 0
+      and not state.has_batches(run))
+
+  claim every runner: Name {
+    state.batch_of(runner) == (old state).batch_of(runner)
+      or ((old state).batch_of(runner)?.run == run and state.batch_of(runner) is none)
+  }
 
   claim if (old state).holds_are_live() { state.holds_are_live() }
 
   keys = state.trials.all().under(run).limit(policy.rows_per_change).keys()
   for key in keys { state.trials.remove(key) }
-  if state.trials.count_under(run) == 0 { state.runs.remove(run) }
+
+  // A batch knows its run only by name, so it would pass for one of the next run's.
+  runners = state.runners.all_with_key(it => it.run, run).limit(policy.rows_per_change).keys()
+  for runner in runners { state.set_batch(runner, none) }
+
+  if state.trials.count_under(run) == 0 and not state.has_batches(run) { state.runs.remove(run) }
 }
 
 fn set_phase(edit state: State, run: Name, phase: Phase) {
