@@ -366,6 +366,17 @@ test "a result or a RENEW keeps a batch for another lease" {
   })
 }
 
+test "a runner whose result is stale has still been heard from" {
+  with_server(() => {
+    start_nightly(["pass a", "pass b", "pass c", "pass d", "pass e", "pass f"])
+    expect send("ann", "FETCH\nRESULT 1 pass 20 a") == "OK 2 1 nightly b2\na\nb\nOK"
+    wait(short_lease - 2s)
+    expect send("ann", "RESULT 1 pass 20 a") == "ERR stale"
+    wait(short_lease - 2s)
+    expect send("ann", "RESULT 1 pass 20 b") == "OK"
+  })
+}
+
 test "a batch of a dropped run doesn't come back to life in the next run of that name" {
   with_server(() => {
     start_nightly(["pass a"])
