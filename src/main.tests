@@ -377,6 +377,47 @@ test "a runner whose result is stale has still been heard from" {
   })
 }
 
+// What Ann does after a pause. All but :nothing and :other_batch are about her batch.
+type LeaseStep = nothing | renew | next_result | unknown_result | other_batch
+type LeaseSteps = List<LeaseStep> where it.size <= 8
+
+test "a runner loses its batch exactly when it has said nothing of it for a lease" (
+  steps: LeaseSteps,
+) {
+  with_server(() => {
+    tests = List.filled_by(30, i => "pass {i.zero_pad(2)}")
+    start_nightly(tests.map(test => test[..]))
+    expect send("ann", "FETCH").starts_with("OK 10 1 nightly b2\n00\n")
+
+    pause = 20s  // A lease outlasts one of these, and not two.
+    var silence = 0s, answered = 0
+    for step in steps + [:renew] {
+      wait(pause)
+      silence += pause
+      (request, reply) = match step {
+        :nothing => continue
+        :other_batch => {
+          expect send("ann", "RENEW 2\nRESULT 2 pass 20 00") == "ERR expired\nERR expired"
+          continue
+        }
+        :renew => ("RENEW 1", "OK")
+        :next_result => ("RESULT 1 pass 20 {answered.zero_pad(2)}", "OK")
+        :unknown_result => ("RESULT 1 pass 20 unknown", "ERR stale")
+      }
+
+      if silence > short_lease {
+        expect send("ann", request) == "ERR expired"
+        expect send("bo", "FETCH").lines()[1] == answered.zero_pad(2)
+        return
+      }
+
+      expect send("ann", request) == reply
+      silence = 0s
+      if step is :next_result { answered += 1 }
+    }
+  })
+}
+
 test "a batch of a dropped run doesn't come back to life in the next run of that name" {
   with_server(() => {
     start_nightly(["pass a"])
