@@ -1,5 +1,5 @@
 // Why a request was rejected. The client gets "ERR" and the case's name. A request that's rejected
-// changes nothing.
+// changes nothing, except that a stale result renews its batch's lease.
 //
 // After a rejection that `closes`, the server closes the connection. The client may be speaking
 // another protocol, so its later lines mustn't run as commands.

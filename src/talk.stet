@@ -193,7 +193,14 @@ fn serve_runner(runner: Name, request: protocol.RunnerRequest, policy: Policy) -
       "OK {deal.tests.size} {deal.batch} {deal.run} {deal.build}\n{deal.tests.join("\n")}\n"
     }
     :record(given) => {
-      suspect = change((state, now) => results.record(edit state, policy, runner, given, now))
+      suspect = change(
+        (state, now) => results.record(edit state, policy, runner, given, now)
+      ) catch Rejection.stale {
+        // The result is no use, but it shows that the runner is still at work on its batch.
+        _ = change((state, now) => dealing.renew(edit state, runner, given.batch, now))
+        fail Rejection.stale
+      }
+
       if suspect is some(name) { Log.line("{name} is set aside") }
       "OK\n"
     }
