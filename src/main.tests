@@ -2,7 +2,9 @@
 import fake_net
 import random
 import tasks
-import server/scenarios { checkpoint, close, power_loss, set_disk_fault, start, wait, write_bytes }
+import server/scenarios {
+  checkpoint, close, move_clock, power_loss, set_disk_fault, start, wait, write_bytes,
+}
 
 with scenarios
 
@@ -374,6 +376,16 @@ test "a runner whose result is stale has still been heard from" {
     expect send("ann", "RESULT 1 pass 20 a") == "ERR stale"
     wait(short_lease - 2s)
     expect send("ann", "RESULT 1 pass 20 b") == "OK"
+  })
+}
+
+test "a dead runner's test is queued again, even if the clock was set back" {
+  with_server(() => {
+    start_nightly(["pass a"])
+    expect send("ann", "FETCH") == "OK 1 1 nightly b2\na"
+    move_clock(-24h)
+    wait(short_lease + 3s)
+    expect send("bo", "FETCH") == "OK 1 2 nightly b2\na"
   })
 }
 
