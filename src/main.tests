@@ -389,8 +389,8 @@ test "a dead runner's test is queued again, even if the clock was set back" {
   })
 }
 
-// What Ann does after a pause. All but :nothing and :other_batch are about her batch.
-type LeaseStep = nothing | renew | next_result | unknown_result | other_batch
+// What happens after a pause. Only the first three are Ann speaking of her batch.
+type LeaseStep = renew | next_result | unknown_result | other_batch | nothing | clock_set_back
 type LeaseSteps = List<LeaseStep> where it.size <= 8
 
 test "a runner loses its batch exactly when it has said nothing of it for a lease" (
@@ -408,6 +408,12 @@ test "a runner loses its batch exactly when it has said nothing of it for a leas
       silence += pause
       (request, reply) = match step {
         :nothing => continue
+        :clock_set_back => {
+          // Nobody can tell how long she has been silent then, so a lease starts again.
+          move_clock(-1h)
+          if silence < short_lease { silence = 0s }
+          continue
+        }
         :other_batch => {
           expect send("ann", "RENEW 2\nRESULT 2 pass 20 00") == "ERR expired\nERR expired"
           continue
