@@ -12,7 +12,7 @@ import ./suspects
 
 const check_interval = 1s
 
-type Chore = expire(runner: Name) | withdraw(run: Name)
+type Chore = expire(runner: Name) | restart_lease(runner: Name) | withdraw(run: Name)
 
 pub fn run(policy: Policy) {
   started = Clock.monotonic()
@@ -37,16 +37,22 @@ fn repeat(chore: fn() fails error.Error | Rejection) {
 // Each chore is a change of its own, so clients are served in between.
 fn catch_up(policy: Policy, ends_leases: Bool) {
   while next_chore(database.state(), policy, ends_leases, Clock.now()) is not none {
-    database.change(rules.no_caller(), (state, tx) => {
+    was_due = database.change(rules.no_caller(), (state, tx) => {
       tx.allow_when_full()  // A run can't be dropped to make room until its chores are done.
-      match next_chore(state, policy, ends_leases, tx.now) else return {
+      match next_chore(state, policy, ends_leases, tx.now) else return false {
         :expire(runner) => {
           dealing.take_back(edit state, runner)
           tx.log_after_commit("the lease of {runner} ran out")
         }
+        :restart_lease(runner) => dealing.restart_lease(edit state, runner, tx.now)
         :withdraw(run) => suspects.withdraw_some(edit state, policy, run)
       }
+
+      true
     })
+
+    // A change's time may be up to a minute ahead of the clock, so the two can go on disagreeing.
+    if not was_due { return }
   }
 }
 
@@ -56,6 +62,8 @@ fn next_chore(state: State, policy: Policy, ends_leases: Bool, now: Moment) -> C
   if ends_leases and dealing.overdue_runner(state, policy, now) is some(runner) {
     return :expire(runner)
   }
+
+  if dealing.runner_heard_after(state, now) is some(runner) { return :restart_lease(runner) }
 
   for run in state.runs.all_by(it => it.active).keys() {
     if state.phase_of(run) == :dropping { continue }

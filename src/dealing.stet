@@ -186,6 +186,17 @@ pub fn overdue_runner(state: State, policy: Policy, now: Moment) -> Name? {
   if now - quietest.walk_key() > policy.lease { quietest.key() } else { none }
 }
 
+// Finds a runner that seems to have been heard in the future, since the clock has been set back.
+pub fn runner_heard_after(state: State, now: Moment) -> Name? {
+  var later = state.runners.all_by(it => it.heard_at).after(now)
+  later.next().map(row => row.key())
+}
+
+pub fn restart_lease(edit state: State, runner: Name, now: Moment) {
+  batch = state.batch_of(runner) else panic("a runner with a lease has a batch")
+  state.set_batch(runner, Batch { ..batch, heard_at: now })
+}
+
 pub fn take_back(edit state: State, runner: Name) {
   claim if (old state).holds_are_live() { state.holds_are_live() }
 

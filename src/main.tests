@@ -383,8 +383,11 @@ test "a dead runner's test is queued again, even if the clock was set back" {
   with_server(() => {
     start_nightly(["pass a"])
     expect send("ann", "FETCH") == "OK 1 1 nightly b2\na"
-    move_clock(-24h)
-    wait(short_lease + 3s)
+    step_back = each(24h, 2m, 50s)
+    move_clock(-step_back)
+
+    // The store's time stands still through a step of up to a minute.
+    wait(short_lease + 3s + if step_back <= 1m { step_back } else { 0s })
     expect send("bo", "FETCH") == "OK 1 2 nightly b2\na"
   })
 }
