@@ -1,6 +1,7 @@
 import ./names { TestName }
 import ./policy { Count }
 import ./helpers { answer, fetch, label_of, must_fetch, nightly, roomy, start_run, work }
+import ./results
 
 const slow_withdrawal = Policy { ..roomy, rows_per_change: 1 }
 
@@ -72,6 +73,23 @@ test "a withdrawal gives a test back the estimate that it had" {
   answer(edit state, "ann", deal, "new", :pass)
   set_aside(edit state, roomy, "nightly", "ann")
   expect state.durations.all().to_list() == [("known", 70)]
+}
+
+test "a withdrawal keeps a time that another run has measured since" {
+  var state = nightly(["a", "last"])
+  start_run(edit state, "later", ["a"])
+  answer(edit state, "ann", must_fetch(edit state, "ann"), "a", :pass)
+  honest = results.Result {
+    batch: must_fetch(edit state, "bo").batch,
+    test: "a",
+    outcome: :pass,
+    duration: 900,
+  }
+
+  _ = results.record(edit state, roomy, "bo", honest, Moment.epoch())
+
+  set_aside(edit state, roomy, "nightly", "ann")
+  expect state.durations.get("a") == 900
 }
 
 test "a set-aside runner loses its batch" {
