@@ -3,7 +3,7 @@
 // A runner may have answered more tests than one change can edit. So it's set aside at once, and
 // its answers are withdrawn in steps. A run can't finish until the last of those.
 import ./dealing
-import ./names { Name }
+import ./names { Name, TestName }
 import ./policy { Policy }
 import ./runs
 import ./state { Run, State, TrialKey }
@@ -61,6 +61,8 @@ pub fn withdraw_some(edit state: State, policy: Policy, run: Name) {
       or (key.0 == run and is_withdrawn(old state, state, key))
   }
 
+  claim forgets_only_suspect_times(old state, state, run)
+
   claim succeeds and identical(state, State {
     ..old state,
     trials: state.trials,
@@ -94,6 +96,16 @@ pub fn withdraw_some(edit state: State, policy: Policy, run: Name) {
   }
 
   runs.finish_if_done(edit state, run)
+}
+
+// Whether each duration that has changed was the one measured by a test that's to be withdrawn.
+spec fn forgets_only_suspect_times(before: State, after: State, run: Name) -> Bool {
+  every test: TestName {
+    after.durations.row(test) == before.durations.row(test)
+      or (before.trials.row((run, test)) is some(was)
+        and was.answers.any(answer => before.has_set_aside(run, answer.runner))
+        and was.measured_duration() == before.durations.row(test))
+  }
 }
 
 pub spec fn is_withdrawn(before: State, after: State, key: TrialKey) -> Bool {

@@ -1,4 +1,3 @@
-import ./names { TestName }
 import ./policy { Count }
 import ./helpers { answer, fetch, label_of, must_fetch, nightly, roomy, start_run, work }
 import ./results
