@@ -122,6 +122,12 @@ test "a run can't end with an unfinished test unless it's stopped" {
   })
 }
 
+test "a run can't be marked as stopped while it goes on" {
+  expect broken_by(in_phase(each(:loading, :running)), state => {
+    state.update_run("nightly", run => { run.was_stopped = true })
+  }) == "a run that isn't stopped finishes every test"
+}
+
 // ## Runners and their answers
 
 test "a runner can't stop being set aside" {
@@ -161,6 +167,15 @@ test "a test can't be answered by a runner that doesn't hold it, or be taken fro
     hand_to(edit state, "bo")
     answer(edit state, :fail)
   }) == rule
+}
+
+test "an answer can't be slipped in while a test stays with its holder" {
+  expect broken_by(held_by_ann(:running), state => {
+    state.update_trial(key, trial => trial.release())
+    hand_to(edit state, "bo")
+    answer(edit state, :fail)
+    hand_to(edit state, "ann")
+  }) == "only a test's holder answers it, once"
 }
 
 test "an answer can't be changed, and can be withdrawn only if its runner is set aside" {
