@@ -128,6 +128,17 @@ test "a run can't be marked as stopped while it goes on" {
   }) == "a run that isn't stopped finishes every test"
 }
 
+test "a run can be marked as stopped only by the change that ends it" {
+  (was, now) = (each(Phase.all), each(Phase.all))
+  var before = in_phase(was)
+  before.trials.remove(key)
+  may_move = is_allowed(before, state => move_to(edit state, now))
+  expect is_allowed(before, state => {
+    move_to(edit state, now)
+    state.update_run("nightly", run => { run.was_stopped = true })
+  }) == (may_move and was is :loading | :running and now is :stopping | :finished)
+}
+
 // ## Runners and their answers
 
 test "a runner can't stop being set aside" {
@@ -176,6 +187,26 @@ test "an answer can't be slipped in while a test stays with its holder" {
     answer(edit state, :fail)
     hand_to(edit state, "ann")
   }) == "only a test's holder answers it, once"
+}
+
+test "whatever a change does to a held test, a new answer is the holder's, and is the only one" {
+  runners: [Name] = ["ann", "bo", "cy"]
+  before = held_by_ann(:running)
+  var trial = Trial(:pass, 10)
+  for _ in 0..each(1..=3) {
+    runner = each(runners)
+    if not trial.may_go_to(runner) { return }
+    trial.hand_to(runner, trials.Place { batch: 1, position: 0 })
+    trial.answer(0, each(:pass, :fail), 10)
+  }
+
+  next_holder = each(runners)
+  if each(true, false) and trial.may_go_to(next_holder) {
+    trial.hand_to(next_holder, trials.Place { batch: 1, position: 0 })
+  }
+
+  expect is_allowed(before, state => state.trials.put(key, trial))
+    == (trial.answers.map(given => given.runner) == ["ann"] and trial.hold is none)
 }
 
 test "an answer can't be changed, and can be withdrawn only if its runner is set aside" {
