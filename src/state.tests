@@ -97,7 +97,7 @@ test "a run can't go back to an earlier phase, or be dropped before it has ended
     was == now or (Int(was) < Int(now) and (now is not :dropping or was is :stopping | :finished))
   expect is_allowed(in_phase(was), state => {
     move_to(edit state, now)
-    if was is :loading | :running {
+    if was is :loading | :running and now is :stopping | :finished {
       state.update_run("nightly", run => { run.was_stopped = true })
     }
   }) == is_in_order

@@ -112,7 +112,12 @@ fn ends_in_full(before: State, after: State) -> Bool {
   after.runs.all_changes(before.runs, (name, was, now) => {
     run = now else return true
     has_ended = was?.phase is some(:loading | :running) and run.phase is :stopping | :finished
-    not has_ended or run.was_stopped or after.count_labeled(name, :unfinished) == 0
+    if has_ended {
+      return run.was_stopped or after.count_labeled(name, :unfinished) == 0
+    }
+
+    // Only the change that ends a run may mark it as stopped.
+    run.was_stopped == (was?.was_stopped else false)
   })
 }
 
@@ -148,7 +153,7 @@ fn holder_answers(before: State, after: State) -> Bool {
     (none, some(trial)) => trial.answers.is_empty() and trial.hold is none
     (some(old_trial), some(trial)) => {
       if old_trial.hold is not none and trial.hold is not none {
-        return old_trial.hold == trial.hold
+        return old_trial.hold == trial.hold and old_trial.answers == trial.answers
       }
 
       answer = trial.answers.get(old_trial.answers.size) else return true
