@@ -4,18 +4,33 @@
 import exec
 import net
 import settings
-import ./support/small_server { answer_all, drop, fill_memory, start_server, wait_for_status }
+import ./support/small_server { answer_all, drop, fill_memory, load, start_server, wait_for_status }
 
-fn finish_largest_run(port: net.Port) {
-  size = fill_memory(port, "largest")
-  answer_all(port, "largest")
-  wait_for_status(port, "largest", "OK finished tests={size} expected={size} ")
-  drop(port, "largest")
+fn finish(port: net.Port, run: Str, size: Int) {
+  answer_all(port, run)
+  wait_for_status(port, run, "OK finished tests={size} expected={size} ")
+}
+
+// Long names make the largest changes, and short ones make a run grow the most as it's answered.
+fn finish_largest_runs(port: net.Port) {
+  for name_size in [1_024, 300, 40] {
+    finish(port, "largest", fill_memory(port, "largest", name_size))
+    drop(port, "largest")
+  }
+}
+
+fn finish_beside_oversized_run(port: net.Port) {
+  size = 1_000
+  if load(port, "small", "small", size) != size { panic("the run didn't fit") }
+  _ = fill_memory(port, "oversized")
+  finish(port, "small", size)
+  for run in ["small", "oversized"] { drop(port, run) }
 }
 
 fn main() {
   port = settings.port("PORT") else panic("PORT isn't set")
   var server = start_server(port, "64M", batch_time: "1h")
-  finish_largest_run(port)
+  finish_beside_oversized_run(port)
+  finish_largest_runs(port)
   if exec.stop(server, :term, 10s) is not :exited(0) { panic("the server didn't stop cleanly") }
 }

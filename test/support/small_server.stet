@@ -53,15 +53,21 @@ pub fn wait_for_status(port: net.Port, run: Str, start: Str) {
 
 // ## Runs
 
-pub fn test_name(suite: Str, number: Int) -> Text {
-  "{number.zero_pad(6)}/{suite}".pad_end(longest_name, '_')
+pub fn test_name(suite: Str, number: Int, name_size: Size = longest_name) -> Text {
+  "{number.zero_pad(6)}/{suite}".pad_end(name_size, '_')
 }
 
 // Creates a run, and adds tests until it has `size` or the memory is full. Returns how many it has.
-pub fn load(port: net.Port, run: Str, suite: Str, size: Int) -> Int {
+pub fn load(
+  port: net.Port,
+  run: Str,
+  suite: Str,
+  size: Int,
+  name_size: Size = longest_name,
+) -> Int {
   expect_ok(ask_as(port, "team", "CREATE {run} b2 b1"))
   for first in 0..size by tests_per_add {
-    lines = List.filled_by(tests_per_add, i => "pass {test_name(suite, first + i)}")
+    lines = List.filled_by(tests_per_add, i => "pass {test_name(suite, first + i, name_size)}")
     reply = ask_as(port, "team", "ADD {run} {lines.size}\n{lines.join("\n")}")
     if reply == "ERR down" { return first }
     expect_ok(reply)
@@ -70,9 +76,9 @@ pub fn load(port: net.Port, run: Str, suite: Str, size: Int) -> Int {
   size
 }
 
-pub fn fill_memory(port: net.Port, run: Str) -> Int {
-  limit = 100_000
-  size = load(port, run, run, limit)
+pub fn fill_memory(port: net.Port, run: Str, name_size: Size = longest_name) -> Int {
+  limit = 1_000_000
+  size = load(port, run, run, limit, name_size)
   if size == limit { panic("the memory never filled") }
   size
 }
