@@ -8,6 +8,7 @@ import server/rules
 import server/saved_state
 import ./access { Client, Roster }
 import ./dealing
+import ./memory
 import ./names { Name }
 import ./policy { Policy }
 import ./protocol
@@ -106,7 +107,14 @@ fn serve_team(edit connection: listener.Connection, request: protocol.TeamReques
     }
     :add(run, count) => {
       submissions = read_submissions(edit connection, count)
-      total = change((state, _) => runs.add(edit state, run, submissions))
+      has_room = memory.has_room_for_tests(database.state())
+      total = change((state, _) => {
+        size_before = state.trials.size()
+        run_size = runs.add(edit state, run, submissions)
+        if not has_room and state.trials.size() > size_before { fail Rejection.down }
+        run_size
+      })
+
       connection.send("OK {total}\n")
     }
     :start(run) => {

@@ -5,8 +5,6 @@ set -e
 trap 'kill "$pid" 2> /dev/null || true' EXIT
 
 export TEAM_TOKENS=lead:secret-token-of-team RUNNER_TOKENS=ann:secret-token-of-ann
-STET_MEMORY=64M "$PROGRAM" --listen "127.0.0.1:$PORT" &
-pid=$!
 
 # Sends the request $1 on file descriptor 3, and puts its reply in $reply.
 ask() {
@@ -26,11 +24,19 @@ sign_in() {
   expect_reply 'AUTH secret-token-of-team' 'OK team'
 }
 
-for _ in $(seq 100); do
-  (connect) 2> /dev/null && break
-  sleep 0.1
-done
+# Starts the server with the memory limit $1.
+start() {
+  STET_MEMORY=$1 "$PROGRAM" --listen "127.0.0.1:$PORT" &
+  pid=$!
+  for _ in $(seq 100); do
+    (connect) 2> /dev/null && break
+    sleep 0.1
+  done
+}
 
+# An ADD leaves room to spare, so the run is loaded under a higher limit than the one that it
+# nearly fills. Empty runs then take what's left.
+start 84M
 sign_in
 expect_reply 'CREATE big b2 b1' OK
 for part in $(seq 2000); do
@@ -38,6 +44,17 @@ for part in $(seq 2000); do
   [ "$reply" = "OK $((part * 100))" ] || break
 done
 [ "$reply" = 'ERR down' ] || { echo "filling the store ended with $reply"; exit 1; }
+
+kill "$pid"
+wait "$pid"
+start 64M
+sign_in
+padding=$(printf '%050d' 0)
+for number in $(seq 100000); do
+  ask "CREATE $number$padding b2$padding b1$padding"
+  [ "$reply" = OK ] || break
+done
+[ "$reply" = 'ERR down' ] || { echo "topping up the store ended with $reply"; exit 1; }
 
 sign_in
 expect_reply 'STOP big' OK

@@ -11,6 +11,11 @@ import ./support/small_server {
   tests_per_add, wait_for_status,
 }
 
+// An ADD leaves room to spare. So the runs are loaded under the higher limit, where they can grow
+// to the size that fills the lower one.
+const loading_limit: Setting = "84M"
+const tight_limit: Setting = "64M"
+
 // Expects a stopped run to finish, with every test in its report and every answer withdrawn.
 fn expect_withdrawn(port: net.Port, run: Str, suite: Str, size: Int) {
   wait_for_status(port, run, "OK finished")
@@ -36,12 +41,13 @@ fn contradict(port: net.Port) {
 // ## The cases
 
 // There's no other run to drop, so the withdrawal has to fit in what the run took at its start.
-fn withdraw_from_only_run(port: net.Port) {
+fn withdraw_from_only_run(port: net.Port, edit server: exec.Child) {
   capacity = fill_memory(port, "probe")
   drop(port, "probe")
 
   size = (capacity * 9 / 10).round_up(tests_per_add)
   if load(port, "only", "only", size) != size { panic("the run didn't fit") }
+  restart(edit server, port, tight_limit)
   answer_all(port, "only", test_name("only", 0))
   contradict(port)
   expect_ok(ask_as(port, "team", "STOP only"))
@@ -53,6 +59,7 @@ fn withdraw_from_only_run(port: net.Port) {
 fn withdraw_beside_later_run(port: net.Port, edit server: exec.Child) {
   // The tests have a history, so that withdrawing their answers frees no memory.
   size = 4_000
+  restart(edit server, port, loading_limit)
   for run in ["earlier", "main"] {
     if load(port, run, "known", size) != size { panic("the run didn't fit") }
   }
@@ -66,7 +73,7 @@ fn withdraw_beside_later_run(port: net.Port, edit server: exec.Child) {
   // A full server refuses results, so Cy is set aside by one that has more memory.
   restart(edit server, port, "256M")
   contradict(port)
-  restart(edit server, port, "64M")
+  restart(edit server, port, tight_limit)
   expect_ok(ask_as(port, "team", "STOP main"))
   drop(port, "later")
   expect_withdrawn(port, "main", "known", size)
@@ -74,8 +81,8 @@ fn withdraw_beside_later_run(port: net.Port, edit server: exec.Child) {
 
 fn main() {
   port = settings.port("PORT") else panic("PORT isn't set")
-  var server = start_server(port, "64M")
-  withdraw_from_only_run(port)
+  var server = start_server(port, loading_limit)
+  withdraw_from_only_run(port, edit server)
   withdraw_beside_later_run(port, edit server)
   if exec.stop(server, :term, 10s) is not :exited(0) { panic("the server didn't stop cleanly") }
 }
