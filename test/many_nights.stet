@@ -6,15 +6,18 @@ import exec
 import net
 import settings
 import tasks
-import ./support/small_server { answer_all, ask_as, drop, load, start_server, wait_for_status }
+import ./support/small_server {
+  answer_all, ask_as, drop, fill_memory, load, start_server, wait_for_status,
+}
 
+const time_to_make_room = 3s
 const nights = 20
 const suite_size = 1_000
 
 fn play_night(port: net.Port, suite: Str) {
   // The server may need a moment to make room, so a suite that's refused is sent once more.
   if load(port, "nightly", suite, suite_size) != suite_size {
-    _ = tasks.sleep(5s)
+    _ = tasks.sleep(time_to_make_room)
     drop(port, "nightly")
     if load(port, "nightly", suite, suite_size) != suite_size { panic("{suite} didn't fit") }
   }
@@ -24,9 +27,27 @@ fn play_night(port: net.Port, suite: Str) {
   drop(port, "nightly")
 }
 
+// How many tests the server takes, once it has been given cause and time to make room.
+fn capacity(port: net.Port) -> Int {
+  _ = fill_memory(port, "probe")
+  _ = tasks.sleep(time_to_make_room)
+  drop(port, "probe")
+  size = fill_memory(port, "probe")
+  drop(port, "probe")
+  size
+}
+
 fn main() {
   port = settings.port("PORT") else panic("PORT isn't set")
   var server = start_server(port, "40M", batch_time: "1h")
+  at_first = capacity(port)
   for night in 0..nights { play_night(port, "night-{night}") }
+
+  // Whatever dropped runs leave behind, in any table, it mustn't cost later runs their room.
+  at_last = capacity(port)
+  if at_last < at_first * 9 / 10 {
+    panic("it took {at_first} tests at first, and now {at_last}")
+  }
+
   if exec.stop(server, :term, 10s) is not :exited(0) { panic("the server didn't stop cleanly") }
 }
