@@ -1,6 +1,8 @@
 // A full store refuses every change that adds data, and dealing and answering both do. So the
 // server stops taking tests sooner than that, while it has room to run those that it took.
 import server/config
+import ./names { TestName }
+import ./policy { Policy }
 import ./state { State }
 
 // Enough for the largest ADD, and then for a change that deals or takes back the largest batch.
@@ -16,4 +18,18 @@ pub fn has_room_for_tests(state: State) -> Bool {
   }
 
   config.has_memory_for_growth(room_for_changes + waiting * room_per_test)
+}
+
+// Takes one step in forgetting the durations of the tests that are in no run. It starts after the
+// test `last`, and returns the one for the next step to start after, or none at the end.
+pub fn forget_some(edit state: State, policy: Policy, last: TestName?) -> TestName? {
+  claim identical(state, State { ..old state, durations: state.durations })
+
+  runs = state.runs.all().keys()
+  tests = state.durations.all().after(last).limit(policy.rows_per_change).keys()
+  for test in tests {
+    if not runs.any(run => state.trials.has((run, test))) { state.durations.remove(test) }
+  }
+
+  tests.last()
 }

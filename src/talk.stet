@@ -9,7 +9,7 @@ import server/saved_state
 import ./access { Client, Roster }
 import ./dealing
 import ./memory
-import ./names { Name }
+import ./names { Name, TestName }
 import ./policy { Policy }
 import ./protocol
 import ./rejection { Rejection }
@@ -95,7 +95,7 @@ fn serve_team(edit connection: listener.Connection, request: protocol.TeamReques
   }
 
   claim before listener.Connection.send(_, _) {
-    request is :status(_) | :report(_) or saved_state.Database.change returned _
+    request is :status(_) | :report(_) or last saved_state.Database.change returned _
   }
 
   claim before listener.Connection.send(_, _) { request is not :add(_, _) or runs.add returned _ }
@@ -107,7 +107,7 @@ fn serve_team(edit connection: listener.Connection, request: protocol.TeamReques
     }
     :add(run, count) => {
       submissions = read_submissions(edit connection, count)
-      has_room = memory.has_room_for_tests(database.state())
+      has_room = find_room_for_tests(policy)
       total = change((state, _) => {
         size_before = state.trials.size()
         run_size = runs.add(edit state, run, submissions)
@@ -153,6 +153,19 @@ fn read_submissions(
   submissions
 }
 
+// Durations outlive their runs, so they would fill the memory as tests are renamed or removed. They
+// only help to balance batches, so they give way to new tests.
+fn find_room_for_tests(policy: Policy) -> Bool {
+  if memory.has_room_for_tests(database.state()) { return true }
+
+  Log.line("memory is short, so the durations of tests that are in no run are being forgotten")
+  var last_seen: TestName? = none
+  loop {
+    next = make_room(state => memory.forget_some(edit state, policy, last_seen))
+    last_seen = next else return memory.has_room_for_tests(database.state())
+  }
+}
+
 fn send_report(edit connection: listener.Connection, run: Name) {
   // It sends every page, to the last.
   claim after report.Reader.next_page(_, _, _) returned some(page) {
@@ -172,7 +185,7 @@ fn send_report(edit connection: listener.Connection, run: Name) {
 // Returns the reply.
 fn serve_runner(runner: Name, request: protocol.RunnerRequest, policy: Policy) -> Text {
   // Nothing is confirmed unless the store has saved it.
-  claim if succeeds { saved_state.Database.change returned _ }
+  claim if succeeds { last saved_state.Database.change returned _ }
 
   // A result is recorded as it was sent, and its reply is the same whatever the outcome.
   claim before results.record(_, _, sender, given, _) {
@@ -226,8 +239,8 @@ fn change<T: Copy + Owned>(
   database.change(rules.no_caller(), (state, tx) => apply(edit state, tx.now))
 }
 
-// Like `change`, for the steps of getting rid of a run, which have to work when the store is full.
-fn make_room(apply: pure fn(edit State) fails Rejection uses nothing) {
+// Like `change`, for the steps of getting rid of data, which have to work when the store is full.
+fn make_room<T: Copy + Owned>(apply: pure fn(edit State) -> T fails Rejection uses nothing) -> T {
   database.change(rules.no_caller(), (state, tx) => {
     tx.allow_when_full()
     apply(edit state)

@@ -5,33 +5,22 @@
 import exec
 import net
 import settings
-import tasks
 import ./support/small_server {
   answer_all, ask_as, drop, fill_memory, load, start_server, wait_for_status,
 }
 
-const time_to_make_room = 3s
 const nights = 20
 const suite_size = 1_000
 
 fn play_night(port: net.Port, suite: Str) {
-  // The server may need a moment to make room, so a suite that's refused is sent once more.
-  if load(port, "nightly", suite, suite_size) != suite_size {
-    _ = tasks.sleep(time_to_make_room)
-    drop(port, "nightly")
-    if load(port, "nightly", suite, suite_size) != suite_size { panic("{suite} didn't fit") }
-  }
-
+  if load(port, "nightly", suite, suite_size) != suite_size { panic("{suite} didn't fit") }
   answer_all(port, "nightly")
   wait_for_status(port, "nightly", "OK finished tests={suite_size} expected={suite_size} ")
   drop(port, "nightly")
 }
 
-// How many tests the server takes, once it has been given cause and time to make room.
+// How many tests the server takes.
 fn capacity(port: net.Port) -> Int {
-  _ = fill_memory(port, "probe")
-  _ = tasks.sleep(time_to_make_room)
-  drop(port, "probe")
   size = fill_memory(port, "probe")
   drop(port, "probe")
   size
