@@ -29,7 +29,7 @@ fn finish_beside_oversized_run(port: net.Port) {
 
 fn main() {
   port = settings.port("PORT") else panic("PORT isn't set")
-  var server = start_server(port, "48M", batch_time: "1h")
+  var server = start_server(port, "32M", batch_time: "1h")
   finish_beside_oversized_run(port)
   finish_largest_runs(port)
   if exec.stop(server, :term, 10s) is not :exited(0) { panic("the server didn't stop cleanly") }
