@@ -78,6 +78,9 @@ fn sign_in(edit connection: listener.Connection, roster: Roster) -> Client {
 }
 
 fn serve_request(edit connection: listener.Connection, client: Client, policy: Policy) {
+  // A runner is sent the reply that was made for it.
+  claim after serve_runner(_, _, _) returned reply { listener.Connection.send(_, reply) called }
+
   line = connection.read_line(max_line_size)
   match client {
     :team => serve_team(edit connection, protocol.parse_team_request(line), policy)
@@ -87,6 +90,10 @@ fn serve_request(edit connection: listener.Connection, client: Client, policy: P
 }
 
 fn serve_team(edit connection: listener.Connection, request: protocol.TeamRequest, policy: Policy) {
+  claim before runs.create(_, run, build, previous_build) {
+    request == :create(run, build, previous_build)
+  }
+
   // An ADD stores every line that was read for it, and no change is confirmed until it's saved.
   claim before runs.add(_, run, submissions) {
     request is :add(named, count)
@@ -173,6 +180,21 @@ fn send_report(edit connection: listener.Connection, run: Name) {
   }
 
   claim if succeeds { last report.Reader.next_page returned none }
+
+  // It sends nothing else but a first line with the run's size, and sends nothing twice.
+  claim before listener.Connection.send(_, bytes) {
+    if listener.Connection.send.calls.size == 0 {
+      any report.Reader.new(_, name) returned reader {
+        name == run and bytes == "OK {reader.size}\n"
+      }
+    } else {
+      last report.Reader.next_page returned some(page) and bytes == page
+    }
+  }
+
+  claim if succeeds {
+    listener.Connection.send.calls.size == report.Reader.next_page.calls.size
+  }
 
   var reader = report.Reader(database.state(), run)
   connection.send("OK {reader.size}\n")
