@@ -143,3 +143,14 @@ test "an isolated check still goes to another runner, and to the right build" {
     take_back(edit state, "bo")
   }
 }
+
+test "an isolated test that gets an answer is checked as promptly as any other" {
+  var state = nightly(["a"])
+  for _ in 0..2 {
+    _ = must_fetch(edit state, "ann")
+    take_back(edit state, "ann")
+  }
+
+  _ = work(edit state, "ann", :fail)
+  expect not Lane.of(state.trial(("nightly", "a"))).is_isolated()
+}

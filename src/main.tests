@@ -488,6 +488,18 @@ test "a runner that fails everything is set aside, and the others finish the run
   })
 }
 
+test "a runner's strikes needn't come one after another" {
+  with_server(strikes: 2, () => {
+    tests = List.filled_by(9, i => "pass t{i}")
+    start_nightly(tests.map(test => test[..]))
+    expect send("cy", "FETCH") == "OK 3 1 nightly b2\nt0\nt1\nt2"
+    expect send("cy", "RESULT 1 fail 20 t0\nRESULT 1 pass 20 t1\nRESULT 1 fail 20 t2")
+      == "OK\nOK\nOK"
+    while work("ann", "pass") > 0 {}
+    expect send("team", "STATUS nightly").ends_with(" set_aside=cy")
+  })
+}
+
 // Cy has answered all 61 tests, which take two steps to withdraw. Returns the result that will
 // set Cy aside, for Ann to send.
 fn prepare_last_straw() -> Text {

@@ -27,8 +27,10 @@ test "a run that was stopped takes no more results" {
 
 test "a later run expects a test to take as long as its longest answer" {
   var state = nightly(["a"])
-  turns: [(Name, Outcome, Millis)] = [("ann", :crash, 1), ("bo", :crash, 2), ("cy", :pass, 900)]
-  for (runner, outcome, duration) in turns {
+  turns: [(Name, Outcome)] = [("ann", :crash), ("bo", :crash), ("cy", :pass)]
+  slowest = each(0..3)
+  for turn, (runner, outcome) in turns {
+    duration: Millis = if turn == slowest { 900 } else { 1 + turn }
     batch = must_fetch(edit state, runner).batch
     _ = record(
       edit state,

@@ -1,3 +1,4 @@
+import random
 import ./policy { Count }
 import ./helpers { answer, fetch, label_of, must_fetch, nightly, roomy, start_run, work }
 import ./results
@@ -142,6 +143,39 @@ test "only strikes that fall within one window count, in whatever order they're 
 
   for _ in 0..2 { _ = work(edit state, "bo", :pass, policy) }
   expect state.run("nightly").set_aside.has("ann") == (window == 4)
+}
+
+type Mistakes = List<Bool> where 1 <= it.size <= 12
+type SmallCount = Int where 1 <= it <= 5
+
+test "a runner is set aside exactly if some window of its answers has enough strikes" (
+  is_wrong: Mistakes,
+  strikes: SmallCount,
+  window: SmallCount,
+  seed: u64,
+) {
+  policy = Policy { ..roomy, strikes, window }
+  names = List.filled_by(is_wrong.size, i => "t{i}")
+  var state = nightly(names.map(name => name[..])), rng = random.new(seed)
+
+  // Ann answers in any order, so her strikes are found in another than she made them in.
+  var deal = must_fetch(edit state, "ann")
+  rng.shuffle(edit deal.tests)
+  for i, test in deal.tests {
+    answer(edit state, "ann", deal, test, if is_wrong[i] { :fail } else { :pass })
+  }
+
+  while not state.has_set_aside("nightly", "ann") and fetch(edit state, "bo") is some(check) {
+    for test in check.tests {
+      if not state.has_set_aside("nightly", "ann") {
+        answer(edit state, "bo", check, test, :pass, policy)
+      }
+    }
+  }
+
+  in_each_window =
+    List.filled_by(is_wrong.size, i => is_wrong[i..].first_items(window).count(wrong => wrong))
+  expect state.has_set_aside("nightly", "ann") == in_each_window.any(count => count >= strikes)
 }
 
 test "a build that breaks every test gets nobody set aside" {
