@@ -1,6 +1,21 @@
 # Notes
 
 ## Open questions about the spec
+- **Should a runner's answers be checked beyond the three that the spec asks for?** Only a first try
+  that two later answers contradict earns a strike, so these faults spoil a report and aren't caught:
+  - Two machines that crash every test confirm each other, and being quick, they take most of the
+    suite. Among 20 healthy ones, two got 4,760 of 5,000 good tests labeled `already_failing`.
+  - A machine that passes everything, as one with an old build would, hides regressions. It may give
+    both later answers, and so get the runner that found them set aside.
+  - A machine that crashes every test, and is dealt only checks, turns regressions into
+    `already_failing`.
+
+  The alternative is to repeat a sample of each runner's finished tests on others, and to count a
+  strike only on the word of two. That takes more machine time, and a pool of at least three.
+- **Should the server ever give up on a test, or on a runner that answers nothing?** It doesn't. A
+  test that kills machines is dealt again and again, a runner that hangs keeps its batch for as long
+  as it sends RENEW, and losing batches earns no strikes. The run waits until the team stops it. The
+  alternative is a limit on losses and on a batch's age, and a label for the tests that reach it.
 - **Does it matter that a runner can work out that it's doing a check?** It has to be told which
   build to try, and a batch for the previous build is always a check. It can also guess from a test
   that it's given twice, or from the order or size of a batch, and from those it may infer an
@@ -37,26 +52,31 @@
 - The previous build may be tried by the second runner, so a pool of two can finish a run.
 - Withdrawing an answer also discards that test's later answers, which were asked for because of it.
 - A runner stays set aside even if one that contradicted it is set aside later.
-- Only a first try can earn a strike, and an expected result is never checked. So a runner that
-  wrongly gives the expected outcome isn't caught, nor is one that has only done checks. One with
-  too few strikes leaves its tests labeled flaky.
+- A runner with too few strikes to be set aside leaves its tests labeled flaky.
 - Runners aren't told a test's expected outcome, or that they're checking another's result: no reply
-  says so, and a check on the current build is worded just as a first try is. The first open
-  question says what they can work out.
+  says so, and a check on the current build is worded just as a first try is. An open question
+  above says what they can work out.
 - The oldest run is dealt first. Within it, checks come before first tries, and long tests before
   short ones.
 - A batch is for one build, and has at most 500 tests. It's no longer than `--batch-time`, or than
   an equal share of the queued work among all the runners that have tokens, unless it's one test.
 - A test is expected to take as long as its longest answer when it was last finished, or 5 seconds
-  if it's new. That's remembered after its run is dropped. A result may say up to a week.
-- A test that was running twice when its batch was lost or given up is dealt last and alone. The
-  server never gives up on it, and losing batches earns no strikes.
-- A batch outlives its connection. No lease ends until the server has been up for a whole lease.
+  if it's new. A result may say up to a week. A run keeps the estimates that it had at each ADD.
+- A withdrawal puts that estimate back, unless another run has measured a different time since.
+- Durations are remembered after their run is dropped. An ADD that finds memory short first forgets
+  those of the tests that are in no run, including any of its own suite that are still to be added.
+- A test that was running twice when its batch was lost or given up is dealt last and alone.
+- A batch outlives its connection, but not its run. Any RESULT for it renews its lease, even a stale
+  one. No lease ends until the server has been up for a whole lease.
+- If the clock is set back past the start of a lease, the lease starts again, though a step of up to
+  a minute just delays it. Setting the clock forward may end leases early.
 - Adding a test again does nothing, unless the expected outcome differs, which rejects the whole ADD.
 - A run is `loading`, `running` and then `finished`. After a STOP it's `stopping` while answers are
   still being withdrawn, and after a DROP it's `dropping` until its name is free.
-- Runs are kept in memory until they're dropped. STOP and DROP work even when that's full. A
-  withdrawal may then have to wait until another run is dropped, or its own is. A run that's dropped
+- Runs are kept in memory until they're dropped. An ADD of new tests gets `ERR down` while there's
+  still room to run those that are waiting, if most go as expected.
+- If the memory fills anyway, runners' requests fail or are reset, but STOP and DROP work. A
+  withdrawal or the end of a lease may then have to wait until a run is dropped. A run that's dropped
   while it's `stopping` leaves behind the durations that hadn't been withdrawn yet.
 - The report is in the order of the tests' names. If its run is dropped while it's being sent, the
   connection is reset.

@@ -11,7 +11,8 @@ and makes a final report. It saves each change to disk before it confirms it.
     tmp/main --listen 127.0.0.1:7000
 
 Give each machine a random token of its own, since that's how runners are told apart. There's no
-TLS, so keep the server on a private network.
+TLS, so keep the server on a private network. Guesses aren't throttled there, so a token needs 16
+random bytes or more.
 
 | Flag | Default | Meaning |
 |-|-|-|
@@ -61,8 +62,9 @@ have spaces inside.
 
 A runner goes on to its next test after `ERR stale`, and fetches again after `ERR expired`.
 src/rejection.stet explains the other errors, and says which of them close the connection.
-`ERR down` also closes it, and means that the disk failed, or that it or the memory is full. After
-that, or no reply, the request may or may not have been saved. Any request is safe to send again.
+`ERR down` also closes it, and means that the disk failed, or that it or the memory has no room.
+After that, or no reply, the request may or may not have been saved. Any request is safe to send
+again.
 
 In a report, the answers are the first runner's, the second runner's and the previous build's.
 
@@ -88,12 +90,13 @@ whole or not at all. They're about requests that get a reply, and don't rule out
 - Each label goes to exactly the tests that the table above describes. After an unexpected result, a
   test stays `unfinished` until the previous build has been tried.
 - Neither later answer comes from the runner that gave the first.
-- An answer is a strike exactly when it was unexpected and the other two, which came from other
-  runners, were as expected. Deciding whom to set aside from the strikes is only tested.
+- An answer is a strike exactly when it was unexpected and the other two were as expected. Those may
+  both be from one other runner. Deciding whom to set aside from the strikes is only tested.
 
 **Every change** (src/state_rules.stet). These are proved for every command and chore, including any
 that's added later. They're also checked as the server runs, and a change that breaks one isn't saved:
 - No test is added to a run after it starts, or removed from it until it's dropped.
+- A run that's gone leaves no test or batch for the next run of its name.
 - A run never goes back to an earlier phase, and its builds never change.
 - A test is with one runner at a time, and only that runner's answer is saved, once, for the build
   that the test was held for.
@@ -101,12 +104,12 @@ that's added later. They're also checked as the server runs, and a change that b
   and then its test is queued again. Dropping the run also removes it.
 - A runner that's set aside stays so for the run, and is dealt and can answer none of its tests.
 - A final report has no answer from a set-aside runner, and never changes.
-- A run has no unfinished test when it finishes, unless it's marked as stopped. That only STOP sets
-  the mark isn't proved.
+- A run has no unfinished test when it finishes, unless the change that ends it marks it as stopped.
+  That no command but STOP does so isn't proved.
 
 It's also proved, starting from an empty store, that each test that a running run has dealt is in
 its runner's present batch. So taking that batch back leaves the runner with none. This isn't
-checked as the server runs. Noticing that a lease has run out is only tested.
+checked as the server runs. When a lease starts and runs out is only tested.
 
 **Requests.** These are proved too:
 - The reply to a FETCH lists exactly the tests that it dealt to that runner, and names the build that
@@ -131,5 +134,7 @@ if the same results are unexpected. A runner can still work some things out, as 
 
 That a run does finish, and that a withdrawal gets to its end, are only tested.
 test/full_store.sh and test/full_withdrawal.stet stop, drop and withdraw with the memory full.
+test/room_to_finish.stet finishes the largest runs that the server will take, and
+test/many_nights.stet checks that dropped runs give their memory back.
 test/large_run.stet takes 30,000 tests through the built server with 100 runners, and kills the
 server on the way. With a million tests, that took about two minutes and 200 MB of memory.
