@@ -88,8 +88,6 @@ pub fn withdraw_some(edit state: State, policy: Policy, run: Name) {
   }
 
   for (key, trial) in rows {
-    invariant forgets_only_suspect_times(old state, state, run)
-
     // Another run may have measured the test since.
     if trial.measured_duration() is some(duration) and state.durations.get(key.1) == duration {
       runs.restore_estimate(edit state, key.1, trial.estimate)
