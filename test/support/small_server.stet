@@ -7,6 +7,7 @@ import ./client { as_client, ask, expect_ok, read_line }
 
 const longest_name = 1_024
 pub const tests_per_add = 100
+const results_per_connection = 50
 
 pub fn start_server(port: net.Port, memory: Setting, batch_time: Literal = "1m") -> exec.Child {
   environment = [
@@ -106,10 +107,20 @@ pub fn answer_all(port: net.Port, run: Str, failing_test: Str = "") {
   expect_ok(ask_as(port, "team", "START {run}"))
   as_client(port, "cy", cy => {
     while fetch(edit cy) is some((batch, tests)) {
-      for test in tests {
-        outcome = if test == failing_test { "fail" } else { "pass" }
-        expect_ok(ask(edit cy, "RESULT {batch} {outcome} 1000 {test}"))
-      }
+      // Results that arrive at the same time share a sync of the disk.
+      _ = tasks.map_index(tests.size.ceil_div(results_per_connection), part => {
+        share = tests[part * results_per_connection..].first_items(results_per_connection)
+        answer(port, batch, share, failing_test) catch e { panic("Cy lost the server: {e}") }
+      })
+    }
+  })
+}
+
+fn answer(port: net.Port, batch: Str, tests: [Text], failing_test: Str) {
+  as_client(port, "cy", cy => {
+    for test in tests {
+      outcome = if test == failing_test { "fail" } else { "pass" }
+      expect_ok(ask(edit cy, "RESULT {batch} {outcome} 1000 {test}"))
     }
   })
 }
