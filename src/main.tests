@@ -3,7 +3,7 @@ import fake_net
 import random
 import tasks
 import server/scenarios {
-  checkpoint, close, move_clock, power_loss, set_disk_fault, start, wait, write_bytes,
+  checkpoint, close, kill, move_clock, power_loss, set_disk_fault, start, wait, write_bytes,
 }
 
 with scenarios
@@ -15,26 +15,22 @@ fn token_of(client: Str) -> Text { "secret-token-of-{client}" }
 
 // Starts the server. The team and each runner get a connection by their name, which is signed in.
 fn with_server(lease: Duration = short_lease, strikes: Int = 10, scene: fn()) {
-  runner_tokens = runners.map(name => "{name}:{token_of(name)}").join(",")
+  with_pool(runners, "--lease {lease} --strikes {strikes}", scene)
+}
+
+// The same with these flags, and a token for Di too, who never connects.
+fn with_four_tokens(flags: Str, scene: fn()) { with_pool(runners + ["di"], flags, scene) }
+
+fn with_pool(pool: [Text], flags: Str, scene: fn()) {
+  runner_tokens = pool.map(name => "{name}:{token_of(name)}").join(",")
   team_setting = "TEAM_TOKENS=lead:{token_of("team")}"
   runner_setting = "RUNNER_TOKENS={runner_tokens}"
-  scenarios.run(
-    main,
-    settings: [
-      "--listen",
-      "127.0.0.1:8090",
-      "--lease",
-      "{lease}",
-      "--strikes",
-      "{strikes}",
-      team_setting,
-      runner_setting,
-    ],
-    () => {
-      for client in clients() { sign_in(client) }
-      scene()
-    },
-  )
+  var settings: List<Str> = ["--listen", "127.0.0.1:8090", team_setting, runner_setting]
+  for word in flags.words() { settings.push(word) }
+  scenarios.run(main, settings: settings, () => {
+    for client in clients() { sign_in(client) }
+    scene()
+  })
 }
 
 fn clients() -> List<Text> { runners + ["team"] }
@@ -537,6 +533,46 @@ test "whatever fails during a withdrawal, all of the runner's tests are queued a
     expect send("team", "STATUS nightly")
       == "OK running tests=61 expected=0 regression=0 flaky=0 already_failing=0 unexpected_pass=0 unfinished=61 set_aside=cy"
     expect send("cy", "FETCH") == "OK 0" and work("bo", "pass") == 12
+  })
+}
+
+// ## Doubt
+
+// Starts the run "n", in which each test is expected to pass. The runners in `waiting` ask for work
+// just before it starts.
+fn start_n(tests: [Str], waiting: [Str] = []) {
+  expect send("team", "CREATE n new old") == "OK"
+  submissions = tests.map(test => "pass {test}").join("\n")
+  expect send("team", "ADD n {tests.size}\n{submissions}") == "OK {tests.size}"
+  for runner in waiting { expect send(runner, "FETCH") == "OK 0" }
+  expect send("team", "START n") == "OK"
+}
+
+// Ann is dealt a and Bo is dealt b, and both give this outcome.
+fn surprise_ann_and_bo(outcome: Str) {
+  expect send("ann", "FETCH") == "OK 1 1 n new\na"
+  expect send("bo", "FETCH") == "OK 1 2 n new\nb"
+  expect send("ann", "RESULT 1 {outcome} 20 a") == "OK"
+  expect send("bo", "RESULT 2 {outcome} 20 b") == "OK"
+}
+
+test "two runners that crash everything don't check each other, even after a restart" {
+  with_four_tokens("--strikes 1 --window 3", () => {
+    start_n(["a", "b"], waiting: ["cy"])
+    surprise_ann_and_bo("crash")
+    expect send("ann", "FETCH") == "OK 0" and send("bo", "FETCH") == "OK 0"
+    expect send("cy", "FETCH") == "OK 1 3 n new\na"
+
+    kill()
+    start([])
+    reconnect()
+    expect send("ann", "FETCH") == "OK 0"
+
+    expect send("cy", "RESULT 3 pass 20 a") == "OK"
+    while work("cy", "pass") > 0 {}
+    expect send("team", "STATUS n")
+      == "OK finished tests=2 expected=2 regression=0 flaky=0 already_failing=0 unexpected_pass=0 unfinished=0 set_aside=ann,bo"
+    expect send("team", "REPORT n") == "OK 2\nexpected pass cy:pass a\nexpected pass cy:pass b"
   })
 }
 

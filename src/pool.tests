@@ -142,3 +142,49 @@ test "whatever the runners do, the run ends with an honest report" (seed: u64, i
   expect page.lines().map(line => Text(line.cut_last(' ').1 else "")).sorted()
     == List.filled_by(suite_size, i => "t{i}").sorted()
 }
+
+// ## Machines that crash everything
+
+// A runner that's working through a batch.
+type Machine { name: Name, is_broken: Bool, deal: Deal? = none, answered: Size = 0 }
+
+// Answers one test, after fetching more if it has none. Returns false if there was no work.
+fn Machine.step(edit self, edit state: State, policy: Policy) -> Bool {
+  if @answered == (@deal?.tests.size else 0) {
+    @deal = helpers.fetch(edit state, @name, policy)
+    @answered = 0
+  }
+
+  deal = @deal else return false
+  test = deal.tests[@answered]
+  has_regressed = test.ends_with("00") and deal.build == "b2"
+  outcome: Outcome = if @is_broken { :crash } else if has_regressed { :fail } else { :pass }
+  helpers.answer(edit state, @name, deal, test, outcome, policy) catch Rejection(_) {}
+  @answered += 1
+  true
+}
+
+test "two quick machines that crash everything are set aside, and every regression is found" {
+  policy = Policy { ..helpers.roomy, pool_size: 22, batch_time: 1m, strikes: 10, window: 30 }
+  var machines = List.filled_by(policy.pool_size, i => {
+    Machine { name: Name.of("r{i}") else panic("it's a name"), is_broken: i < 2 }
+  })
+
+  var state = State()
+  for edit machine in machines { expect not machine.step(edit state, policy) }
+  tests = List.filled_by(5_000, i => i.zero_pad(4))
+  helpers.start_run(edit state, "nightly", tests.map(test => test[..]))
+
+  // A broken machine answers 200 tests in the time that a healthy one takes for one. The healthy
+  // ones are out of step with each other.
+  for tick in 0..200 * tests.size {
+    if state.phase_of("nightly") == :finished { break }
+    suspects.withdraw_some(edit state, policy, "nightly")
+    for i, edit machine in machines {
+      if machine.is_broken or tick % 200 == i * 9 { _ = machine.step(edit state, policy) }
+    }
+  }
+
+  expect report.status(state, "nightly")
+    == "finished tests=5000 expected=4950 regression=50 flaky=0 already_failing=0 unexpected_pass=0 unfinished=0 set_aside=r0,r1"
+}
