@@ -11,9 +11,10 @@ import ./report
 import ./runs { Submission }
 import ./state { State }
 import ./suspects
-import ./trials { Outcome }
+import ./trials { Outcome, Trial }
 
 const unruly: List<Name> = ["ann", "bo", "cy", "di"]
+const steady: List<Name> = ["eve", "flo"]
 const outcomes: List<Outcome> = [:pass, :pass, :fail, :crash]
 const suite_size = 24
 
@@ -35,6 +36,11 @@ type Pool {
   // the batch that each test was last dealt in, until answered
   holders: Map<TestName, Int> = Map(),
   diary: Set<Said> = Set(),
+  careful: List<Name> = [],  // the runners that mostly get the expected outcome
+  elapsed: Duration = 0s,
+  last_fetches: Map<Name, Duration> = Map(),
+  // whether each answer that a runner gave on the current build was unexpected
+  surprises: Map<Name, List<Bool>> = Map(),
 }
 
 fn expected_of(number: Int) -> Outcome {
@@ -53,49 +59,83 @@ fn Pool.new() -> Pool {
   Pool { state }
 }
 
+fn Pool.is_doubted(self, runner: Name) -> Bool {
+  answers = @surprises.get(runner) else return false
+  answers.last_items(touchy.window).count(is_surprise => is_surprise) >= touchy.strikes
+}
+
+fn Pool.is_active(self, runner: Name) -> Bool {
+  @state.batch_of(runner) is not none
+    or (@last_fetches.get(runner) is some(fetched) and @elapsed - fetched <= touchy.lease)
+}
+
+fn Pool.could_take(self, runner: Name, trial: Trial) -> Bool {
+  @state.run("nightly").is_open_to(runner) and trial.may_go_to(runner)
+}
+
+fn Pool.may_be_dealt(self, runner: Name, trial: Trial) -> Bool {
+  has_better_taker = (unruly + steady).any(other => {
+    @could_take(other, trial) and @is_active(other) and not @is_doubted(other)
+  })
+
+  is_check = not trial.answers.is_empty()
+  @could_take(runner, trial) and not (is_check and @is_doubted(runner) and has_better_taker)
+}
+
+// The runner has to be dealt something if any test may go to it, and nothing that may not.
 fn Pool.fetch(edit self, runner: Name) -> Deal? {
-  run = @state.run("nightly")
-  has_work = run.phase is :running
-    and not run.set_aside.has(runner)
-    and @state.trials.all().values().any(trial => trial.may_go_to(runner))
+  allowed = @state.trials.all()
+    .to_list()
+    .filter(((_, trial)) => @may_be_dealt(runner, trial))
+    .map(((key, _)) => key.1)
   dealt = helpers.fetch(edit @state, runner, touchy)
-  expect (dealt is not none) == has_work
+  @last_fetches[runner] = @elapsed
+  expect (dealt is none) == allowed.is_empty()
 
   deal = try dealt
   expect not deal.tests.is_empty() and not @state.run("nightly").set_aside.has(runner)
+  expect deal.tests.filter(test => not allowed.has(test)) == []
   for test in deal.tests { @holders[test] = deal.batch }
   @deals.push((runner, deal))
   deal
 }
 
+fn Pool.expected(self, test: TestName) -> Outcome { @state.trial(("nightly", test)).expected }
+
 fn Pool.answer(edit self, runner: Name, deal: Deal, test: TestName, outcome: Outcome) {
   helpers.answer(edit @state, runner, deal, test, outcome, touchy) catch Rejection(_) { return }
   expect @holders.swap_remove(test) == deal.batch
   @diary.add((test, deal.build, "{runner}:{outcome.name}"))
+  is_surprise = outcome != @expected(test)
+  if deal.build == "b2" { @surprises.get_or_insert(runner, []).push(is_surprise) }
 }
 
 fn Pool.take_random_step(edit self, edit rng: random.Rng) {
   runner = unruly[rng.below(unruly.size)]
-  match rng.below(12) {
+  match rng.below(13) {
     0 => dealing.take_back(edit @state, runner)
     1 => suspects.withdraw_some(edit @state, touchy, "nightly")
-    2..=4 => _ = @fetch(runner)
+    2 => @elapsed += touchy.lease / 2
+    3..=5 => _ = @fetch(runner)
     else => {
       (owner, deal) = copy (rng.choice(@deals.last_items(4)) else return)
       for test in deal.tests.first_items(1 + rng.below(3)) {
-        @answer(owner, deal, test, outcomes[rng.below(outcomes.size)])
+        is_right = @careful.has(owner) and rng.below(5) > 0
+        outcome = if is_right { @expected(test) } else { outcomes[rng.below(outcomes.size)] }
+        @answer(owner, deal, test, outcome)
       }
     }
   }
 }
 
-// Two more runners, which fail every test alike and so can't be outvoted, do what's left.
+// Two more runners, which fail every test alike and so can't be outvoted, do what's left. They're
+// soon doubted, and the others fall silent.
 fn Pool.finish(edit self) {
   for runner in unruly { dealing.take_back(edit @state, runner) }
-  steady: List<Name> = ["eve", "flo"]
   for _ in 0..10 * suite_size {
     if @state.phase_of("nightly") == :finished { return }
     suspects.withdraw_some(edit @state, touchy, "nightly")
+    @elapsed += touchy.lease / 2
     for runner in steady {
       deal = @fetch(runner) else continue
       for test in deal.tests { @answer(runner, deal, test, :timeout) }
@@ -122,6 +162,7 @@ fn Pool.check_line(self, line: Str) {
 
 test "whatever the runners do, the run ends with an honest report" (seed: u64, is_stopped: Bool) {
   var pool = Pool(), rng = random.new(seed)
+  pool.careful = unruly[..rng.below(unruly.size)]
   for _ in 0..rng.below(200) {
     before = copy pool.state
     pool.take_random_step(edit rng)
