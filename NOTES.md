@@ -1,26 +1,10 @@
 # Notes
 
 ## Open questions about the spec
-- **Should a runner's answers be checked beyond the three that the spec asks for?** Only a first try
-  that two later answers contradict earns a strike, so these faults spoil a report and aren't caught:
-  - Two machines that crash every test confirm each other, and being quick, they take most of the
-    suite. Among 20 healthy ones, two got 4,760 of 5,000 good tests labeled `already_failing`.
-  - A machine that passes everything, as one with an old build would, hides regressions. It may give
-    both later answers, and so get the runner that found them set aside.
-  - A machine that crashes every test, and is dealt only checks, turns regressions into
-    `already_failing`.
-
-  The alternative is to repeat a sample of each runner's finished tests on others, and to count a
-  strike only on the word of two. That takes more machine time, and a pool of at least three.
 - **Should the server ever give up on a test, or on a runner that answers nothing?** It doesn't. A
   test that kills machines is dealt again and again, a runner that hangs keeps its batch for as long
   as it sends RENEW, and losing batches earns no strikes. The run waits until the team stops it. The
   alternative is a limit on losses and on a batch's age, and a label for the tests that reach it.
-- **Does it matter that a runner can work out that it's doing a check?** It has to be told which
-  build to try, and a batch for the previous build is always a check. It can also guess from a test
-  that it's given twice, or from the order or size of a batch, and from those it may infer an
-  expected outcome. Hiding that would take decoy runs, which the spec doesn't ask for. So runners
-  are taken to be faulty, but not to cheat.
 - **What makes a runner suspect?** The spec doesn't say. Here a runner gets a strike when it alone
   was surprised: another runner got the expected outcome, and so did the previous build. It's set
   aside for ten strikes within thirty answers in a row. Flags change both numbers.
@@ -46,6 +30,8 @@
 7. Only the team can manage runs, and a runner can answer only as itself.
 8. An answer is saved under the build that its runner was told to try.
 9. A run that isn't stopped finishes with no unfinished test.
+10. A doubted runner is never dealt a check that an active, undoubted runner could take.
+11. Doubt never stalls a run that its active runners could otherwise finish.
 
 ## Other rules
 - Two kinds of failure, such as a crash and a timeout, confirm each other.
@@ -54,8 +40,12 @@
 - A runner stays set aside even if one that contradicted it is set aside later.
 - A runner with too few strikes to be set aside leaves its tests labeled flaky.
 - Runners aren't told a test's expected outcome, or that they're checking another's result: no reply
-  says so, and a check on the current build is worded just as a first try is. An open question
-  above says what they can work out.
+  says so, and a check on the current build is worded just as a first try is. They may work it out, which
+  doesn't matter, since runners are faulty but don't cheat.
+- A runner holds a batch, and so is active, until it fetches again, the batch's time runs out or its
+  run is dropped. The batch may be of any run, even one that has ended.
+- Doubts are judged by the present flags. Only a runner's last `--window` unexpected answers in a run
+  are kept, and none from before the release that added doubts.
 - The oldest run is dealt first. Within it, checks come before first tries, and long tests before
   short ones.
 - A batch is for one build, and has at most 500 tests. It's no longer than `--batch-time`, or than

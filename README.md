@@ -19,7 +19,7 @@ random bytes or more.
 | `--data` | `data` | The folder that holds the queue |
 | `--batch-time` | `1m` | How long a batch should take |
 | `--lease` | `5m` | How long a runner may be silent before it loses its batch |
-| `--strikes`, `--window` | 10, 30 | A runner is set aside for this many strikes, within this many of its answers in a row |
+| `--strikes`, `--window` | 10, 30 | A runner is set aside for this many strikes, within this many of its answers in a row. They also decide when it's doubted |
 
 This plays a whole run from another bash:
 
@@ -78,7 +78,25 @@ In a report, the answers are the first runner's, the second runner's and the pre
 | `unfinished` | The run was stopped before it had enough answers |
 
 A runner gets a strike when its result was unexpected, but both later answers were as expected.
+
+A runner is *doubted* in a run while at least `--strikes` of its last `--window` answers on that
+run's current build weren't the expected outcome, even if they've since been discarded. It keeps its
+batch and still gets first tries. But it isn't dealt a *check*, which is a second try or the previous
+build, while an active runner that isn't doubted could take it. A runner is *active* while it holds a
+batch, and for a lease after any FETCH. A restart keeps doubts, and forgets an idle runner's FETCH.
+
 NOTES.md has the finer rules.
+
+## Limits
+No finished test is sampled or run again, so some faults still spoil a report:
+- A machine that passes everything isn't caught. It hides regressions, and if it gives both later
+  answers, the runner that found them gets the strikes.
+- A faulty machine is dealt checks until it's doubted, and keeps the batch that it has then. One that
+  fails less often than `--strikes` in `--window`, or only on the previous build, is never doubted.
+- Only first tries earn strikes. A machine that crashes everything but is dealt only checks isn't set
+  aside, so those answers stay, and can turn a regression into `already_failing`.
+- Doubted runners do check each other when no other active runner could, as when the healthy ones are
+  all silent or doubted too, or haven't fetched since a restart.
 
 ## What's proved, and what isn't
 The proofs take the store's word for how its tables and indexes behave, and for saving a change
@@ -130,7 +148,7 @@ checked as the server runs. When a lease starts and runs out is only tested.
 **What a runner is told.** It's proved that the reply to a RESULT or a RENEW is decided by who holds
 what, and not by the outcome that's expected or given, or by whether it's a check. For FETCH that's
 only tested: whole runs that differ only in their expected outcomes send the runners the same bytes,
-if the same results are unexpected. A runner can still work some things out, as NOTES.md explains.
+if the same results are unexpected. A runner can still work out that it's doing a check.
 
 That a run does finish, and that a withdrawal gets to its end, are only tested.
 test/full_store.sh and test/full_withdrawal.stet stop, drop and withdraw with the memory full.

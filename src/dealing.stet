@@ -1,4 +1,5 @@
 // Deals batches of tests to runners, and takes back the tests that they leave unanswered.
+import ./doubts
 import ./lanes { Lane, LaneKey }
 import ./names { Name, TestName }
 import ./policy { Policy }
@@ -13,7 +14,13 @@ pub data Deal { batch: Int, run: Name, build: Name, tests: List<TestName> = [], 
 
 // Deals from the oldest run that has work for this runner. A runner has one batch at a time, so
 // asking for another gives up the rest of its last.
-pub fn fetch(edit state: State, policy: Policy, runner: Name, now: Moment) -> Deal? {
+pub fn fetch(
+  edit state: State,
+  policy: Policy,
+  runner: Name,
+  now: Moment,
+  steady_now: MonotonicTime,
+) -> Deal? {
   // **The right build.** Each test that the runner is told of is held for it, on the build that
   // it's told to try.
   claim if result is some(deal) { deal.is_held_by(runner, state) }
@@ -42,8 +49,10 @@ pub fn fetch(edit state: State, policy: Policy, runner: Name, now: Moment) -> De
   last_batch = state.batch_of(runner)
   if last_batch is some(batch) and batch.id > state.batches_dealt { panic("ids only rise") }
 
+  state.fetched_at.put(runner, steady_now)
+
   // Deal first, or a machine that keeps restarting would always win its own tests back.
-  deal = deal_next(edit state, policy, runner)
+  deal = deal_next(edit state, policy, runner, steady_now)
   if last_batch is some(batch) { abandon(edit state, batch) }
 
   next_batch = deal.map(dealt => Batch { id: dealt.batch, run: dealt.run, heard_at: now })
@@ -76,7 +85,7 @@ spec fn Deal.is_only_edit(self, before: State, after: State) -> Bool {
   }
 }
 
-fn deal_next(edit state: State, policy: Policy, runner: Name) -> Deal? {
+fn deal_next(edit state: State, policy: Policy, runner: Name, now: MonotonicTime) -> Deal? {
   claim match result {
     some(deal) => deal.is_held_by(runner, state)
       and deal.is_only_edit(old state, state)
@@ -87,7 +96,8 @@ fn deal_next(edit state: State, policy: Policy, runner: Name) -> Deal? {
 
   for (name, run) in state.runs.all_by(it => it.active).to_list() {
     if not run.is_open_to(runner) { continue }
-    lane = first_lane_for(state, name, runner) else continue
+    preferred = doubts.preferred_to(state, policy, name, runner, now)
+    lane = first_lane_for(state, name, runner, preferred) else continue
     budget = policy.batch_ms(state.trials.sum_by(it => it.queued_ms, name))
     build = if lane.is_for_previous_build() { run.previous_build } else { run.build }
     state.batches_dealt += 1
@@ -148,12 +158,12 @@ fn longest_within(state: State, run: Name, lane: Lane, room: Int) -> (TrialKey, 
 
 // Finds the most urgent lane that this runner may take tests from. It steps over a whole lane at
 // once, since a faulty runner may have a great many results waiting for others to check.
-fn first_lane_for(state: State, run: Name, runner: Name) -> Lane? {
+fn first_lane_for(state: State, run: Name, runner: Name, preferred: [Name]) -> Lane? {
   var skipped: LaneKey? = none
   loop {
     var waiting = state.trials.all_by(it => it.queue).under(run).after(skipped)
     lane = Lane.of_key((try waiting.next()).walk_key())
-    if lane.not_for != runner { return lane }
+    if lane.is_open_to(runner, preferred) { return lane }
     skipped = lane.key(run)
   }
 }

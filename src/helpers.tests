@@ -10,6 +10,8 @@ import ./trials { Label, Outcome }
 // With a pool of one, batches don't shrink at the end of a run.
 pub const roomy = Policy { pool_size: 1, batch_time: 1h, lease: 5m, strikes: 1_000, window: 1_000 }
 
+pub const start_time = MonotonicTime.distant_past()
+
 pub fn test_name(text: Str) -> TestName { TestName.of(text) else panic("it's a test's name") }
 
 // Starts a run of build b2 after b1, in which each test is expected to pass.
@@ -26,8 +28,13 @@ pub fn nightly(tests: [Str]) -> State {
   state
 }
 
-pub fn fetch(edit state: State, runner: Name, policy: Policy = roomy) -> Deal? {
-  dealing.fetch(edit state, policy, runner, Moment.epoch())
+pub fn fetch(
+  edit state: State,
+  runner: Name,
+  policy: Policy = roomy,
+  elapsed: Duration = 0s,
+) -> Deal? {
+  dealing.fetch(edit state, policy, runner, Moment.epoch() + elapsed, start_time + elapsed)
 }
 
 pub fn must_fetch(edit state: State, runner: Name, policy: Policy = roomy) -> Deal {

@@ -44,6 +44,13 @@ pub fn Lane.of(trial: Trial) -> Lane {
   }
 }
 
+// Whether the runner may take the lane's tests. A check is left to those that are preferred to it,
+// unless it's their own result that's being checked.
+pub fn Lane.is_open_to(self, runner: Name, preferred: [Name]) -> Bool {
+  is_check = @answers_left < 3
+  not is_check or (runner != @not_for and preferred.all(other => other == @not_for))
+}
+
 pub fn Lane.is_isolated(self) -> Bool { @losses > 0 }
 
 pub fn Lane.is_for_previous_build(self) -> Bool { @answers_left == 1 }

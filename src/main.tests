@@ -576,6 +576,65 @@ test "two runners that crash everything don't check each other, even after a res
   })
 }
 
+// Has the runner fetch a batch, and fail its tests unless they're for the previous build. Returns
+// the batch's size.
+fn find_regressions(runner: Str) -> Size {
+  lines = send(runner, "FETCH").lines().map(line => Text(line))
+  ["OK", _, batch, _, build] = lines[0].words().list() else return 0
+  outcome = if build == "new" { "fail" } else { "pass" }
+  for test in lines[1..] {
+    expect send(runner, "RESULT {batch} {outcome} 20 {test}") == "OK"
+  }
+
+  lines.size - 1
+}
+
+test "doubted runners wait for a silent one for just a lease, however the clock is set" {
+  with_four_tokens("--strikes 1 --window 3 --lease 2s", () => {
+    has_cy_asked = each(true, false)
+    start_n(["a", "b"], waiting: if has_cy_asked { ["cy"] } else { [] })
+    surprise_ann_and_bo("fail")
+    if has_cy_asked {
+      move_clock(each(0s, -24h, 24h))
+      expect send("ann", "FETCH") == "OK 0"
+      wait(each(1_500ms, 4s))
+    }
+
+    expect send("ann", "FETCH\nRESULT 3 fail 20 b") == "OK 1 3 n new\nb\nOK"
+    while find_regressions("ann") + find_regressions("bo") > 0 {}
+    expect send("team", "REPORT n")
+      == "OK 2\nregression pass ann:fail,bo:fail,bo:pass a\nregression pass bo:fail,ann:fail,ann:pass b"
+  })
+}
+
+test "a doubted runner still gets first tries, and they can clear it" {
+  with_four_tokens("--strikes 1 --window 2", () => {
+    start_n(["a", "b", "c", "d"], waiting: ["cy"])
+    surprise_ann_and_bo("fail")
+    expect send("ann", "FETCH\nRESULT 3 pass 20 c") == "OK 1 3 n new\nc\nOK"
+    expect send("ann", "FETCH\nRESULT 4 pass 20 d") == "OK 1 4 n new\nd\nOK"
+    expect send("ann", "FETCH") == "OK 1 5 n new\nb"
+  })
+}
+
+test "when doubted runners and a trusted one fetch at once, only that one gets a check" {
+  with_four_tokens("--strikes 1 --window 3", () => {
+    start_n(["a", "b"], waiting: ["cy"])
+    surprise_ann_and_bo("crash")
+    replies = simulate(only: [], () => tasks.map(runners, runner => send(runner, "FETCH")))
+    expect replies == ["OK 0", "OK 0", "OK 1 3 n new\na"]
+  })
+}
+
+test "asking for work in vain needs no disk" {
+  with_server(() => {
+    // A new store's first change always writes.
+    expect send("team", "CREATE nightly b2 b1") == "OK"
+    set_disk_fault(:error, optional: true)
+    expect send("ann", "FETCH") == "OK 0"
+  })
+}
+
 // ## What a runner is told
 
 const outcomes: List<Text> = ["pass", "fail", "crash", "timeout", "error"]

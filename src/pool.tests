@@ -88,7 +88,7 @@ fn Pool.fetch(edit self, runner: Name) -> Deal? {
     .to_list()
     .filter(((_, trial)) => @may_be_dealt(runner, trial))
     .map(((key, _)) => key.1)
-  dealt = helpers.fetch(edit @state, runner, touchy)
+  dealt = helpers.fetch(edit @state, runner, touchy, @elapsed)
   @last_fetches[runner] = @elapsed
   expect (dealt is none) == allowed.is_empty()
 

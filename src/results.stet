@@ -1,5 +1,6 @@
 // Takes in the runners' results.
 import ./dealing
+import ./doubts
 import ./names { Name, TestName }
 import ./policy { Policy }
 import ./rejection { Rejection }
@@ -74,6 +75,10 @@ pub fn record(
   number = state.count_answer(runner)
   state.update_trial(key, held => held.answer(number, given.outcome, given.duration))
   trial = state.trial(key)
+  if hold.build is :current {
+    doubts.count_answer(edit state, policy, run, runner, given.outcome != trial.expected)
+  }
+
   if trial.measured_duration() is some(duration) { state.durations.put(given.test, duration) }
 
   if trial.strike() is some(strike) and suspects.is_last_straw(state, policy, run, strike) {

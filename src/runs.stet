@@ -1,4 +1,5 @@
 // The life of a run. Each function edits a draft of the State, which is discarded if it fails.
+import ./doubts
 import ./names { Name, TestName }
 import ./policy { Policy }
 import ./rejection { Rejection }
@@ -149,6 +150,8 @@ pub fn drop_some(edit state: State, policy: Policy, run: Name) {
     trials: state.trials,
     runs: state.runs,
     runners: state.runners,
+    tallies: state.tallies,
+    surprises: state.surprises,
   })
 
   claim every key: TrialKey {
@@ -160,7 +163,8 @@ pub fn drop_some(edit state: State, policy: Policy, run: Name) {
     or (state.runs.differs_only_at((old state).runs, run)
       and state.runs.row(run) is none
       and state.trials.count_in(:under(run)) == 0
-      and not state.has_batches(run))
+      and not state.has_batches(run)
+      and not state.has_tallies(run))
 
   claim every runner: Name {
     state.batch_of(runner) == (old state).batch_of(runner)
@@ -176,7 +180,12 @@ pub fn drop_some(edit state: State, policy: Policy, run: Name) {
   runners = state.runners.all_with_key(it => it.run, run).limit(policy.rows_per_change).keys()
   for runner in runners { state.set_batch(runner, none) }
 
-  if state.trials.count_under(run) == 0 and not state.has_batches(run) { state.runs.remove(run) }
+  doubts.forget_some(edit state, policy, run)
+  if state.trials.count_under(run) == 0
+      and not state.has_batches(run)
+      and not state.has_tallies(run) {
+    state.runs.remove(run)
+  }
 }
 
 fn set_phase(edit state: State, run: Name, phase: Phase) {

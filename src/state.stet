@@ -90,6 +90,9 @@ pub TrialIndexes is store.Indexes<TrialKey, Trial> {
   }
 }
 
+// How many answers a runner has given on a run's current build, and how many were unexpected.
+pub data Tally { answers: Size = 0, surprises: Size = 0 }
+
 pub type State {
   pub runs_created: Int = 0,
   pub batches_dealt: Int = 0,
@@ -99,6 +102,15 @@ pub type State {
 
   // How long each test took when it was last finished, in any run.
   pub durations: store.Table<TestName, Millis> = store.Table(),
+
+  // By run and runner. These are kept apart from the trials, since discarded answers still count.
+  pub tallies: store.Table<(Name, Name), Tally> = store.Table(),
+
+  // Which of a tally's answers was its nth surprise, for the latest of those. Both count from 0.
+  pub surprises: store.Table<(Name, Name, Int), Size> = store.Table(),
+
+  // Each runner's last FETCH. It isn't saved, so that asking for work in vain writes nothing.
+  pub fetched_at: store.Table<Name, MonotonicTime, store.Unsaved> = store.Table(),
 }
 
 pub State is store.Tables
@@ -166,6 +178,10 @@ pub fn State.has_batches(self, run: Name) -> Bool {
   claim result == any runner: Name { @batch_of(runner)?.run == run }
 
   @runners.count_by(it => it.run, run) > 0
+}
+
+pub fn State.has_tallies(self, run: Name) -> Bool {
+  @tallies.count_under(run) > 0 or @surprises.count_under(run) > 0
 }
 
 pub fn State.set_batch(edit self, runner: Name, batch: Batch?) {

@@ -87,6 +87,21 @@ test "a run can't be removed while a runner has a batch of it" {
   }) == (run == "other")
 }
 
+test "a run can't be removed while it has doubts" {
+  var before = in_phase(:dropping)
+  run: Name = each("nightly", "other")
+  if each(true, false) {
+    before.tallies.put((run, "ann"), Tally {})
+  } else {
+    before.surprises.put((run, "ann", 0), 0)
+  }
+
+  expect is_allowed(before, state => {
+    state.trials.remove(key)
+    state.runs.remove("nightly")
+  }) == (run == "other")
+}
+
 fn move_to(edit state: State, phase: Phase) {
   state.update_run("nightly", run => { run.phase = phase })
 }

@@ -11,7 +11,7 @@ pub State is saved_state.Stored {
     proved require kept_suite
 
     left_nothing = tx.keeps_rule(
-      "a run that's gone leaves no tests or batches for the next of its name",
+      "a run that's gone leaves no tests, batches or doubts for the next of its name",
       nothing_is_left(before, after),
     )
     proved require left_nothing
@@ -67,7 +67,10 @@ fn suite_is_fixed(before: State, after: State) -> Bool {
 
 fn nothing_is_left(before: State, after: State) -> Bool {
   after.runs.all_changes(before.runs, (name, _, now) => {
-    now is not none or (after.trials.count_under(name) == 0 and not after.has_batches(name))
+    now is not none
+      or (after.trials.count_under(name) == 0
+        and not after.has_batches(name)
+        and not after.has_tallies(name))
   })
 }
 

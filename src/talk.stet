@@ -30,7 +30,7 @@ pub const options: listener.Options = listener.Options {
 
 pub fn handle_connection(edit connection: listener.Connection, roster: Roster, policy: Policy) {
   // **Roles.** A runner acts only as the one whose token it gave, and only the team manages runs.
-  claim before dealing.fetch(_, _, runner, _) { Roster.identify returned :runner(runner) }
+  claim before dealing.fetch(_, _, runner, _, _) { Roster.identify returned :runner(runner) }
   claim before dealing.renew(_, runner, _, _) { Roster.identify returned :runner(runner) }
   claim before results.record(_, _, runner, _, _) { Roster.identify returned :runner(runner) }
   claim before serve_team(_, _, _) { Roster.identify returned :team }
@@ -220,7 +220,7 @@ fn serve_runner(runner: Name, request: protocol.RunnerRequest, policy: Policy) -
 
   // A runner is told the batch that it was dealt, and nothing else.
   claim if succeeds and request is :fetch {
-    any dealing.fetch(_, _, _, _) returned dealt {
+    any dealing.fetch(_, _, _, _, _) returned dealt {
       match dealt {
         some(deal) => result
           == "OK {deal.tests.size} {deal.batch} {deal.run} {deal.build}\n{deal.tests.join("\n")}\n"
@@ -231,8 +231,9 @@ fn serve_runner(runner: Name, request: protocol.RunnerRequest, policy: Policy) -
 
   match request {
     :fetch => {
-      deal =
-        change((state, now) => dealing.fetch(edit state, policy, runner, now)) else return "OK 0\n"
+      steady_now = Clock.monotonic()
+      deal = change((state, now) => dealing.fetch(edit state, policy, runner, now, steady_now))
+        else return "OK 0\n"
       "OK {deal.tests.size} {deal.batch} {deal.run} {deal.build}\n{deal.tests.join("\n")}\n"
     }
     :record(given) => {

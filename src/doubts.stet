@@ -1,0 +1,56 @@
+// Keeps checks from the runners that are surprised too often, so that two faulty machines can't
+// confirm each other. Doubt isn't blame: it costs a runner none of its answers, and it passes.
+import ./names { Name }
+import ./policy { Policy }
+import ./state { State, Tally }
+
+// Counts one of the runner's answers on the run's current build.
+pub fn count_answer(edit state: State, policy: Policy, run: Name, runner: Name, is_surprise: Bool) {
+  var tally = state.tallies.get((run, runner)) else Tally {}
+  if is_surprise {
+    state.surprises.put((run, runner, tally.surprises), tally.answers)
+    state.surprises.remove((run, runner, tally.surprises - policy.window))
+    tally.surprises += 1
+  }
+
+  tally.answers += 1
+  state.tallies.put((run, runner), tally)
+}
+
+// A window has enough surprises exactly if it reaches back to the one that's `strikes` from last.
+fn is_doubted(state: State, policy: Policy, run: Name, runner: Name) -> Bool {
+  tally = state.tallies.get((run, runner)) else return false
+  state.surprises.get((run, runner, tally.surprises - policy.strikes)) is some(number)
+    and tally.answers - number <= policy.window
+}
+
+fn is_active(state: State, policy: Policy, runner: Name, now: MonotonicTime) -> Bool {
+  state.batch_of(runner) is not none
+    or (state.fetched_at.get(runner) is some(fetched) and now - fetched <= policy.lease)
+}
+
+// Whether a doubted runner has to leave to this one the checks that it could take.
+fn is_trusted(state: State, policy: Policy, run: Name, runner: Name, now: MonotonicTime) -> Bool {
+  is_active(state, policy, runner, now)
+    and not state.has_set_aside(run, runner)
+    and not is_doubted(state, policy, run, runner)
+}
+
+// The runners that come before this one for the run's checks. Some may be listed twice.
+pub fn preferred_to(
+  state: State,
+  policy: Policy,
+  run: Name,
+  runner: Name,
+  now: MonotonicTime,
+) -> List<Name> {
+  if not is_doubted(state, policy, run, runner) { return [] }
+  known = state.runners.all().keys() + state.fetched_at.all().keys()
+  known.filter(other => is_trusted(state, policy, run, other, now))
+}
+
+// Takes one step in deleting the run's tallies and surprises.
+pub fn forget_some(edit state: State, policy: Policy, run: Name) {
+  _ = state.tallies.remove_range(:under(run), policy.rows_per_change)
+  _ = state.surprises.remove_range(:under(run), policy.rows_per_change)
+}
