@@ -635,6 +635,40 @@ test "asking for work in vain needs no disk" {
   })
 }
 
+// ## Tests that kill machines
+
+// The runner is dealt k in each of these batches, and gives it up each time.
+fn lose_k(runner: Str, batches: [Int], build: Str = "new") {
+  for batch in batches {
+    expect send(runner, "FETCH") == "OK 1 {batch} n {build}\nk"
+    expect send(runner, "FETCH") == "OK 0"
+  }
+}
+
+test "a test that kills two machines, and passes on the previous build, is a regression" {
+  with_four_tokens("", () => {
+    start_n(["k"])
+    lose_k("ann", [1, 2, 3])
+    expect send("ann", "FETCH") == "OK 0"
+    lose_k("bo", [4, 5, 6])
+    expect send("bo", "FETCH\nRESULT 7 pass 20 k") == "OK 1 7 n old\nk\nOK"
+    expect send("team", "REPORT n") == "OK 1\nregression pass ann:lost,bo:lost,bo:pass k"
+  })
+}
+
+test "a test that only one machine loses is flaky, and a strike against that machine" {
+  (flags, line) =
+    each(("", "flaky pass ann:lost,bo:pass,bo:pass k"), ("--strikes 1", "expected pass bo:pass k"))
+  with_four_tokens(flags, () => {
+    start_n(["k"])
+    lose_k("ann", [1, 2, 3])
+    expect send("ann", "FETCH") == "OK 0"
+    while work("bo", "pass") > 0 {}
+    expect send("team", "REPORT n") == "OK 1\n{line}"
+    expect send("team", "STATUS n").ends_with(if flags == "" { "=-" } else { " set_aside=ann" })
+  })
+}
+
 // ## What a runner is told
 
 const outcomes: List<Text> = ["pass", "fail", "crash", "timeout", "error"]
