@@ -11,7 +11,7 @@ import ./report
 import ./runs { Submission }
 import ./state { State }
 import ./suspects
-import ./trials { Outcome, Trial }
+import ./trials { Label, Outcome, Trial }
 
 const unruly: List<Name> = ["ann", "bo", "cy", "di"]
 const steady: List<Name> = ["eve", "flo"]
@@ -228,4 +228,47 @@ test "two quick machines that crash everything are set aside, and every regressi
 
   expect report.status(state, "nightly")
     == "finished tests=5000 expected=4950 regression=50 flaky=0 already_failing=0 unexpected_pass=0 unfinished=0 set_aside=r0,r1"
+}
+
+// ## Tests that kill machines
+
+// The builds on which a test kills whichever machine runs it. Otherwise it passes.
+table Danger | label: Label     | deaths: Int {
+  harmless   | :expected        | 0
+  on_current | :regression      | 6
+  on_both    | :already_failing | 9
+}
+
+type Dangers = List<Danger> where it.size <= 8
+
+test "whichever tests kill machines, each try costs three, and the run ends" (
+  dangers: Dangers,
+  seed: u64,
+) {
+  names = List.filled_by(dangers.size, i => "{i}")
+  var state = helpers.nightly(names.map(name => name[..])), rng = random.new(seed)
+  var deaths = List.filled(dangers.size, 0)
+  while state.phase_of("nightly") == :running {
+    runner = unruly[rng.below(unruly.size)]
+    deal = helpers.fetch(edit state, runner) else continue
+    for test in deal.tests {
+      i = test.to_int() else panic("a test's name is a number")
+      if dangers[i] is :harmless or (dangers[i] is :on_current and deal.build == "b1") {
+        helpers.answer(edit state, runner, deal, test, :pass)
+        continue
+      }
+
+      deaths[i] += 1
+      expect deaths[i] <= dangers[i].deaths
+
+      // Its lease runs out, or else it restarts and gives the batch up with its next FETCH.
+      if rng.below(2) == 0 { dealing.take_back(edit state, runner) }
+      break
+    }
+  }
+
+  for i, danger in dangers {
+    expect helpers.label_of(state, test_name(names[i])) == danger.label
+    expect deaths[i] == danger.deaths
+  }
 }
