@@ -1,10 +1,6 @@
 # Notes
 
 ## Open questions about the spec
-- **Should the server ever give up on a test, or on a runner that answers nothing?** It doesn't. A
-  test that kills machines is dealt again and again, a runner that hangs keeps its batch for as long
-  as it sends RENEW, and losing batches earns no strikes. The run waits until the team stops it. The
-  alternative is a limit on losses and on a batch's age, and a label for the tests that reach it.
 - **What makes a runner suspect?** The spec doesn't say. Here a runner gets a strike when it alone
   was surprised: another runner got the expected outcome, and so did the previous build. It's set
   aside for ten strikes within thirty answers in a row. Flags change both numbers.
@@ -32,6 +28,8 @@
 9. A run that isn't stopped finishes with no unfinished test.
 10. A doubted runner is never dealt a check that an active, undoubted runner could take.
 11. Doubt never stalls a run that its active runners could otherwise finish.
+12. A `lost` answer is credited only to the runner that held the test, for the build that it was
+    told to try.
 
 ## Other rules
 - Two kinds of failure, such as a crash and a timeout, confirm each other.
@@ -55,7 +53,10 @@
 - A withdrawal puts that estimate back, unless another run has measured a different time since.
 - Durations are remembered after their run is dropped. An ADD that finds memory short first forgets
   those of the tests that are in no run, including any of its own suite that are still to be added.
-- A test that was running twice when its batch was lost or given up is dealt last and alone.
+- A test that was running twice when its batch was lost or given up is dealt last and alone. The
+  losses may be any runners', and a withdrawal doesn't clear them.
+- A batch that ends because its runner is set aside counts as a loss, but never as a `lost` answer.
+- A FETCH that makes a test `lost` isn't dealt that test, and is judged with that answer counted.
 - A batch outlives its connection, but not its run. Any RESULT for it renews its lease, even a stale
   one. No lease ends until the server has been up for a whole lease.
 - If the clock is set back past the start of a lease, the lease starts again, though a step of up to

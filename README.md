@@ -66,7 +66,10 @@ src/rejection.stet explains the other errors, and says which of them close the c
 After that, or no reply, the request may or may not have been saved. Any request is safe to send
 again.
 
-In a report, the answers are the first runner's, the second runner's and the previous build's.
+In a report, the answers are the first runner's, the second runner's and the previous build's. An
+answer may also be `lost`, which no client can send. A test that was running twice when its batch was
+lost or given up is dealt alone, and if that happens again, `lost` is saved as that runner's answer.
+It's a failure like any other, and its time is the test's estimate. The next try starts with no losses.
 
 | Label | Meaning |
 |-|-|

@@ -41,7 +41,7 @@ fn catch_up(policy: Policy, ends_leases: Bool) {
       tx.allow_when_full()  // A run can't be dropped to make room until its chores are done.
       match next_chore(state, policy, ends_leases, tx.now) else return false {
         :expire(runner) => {
-          dealing.take_back(edit state, runner)
+          dealing.expire(edit state, policy, runner)
           tx.log_after_commit("the lease of {runner} ran out")
         }
         :restart_lease(runner) => dealing.restart_lease(edit state, runner, tx.now)

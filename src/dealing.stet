@@ -4,6 +4,7 @@ import ./lanes { Lane, LaneKey }
 import ./names { Name, TestName }
 import ./policy { Policy }
 import ./rejection { Rejection }
+import ./runs
 import ./state { Batch, State, TrialKey }
 import ./trials { Place, Trial }
 
@@ -51,8 +52,13 @@ pub fn fetch(
 
   state.fetched_at.put(runner, steady_now)
 
+  // A test that's lost by this FETCH may put the runner in doubt, which decides what it's dealt.
+  lost = last_chance(state, runner)
+  if lost is some(key) { doubts.weigh(edit state, policy, key, :lost) }
+
   // Deal first, or a machine that keeps restarting would always win its own tests back.
   deal = deal_next(edit state, policy, runner, steady_now)
+  if lost is some(key) { save_loss(edit state, key) }
   if last_batch is some(batch) { abandon(edit state, batch) }
 
   next_batch = deal.map(dealt => Batch { id: dealt.batch, run: dealt.run, heard_at: now })
@@ -207,6 +213,35 @@ pub fn restart_lease(edit state: State, runner: Name, now: Moment) {
   state.set_batch(runner, Batch { ..batch, heard_at: now })
 }
 
+// Ends the batch of a runner that's taken to be dead.
+pub fn expire(edit state: State, policy: Policy, runner: Name) {
+  if last_chance(state, runner) is some(key) {
+    doubts.weigh(edit state, policy, key, :lost)
+    save_loss(edit state, key)
+  }
+
+  take_back(edit state, runner)
+}
+
+// The test that the runner is running, if it has been lost so often that it was dealt alone. To
+// lose it again is to answer it.
+fn last_chance(state: State, runner: Name) -> TrialKey? {
+  batch = try state.batch_of(runner)
+  if not (try state.runs.get(batch.run)).is_open_to(runner) { return none }
+  var held = state.trials.all_by(it => it.held).under((batch.run, batch.id))
+  key = (try held.next()).key()
+  trial = state.trial(key)
+  if trial.hold?.runner != runner { panic("a batch has one runner") }
+  if Lane.of(trial).is_isolated() { key } else { none }
+}
+
+// This can't earn anyone a strike, since that takes a last answer that's as expected.
+fn save_loss(edit state: State, key: TrialKey) {
+  state.save_answer(key, :lost, state.trial(key).estimate)
+  runs.finish_if_done(edit state, key.0) catch Rejection(_) { panic("the run exists") }
+}
+
+// Ends the runner's batch, and takes no answer from it.
 pub fn take_back(edit state: State, runner: Name) {
   claim if (old state).holds_are_live() { state.holds_are_live() }
 

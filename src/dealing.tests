@@ -1,6 +1,6 @@
 import ./helpers { answer, label_of, must_fetch, nightly, roomy, start_run, test_name, work }
 import ./trials { Millis }
-import ./runs
+import ./suspects
 
 test "checks come before new tests, and never go to the runner that's being checked" {
   var state = nightly(List.filled_by(2 * max_batch_size + 1, i => "t{i}").map(name => name[..]))
@@ -114,7 +114,7 @@ test "a test that keeps killing its runner is dealt last and alone" {
   var state = nightly(["killer", "x", "y"])
   for _ in 0..2 {
     expect must_fetch(edit state, "ann").tests == ["killer", "x", "y"]
-    take_back(edit state, "ann")
+    expire(edit state, roomy, "ann")
   }
 
   expect work(edit state, "ann", :pass).tests == ["x", "y"]
@@ -125,11 +125,11 @@ test "isolated tests take turns, so a killer doesn't hold up one that was unluck
   var state = nightly(["killer", "unlucky"])
   for _ in 0..4 {
     _ = must_fetch(edit state, "ann")
-    take_back(edit state, "ann")
+    expire(edit state, roomy, "ann")
   }
 
   expect must_fetch(edit state, "ann").tests == ["killer"]
-  take_back(edit state, "ann")
+  expire(edit state, roomy, "ann")
   expect work(edit state, "ann", :pass).tests == ["unlucky"]
 }
 
@@ -140,17 +140,68 @@ test "an isolated check still goes to another runner, and to the right build" {
   for _ in 0..3 {
     expect helpers.fetch(edit state, "ann") is none
     expect must_fetch(edit state, "bo").build == "b1"
-    take_back(edit state, "bo")
+    expire(edit state, roomy, "bo")
   }
+
+  expect label_of(state, "a") == :already_failing and state.phase_of("nightly") == :finished
 }
 
 test "an isolated test that gets an answer is checked as promptly as any other" {
   var state = nightly(["a"])
   for _ in 0..2 {
     _ = must_fetch(edit state, "ann")
-    take_back(edit state, "ann")
+    expire(edit state, roomy, "ann")
   }
 
   _ = work(edit state, "ann", :fail)
   expect not Lane.of(state.trial(("nightly", "a"))).is_isolated()
+}
+
+// Has the runner fetch and then fall silent, this many times.
+fn lose(edit state: State, runner: Name, times: Int, policy: Policy = roomy) {
+  for _ in 0..times {
+    _ = must_fetch(edit state, runner, policy)
+    expire(edit state, policy, runner)
+  }
+}
+
+test "the third loss is the answer of whoever has the test then, and takes its estimate" {
+  var state = with_history([700])
+  lose(edit state, "ann", 2)
+  lose(edit state, "bo", 1)
+  trial = state.trial(("nightly", "t0"))
+  expect trial.losses == 0
+    and trial.answers
+      == [trials.Answer { runner: "bo", number: 0, build: :current, outcome: :lost, duration: 700 }]
+
+  for _ in 0..2 { _ = work(edit state, "ann", :pass) }
+  expect state.durations.get("t0") == 700
+}
+
+test "a FETCH that puts its runner in doubt, by losing a test, isn't dealt a check" {
+  var state = nightly(["a", "k"])
+  policy = Policy { ..roomy, batch_time: 1ms, strikes: 1 }
+  first = must_fetch(edit state, "bo", policy)
+  lose(edit state, "ann", 2, policy)
+  expect must_fetch(edit state, "ann", policy).tests == ["k"]
+  is_cy_active = each(true, false)
+  if is_cy_active { expect helpers.fetch(edit state, "cy", policy) is none }
+
+  answer(edit state, "bo", first, "a", :fail, policy)
+  expect (helpers.fetch(edit state, "ann", policy) is none) == is_cy_active
+}
+
+test "a runner that's set aside, or whose run is stopped, doesn't answer the test that it had" {
+  var state = nightly(["k"])
+  lose(edit state, "ann", 2)
+  _ = must_fetch(edit state, "ann")
+  if each(true, false) {
+    suspects.set_aside(edit state, roomy, "nightly", "ann")
+  } else {
+    runs.stop(edit state, "nightly")
+  }
+
+  expect helpers.fetch(edit state, "ann") is none
+  trial = state.trial(("nightly", "k"))
+  expect trial.answers.is_empty() and Lane.of(trial).is_isolated()
 }

@@ -2,10 +2,19 @@
 // confirm each other. Doubt isn't blame: it costs a runner none of its answers, and it passes.
 import ./names { Name }
 import ./policy { Policy }
-import ./state { State, Tally }
+import ./state { State, Tally, TrialKey }
+import ./trials { Outcome }
 
-// Counts one of the runner's answers on the run's current build.
-pub fn count_answer(edit state: State, policy: Policy, run: Name, runner: Name, is_surprise: Bool) {
+// Takes account of the answer that the test's holder is about to give.
+pub fn weigh(edit state: State, policy: Policy, key: TrialKey, outcome: Outcome) {
+  trial = state.trial(key)
+  hold = trial.hold else panic("a test that's answered is held")
+  if hold.build is :current {
+    count_answer(edit state, policy, key.0, hold.runner, outcome != trial.expected)
+  }
+}
+
+fn count_answer(edit state: State, policy: Policy, run: Name, runner: Name, is_surprise: Bool) {
   var tally = state.tallies.get((run, runner)) else Tally {}
   if is_surprise {
     state.surprises.put((run, runner, tally.surprises), tally.answers)

@@ -669,6 +669,29 @@ test "a test that only one machine loses is flaky, and a strike against that mac
   })
 }
 
+test "only the server can say that a test was lost" {
+  with_server(() => {
+    expect send("team", "CREATE n new old") == "OK"
+    (client, request) = each(("ann", "RESULT 1 lost 5 k"), ("team", "ADD n 1\nlost k"))
+    expect_closed(client, request, "ERR malformed")
+  })
+}
+
+test "a test is lost when its third lease runs out, whatever restarts come between" {
+  with_four_tokens("--lease 2s", () => {
+    start_n(["k"])
+    for batch in 1..=3 {
+      expect send("ann", "FETCH") == "OK 1 {batch} n new\nk"
+      power_loss()
+      start([])
+      wait(4s)
+      reconnect()
+    }
+
+    expect send("team", "STOP n\nREPORT n") == "OK\nOK 1\nunfinished pass ann:lost k"
+  })
+}
+
 // ## What a runner is told
 
 const outcomes: List<Text> = ["pass", "fail", "crash", "timeout", "error"]

@@ -82,8 +82,29 @@ fn Pool.may_be_dealt(self, runner: Name, trial: Trial) -> Bool {
   @could_take(runner, trial) and not (is_check and @is_doubted(runner) and has_better_taker)
 }
 
+fn Pool.write_down(edit self, runner: Name, deal: Deal, test: TestName, outcome: Outcome) {
+  expect @holders.swap_remove(test) == deal.batch
+  @diary.add((test, deal.build, "{runner}:{outcome.name}"))
+  is_surprise = outcome != @expected(test)
+  if deal.build == "b2" { @surprises.get_or_insert(runner, []).push(is_surprise) }
+}
+
+// The runner is about to lose its batch. That answers a test which was lost twice before.
+fn Pool.foresee_loss(edit self, runner: Name) {
+  (_, deal) = copy (@deals.last_where(((owner, _)) => owner == runner) else return)
+  trial = @state.trial(("nightly", deal.tests[0]))
+  is_held = trial.hold?.place.batch == deal.batch and @state.phase_of("nightly") == :running
+  if is_held and trial.losses >= 2 { @write_down(runner, deal, deal.tests[0], :lost) }
+}
+
+fn Pool.expire(edit self, runner: Name) {
+  @foresee_loss(runner)
+  dealing.expire(edit @state, touchy, runner)
+}
+
 // The runner has to be dealt something if any test may go to it, and nothing that may not.
 fn Pool.fetch(edit self, runner: Name) -> Deal? {
+  @foresee_loss(runner)
   allowed = @state.trials.all()
     .to_list()
     .filter(((_, trial)) => @may_be_dealt(runner, trial))
@@ -104,16 +125,13 @@ fn Pool.expected(self, test: TestName) -> Outcome { @state.trial(("nightly", tes
 
 fn Pool.answer(edit self, runner: Name, deal: Deal, test: TestName, outcome: Outcome) {
   helpers.answer(edit @state, runner, deal, test, outcome, touchy) catch Rejection(_) { return }
-  expect @holders.swap_remove(test) == deal.batch
-  @diary.add((test, deal.build, "{runner}:{outcome.name}"))
-  is_surprise = outcome != @expected(test)
-  if deal.build == "b2" { @surprises.get_or_insert(runner, []).push(is_surprise) }
+  @write_down(runner, deal, test, outcome)
 }
 
 fn Pool.take_random_step(edit self, edit rng: random.Rng) {
   runner = unruly[rng.below(unruly.size)]
   match rng.below(13) {
-    0 => dealing.take_back(edit @state, runner)
+    0 => @expire(runner)
     1 => suspects.withdraw_some(edit @state, touchy, "nightly")
     2 => @elapsed += touchy.lease / 2
     3..=5 => _ = @fetch(runner)
@@ -131,7 +149,7 @@ fn Pool.take_random_step(edit self, edit rng: random.Rng) {
 // Two more runners, which fail every test alike and so can't be outvoted, do what's left. They're
 // soon doubted, and the others fall silent.
 fn Pool.finish(edit self) {
-  for runner in unruly { dealing.take_back(edit @state, runner) }
+  for runner in unruly { @expire(runner) }
   for _ in 0..10 * suite_size {
     if @state.phase_of("nightly") == :finished { return }
     suspects.withdraw_some(edit @state, touchy, "nightly")
@@ -262,7 +280,7 @@ test "whichever tests kill machines, each try costs three, and the run ends" (
       expect deaths[i] <= dangers[i].deaths
 
       // Its lease runs out, or else it restarts and gives the batch up with its next FETCH.
-      if rng.below(2) == 0 { dealing.take_back(edit state, runner) }
+      if rng.below(2) == 0 { dealing.expire(edit state, helpers.roomy, runner) }
       break
     }
   }

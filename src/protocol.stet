@@ -3,7 +3,7 @@ import ./names { Name, TestName }
 import ./rejection { Rejection }
 import ./results { Result }
 import ./runs { Submission }
-import ./trials { Millis, Outcome }
+import ./trials { GivenOutcome, Millis, Outcome }
 
 // The number of tests in one ADD, each on a line of its own.
 pub type AddCount = Int where 0 <= it <= 1_000
@@ -74,4 +74,7 @@ fn parse_test_name(text: Str) -> TestName { TestName.of(text) else fail Rejectio
 
 fn parse_number(word: Str) -> Int { word.parse_digits(10) else fail Rejection.malformed }
 
-fn parse_outcome(word: Str) -> Outcome { Outcome.from_name(word) else fail Rejection.malformed }
+fn parse_outcome(word: Str) -> GivenOutcome {
+  outcome = Outcome.from_name(word) else fail Rejection.malformed
+  GivenOutcome.of(outcome) else fail Rejection.malformed
+}

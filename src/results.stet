@@ -7,9 +7,9 @@ import ./rejection { Rejection }
 import ./runs
 import ./state { Run, State, TrialKey }
 import ./suspects
-import ./trials { Millis, Outcome, Trial }
+import ./trials { GivenOutcome, Millis, Trial }
 
-pub data Result { batch: Int, test: TestName, outcome: Outcome, duration: Millis }
+pub data Result { batch: Int, test: TestName, outcome: GivenOutcome, duration: Millis }
 
 // If the test needs another answer, recording this one puts it back in the queue. Returns the
 // runner that this result got set aside, if any.
@@ -72,15 +72,9 @@ pub fn record(
   hold = state.trials.get(key)?.hold else fail Rejection.stale
   if hold.runner != runner or hold.place.batch != given.batch { fail Rejection.stale }
 
-  number = state.count_answer(runner)
-  state.update_trial(key, held => held.answer(number, given.outcome, given.duration))
+  doubts.weigh(edit state, policy, key, given.outcome)
+  state.save_answer(key, given.outcome, given.duration)
   trial = state.trial(key)
-  if hold.build is :current {
-    doubts.count_answer(edit state, policy, run, runner, given.outcome != trial.expected)
-  }
-
-  if trial.measured_duration() is some(duration) { state.durations.put(given.test, duration) }
-
   if trial.strike() is some(strike) and suspects.is_last_straw(state, policy, run, strike) {
     suspects.set_aside(edit state, policy, run, strike.runner)
     return strike.runner

@@ -27,7 +27,7 @@ test "a run that was stopped takes no more results" {
 
 test "a later run expects a test to take as long as its longest answer" {
   var state = nightly(["a"])
-  turns: [(Name, Outcome)] = [("ann", :crash), ("bo", :crash), ("cy", :pass)]
+  turns: [(Name, GivenOutcome)] = [("ann", :crash), ("bo", :crash), ("cy", :pass)]
   slowest = each(0..3)
   for turn, (runner, outcome) in turns {
     duration: Millis = if turn == slowest { 900 } else { 1 + turn }

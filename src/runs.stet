@@ -4,12 +4,12 @@ import ./names { Name, TestName }
 import ./policy { Policy }
 import ./rejection { Rejection }
 import ./state { Phase, Run, State, TrialKey }
-import ./trials { Millis, Outcome, Trial }
+import ./trials { GivenOutcome, Millis, Trial }
 
 // The estimate for a test that has never been run.
 const default_estimate: Millis = 5_000
 
-pub data Submission { test: TestName, expected: Outcome }
+pub data Submission { test: TestName, expected: GivenOutcome }
 
 pub fn create(edit state: State, run: Name, build: Name, previous_build: Name) {
   claim succeeds == (not (old state).runs.has(run) and build != previous_build)

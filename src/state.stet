@@ -6,7 +6,7 @@ import server/store
 import ./lanes { Lane, QueueKey }
 import ./names { Name, TestName }
 import ./rejection { Rejection }
-import ./trials { Build, Millis, Trial }
+import ./trials { Build, Millis, Outcome, Trial }
 
 pub type Phase =
   | loading   // The team is adding tests.
@@ -195,10 +195,18 @@ pub fn State.set_batch(edit self, runner: Name, batch: Batch?) {
 }
 
 // Returns the number of the runner's next answer, and counts that answer.
-pub fn State.count_answer(edit self, name: Name) -> Size {
+fn State.count_answer(edit self, name: Name) -> Size {
   runner = @runner(name)
   @runners.put(name, Runner { ..runner, answers_given: runner.answers_given + 1 })
   runner.answers_given
+}
+
+// Saves the outcome as the answer of the runner that holds the test.
+pub fn State.save_answer(edit self, key: TrialKey, outcome: Outcome, duration: Millis) {
+  hold = @trial(key).hold else panic("a test that's answered is held")
+  number = @count_answer(hold.runner)
+  @update_trial(key, held => held.answer(number, outcome, duration))
+  if @trial(key).measured_duration() is some(measured) { @durations.put(key.1, measured) }
 }
 
 pub fn State.trial(self, key: TrialKey) -> Trial { @trials.get(key) else panic("the trial exists") }

@@ -5,8 +5,11 @@
 import server/store
 import ./names { Name }
 
-pub type Outcome = pass | fail | crash | timeout | error
+pub type Outcome = pass | fail | crash | timeout | error | lost
 pub type Build = current | previous
+
+// An outcome that a client may name. Only the server says that a test was lost.
+pub type GivenOutcome = Outcome where it is not :lost
 
 pub const max_millis = 7 * 24 * 3_600_000  // a week
 

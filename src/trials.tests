@@ -26,6 +26,8 @@ test label_after {
   :pass, [:fail, :fail, :pass]     => :regression
   :pass, [:crash, :timeout, :pass] => :regression
   :fail, [:crash, :crash, :pass]   => :regression
+  :pass, [:lost, :crash, :pass]    => :regression
+  :pass, [:lost, :lost, :lost]     => :already_failing
   :pass, [:fail, :pass, :pass]     => :flaky
   :pass, [:fail, :pass, :fail]     => :flaky
   :fail, [:crash, :fail, :pass]    => :flaky
