@@ -692,6 +692,42 @@ test "a test is lost when its third lease runs out, whatever restarts come betwe
   })
 }
 
+// ## Runners that hang
+
+test "a runner that only sends RENEW loses its batch after half an hour" {
+  with_server(lease: 5m, () => {
+    start_n(["a"])
+    expect send("ann", "FETCH") == "OK 1 1 n new\na"
+    for _ in 0..7 {
+      wait(4m + 15s)
+      expect send("ann", "RENEW 1") == "OK"
+    }
+
+    wait(20s)
+    expect send("ann", "RENEW 1") == "ERR expired"
+  })
+}
+
+test "a runner that hangs loses its batch, and one that sends results keeps its own" {
+  with_four_tokens("--lease 2s --test-time 4s", () => {
+    start_n(["a", "b", "c", "d", "e", "f", "g", "h", "i", "j", "k", "l"])
+    expect send("ann", "FETCH") == "OK 3 1 n new\na\nb\nc"
+    expect send("bo", "FETCH") == "OK 2 2 n new\nd\ne"
+    for second in 1..=7 {
+      wait(750ms)  // Each request takes another tenth of a second.
+      reply = send("ann", "RENEW 1")
+      if second <= 3 { expect reply == "OK" }
+      if second >= 6 { expect reply == "ERR expired" }
+
+      expect send("bo", "RENEW 2") == "OK"
+      if second == 3 { expect send("bo", "RESULT 2 pass 20 d") == "OK" }
+      if second == 6 { expect send("bo", "RESULT 2 pass 20 e") == "OK" }
+    }
+
+    expect send("cy", "FETCH") == "OK 2 3 n new\na\nb"
+  })
+}
+
 // ## What a runner is told
 
 const outcomes: List<Text> = ["pass", "fail", "crash", "timeout", "error"]
