@@ -389,28 +389,55 @@ test "a dead runner's test is queued again, even if the clock was set back" {
 }
 
 // What happens after a pause. Only the first three are Ann speaking of her batch.
-type LeaseStep = renew | next_result | unknown_result | other_batch | nothing | clock_set_back
+type LeaseStep =
+  | renew
+  | next_result
+  | unknown_result
+  | other_batch
+  | nothing
+  | clock_set_back
+  | outage
+
 type LeaseSteps = List<LeaseStep> where it.size <= 8
 
-test "a runner loses its batch exactly when it has said nothing of it for a lease" (
+test "a runner loses its batch exactly when it has been silent, or sent no result, for too long" (
   steps: LeaseSteps,
+  is_strict: Bool,
 ) {
-  with_server(() => {
+  test_time = if is_strict { 50s } else { 30m }
+  with_pool(runners, "--lease {short_lease} --test-time {test_time}", () => {
     tests = List.filled_by(30, i => "pass {i.zero_pad(2)}")
     start_nightly(tests.map(test => test[..]))
     expect send("ann", "FETCH").starts_with("OK 10 1 nightly b2\n00\n")
 
     pause = 20s  // A lease outlasts one of these, and not two.
-    var silence = 0s, answered = 0
+    var silence = 0s, since_result = 0s, uptime = 0s, answered = 0, has_ended = false
     for step in steps + [:renew] {
       wait(pause)
       silence += pause
+      since_result += pause
+      uptime += pause
+      if uptime > short_lease and (silence > short_lease or since_result > test_time) {
+        has_ended = true
+      }
+
       (request, reply) = match step {
         :nothing => continue
         :clock_set_back => {
-          // Nobody can tell how long she has been silent then, so a lease starts again.
+          // Nobody can tell how long she has been silent or stuck then, so both times start again.
           move_clock(-1h)
-          if silence < short_lease { silence = 0s }
+          silence = 0s
+          since_result = 0s
+          continue
+        }
+        :outage => {
+          kill()
+          wait(pause)
+          start([])
+          reconnect()
+          silence += pause
+          since_result += pause
+          uptime = 0s
           continue
         }
         :other_batch => {
@@ -422,7 +449,7 @@ test "a runner loses its batch exactly when it has said nothing of it for a leas
         :unknown_result => ("RESULT 1 pass 20 unknown", "ERR stale")
       }
 
-      if silence > short_lease {
+      if has_ended {
         expect send("ann", request) == "ERR expired"
         expect send("bo", "FETCH").lines()[1] == answered.zero_pad(2)
         return
@@ -430,6 +457,7 @@ test "a runner loses its batch exactly when it has said nothing of it for a leas
 
       expect send("ann", request) == reply
       silence = 0s
+      if step is not :renew { since_result = 0s }
       if step is :next_result { answered += 1 }
     }
   })
