@@ -1,6 +1,9 @@
 # Notes
 
 ## Open questions about the spec
+- **How long is the allowance for `--test-time` after a restart?** One lease, as for a lease, since
+  that's how long a runner has to get back in touch with its result. The alternative is a whole test
+  time, which lets a hung runner keep its batch for that much longer after each restart.
 - **What makes a runner suspect?** The spec doesn't say. Here a runner gets a strike when it alone
   was surprised: another runner got the expected outcome, and so did the previous build. It's set
   aside for ten strikes within thirty answers in a row. Flags change both numbers.
@@ -58,9 +61,10 @@
 - A batch that ends because its runner is set aside counts as a loss, but never as a `lost` answer.
 - A FETCH that makes a test `lost` isn't dealt that test, and is judged with that answer counted.
 - A batch outlives its connection, but not its run. Any RESULT for it renews its lease, even a stale
-  one. No lease ends until the server has been up for a whole lease.
-- If the clock is set back past the start of a lease, the lease starts again, though a step of up to
-  a minute just delays it. Setting the clock forward may end leases early.
+  one, and starts its `--test-time` again. Until the server has been up for a whole lease, no lease
+  ends, and nor does a test time that began before the server started.
+- If the clock is set back past the start of a lease or a test time, that starts again, though a step
+  of up to a minute just delays it. Setting the clock forward may end either early.
 - Adding a test again does nothing, unless the expected outcome differs, which rejects the whole ADD.
 - A run is `loading`, `running` and then `finished`. After a STOP it's `stopping` while answers are
   still being withdrawn, and after a DROP it's `dropping` until its name is free.

@@ -19,6 +19,7 @@ random bytes or more.
 | `--data` | `data` | The folder that holds the queue |
 | `--batch-time` | `1m` | How long a batch should take |
 | `--lease` | `5m` | How long a runner may be silent before it loses its batch |
+| `--test-time` | `30m` | How long it may send no result before it loses its batch, even if it sends RENEW. At least `1s` |
 | `--strikes`, `--window` | 10, 30 | A runner is set aside for this many strikes, within this many of its answers in a row. They also decide when it's doubted |
 
 This plays a whole run from another bash:
@@ -58,7 +59,7 @@ have spaces inside.
 |-|-|
 | `FETCH`, which gives up the rest of its last batch | `OK n batch run build`, and then n tests to run in order. `OK 0` means ask again later |
 | `RESULT batch outcome milliseconds test`, after each test | `OK` |
-| `RENEW batch`, during a test that may outlast the lease | `OK` |
+| `RENEW batch`, during a test that may outlast the lease. It doesn't extend `--test-time` | `OK` |
 
 A runner goes on to its next test after `ERR stale`, and fetches again after `ERR expired`.
 src/rejection.stet explains the other errors, and says which of them close the connection.
@@ -100,6 +101,9 @@ No finished test is sampled or run again, so some faults still spoil a report:
   aside, so those answers stay, and can turn a regression into `already_failing`.
 - Doubted runners do check each other when no other active runner could, as when the healthy ones are
   all silent or doubted too, or haven't fetched since a restart.
+
+A run can also still wait until it's stopped. It does if only one runner is left to confirm its own
+failure, or if a runner holds a batch by sending stale results and no others.
 
 ## What's proved, and what isn't
 The proofs take the store's word for how its tables and indexes behave, and for saving a change

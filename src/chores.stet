@@ -12,13 +12,12 @@ import ./suspects
 
 const check_interval = 1s
 
-type Chore = expire(runner: Name) | restart_lease(runner: Name) | withdraw(run: Name)
+type Chore = expire(runner: Name, is_hung: Bool) | restart_lease(runner: Name) | withdraw(run: Name)
 
 pub fn run(policy: Policy) {
   started = Clock.monotonic()
   _ = tasks.all(
-    // Runners can't be heard while the server is down, so each gets a whole lease after it starts.
-    () => repeat(() => catch_up(policy, ends_leases: Clock.monotonic() - started > policy.lease)),
+    () => repeat(() => catch_up(policy, uptime: Clock.monotonic() - started)),
 
     // The other chores may be failing for lack of the memory that this frees, so it can't wait for
     // them.
@@ -35,14 +34,18 @@ fn repeat(chore: fn() fails error.Error | Rejection) {
 }
 
 // Each chore is a change of its own, so clients are served in between.
-fn catch_up(policy: Policy, ends_leases: Bool) {
-  while next_chore(database.state(), policy, ends_leases, Clock.now()) is not none {
+fn catch_up(policy: Policy, uptime: Duration) {
+  while next_chore(database.state(), policy, uptime, Clock.now()) is not none {
     was_due = database.change(rules.no_caller(), (state, tx) => {
       tx.allow_when_full()  // A run can't be dropped to make room until its chores are done.
-      match next_chore(state, policy, ends_leases, tx.now) else return false {
-        :expire(runner) => {
+      match next_chore(state, policy, uptime, tx.now) else return false {
+        :expire(runner, is_hung) => {
           dealing.expire(edit state, policy, runner)
-          tx.log_after_commit("the lease of {runner} ran out")
+          if is_hung {
+            tx.log_after_commit("the test time of {runner} ran out")
+          } else {
+            tx.log_after_commit("the lease of {runner} ran out")
+          }
         }
         :restart_lease(runner) => dealing.restart_lease(edit state, runner, tx.now)
         :withdraw(run) => suspects.withdraw_some(edit state, policy, run)
@@ -56,11 +59,19 @@ fn catch_up(policy: Policy, ends_leases: Bool) {
   }
 }
 
-fn next_chore(state: State, policy: Policy, ends_leases: Bool, now: Moment) -> Chore? {
+fn next_chore(state: State, policy: Policy, uptime: Duration, now: Moment) -> Chore? {
   claim if result is some(:withdraw(run)) { state.phase_of(run) is some(:running | :stopping) }
 
+  // Runners can't be heard while the server is down, so each gets a whole lease after it starts.
+  // A test that began since then needs no such allowance.
+  ends_leases = uptime > policy.lease
   if ends_leases and dealing.overdue_runner(state, policy, now) is some(runner) {
-    return :expire(runner)
+    return :expire(runner, is_hung: false)
+  }
+
+  since = if ends_leases { none } else { some(now - uptime) }
+  if dealing.hung_runner(state, policy, since, now) is some(runner) {
+    return :expire(runner, is_hung: true)
   }
 
   if dealing.runner_heard_after(state, now) is some(runner) { return :restart_lease(runner) }

@@ -61,7 +61,8 @@ pub fn fetch(
   if lost is some(key) { save_loss(edit state, key) }
   if last_batch is some(batch) { abandon(edit state, batch) }
 
-  next_batch = deal.map(dealt => Batch { id: dealt.batch, run: dealt.run, heard_at: now })
+  next_batch =
+    deal.map(dealt => Batch { id: dealt.batch, run: dealt.run, heard_at: now, progressed_at: now })
   if next_batch != last_batch { state.set_batch(runner, next_batch) }
   deal
 }
@@ -176,14 +177,19 @@ fn first_lane_for(state: State, run: Name, runner: Name, preferred: [Name]) -> L
 
 // ## Leases
 
+// What a runner sent. Either keeps its lease, but only a result shows that it hasn't hung.
+pub type Sign = heartbeat | progress
+
 // Notes that the runner is still at work on the batch with this id, and returns the batch's run.
-pub fn renew(edit state: State, runner: Name, id: Int, now: Moment) -> Name {
+pub fn renew(edit state: State, runner: Name, id: Int, sign: Sign, now: Moment) -> Name {
   claim if has_batch(old state, runner, id) { succeeds } else { fails Rejection.expired }
 
   batch = state.batch_of(runner) else fail Rejection.expired
   is_open = state.runs.get(batch.run) is some(run) and run.is_open_to(runner)
   if batch.id != id or not is_open { fail Rejection.expired }
-  state.set_batch(runner, Batch { ..batch, heard_at: now })
+  var renewed = batch.renewed(now)
+  if sign is :progress { renewed.progressed_at = now }
+  state.set_batch(runner, renewed)
   batch.run
 }
 
@@ -202,6 +208,14 @@ pub fn overdue_runner(state: State, policy: Policy, now: Moment) -> Name? {
   if now - quietest.walk_key() > policy.lease { quietest.key() } else { none }
 }
 
+// Finds a runner that has been on one test for too long, and began it after `since` if that's
+// given.
+pub fn hung_runner(state: State, policy: Policy, since: Moment?, now: Moment) -> Name? {
+  var by_start = state.runners.all_by(it => it.test_start).after(since)
+  slowest = try by_start.next()
+  if now - slowest.walk_key() > policy.test_time { slowest.key() } else { none }
+}
+
 // Finds a runner that seems to have been heard in the future, since the clock has been set back.
 pub fn runner_heard_after(state: State, now: Moment) -> Name? {
   var later = state.runners.all_by(it => it.heard_at).after(now)
@@ -210,7 +224,7 @@ pub fn runner_heard_after(state: State, now: Moment) -> Name? {
 
 pub fn restart_lease(edit state: State, runner: Name, now: Moment) {
   batch = state.batch_of(runner) else panic("a runner with a lease has a batch")
-  state.set_batch(runner, Batch { ..batch, heard_at: now })
+  state.set_batch(runner, batch.renewed(now))
 }
 
 // Ends the batch of a runner that's taken to be dead.

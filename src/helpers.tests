@@ -8,7 +8,14 @@ import ./state { State }
 import ./trials { Label, Outcome }
 
 // With a pool of one, batches don't shrink at the end of a run.
-pub const roomy = Policy { pool_size: 1, batch_time: 1h, lease: 5m, strikes: 1_000, window: 1_000 }
+pub const roomy = Policy {
+  pool_size: 1,
+  batch_time: 1h,
+  lease: 5m,
+  test_time: 30m,
+  strikes: 1_000,
+  window: 1_000,
+}
 
 pub const start_time = MonotonicTime.distant_past()
 

@@ -20,6 +20,7 @@ data Options is cli.Cli {
   data: cli.File?,            // the folder that holds the queue (data by default)
   batch_time: Duration = 1m,  // how long a batch should take
   lease: Duration = 5m,       // how long a runner may be silent and keep its batch
+  test_time: Duration = 30m,  // how long a runner may send no result and keep its batch
   strikes: Count = 10,        // how many strikes within a window set a runner aside
   window: Count = 30,         // how many of a runner's answers in a row make a window
 }
@@ -28,6 +29,7 @@ fn policy_for(options: Options, roster: Roster) -> Policy {
   pool_size = Count.of(roster.runner_count())
     else fail config.exit_error(2, "RUNNER_TOKENS must name 1 to 1,000,000 runners")
   if options.lease < 1s { fail config.exit_error(2, "--lease must be at least 1s") }
+  if options.test_time < 1s { fail config.exit_error(2, "--test-time must be at least 1s") }
   if options.window < options.strikes {
     fail config.exit_error(2, "--window must be at least --strikes")
   }
@@ -36,6 +38,7 @@ fn policy_for(options: Options, roster: Roster) -> Policy {
     pool_size,
     batch_time: options.batch_time,
     lease: options.lease,
+    test_time: options.test_time,
     strikes: options.strikes,
     window: options.window,
   }

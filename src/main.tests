@@ -146,9 +146,9 @@ test "the server doesn't start with a token that has two roles, or a bad runner'
   })
 }
 
-test "the server doesn't start with no lease, or with a window that can't hold enough strikes" {
+test "the server doesn't start with no lease or test time, or a window too small for the strikes" {
   scenarios.run(main, autostart: false, () => {
-    flag = each("--lease=0s", "--window=9", "--strikes=0")
+    flag = each("--lease=0s", "--test-time=0s", "--test-time=999ms", "--window=9", "--strikes=0")
     since = checkpoint()
     start([
       "--listen",
@@ -753,6 +753,31 @@ test "a runner that hangs loses its batch, and one that sends results keeps its 
     }
 
     expect send("cy", "FETCH") == "OK 2 3 n new\na\nb"
+  })
+}
+
+test "a test time that's shorter than the lease holds from the start, except across a restart" {
+  with_four_tokens("--test-time 2s", () => {
+    start_n(["a", "b"])
+    expect send("ann", "FETCH") == "OK 1 1 n new\na"
+    kill()
+    start([])
+    reconnect()
+    expect send("bo", "FETCH") == "OK 1 2 n new\nb"
+    wait(4s)
+    expect send("ann", "RENEW 1") == "OK" and send("bo", "RENEW 2") == "ERR expired"
+  })
+}
+
+test "a test that hangs its runner three times is lost" {
+  with_four_tokens("--test-time 1s", () => {
+    start_n(["k"])
+    for batch in 1..=3 {
+      expect send("ann", "FETCH") == "OK 1 {batch} n new\nk"
+      wait(3s)
+    }
+
+    expect send("team", "STOP n\nREPORT n") == "OK\nOK 1\nunfinished pass ann:lost k"
   })
 }
 

@@ -7,6 +7,7 @@ pub data Policy {
   pool_size: Count,      // the number of runners that have a token
   batch_time: Duration,  // how long a batch should take
   lease: Duration,       // how long a runner may be silent and keep its batch
+  test_time: Duration,   // how long a runner may send no result and keep its batch
   strikes: Count,        // how many strikes within a window set a runner aside
   window: Count,         // how many of a runner's answers in a row make a window
 

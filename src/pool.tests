@@ -22,6 +22,7 @@ const touchy = Policy {
   pool_size: 4,
   batch_time: 1m,
   lease: 5m,
+  test_time: 30m,
   strikes: 2,
   window: 12,
   rows_per_change: 1,

@@ -67,7 +67,7 @@ pub fn record(
 
   claim if succeeds and (old state).holds_are_live() { state.holds_are_live() }
 
-  run = dealing.renew(edit state, runner, given.batch, now)
+  run = dealing.renew(edit state, runner, given.batch, :progress, now)
   key = (run, given.test)
   hold = state.trials.get(key)?.hold else fail Rejection.stale
   if hold.runner != runner or hold.place.batch != given.batch { fail Rejection.stale }

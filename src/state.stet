@@ -47,15 +47,37 @@ pub RunIndexes is store.Indexes<Name, Run> {
   }
 }
 
-pub data Batch { id: Int, run: Name, heard_at: Moment }
+pub data Batch {
+  id: Int,
+  run: Name,
+  heard_at: Moment,
+
+  // When it was dealt, or last had a result. Batches that were saved before this was added don't
+  // have it, so read it through `test_start`.
+  progressed_at: Moment? = none,
+}
+
+// When the runner began the test that it's running.
+pub fn Batch.test_start(self) -> Moment { @progressed_at else @heard_at }
+
+// The batch with a new lease. If the clock has been set back past its test's start, that's new too.
+pub fn Batch.renewed(self, now: Moment) -> Batch {
+  Batch { ..self, heard_at: now, progressed_at: min(@test_start(), now) }
+}
+
 pub data Runner { batch: Batch? = none, answers_given: Size = 0 }
 
-pub data RunnerIndexes { heard_at: store.Index<Moment>, run: store.Index<Name> }
+pub data RunnerIndexes {
+  heard_at: store.Index<Moment>,
+  test_start: store.Index<Moment>,
+  run: store.Index<Name>,
+}
 
 pub RunnerIndexes is store.Indexes<Name, Runner> {
   fn add_keys(edit self, _name: Name, runner: Runner) {
     batch = runner.batch else return
     @heard_at.add(batch.heard_at)
+    @test_start.add(batch.test_start())
     @run.add(batch.run)
   }
 }

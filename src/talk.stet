@@ -31,7 +31,7 @@ pub const options: listener.Options = listener.Options {
 pub fn handle_connection(edit connection: listener.Connection, roster: Roster, policy: Policy) {
   // **Roles.** A runner acts only as the one whose token it gave, and only the team manages runs.
   claim before dealing.fetch(_, _, runner, _, _) { Roster.identify returned :runner(runner) }
-  claim before dealing.renew(_, runner, _, _) { Roster.identify returned :runner(runner) }
+  claim before dealing.renew(_, runner, _, _, _) { Roster.identify returned :runner(runner) }
   claim before results.record(_, _, runner, _, _) { Roster.identify returned :runner(runner) }
   claim before serve_team(_, _, _) { Roster.identify returned :team }
   claim Roster.identify.calls.size <= 1
@@ -241,7 +241,7 @@ fn serve_runner(runner: Name, request: protocol.RunnerRequest, policy: Policy) -
         (state, now) => results.record(edit state, policy, runner, given, now)
       ) catch Rejection.stale {
         // The result is no use, but it shows that the runner is still at work on its batch.
-        _ = change((state, now) => dealing.renew(edit state, runner, given.batch, now))
+        _ = change((state, now) => dealing.renew(edit state, runner, given.batch, :progress, now))
         fail Rejection.stale
       }
 
@@ -249,7 +249,7 @@ fn serve_runner(runner: Name, request: protocol.RunnerRequest, policy: Policy) -
       "OK\n"
     }
     :renew(batch) => {
-      _ = change((state, now) => dealing.renew(edit state, runner, batch, now))
+      _ = change((state, now) => dealing.renew(edit state, runner, batch, :heartbeat, now))
       "OK\n"
     }
   }
