@@ -5,6 +5,7 @@
 import exec
 import net
 import settings
+import tasks
 import ./support/client { as_client, ask, expect_ok, read_line }
 import ./support/small_server {
   answer_all, ask_as, drop, fetch, fill_memory, load, restart, start_server, test_name,
@@ -16,6 +17,9 @@ import ./support/small_server {
 const loading_limit: Setting = "84M"
 const tight_limit: Setting = "64M"
 
+// The same runs leave too little of this one for any step of a withdrawal.
+const tightest_limit: Setting = "54M"
+
 // Expects a stopped run to finish, with every test in its report and every answer withdrawn.
 fn expect_withdrawn(port: net.Port, run: Str, suite: Str, size: Int) {
   wait_for_status(port, run, "OK finished")
@@ -26,6 +30,16 @@ fn expect_withdrawn(port: net.Port, run: Str, suite: Str, size: Int) {
       if line != "unfinished pass - {test_name(suite, number)}" { panic("wrong: {line}") }
     }
   })
+}
+
+// Expects the run's withdrawal to get nowhere in a few tries, or else the case would show nothing.
+fn expect_stuck(port: net.Port, run: Str) {
+  _ = tasks.sleep(2s)
+  status = ask_as(port, "team", "STATUS {run}")
+  _ = tasks.sleep(3s)
+  if not status.starts_with("OK stopping") or ask_as(port, "team", "STATUS {run}") != status {
+    panic("the withdrawal had room")
+  }
 }
 
 // Has Ann contradict Cy's one failure on both builds, which sets Cy aside.
@@ -73,8 +87,9 @@ fn withdraw_beside_later_run(port: net.Port, edit server: exec.Child) {
   // A full server refuses results, so Cy is set aside by one that has more memory.
   restart(edit server, port, "256M")
   contradict(port)
-  restart(edit server, port, tight_limit)
+  restart(edit server, port, tightest_limit)
   expect_ok(ask_as(port, "team", "STOP main"))
+  expect_stuck(port, "main")
   drop(port, "later")
   expect_withdrawn(port, "main", "known", size)
 }
