@@ -1,0 +1,44 @@
+// Stops and drops runs of each kind while the memory is past the point where the store refuses
+// data. A withdrawal can take it there, and so can a restart with a lower limit.
+//
+// PROGRAM is the server's path, and PORT is a free port.
+import exec
+import net
+import settings
+import ./support/client { expect_ok }
+import ./support/small_server {
+  answer_all, ask_as, drop, fill_memory, load, restart, start_server, test_name,
+}
+
+const name_sizes = [40, 300, 1_024]
+const run_size = 100
+
+// Makes a run in each phase, whose tests' names have this size. Returns the runs' names.
+fn make_runs(port: net.Port, name_size: Size) -> List<Text> {
+  runs = ["finished", "running", "loading"].map(phase => "{phase}-{name_size}".pad_end(64, '_'))
+  for run in runs {
+    if load(port, run, "suite", run_size, name_size) != run_size { panic("the run didn't fit") }
+  }
+
+  answer_all(port, runs[0])
+  answer_all(port, runs[1], test_name("suite", 0, name_size))
+  expect_ok(ask_as(port, "ann", "FETCH"))
+  runs
+}
+
+fn main() {
+  port = settings.port("PORT") else panic("PORT isn't set")
+  var server = start_server(port, "84M", batch_time: "1h")
+  var runs = List<Text>()
+  for name_size in name_sizes { runs += make_runs(port, name_size) }
+  _ = fill_memory(port, "ballast")
+
+  restart(edit server, port, "52M")
+  for run in runs + ["ballast"] {
+    if ask_as(port, "team", "CREATE other b2 b1") != "ERR down" { panic("the memory isn't full") }
+    drop(port, run)
+  }
+
+  expect_ok(ask_as(port, "team", "CREATE other b2 b1"))
+  if exec.stop(server, :term, 10s) is not :exited(0) { panic("the server didn't stop cleanly") }
+}
