@@ -3,6 +3,7 @@ import error
 import tasks
 import server/rules
 import ./dealing
+import ./memory
 import ./names { Name }
 import ./policy { Policy }
 import ./rejection { Rejection }
@@ -86,9 +87,10 @@ fn next_chore(state: State, policy: Policy, uptime: Duration, now: Moment) -> Ch
 
 fn finish_drops(policy: Policy) {
   while next_to_drop(database.state()) is not none {
+    drop_policy = memory.policy_for_drop(policy)
     database.change(rules.no_caller(), (state, tx) => {
       tx.allow_when_full()
-      runs.drop_some(edit state, policy, next_to_drop(state) else return)
+      runs.drop_some(edit state, drop_policy, next_to_drop(state) else return)
     })
   }
 }

@@ -11,6 +11,9 @@ const room_for_changes = 12 << 20
 // About twice what a test grows by with one answer, which leaves some for those that need three.
 const room_per_test = 64
 
+// Close to the limit, a change is stopped once it uses about 100 KB, even if it would free more.
+const rows_per_tight_drop = 4
+
 pub fn has_room_for_tests(state: State) -> Bool {
   var waiting = 0
   for (name, run) in state.runs.all().to_list() {
@@ -18,6 +21,12 @@ pub fn has_room_for_tests(state: State) -> Bool {
   }
 
   config.has_memory_for_growth(room_for_changes + waiting * room_per_test)
+}
+
+// The policy for the next step of a drop, which has to fit however full the memory is.
+pub fn policy_for_drop(policy: Policy) -> Policy {
+  if config.has_memory_for_growth() { return policy }
+  Policy { ..policy, rows_per_change: rows_per_tight_drop }
 }
 
 // Takes one step in forgetting the durations of the tests that are in no run. It starts after the

@@ -11,7 +11,7 @@ pub data Policy {
   strikes: Count,        // how many strikes within a window set a runner aside
   window: Count,         // how many of a runner's answers in a row make a window
 
-  // A long job is done in steps of this size. Other writers wait for each step, and it has to fit
+  // A long job is done in steps of this size. Other writers wait for each step, and it should fit
   // in the memory that's left when the store is full, even if the tests' names are long.
   rows_per_change: Count = 50,
 }

@@ -133,8 +133,8 @@ fn serve_team(edit connection: listener.Connection, request: protocol.TeamReques
       connection.send("OK\n")
     }
     :drop(run) => {
-      make_room(state => runs.drop(edit state, policy, run))
-
+      drop_policy = memory.policy_for_drop(policy)
+      make_room(state => runs.drop(edit state, drop_policy, run))
       connection.send("OK\n")
     }
     :status(run) => connection.send("OK {report.status(database.state(), run)}\n")
