@@ -27,7 +27,16 @@ pub fn fetch(
   claim if result is some(deal) { deal.is_held_by(runner, state) }
   claim state.batch_of(runner)?.id == result?.batch and state.batch_of(runner)?.run == result?.run
 
+  // **Doubt.** A doubted runner is dealt no check that an active, undoubted runner could take.
+  claim if result is some(deal) {
+    every test in deal.tests {
+      not doubts.must_leave(state, policy, runner, (deal.run, test), steady_now)
+    }
+  }
+
+  // Only the run of the last batch can change, by finishing.
   claim identical(state.runs, (old state).runs)
+    or ((old state).batch_of(runner) is some(last) and runs.is_settled(old state, state, last.run))
   claim if (old state).holds_are_live() { state.holds_are_live() }
 
   // Nothing else is dealt, and nothing is taken from another batch.
@@ -35,8 +44,10 @@ pub fn fetch(
     if (old state).trials.row(key) is some(was)
         and (old state).batch_of(runner) is some(last)
         and is_in_batch(key, was, last)
-        and state.phase_of(last.run) == :running {
-      state.trials.row(key) is some(trial) and trial.has_record_of(was) and trial.hold is none
+        and (old state).phase_of(last.run) == :running {
+      state.trials.row(key) is some(trial)
+        and trial.hold is none
+        and (trial.has_record_of(was) or is_lost_by(runner, was, trial))
     } else if result is some(deal) and deal.has(key) {
       (old state).trials.row(key) is some(was)
         and state.trials.row(key) is some(trial)
@@ -56,6 +67,8 @@ pub fn fetch(
   lost = last_chance(state, runner)
   if lost is some(key) { doubts.weigh(edit state, policy, key, :lost) }
 
+  spec weighed = state
+
   // Deal first, or a machine that keeps restarting would always win its own tests back.
   deal = deal_next(edit state, policy, runner, steady_now)
   if lost is some(key) { save_loss(edit state, key) }
@@ -64,7 +77,31 @@ pub fn fetch(
   next_batch =
     deal.map(dealt => Batch { id: dealt.batch, run: dealt.run, heard_at: now, progressed_at: now })
   if next_batch != last_batch { state.set_batch(runner, next_batch) }
+  prove if (old state).holds_are_live() { state.holds_are_live() }
+  prove if deal is some(dealt) { dealt.is_held_by(runner, state) }
+  prove if deal is some(dealt) {
+    state.trials.row((dealt.run, dealt.tests[0]))?.hold is not none
+  }
+
+  if lost is some((run, _)) { finish_after_loss(edit state, run) }
+  prove if deal is some(dealt) { state.runs.row(dealt.run) == weighed.runs.row(dealt.run) }
+  prove if deal is some(dealt) {
+    every test in dealt.tests {
+      state.trials.row((dealt.run, test))?.first_runner()
+        == weighed.trials.row((dealt.run, test))?.first_runner()
+    }
+  }
+
+  prove every other: Name {
+    other == runner or state.batch_of(other) == weighed.batch_of(other)
+  }
+
   deal
+}
+
+// Whether the trial is `was`, which this runner held after two losses, and has now lost again.
+spec fn is_lost_by(runner: Name, was: Trial, trial: Trial) -> Bool {
+  was.losses >= 2 and was.hold?.runner == runner and trial.is_lost_from(was)
 }
 
 spec fn Deal.has(self, key: TrialKey) -> Bool { key.0 == @run and @tests.has(key.1) }
@@ -101,6 +138,12 @@ fn deal_next(edit state: State, policy: Policy, runner: Name, now: MonotonicTime
     none => identical(state, old state)
   }
 
+  claim if result is some(deal) {
+    not deal.tests.is_empty() and every test in deal.tests {
+      not doubts.must_leave(old state, policy, runner, (deal.run, test), now)
+    }
+  }
+
   for (name, run) in state.runs.all_by(it => it.active).to_list() {
     if not run.is_open_to(runner) { continue }
     preferred = doubts.preferred_to(state, policy, name, runner, now)
@@ -115,6 +158,7 @@ fn deal_next(edit state: State, policy: Policy, runner: Name, now: MonotonicTime
       fill(edit state, edit deal, runner, Lane.first_tries(), budget, proof_only(old state))
     }
 
+    if deal.tests.is_empty() { panic("a lane that's found has a test") }
     return deal
   }
 
@@ -136,6 +180,10 @@ fn fill(
   claim deal.is_held_by(runner, state) and deal.is_only_edit(start, state)
   claim identical(deal, Deal { ..old deal, tests: deal.tests, estimate: deal.estimate })
   claim identical(state, State { ..old state, trials: state.trials })
+  claim every test in deal.tests {
+    (old deal).tests.has(test)
+      or (start.trials.row((deal.run, test)) is some(was) and lane.suits(was))
+  }
 
   max_size = if lane.is_isolated() { 1 } else { max_batch_size }
   while deal.tests.size < max_size {
@@ -156,7 +204,7 @@ fn longest_within(state: State, run: Name, lane: Lane, room: Int) -> (TrialKey, 
   }
 
   claim if result is some((_, trial)) { trial.is_queued() }
-  claim if result is some((_, trial)) { lane.answers_left == 3 - trial.answers.size }
+  claim if result is some((_, trial)) { lane.suits(trial) }
 
   var fitting =
     state.trials.all_by(it => it.queue).under(lane.key(run)).from(lane.queue_key(run, room))
@@ -166,6 +214,8 @@ fn longest_within(state: State, run: Name, lane: Lane, room: Int) -> (TrialKey, 
 // Finds the most urgent lane that this runner may take tests from. It steps over a whole lane at
 // once, since a faulty runner may have a great many results waiting for others to check.
 fn first_lane_for(state: State, run: Name, runner: Name, preferred: [Name]) -> Lane? {
+  claim if result is some(lane) { lane.is_open_to(runner, preferred) }
+
   var skipped: LaneKey? = none
   loop {
     var waiting = state.trials.all_by(it => it.queue).under(run).after(skipped)
@@ -229,17 +279,48 @@ pub fn restart_lease(edit state: State, runner: Name, now: Moment) {
 
 // Ends the batch of a runner that's taken to be dead.
 pub fn expire(edit state: State, policy: Policy, runner: Name) {
-  if last_chance(state, runner) is some(key) {
+  claim if (old state).holds_are_live() { state.holds_are_live() }
+
+  // **A dead machine.** It's left with no test of a running run.
+  claim if (old state).holds_are_live() {
+    every key: TrialKey {
+      state.phase_of(key.0) != :running or state.trials.row(key)?.hold?.runner != runner
+    }
+  }
+
+  // The only answer that a test can gain is this runner's `lost`.
+  claim every key: TrialKey {
+    if (old state).trials.row(key) is some(was) {
+      state.trials.row(key) is some(trial)
+        and (trial.has_record_of(was) or is_lost_by(runner, was, trial))
+    }
+  }
+
+  claim identical(state.runs, (old state).runs)
+    or ((old state).batch_of(runner) is some(last) and runs.is_settled(old state, state, last.run))
+
+  lost = last_chance(state, runner)
+  if lost is some(key) {
     doubts.weigh(edit state, policy, key, :lost)
     save_loss(edit state, key)
   }
 
   take_back(edit state, runner)
+  if lost is some((run, _)) { finish_after_loss(edit state, run) }
 }
 
 // The test that the runner is running, if it has been lost so often that it was dealt alone. To
 // lose it again is to answer it.
 fn last_chance(state: State, runner: Name) -> TrialKey? {
+  claim if result is some(key) {
+    state.batch_of(runner) is some(batch)
+      and has_batch(state, runner, batch.id)
+      and state.trials.row(key) is some(trial)
+      and is_in_batch(key, trial, batch)
+      and trial.hold?.runner == runner
+      and trial.losses >= 2
+  }
+
   batch = try state.batch_of(runner)
   if not (try state.runs.get(batch.run)).is_open_to(runner) { return none }
   var held = state.trials.all_by(it => it.held).under((batch.run, batch.id))
@@ -251,8 +332,37 @@ fn last_chance(state: State, runner: Name) -> TrialKey? {
 
 // This can't earn anyone a strike, since that takes a last answer that's as expected.
 fn save_loss(edit state: State, key: TrialKey) {
+  claim (old state).trials.row(key) is some(was)
+    and state.trials.row(key) is some(trial)
+    and trial.is_lost_from(was)
+
+  claim state.trials.differs_only_at((old state).trials, key)
+  claim every runner: Name { state.batch_of(runner) == (old state).batch_of(runner) }
+  claim identical(state, State {
+    ..old state,
+    trials: state.trials,
+    runners: state.runners,
+    durations: state.durations,
+  })
+
+  claim if (old state).holds_are_live() { state.holds_are_live() }
+
   state.save_answer(key, :lost, state.trial(key).estimate)
-  runs.finish_if_done(edit state, key.0) catch Rejection(_) { panic("the run exists") }
+}
+
+// A loss on the previous build may be the last answer that its run needs.
+fn finish_after_loss(edit state: State, run: Name) {
+  claim identical(state, State { ..old state, runs: state.runs })
+  claim runs.is_settled(old state, state, run)
+  claim every key: TrialKey {
+    if (old state).phase_of(key.0) == :running and state.trials.row(key)?.hold is not none {
+      state.runs.row(key.0) == (old state).runs.row(key.0)
+    }
+  }
+
+  claim if (old state).holds_are_live() { state.holds_are_live() }
+
+  runs.finish_if_done(edit state, run) catch Rejection(_) { panic("the run exists") }
 }
 
 // Ends the runner's batch, and takes no answer from it.

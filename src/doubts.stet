@@ -7,6 +7,8 @@ import ./trials { Outcome }
 
 // Takes account of the answer that the test's holder is about to give.
 pub fn weigh(edit state: State, policy: Policy, key: TrialKey, outcome: Outcome) {
+  claim identical(state, State { ..old state, tallies: state.tallies, surprises: state.surprises })
+
   trial = state.trial(key)
   hold = trial.hold else panic("a test that's answered is held")
   if hold.build is :current {
@@ -45,6 +47,21 @@ fn is_trusted(state: State, policy: Policy, run: Name, runner: Name, now: Monoto
     and not is_doubted(state, policy, run, runner)
 }
 
+// Whether the runner is doubted, the test needs a check, and a trusted runner could give it.
+pub spec fn must_leave(
+  state: State,
+  policy: Policy,
+  runner: Name,
+  key: TrialKey,
+  now: MonotonicTime,
+) -> Bool {
+  is_doubted(state, policy, key.0, runner)
+    and state.trials.row(key)?.first_runner() is some(checked)
+    and any other: Name {
+      other != checked and is_trusted(state, policy, key.0, other, now)
+    }
+}
+
 // The runners that come before this one for the run's checks. Some may be listed twice.
 pub fn preferred_to(
   state: State,
@@ -53,6 +70,11 @@ pub fn preferred_to(
   runner: Name,
   now: MonotonicTime,
 ) -> List<Name> {
+  claim every other: Name {
+    result.has(other)
+      == (is_doubted(state, policy, run, runner) and is_trusted(state, policy, run, other, now))
+  }
+
   if not is_doubted(state, policy, run, runner) { return [] }
   known = state.runners.all().keys() + state.fetched_at.all().keys()
   known.filter(other => is_trusted(state, policy, run, other, now))

@@ -55,6 +55,12 @@ pub fn Lane.is_isolated(self) -> Bool { @losses > 0 }
 
 pub fn Lane.is_for_previous_build(self) -> Bool { @answers_left == 1 }
 
+// Whether the trial needs the answer that this lane is for, and after the same first runner.
+pub spec fn Lane.suits(self, trial: Trial) -> Bool {
+  @answers_left == 3 - trial.answers.size
+    and if trial.first_runner() is some(first) { @not_for == first } else { true }
+}
+
 pub spec fn Lane.build(self) -> Build {
   if @answers_left == 1 { :previous } else { :current }
 }

@@ -107,6 +107,10 @@ fn serve_team(edit connection: listener.Connection, request: protocol.TeamReques
 
   claim before listener.Connection.send(_, _) { request is not :add(_, _) or runs.add returned _ }
 
+  // The team can always get rid of a run, even if the store is full.
+  claim before runs.stop(_, _) { saved_state.Tx.allow_when_full called }
+  claim before runs.drop(_, _, _) { saved_state.Tx.allow_when_full called }
+
   match request {
     :create(run, build, previous_build) => {
       change((state, _) => runs.create(edit state, run, build, previous_build))

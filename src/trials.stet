@@ -116,6 +116,19 @@ pub fn Trial.answer(edit self, number: Size, outcome: Outcome, duration: Millis)
   @losses = 0
 }
 
+// Whether it's `was` with one more answer, `lost`, from its holder and for the build it was told.
+pub spec fn Trial.is_lost_from(self, was: Trial) -> Bool {
+  @expected == was.expected
+    and @hold is none
+    and was.hold is some(hold)
+    and @answers.last() is some(answer)
+    and @answers == was.answers + [answer]
+    and answer.runner == hold.runner
+    and answer.build == hold.build
+    and answer.outcome is :lost
+    and answer.duration == was.estimate
+}
+
 // Removes the runner's answer, along with any later ones, which were only asked for because of it.
 // A check that's under way is called off, since it may now be for the wrong build.
 pub fn Trial.withdraw(edit self, runner: Name) {
