@@ -14,6 +14,8 @@ Give each machine a random token of its own, since that's how runners are told a
 TLS, so keep the server on a private network. Guesses aren't throttled there, so a token needs 16
 random bytes or more.
 
+Data from a release without `--test-time` opens as it is, but going back to one takes a backup.
+
 | Flag | Default | Meaning |
 |-|-|-|
 | `--data` | `data` | The folder that holds the queue |
@@ -121,10 +123,10 @@ whole or not at all. They're about requests that get a reply, and don't rule out
 **Every change** (src/state_rules.stet). These are proved for every command and chore, including any
 that's added later. They're also checked as the server runs, and a change that breaks one isn't saved:
 - No test is added to a run after it starts, or removed from it until it's dropped.
-- A run that's gone leaves no test or batch for the next run of its name.
+- A run that's gone leaves no test, batch or doubt for the next run of its name.
 - A run never goes back to an earlier phase, and its builds never change.
 - A test is with one runner at a time, and only that runner's answer is saved, once, for the build
-  that the test was held for.
+  that the test was held for. That goes for a `lost` answer too.
 - An answer is never edited. It's removed only if it or an earlier one came from a set-aside runner,
   and then its test is queued again. Dropping the run also removes it.
 - A runner that's set aside stays so for the run, and is dealt and can answer none of its tests.
@@ -134,12 +136,17 @@ that's added later. They're also checked as the server runs, and a change that b
 
 It's also proved, starting from an empty store, that each test that a running run has dealt is in
 its runner's present batch. So taking that batch back leaves the runner with none. This isn't
-checked as the server runs. When a lease starts and runs out is only tested.
+checked as the server runs. When a lease or a test time starts and runs out is only tested.
 
 **Requests.** These are proved too:
 - The reply to a FETCH lists exactly the tests that it dealt to that runner, and names the build that
   their answers will be saved under. That a runner gets work whenever there's some for it is only
   tested, as are the order and the balance of batches.
+- A doubted runner is dealt no check that an active, undoubted runner could take. Working out who's
+  doubted and who's active is only tested, against a model. So is that doubt holds nothing else back,
+  and so never stalls a run.
+- A FETCH, or a batch's running out of time, adds no answer but a `lost` from that runner, for a test
+  that it held after at least two losses. That the third loss always is saved so is only tested.
 - A RESULT is accepted exactly if its sender holds the test in that batch of a running run, and
   hasn't been set aside. It's saved as that runner's answer, with the outcome that was given.
 - A connection fetches and answers only as the runner that its token was found to belong to, and only
@@ -149,6 +156,7 @@ checked as the server runs. When a lease starts and runs out is only tested.
   the report's first line says, each starts with the test's label and ends with its name, and every
   page is sent. This assumes that the run's tests stay the same between pages, which is the rule on
   final reports above. The answers in a line, and the text of STATUS, are only tested.
+- STOP and DROP ask the store to let them through when it's full. That they then fit is only tested.
 - No change is confirmed until the store says that it's saved. Surviving crashes and disk faults is
   only tested.
 
@@ -158,7 +166,8 @@ only tested: whole runs that differ only in their expected outcomes send the run
 if the same results are unexpected. A runner can still work out that it's doing a check.
 
 That a run does finish, and that a withdrawal gets to its end, are only tested.
-test/full_store.sh and test/full_withdrawal.stet stop, drop and withdraw with the memory full.
+test/full_store.sh, test/overfull.stet and test/full_withdrawal.stet stop, drop and withdraw with
+the memory full.
 test/room_to_finish.stet finishes the largest runs that the server will take, and
 test/many_nights.stet checks that dropped runs give their memory back.
 test/large_run.stet takes 30,000 tests through the built server with 100 runners, and kills the

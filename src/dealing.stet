@@ -77,6 +77,8 @@ pub fn fetch(
   next_batch =
     deal.map(dealt => Batch { id: dealt.batch, run: dealt.run, heard_at: now, progressed_at: now })
   if next_batch != last_batch { state.set_batch(runner, next_batch) }
+
+  // The run that was dealt from now has a held test, so it can't finish.
   prove if (old state).holds_are_live() { state.holds_are_live() }
   prove if deal is some(dealt) { dealt.is_held_by(runner, state) }
   prove if deal is some(dealt) {
@@ -84,6 +86,8 @@ pub fn fetch(
   }
 
   if lost is some((run, _)) { finish_after_loss(edit state, run) }
+
+  // Nothing since the deal has changed who's trusted, or whose results are being checked.
   prove if deal is some(dealt) { state.runs.row(dealt.run) == weighed.runs.row(dealt.run) }
   prove if deal is some(dealt) {
     every test in dealt.tests {
