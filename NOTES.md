@@ -41,8 +41,8 @@
 - A runner stays set aside even if one that contradicted it is set aside later.
 - A runner with too few strikes to be set aside leaves its tests labeled flaky.
 - Runners aren't told a test's expected outcome, or that they're checking another's result: no reply
-  says so, and a check on the current build is worded just as a first try is. They may work it out, which
-  doesn't matter, since runners are faulty but don't cheat.
+  says so, and a check on the current build is worded just as a first try is. They may work it out,
+  which doesn't matter, since runners are faulty but don't cheat.
 - A runner holds a batch, and so is active, until it fetches again, the batch's time runs out or its
   run is dropped. The batch may be of any run, even one that has ended.
 - Doubts are judged by the present flags. Only a runner's last `--window` unexpected answers in a run

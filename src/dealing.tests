@@ -178,6 +178,14 @@ test "the third loss is the answer of whoever has the test then, and takes its e
   expect state.durations.get("t0") == 700
 }
 
+test "a FETCH that loses a run's last test finishes the run" {
+  var state = nightly(["k"])
+  lose(edit state, "ann", 3)
+  lose(edit state, "bo", 5)
+  expect must_fetch(edit state, "bo").build == "b1" and helpers.fetch(edit state, "bo") is none
+  expect label_of(state, "k") == :already_failing and state.phase_of("nightly") == :finished
+}
+
 test "a FETCH that puts its runner in doubt, by losing a test, isn't dealt a check" {
   var state = nightly(["a", "k"])
   policy = Policy { ..roomy, batch_time: 1ms, strikes: 1 }

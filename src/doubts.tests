@@ -1,5 +1,6 @@
 import ./helpers { fetch, must_fetch, nightly, roomy, start_run, work }
 import ./runs
+import ./suspects
 
 const wary = Policy { ..roomy, strikes: 1, window: 3 }
 
@@ -41,6 +42,13 @@ test "a runner that's doubted in one run is dealt the work of another, even its 
   start_run(edit state, "later", ["b"])
   expect work(edit state, "ann", :fail, wary).run == "later"
   expect must_fetch(edit state, "bo", wary).run == "later"
+}
+
+test "a doubted runner doesn't wait for one that's set aside, though that one isn't doubted" {
+  var state = with_two_doubted()
+  expect fetch(edit state, "bo", wary) is none
+  suspects.set_aside(edit state, wary, "nightly", "cy")
+  expect must_fetch(edit state, "bo", wary).build == "b1"
 }
 
 test "a dropped run leaves no doubt for the next of its name" {
