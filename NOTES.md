@@ -1,9 +1,8 @@
 # Notes
 
 ## Open questions about the spec
-- **How long is the allowance for `--test-time` after a restart?** One lease, as for a lease, since
-  that's how long a runner has to get back in touch with its result. The alternative is a whole test
-  time, which lets a hung runner keep its batch for that much longer after each restart.
+- **Can a `lost` repeat disagree?** Yes, since it's a failure like any other. So a test that passed
+  unexpectedly, and then has a repeat lost, is `flaky` and not `unexpected_pass`.
 - **What makes a runner suspect?** The spec doesn't say. Here a runner gets a strike when it alone
   was surprised: another runner got the expected outcome, and so did the previous build. It's set
   aside for ten strikes within thirty answers in a row. Flags change both numbers.
@@ -33,6 +32,10 @@
 11. Doubt never stalls a run that its active runners could otherwise finish.
 12. A `lost` answer is credited only to the runner that held the test, for the build that it was
     told to try.
+13. No test is labeled `regression`, `already_failing` or `unexpected_pass` if a repeat disagreed,
+    or before it has had all of its run's repeats, unless a `lost` answer cut them short.
+14. A repeat never goes to another runner while the test's second runner is active and not set aside.
+15. Repeats never stall a run that its active runners could otherwise finish.
 
 ## Other rules
 - Two kinds of failure, such as a crash and a timeout, confirm each other.
@@ -47,12 +50,17 @@
   run is dropped. The batch may be of any run, even one that has ended.
 - Doubts are judged by the present flags. Only a runner's last `--window` unexpected answers in a run
   are kept, and none from before the release that added doubts.
-- The oldest run is dealt first. Within it, checks come before first tries, and long tests before
-  short ones.
+- The oldest run is dealt first. Within it, a runner gets the repeats that it may take, then checks,
+  then first tries, and long tests before short ones.
+- A batch of repeats is topped up with first tries only if that passes over no repeat or check that
+  its runner could take.
+- A repeat neither adds to a runner's doubt nor helps to clear it, even if it's lost.
+- A `lost` answer on the previous build doesn't cut a test's repeats short.
 - A batch is for one build, and has at most 500 tests. It's no longer than `--batch-time`, or than
   an equal share of the queued work among all the runners that have tokens, unless it's one test.
-- A test is expected to take as long as its longest answer when it was last finished, or 5 seconds
-  if it's new. A result may say up to a week. A run keeps the estimates that it had at each ADD.
+- A test is expected to take as long as its longest answer when it was last finished, repeats
+  included, or 5 seconds if it's new. A result may say up to a week. A run keeps the estimates that
+  it had at each ADD.
 - A withdrawal puts that estimate back, unless another run has measured a different time since.
 - Durations are remembered after their run is dropped. An ADD that finds memory short first forgets
   those of the tests that are in no run, including any of its own suite that are still to be added.
