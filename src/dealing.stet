@@ -91,8 +91,8 @@ pub fn fetch(
   prove if deal is some(dealt) { state.runs.row(dealt.run) == weighed.runs.row(dealt.run) }
   prove if deal is some(dealt) {
     every test in dealt.tests {
-      state.trials.row((dealt.run, test))?.first_runner()
-        == weighed.trials.row((dealt.run, test))?.first_runner()
+      state.trials.row((dealt.run, test))?.checked_runner()
+        == weighed.trials.row((dealt.run, test))?.checked_runner()
     }
   }
 

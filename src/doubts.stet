@@ -56,7 +56,7 @@ pub spec fn must_leave(
   now: MonotonicTime,
 ) -> Bool {
   is_doubted(state, policy, key.0, runner)
-    and state.trials.row(key)?.first_runner() is some(checked)
+    and state.trials.row(key)?.checked_runner() is some(checked)
     and any other: Name {
       other != checked and is_trusted(state, policy, key.0, other, now)
     }

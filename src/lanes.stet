@@ -40,7 +40,7 @@ pub fn Lane.of(trial: Trial) -> Lane {
   Lane {
     losses: if trial.losses >= losses_to_isolate { trial.losses } else { 0 },
     answers_left: 3 - trial.answers.size,
-    not_for: trial.first_runner() else "",
+    not_for: trial.checked_runner() else "",
   }
 }
 
@@ -58,7 +58,7 @@ pub fn Lane.is_for_previous_build(self) -> Bool { @answers_left == 1 }
 // Whether the trial needs the answer that this lane is for, and after the same first runner.
 pub spec fn Lane.suits(self, trial: Trial) -> Bool {
   @answers_left == 3 - trial.answers.size
-    and if trial.first_runner() is some(first) { @not_for == first } else { true }
+    and if trial.checked_runner() is some(first) { @not_for == first } else { true }
 }
 
 pub spec fn Lane.build(self) -> Build {

@@ -1,7 +1,8 @@
-// A trial is one test within one run. It collects up to three answers, which decide its label:
+// A trial is one test within one run. It collects the answers that decide its label:
 // 1. Any runner tries the test on the current build. If the outcome is as expected, that's all.
 // 2. A different runner tries it on the current build.
 // 3. Any runner but the first tries it on the previous build.
+// 4. If the first two agreed, it's repeated on the current build, as often as its run asks.
 import server/store
 import ./names { Name }
 
@@ -16,10 +17,13 @@ pub const max_millis = 7 * 24 * 3_600_000  // a week
 // How long a test takes.
 pub type Millis = Int where 0 <= it <= max_millis
 
+// How many more times a surprise is tried, once it has three answers.
+pub type Repeats = Int where 0 <= it <= 10
+
 pub type Label =
   | expected         // The first outcome was the expected one.
   | regression       // It failed on two runners, and passed on the previous build.
-  | flaky            // The second runner didn't bear out the first.
+  | flaky            // The second runner, or a repeat, didn't bear out the first.
   | already_failing  // It failed on two runners, and didn't pass on the previous build either.
   | unexpected_pass  // It was expected to fail, and passed on two runners.
   | unfinished       // It needs another answer.
@@ -37,47 +41,76 @@ pub type Trial {
   pub readonly answers: List<Answer> = [],
   pub readonly hold: Hold? = none,
   pub readonly losses: Size = 0,  // times that a runner vanished during it, since its last answer
+  pub readonly repeats: Repeats = 0,
 }
-  claim @answers.size <= 3
+  claim @answers.size <= 3 + @repeats
   claim every step, answer in @answers { answer.build == build_for(step) }
 
   // **Redelivery.** A runner never checks its own result, and an expected one isn't checked.
   claim every step in 1..@answers.size {
-    @answers[step].runner != @answers[0].runner and @answers[0].outcome != @expected
+    (step >= 3 or @answers[step].runner != @answers[0].runner) and @answers[0].outcome != @expected
   }
   claim if @hold is some(hold) {
-    @answers.size < 3
+    @answers.size < 3 + @repeats
       and hold.build == build_for(@answers.size)
       and if @answers.first() is some(first) {
-        first.runner != hold.runner and first.outcome != @expected
+        (@answers.size >= 3 or first.runner != hold.runner) and first.outcome != @expected
       } else {
         true
       }
   }
 
+  // **Repeats.** None is dealt or answered after an answer that rules them out.
+  claim every step, answer in @answers {
+    if rules_out_repeats(answer, @answers[0], @expected) {
+      @answers.size + (if @hold is none { 0 } else { 1 }) <= max(3, step + 1)
+    }
+  }
+
 pub Trial is store.Row
 
 fn build_for(step: Int) -> Build {
-  if step < 2 { :current } else { :previous }
+  if step == 2 { :previous } else { :current }
 }
 
-pub fn Trial.new(expected: Outcome, estimate: Millis) -> Trial { Trial { expected, estimate } }
+// Whether an answer fails to bear out the first. Two kinds of failure count as agreeing.
+fn disagrees(answer: Answer, first: Answer, expected: Outcome) -> Bool {
+  answer.build is :current
+    and (answer.outcome == expected or (answer.outcome is :pass) != (first.outcome is :pass))
+}
+
+// A lost answer costs three machines, which is too many to spend again.
+fn rules_out_repeats(answer: Answer, first: Answer, expected: Outcome) -> Bool {
+  disagrees(answer, first, expected) or (answer.build is :current and answer.outcome is :lost)
+}
+
+pub fn Trial.new(expected: Outcome, estimate: Millis, repeats: Repeats = 0) -> Trial {
+  Trial { expected, estimate, repeats }
+}
 
 // The build that the next answer has to come from, or none if the trial needs no more.
 pub fn Trial.next_build(self) -> Build? {
-  claim (result is none) == (@label() is not :unfinished)
+  first = @answers.first() else return :current
+  if first.outcome == @expected or @answers.size == 3 + @repeats { return none }
+  if @is_repeating() and @answers.any(answer => rules_out_repeats(answer, first, @expected)) {
+    return none
+  }
 
-  if @answers.size == 3 or @answers.first()?.outcome == some(@expected) { return none }
   build_for(@answers.size)
 }
 
-// The runner whose result is being checked, and which mustn't be given this test again.
-pub fn Trial.first_runner(self) -> Name? { @answers.first()?.runner }
+// Whether any further answer would be a repeat.
+pub fn Trial.is_repeating(self) -> Bool { @answers.size >= 3 }
+
+// The runner whose result is being checked, and which mustn't be given the check.
+pub fn Trial.checked_runner(self) -> Name? {
+  if @is_repeating() { none } else { @answers.first()?.runner }
+}
 
 pub fn Trial.is_queued(self) -> Bool { @hold is none and @next_build() is not none }
 
 pub fn Trial.may_go_to(self, runner: Name) -> Bool {
-  @is_queued() and @first_runner() != some(runner)
+  @is_queued() and @checked_runner() != some(runner)
 }
 
 pub fn Trial.hand_to(edit self, runner: Name, place: Place) {
@@ -96,7 +129,12 @@ pub fn Trial.release(edit self) {
 
 // Whether it's `was` with the same answers, though it may have another hold.
 pub spec fn Trial.has_record_of(self, was: Trial) -> Bool {
-  @expected == was.expected and @answers == was.answers
+  @has_terms_of(was) and @answers == was.answers
+}
+
+// Whether it's judged just as `was` is.
+pub fn Trial.has_terms_of(self, was: Trial) -> Bool {
+  @expected == was.expected and @repeats == was.repeats
 }
 
 pub fn Trial.count_loss(edit self) { @losses += 1 }
@@ -118,7 +156,7 @@ pub fn Trial.answer(edit self, number: Size, outcome: Outcome, duration: Millis)
 
 // Whether it's `was` with one more answer, `lost`, from its holder and for the build it was told.
 pub spec fn Trial.is_lost_from(self, was: Trial) -> Bool {
-  @expected == was.expected
+  @has_terms_of(was)
     and @hold is none
     and was.hold is some(hold)
     and @answers.last() is some(answer)
@@ -130,7 +168,7 @@ pub spec fn Trial.is_lost_from(self, was: Trial) -> Bool {
 }
 
 // Removes the runner's answer, along with any later ones, which were only asked for because of it.
-// A check that's under way is called off, since it may now be for the wrong build.
+// A try that's under way is called off, since it may now be for the wrong build.
 pub fn Trial.withdraw(edit self, runner: Name) {
   // **Withdrawal.** Nothing that the runner said is left, and the test is queued again.
   claim every answer in @answers { answer.runner != runner }
@@ -151,7 +189,7 @@ pub fn Trial.withdraw(edit self, runner: Name) {
 
 // Whether it's `was`, back in the queue without one of its answers or any that came later.
 pub spec fn Trial.is_cut_from(self, was: Trial) -> Bool {
-  @expected == was.expected
+  @has_terms_of(was)
     and @answers.size < was.answers.size
     and @answers == was.answers[..@answers.size]
     and @is_queued()
@@ -166,8 +204,9 @@ pub fn Trial.strike(self) -> Answer? {
       and @answers.count(other => other.runner != blamed.runner and other.outcome == @expected) == 2
   }
 
-  // A runner that alone was surprised is always blamed.
-  claim (result is not none) == (@answers.count(answer => answer.outcome == @expected) == 2)
+  // A runner that alone was surprised is always blamed, and a repeat gets nobody blamed.
+  claim (result is not none)
+    == (@answers.first_items(3).count(answer => answer.outcome == @expected) == 2)
   claim if result is some(blamed) { @answers.has(blamed) }
 
   [first, second, previous] = @answers[..] else return none
@@ -184,8 +223,22 @@ pub fn Trial.label(self) -> Label {
   // **Regressions.** These two are the spec's rule, in both directions.
   claim if result is :regression { @failed_on_two_runners() and @passed_on_previous_build() }
   claim if @expected is :pass and @failed_on_two_runners() and @passed_on_previous_build() {
-    result is :regression
+    result is :regression or (@repeats > 0 and not @is_borne_out())
   }
+
+  // **Repeats.** A surprise is reported only once it has been repeated, and has never varied.
+  claim if result is :regression | :already_failing | :unexpected_pass {
+    every repeat in @answers[3..] {
+      repeat.outcome != @expected and (repeat.outcome is :pass) == (@answers[0].outcome is :pass)
+    }
+  }
+
+  claim if result is :regression | :already_failing | :unexpected_pass {
+    @answers.size == 3 + @repeats or @was_lost()
+  }
+
+  // A test is dealt for just as long as it's unfinished.
+  claim (result is :unfinished) == (@next_build() is not none)
 
   // A surprise is never hidden, and a test that nobody ran is never called fine.
   claim (result is :expected)
@@ -193,35 +246,47 @@ pub fn Trial.label(self) -> Label {
 
   // A test whose outcome on this build never varied isn't called flaky.
   claim if result is :flaky {
-    @answers[0].outcome != @answers[1].outcome and @answers[1].build is :current
+    any later in @answers {
+      later.build is :current and later.outcome != @answers[0].outcome
+    }
   }
 
   // **The other labels.** Each of these says exactly which tests get its label.
-  claim (result is :regression) == (@failed_unexpectedly() and @passed_on_previous_build())
-  claim (result is :already_failing) == (@failed_unexpectedly() and @failed_on_previous_build())
+  claim (result is :regression)
+    == (@failed_unexpectedly() and @passed_on_previous_build() and @is_borne_out())
+  claim (result is :already_failing)
+    == (@failed_unexpectedly() and @failed_on_previous_build() and @is_borne_out())
   claim (result is :flaky) == (@is_inconsistent() and @tried_previous_build())
   claim (result is :unexpected_pass)
-    == (@expected is not :pass and @passed_on_two_runners() and @tried_previous_build())
+    == (@expected is not :pass
+      and @passed_on_two_runners()
+      and @tried_previous_build()
+      and @is_borne_out())
   claim (result is :unfinished)
-    == (@answers.is_empty() or (@had_surprise() and not @tried_previous_build()))
+    == (@answers.is_empty()
+      or (@had_surprise()
+        and not (@tried_previous_build() and (@is_inconsistent() or @is_borne_out()))))
 
-  match @answers[..] {
-    [first, ..] if first.outcome == @expected => :expected
-    [first, second, previous] => {
-      if second.outcome == @expected { return :flaky }
-      label_surprise(first.outcome, second.outcome, previous.outcome)
-    }
-    else => :unfinished
-  }
+  if @next_build() is not none { return :unfinished }
+  [first, _, previous, ..] = @answers[..] else return :expected
+  if @answers.any(answer => disagrees(answer, first, @expected)) { return :flaky }
+  label_surprise(first.outcome, previous.outcome)
 }
 
-// The label when neither runner got the expected outcome. Two kinds of failure count as agreeing.
-table label_surprise(first: Outcome, second: Outcome, previous: Outcome) -> Label {
-  :pass | :pass | _     => :unexpected_pass
-  :pass | _     | _     => :flaky
-  _     | :pass | _     => :flaky
-  _     | _     | :pass => :regression
-  _     | _     | _     => :already_failing
+// The label when every answer on the current build agrees with the first, which was unexpected.
+table label_surprise(first: Outcome, previous: Outcome) -> Label {
+  :pass | _     => :unexpected_pass
+  _     | :pass => :regression
+  _     | _     => :already_failing
+}
+
+// It has never varied on the current build, and has had all the repeats that it's going to get.
+spec fn Trial.is_borne_out(self) -> Bool {
+  not @is_inconsistent() and (@answers.size == 3 + @repeats or @was_lost())
+}
+
+spec fn Trial.was_lost(self) -> Bool {
+  any answer in @answers { answer.build is :current and answer.outcome is :lost }
 }
 
 spec fn Trial.failed_on_two_runners(self) -> Bool {

@@ -1,11 +1,11 @@
 const runners: List<Name> = ["ann", "bo", "cy"]
 const place = Place { batch: 1, position: 0 }
 
-// A trial that ann, bo and cy have answered in turn.
-fn answered(expected: Outcome, outcomes: [Outcome]) -> Trial {
-  var trial = Trial(expected, 10)
+// A trial that ann, bo and cy have answered in turn, and that bo has then repeated.
+fn answered(expected: Outcome, outcomes: [Outcome], repeats: Repeats = 0) -> Trial {
+  var trial = Trial(expected, 10, repeats)
   for step, outcome in outcomes {
-    trial.hand_to(runners[step], place)
+    trial.hand_to(runners.get(step) else "bo", place)
     trial.answer(0, outcome, 10)
   }
 
@@ -71,4 +71,55 @@ test "withdrawing an answer asks its question again" {
   var trial = answered(:pass, [:fail, :fail, :pass])
   trial.withdraw(runners[step])
   expect trial.answers.map(answer => answer.runner) == runners[..step] and trial.is_queued()
+}
+
+// ## Repeats
+
+fn label_with_two_repeats(expected: Outcome, outcomes: [Outcome]) -> Label {
+  answered(expected, outcomes, repeats: 2).label()
+}
+
+test label_with_two_repeats {
+  :pass, [:pass]                                => :expected
+  :pass, [:fail, :pass, :pass]                  => :flaky
+  :fail, [:pass, :crash, :pass]                 => :flaky
+  :pass, [:fail, :fail, :pass]                  => :unfinished
+  :pass, [:fail, :fail, :pass, :fail]           => :unfinished
+  :pass, [:fail, :fail, :pass, :fail, :crash]   => :regression
+  :pass, [:fail, :fail, :fail, :timeout, :fail] => :already_failing
+  :fail, [:pass, :pass, :fail, :pass, :pass]    => :unexpected_pass
+  :pass, [:fail, :fail, :pass, :pass]           => :flaky
+  :pass, [:fail, :fail, :fail, :fail, :pass]    => :flaky
+  :fail, [:pass, :pass, :fail, :crash]          => :flaky
+  :fail, [:crash, :crash, :fail, :fail]         => :flaky
+  :fail, [:crash, :crash, :fail, :pass]         => :flaky
+  :pass, [:lost, :fail, :pass]                  => :regression
+  :pass, [:fail, :lost, :fail]                  => :already_failing
+  :pass, [:fail, :fail, :lost]                  => :unfinished
+  :pass, [:fail, :fail, :pass, :lost]           => :regression
+  :fail, [:pass, :pass, :fail, :lost]           => :flaky
+}
+
+test "a repeat is for the current build, and isn't a check of the first runner" {
+  trial = answered(:pass, [Outcome.fail, :fail, :pass, :fail][..each(3, 4)], repeats: 2)
+  expect trial.next_build() == :current and trial.may_go_to(each(runners))
+}
+
+test "a repeat earns nobody a strike" {
+  expect answered(:pass, [:fail, :fail, :pass, :pass], repeats: 2).strike() is none
+}
+
+test "withdrawing a repeat, or an answer before it, discards the repeats that follow" {
+  var trial = answered(:pass, [:fail, :fail, :pass, :fail], repeats: 3)
+  repeats: [(Name, Outcome)] = [("di", :fail), ("ann", :pass)]
+  for (runner, outcome) in repeats {
+    trial.hand_to(runner, place)
+    trial.answer(0, outcome, 10)
+  }
+
+  expect trial.label() == :flaky
+  suspects: [(Name, Size)] = [("ann", 0), ("bo", 1), ("cy", 2), ("di", 4)]
+  (suspect, kept) = each(suspects)
+  trial.withdraw(suspect)
+  expect trial.answers.size == kept and trial.is_queued()
 }
