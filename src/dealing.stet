@@ -10,7 +10,7 @@ import ./trials { Place, Trial }
 
 const max_batch_size = 500
 
-// A batch as its runner sees it. It isn't told what's expected, or that it's checking a result.
+// A batch as its runner sees it. It isn't told what's expected, or which try this is.
 pub data Deal { batch: Int, run: Name, build: Name, tests: List<TestName> = [], estimate: Int = 0 }
 
 // Deals from the oldest run that has work for this runner. A runner has one batch at a time, so
@@ -151,14 +151,18 @@ fn deal_next(edit state: State, policy: Policy, runner: Name, now: MonotonicTime
   for (name, run) in state.runs.all_by(it => it.active).to_list() {
     if not run.is_open_to(runner) { continue }
     preferred = doubts.preferred_to(state, policy, name, runner, now)
-    lane = first_lane_for(state, name, runner, preferred) else continue
+    lane = first_lane_for(state, policy, name, runner, preferred, now) else continue
     budget = policy.batch_ms(state.trials.sum_by(it => it.queued_ms, name))
     build = if lane.is_for_previous_build() { run.previous_build } else { run.build }
     state.batches_dealt += 1
     var deal = Deal { batch: state.batches_dealt, run: name, build }
 
     fill(edit state, edit deal, runner, lane, budget, proof_only(old state))
-    if not lane.is_for_previous_build() and not lane.is_isolated() {
+
+    // A batch of repeats takes no first tries while its runner has anything more urgent to do.
+    has_urgent_work = lane.keeper() is not none
+      and first_lane_for(state, policy, name, runner, preferred, now) != Lane.first_tries()
+    if not lane.is_for_previous_build() and not lane.is_isolated() and not has_urgent_work {
       fill(edit state, edit deal, runner, Lane.first_tries(), budget, proof_only(old state))
     }
 
@@ -217,16 +221,31 @@ fn longest_within(state: State, run: Name, lane: Lane, room: Int) -> (TrialKey, 
 
 // Finds the most urgent lane that this runner may take tests from. It steps over a whole lane at
 // once, since a faulty runner may have a great many results waiting for others to check.
-fn first_lane_for(state: State, run: Name, runner: Name, preferred: [Name]) -> Lane? {
+fn first_lane_for(
+  state: State,
+  policy: Policy,
+  run: Name,
+  runner: Name,
+  preferred: [Name],
+  now: MonotonicTime,
+) -> Lane? {
   claim if result is some(lane) { lane.is_open_to(runner, preferred) }
 
   var skipped: LaneKey? = none
   loop {
     var waiting = state.trials.all_by(it => it.queue).under(run).after(skipped)
     lane = Lane.of_key((try waiting.next()).walk_key())
-    if lane.is_open_to(runner, preferred) { return lane }
+    is_kept = lane.keeper() is some(keeper)
+      and keeper != runner
+      and can_repeat(state, policy, run, keeper, now)
+    if lane.is_open_to(runner, preferred) and not is_kept { return lane }
     skipped = lane.key(run)
   }
+}
+
+// Whether the repeats that are kept for this runner have to wait for it.
+fn can_repeat(state: State, policy: Policy, run: Name, keeper: Name, now: MonotonicTime) -> Bool {
+  doubts.is_active(state, policy, keeper, now) and not state.has_set_aside(run, keeper)
 }
 
 // ## Leases
@@ -354,7 +373,7 @@ fn save_loss(edit state: State, key: TrialKey) {
   state.save_answer(key, :lost, state.trial(key).estimate)
 }
 
-// A loss on the previous build may be the last answer that its run needs.
+// A loss on the previous build, or of a repeat, may be the last answer that its run needs.
 fn finish_after_loss(edit state: State, run: Name) {
   claim identical(state, State { ..old state, runs: state.runs })
   claim runs.is_settled(old state, state, run)

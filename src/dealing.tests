@@ -1,5 +1,5 @@
 import ./helpers { answer, label_of, must_fetch, nightly, roomy, start_run, test_name, work }
-import ./trials { Millis }
+import ./trials { Millis, Repeats }
 import ./suspects
 
 test "checks come before new tests, and never go to the runner that's being checked" {
@@ -55,11 +55,11 @@ test "dropping a run ends its batches, a step at a time, and no other run's" {
 // ## Balance
 
 // Starts a run whose tests, t0, t1 and so on, took this long last time.
-fn with_history(durations: [Millis]) -> State {
+fn with_history(durations: [Millis], repeats: Repeats = 0) -> State {
   var state = State()
   names = List.filled_by(durations.size, i => "t{i}")
   for i, name in names { state.durations.put(test_name(name), durations[i]) }
-  start_run(edit state, "nightly", names.map(name => name[..]))
+  start_run(edit state, "nightly", names.map(name => name[..]), repeats)
   state
 }
 
@@ -212,4 +212,73 @@ test "a runner that's set aside, or whose run is stopped, doesn't answer the tes
   expect helpers.fetch(edit state, "ann") is none
   trial = state.trial(("nightly", "k"))
   expect trial.answers.is_empty() and Lane.of(trial).is_isolated()
+}
+
+// ## Repeats
+
+const one_at_a_time = Policy { ..roomy, batch_time: 1ms }
+
+// Ann fails the next test, the keeper fails it too, and Cy passes it on the previous build.
+fn find_regression(edit state: State, keeper: Name = "bo") {
+  _ = work(edit state, "ann", :fail, one_at_a_time)
+  _ = work(edit state, keeper, :fail, one_at_a_time)
+  expect work(edit state, "cy", :pass, one_at_a_time).build == "b1"
+}
+
+test "a repeat waits for its second runner while that one has a batch, or fetched within a lease" {
+  var state = nightly(["a"], repeats: 1)
+  find_regression(edit state)
+  has_batch = each(true, false)
+  if not has_batch { expire(edit state, roomy, "bo") }
+  elapsed = each(roomy.lease, roomy.lease + 1ms)
+  expect (helpers.fetch(edit state, each("ann", "cy", "di"), roomy, elapsed) is none)
+    == (has_batch or elapsed == roomy.lease)
+}
+
+test "a repeat doesn't wait for a second runner that's set aside, even before it's withdrawn" {
+  var state = nightly(["a"], repeats: 1)
+  find_regression(edit state)
+  state.update_run("nightly", run => run.set_aside.push("bo"))
+  expect helpers.fetch(edit state, "bo") is none and must_fetch(edit state, "ann").tests == ["a"]
+}
+
+test "a batch of repeats is topped up with first tries, unless a check is waiting" {
+  var state = nightly(["a", "b", "c"], repeats: 1)
+  find_regression(edit state)
+  has_check = each(true, false)
+  _ = work(edit state, "ann", if has_check { :fail } else { :pass }, one_at_a_time)
+  expect must_fetch(edit state, "bo").tests.join(" ") == if has_check { "a" } else { "a c" }
+}
+
+test "a first try isn't dealt ahead of a repeat that's in another lane" {
+  var state = nightly(["a", "b", "c"], repeats: 1)
+  find_regression(edit state, keeper: "bo")
+  find_regression(edit state, keeper: "di")
+  expire(edit state, roomy, "di")
+  for tests in ["a", "b c"] {
+    deal = helpers.fetch(edit state, "bo", roomy, elapsed: 1h) else panic("there's work")
+    expect deal.tests.join(" ") == tests
+    answer(edit state, "bo", deal, deal.tests[0], :fail)
+  }
+}
+
+test "a first try isn't dealt ahead of a repeat that doesn't fit in the batch" {
+  var state = with_history([70, 60, 10], repeats: 1)
+  two_at_a_time = Policy { ..roomy, batch_time: 130ms }
+  _ = work(edit state, "ann", :fail, two_at_a_time)
+  _ = work(edit state, "bo", :fail, two_at_a_time)
+  _ = work(edit state, "cy", :pass, two_at_a_time)
+  for tests in ["t0", "t1 t2"] {
+    expect work(edit state, "bo", :fail, Policy { ..roomy, batch_time: 100ms }).tests.join(" ")
+      == tests
+  }
+}
+
+test "a repeat that keeps killing its runner is dealt last and alone, and is still kept for it" {
+  var state = nightly(["killer", "x"], repeats: 3)
+  find_regression(edit state)
+  lose(edit state, "bo", 2)
+  expect work(edit state, "bo", :pass).tests == ["x"] and helpers.fetch(edit state, "cy") is none
+  lose(edit state, "bo", 1)
+  expect label_of(state, "killer") == :regression and state.phase_of("nightly") == :finished
 }

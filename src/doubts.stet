@@ -5,13 +5,14 @@ import ./policy { Policy }
 import ./state { State, Tally, TrialKey }
 import ./trials { Outcome }
 
-// Takes account of the answer that the test's holder is about to give.
+// Takes account of the answer that the test's holder is about to give. Repeats are left out,
+// since they're mostly of tests that really are broken.
 pub fn weigh(edit state: State, policy: Policy, key: TrialKey, outcome: Outcome) {
   claim identical(state, State { ..old state, tallies: state.tallies, surprises: state.surprises })
 
   trial = state.trial(key)
   hold = trial.hold else panic("a test that's answered is held")
-  if hold.build is :current {
+  if hold.build is :current and not trial.is_repeating() {
     count_answer(edit state, policy, key.0, hold.runner, outcome != trial.expected)
   }
 }
@@ -35,7 +36,7 @@ fn is_doubted(state: State, policy: Policy, run: Name, runner: Name) -> Bool {
     and tally.answers - number <= policy.window
 }
 
-fn is_active(state: State, policy: Policy, runner: Name, now: MonotonicTime) -> Bool {
+pub fn is_active(state: State, policy: Policy, runner: Name, now: MonotonicTime) -> Bool {
   state.batch_of(runner) is not none
     or (state.fetched_at.get(runner) is some(fetched) and now - fetched <= policy.lease)
 }

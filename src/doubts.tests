@@ -62,3 +62,20 @@ test "a dropped run leaves no doubt for the next of its name" {
 
   expect state.tallies.size() == 0 and state.surprises.size() == 0
 }
+
+test "a repeat counts neither for nor against its runner, even if it's lost" {
+  var state = nightly(["a"], repeats: 2)
+  _ = work(edit state, "ann", :fail)
+  _ = work(edit state, "bo", :fail)
+  _ = work(edit state, "bo", :pass)
+
+  before = state.tallies.get(("nightly", "bo"))
+  _ = work(edit state, "bo", :fail)
+  if each(true, false) {
+    _ = work(edit state, "bo", :pass)
+  } else {
+    for _ in 0..6 { _ = fetch(edit state, "bo") }
+  }
+
+  expect state.phase_of("nightly") == :finished and state.tallies.get(("nightly", "bo")) == before
+}

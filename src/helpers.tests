@@ -5,7 +5,7 @@ import ./policy { Policy }
 import ./results { Result }
 import ./runs { Submission }
 import ./state { State }
-import ./trials { Label, Outcome }
+import ./trials { Label, Outcome, Repeats }
 
 // With a pool of one, batches don't shrink at the end of a run.
 pub const roomy = Policy {
@@ -22,16 +22,16 @@ pub const start_time = MonotonicTime.distant_past()
 pub fn test_name(text: Str) -> TestName { TestName.of(text) else panic("it's a test's name") }
 
 // Starts a run of build b2 after b1, in which each test is expected to pass.
-pub fn start_run(edit state: State, run: Name, tests: [Str]) {
-  runs.create(edit state, run, "b2", "b1")
+pub fn start_run(edit state: State, run: Name, tests: [Str], repeats: Repeats = 0) {
+  runs.create(edit state, run, "b2", "b1", repeats)
   submissions = tests.map(test => Submission { test: test_name(test), expected: :pass })
   _ = runs.add(edit state, run, submissions)
   runs.start(edit state, run)
 }
 
-pub fn nightly(tests: [Str]) -> State {
+pub fn nightly(tests: [Str], repeats: Repeats = 0) -> State {
   var state = State()
-  start_run(edit state, "nightly", tests)
+  start_run(edit state, "nightly", tests, repeats)
   state
 }
 

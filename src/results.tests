@@ -25,11 +25,18 @@ test "a run that was stopped takes no more results" {
   expect answer(edit state, "ann", deal, "a", :pass) fails :expired
 }
 
-test "a later run expects a test to take as long as its longest answer" {
-  var state = nightly(["a"])
-  turns: [(Name, GivenOutcome)] = [("ann", :crash), ("bo", :crash), ("cy", :pass)]
-  slowest = each(0..3)
-  for turn, (runner, outcome) in turns {
+test "a later run expects a test to take as long as its longest answer, which may be a repeat" {
+  repeats: trials.Repeats = each(0, 2)
+  var state = nightly(["a"], repeats)
+  turns: [(Name, GivenOutcome)] = [
+    ("ann", :crash),
+    ("bo", :crash),
+    ("cy", :pass),
+    ("bo", :crash),
+    ("bo", :crash),
+  ]
+  slowest = each(0..3 + repeats)
+  for turn, (runner, outcome) in turns[..3 + repeats] {
     duration: Millis = if turn == slowest { 900 } else { 1 + turn }
     batch = must_fetch(edit state, runner).batch
     _ = record(

@@ -4,25 +4,32 @@ import ./names { Name, TestName }
 import ./policy { Policy }
 import ./rejection { Rejection }
 import ./state { Phase, Run, State, TrialKey }
-import ./trials { GivenOutcome, Millis, Trial }
+import ./trials { GivenOutcome, Millis, Repeats, Trial }
 
 // The estimate for a test that has never been run.
 const default_estimate: Millis = 5_000
 
 pub data Submission { test: TestName, expected: GivenOutcome }
 
-pub fn create(edit state: State, run: Name, build: Name, previous_build: Name) {
+pub fn create(
+  edit state: State,
+  run: Name,
+  build: Name,
+  previous_build: Name,
+  repeats: Repeats = 0,
+) {
   claim succeeds == (not (old state).runs.has(run) and build != previous_build)
   claim if succeeds {
     state.runs.row(run) is some(made)
       and made.name_of(:current) == build
       and made.name_of(:previous) == previous_build
+      and made.repeats == repeats
   }
 
   if state.runs.has(run) { fail Rejection.exists }
   if build == previous_build { fail Rejection.same_build }
   state.runs_created += 1
-  state.runs.insert(run, Run { number: state.runs_created, build, previous_build })
+  state.runs.insert(run, Run { number: state.runs_created, build, previous_build, repeats })
 }
 
 // Returns how many tests the run now has. Adding a test again changes nothing, so a client that
@@ -58,13 +65,14 @@ pub fn add(edit state: State, run: Name, submissions: [Submission]) -> Int {
     }
   }
 
-  if state.run(run).phase is not :loading { fail Rejection.started }
+  row = state.run(run)
+  if row.phase is not :loading { fail Rejection.started }
   for Submission { test, expected } in submissions {
     match state.trials.get((run, test)) {
       some(trial) => if trial.expected != expected { fail Rejection.conflict }
       none => {
         estimate = state.durations.get(test) else default_estimate
-        state.trials.insert((run, test), Trial(expected, estimate))
+        state.trials.insert((run, test), Trial(expected, estimate, row.repeats))
       }
     }
   }

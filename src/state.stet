@@ -6,7 +6,7 @@ import server/store
 import ./lanes { Lane, QueueKey }
 import ./names { Name, TestName }
 import ./rejection { Rejection }
-import ./trials { Build, Millis, Outcome, Trial }
+import ./trials { Build, Millis, Outcome, Repeats, Trial }
 
 pub type Phase =
   | loading   // The team is adding tests.
@@ -26,6 +26,9 @@ pub data Run {
   // Set by a STOP, which may take the run straight to :finished. It's how the rules tell that from
   // a run that finishes too early. Runs that were stopped before it was added don't have it.
   was_stopped: Bool = false,
+
+  // Each of its trials has a copy, since a trial's label and its place in the queue depend on it.
+  repeats: Repeats = 0,
 }
 
 pub fn Run.is_open_to(self, runner: Name) -> Bool {
@@ -105,9 +108,19 @@ pub TrialIndexes is store.Indexes<TrialKey, Trial> {
     }
 
     // A proof couldn't tell which rows a walk finds if this were a loop.
-    if trial.answers.get(0) is some(first) { @answered_by.add((run, first.runner)) }
-    if trial.answers.get(1) is some(second) { @answered_by.add((run, second.runner)) }
-    if trial.answers.get(2) is some(third) { @answered_by.add((run, third.runner)) }
+    if trial.answers.get(0) is some(answer) { @answered_by.add((run, answer.runner)) }
+    if trial.answers.get(1) is some(answer) { @answered_by.add((run, answer.runner)) }
+    if trial.answers.get(2) is some(answer) { @answered_by.add((run, answer.runner)) }
+    if trial.answers.get(3) is some(answer) { @answered_by.add((run, answer.runner)) }
+    if trial.answers.get(4) is some(answer) { @answered_by.add((run, answer.runner)) }
+    if trial.answers.get(5) is some(answer) { @answered_by.add((run, answer.runner)) }
+    if trial.answers.get(6) is some(answer) { @answered_by.add((run, answer.runner)) }
+    if trial.answers.get(7) is some(answer) { @answered_by.add((run, answer.runner)) }
+    if trial.answers.get(8) is some(answer) { @answered_by.add((run, answer.runner)) }
+    if trial.answers.get(9) is some(answer) { @answered_by.add((run, answer.runner)) }
+    if trial.answers.get(10) is some(answer) { @answered_by.add((run, answer.runner)) }
+    if trial.answers.get(11) is some(answer) { @answered_by.add((run, answer.runner)) }
+    if trial.answers.get(12) is some(answer) { @answered_by.add((run, answer.runner)) }
     if trial.strike() is some(answer) { @strikes.add((run, answer.runner, answer.number)) }
   }
 }

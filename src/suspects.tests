@@ -187,3 +187,40 @@ test "a build that breaks every test gets nobody set aside" {
   expect state.count_labeled("nightly", :regression) == 2
   expect state.run("nightly").set_aside.is_empty()
 }
+
+// ## Repeats
+
+test "a set-aside runner's repeat is withdrawn, whichever of the ten it was" {
+  var state = nightly(["a", "last"], repeats: 10)
+  answer(edit state, "ann", must_fetch(edit state, "ann"), "a", :fail)
+  _ = work(edit state, "bo", :fail)
+  _ = work(edit state, "bo", :pass)
+  earlier = each(0..10)
+  for _ in 0..earlier { _ = work(edit state, "bo", :fail) }
+
+  // Bo falls silent, so Cy gets the next repeat.
+  dealing.expire(edit state, roomy, "bo")
+  deal = fetch(edit state, "cy", roomy, elapsed: 1h) else panic("there's a repeat")
+  answer(edit state, "cy", deal, "a", :pass)
+  expect label_of(state, "a") == :flaky
+
+  set_aside(edit state, roomy, "nightly", "cy")
+  trial = state.trial(("nightly", "a"))
+  expect trial.answers.size == 3 + earlier and trial.is_queued() and state.durations.size() == 0
+}
+
+test "a repeat takes its place in the window for strikes" {
+  var state = nightly(["a", "x", "y"], repeats: 1)
+  window: Count = each(2, 3)
+  policy = Policy { ..roomy, batch_time: 1ms, strikes: 2, window }
+  _ = work(edit state, "ann", :fail, policy)
+  _ = work(edit state, "bo", :fail, policy)
+  previous = must_fetch(edit state, "cy", policy)
+
+  // Bo's two mistakes have a repeat between them.
+  expect work(edit state, "bo", :fail, policy).tests == ["x"]
+  answer(edit state, "cy", previous, "a", :pass, policy)
+  for test in ["a", "y"] { expect work(edit state, "bo", :fail, policy).tests == [test] }
+  for _ in 0..4 { _ = work(edit state, "cy", :pass, policy) }
+  expect state.has_set_aside("nightly", "bo") == (window == 3)
+}

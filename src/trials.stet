@@ -107,6 +107,11 @@ pub fn Trial.checked_runner(self) -> Name? {
   if @is_repeating() { none } else { @answers.first()?.runner }
 }
 
+// The runner that a repeat is kept for. It's the second, where the test has already gone wrong.
+pub fn Trial.keeper(self) -> Name? {
+  if @is_repeating() { @answers[1].runner } else { none }
+}
+
 pub fn Trial.is_queued(self) -> Bool { @hold is none and @next_build() is not none }
 
 pub fn Trial.may_go_to(self, runner: Name) -> Bool {
