@@ -3,13 +3,13 @@ import ./names { Name, TestName }
 import ./rejection { Rejection }
 import ./results { Result }
 import ./runs { Submission }
-import ./trials { GivenOutcome, Millis, Outcome }
+import ./trials { GivenOutcome, Millis, Outcome, Repeats }
 
 // The number of tests in one ADD, each on a line of its own.
 pub type AddCount = Int where 0 <= it <= 1_000
 
 pub type TeamRequest =
-  | create(run: Name, build: Name, previous_build: Name)
+  | create(run: Name, build: Name, previous_build: Name, repeats: Repeats)
   | add(run: Name, count: AddCount)
   | start(run: Name)
   | stop(run: Name)
@@ -27,7 +27,9 @@ pub fn parse_sign_in(line: [u8]) -> Text {
 pub fn parse_team_request(line: [u8]) -> TeamRequest {
   match parse_text(line).split(' ').list()[..] {
     ["CREATE", run, build, previous_build] =>
-      :create(parse_name(run), parse_name(build), parse_name(previous_build))
+      :create(parse_name(run), parse_name(build), parse_name(previous_build), 0)
+    ["CREATE", run, build, previous_build, option] =>
+      :create(parse_name(run), parse_name(build), parse_name(previous_build), parse_repeats(option))
     ["ADD", run, count] =>
       :add(parse_name(run), AddCount.of(parse_number(count)) else fail Rejection.malformed)
     ["START", run] => :start(parse_name(run))
@@ -73,6 +75,11 @@ fn parse_name(word: Str) -> Name { Name.of(word) else fail Rejection.malformed }
 fn parse_test_name(text: Str) -> TestName { TestName.of(text) else fail Rejection.malformed }
 
 fn parse_number(word: Str) -> Int { word.parse_digits(10) else fail Rejection.malformed }
+
+fn parse_repeats(word: Str) -> Repeats {
+  count = word.strip_prefix("repeats=") else fail Rejection.malformed
+  Repeats.of(parse_number(count)) else fail Rejection.malformed
+}
 
 fn parse_outcome(word: Str) -> GivenOutcome {
   outcome = Outcome.from_name(word) else fail Rejection.malformed

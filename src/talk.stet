@@ -90,8 +90,8 @@ fn serve_request(edit connection: listener.Connection, client: Client, policy: P
 }
 
 fn serve_team(edit connection: listener.Connection, request: protocol.TeamRequest, policy: Policy) {
-  claim before runs.create(_, run, build, previous_build) {
-    request == :create(run, build, previous_build)
+  claim before runs.create(_, run, build, previous_build, repeats) {
+    request == :create(run, build, previous_build, repeats)
   }
 
   // An ADD stores every line that was read for it, and no change is confirmed until it's saved.
@@ -112,8 +112,8 @@ fn serve_team(edit connection: listener.Connection, request: protocol.TeamReques
   claim before runs.drop(_, _, _) { saved_state.Tx.allow_when_full called }
 
   match request {
-    :create(run, build, previous_build) => {
-      change((state, _) => runs.create(edit state, run, build, previous_build))
+    :create(run, build, previous_build, repeats) => {
+      change((state, _) => runs.create(edit state, run, build, previous_build, repeats))
       connection.send("OK\n")
     }
     :add(run, count) => {
