@@ -11,7 +11,7 @@ import ./report
 import ./runs { Submission }
 import ./state { State }
 import ./suspects
-import ./trials { Label, Outcome, Trial }
+import ./trials { Label, Outcome, Repeats, Trial }
 
 const unruly: List<Name> = ["ann", "bo", "cy", "di"]
 const steady: List<Name> = ["eve", "flo"]
@@ -33,6 +33,7 @@ type Said = (Text, Text, Text)
 
 type Pool {
   state: State,
+  repeats: Repeats,
   deals: List<(Name, Deal)> = [],  // all of them, including those that have ended
   // the batch that each test was last dealt in, until answered
   holders: Map<TestName, Int> = Map(),
@@ -40,7 +41,7 @@ type Pool {
   careful: List<Name> = [],  // the runners that mostly get the expected outcome
   elapsed: Duration = 0s,
   last_fetches: Map<Name, Duration> = Map(),
-  // whether each answer that a runner gave on the current build was unexpected
+  // whether each answer that a runner gave on the current build was unexpected, but for repeats
   surprises: Map<Name, List<Bool>> = Map(),
 }
 
@@ -48,16 +49,16 @@ fn expected_of(number: Int) -> Outcome {
   if number % 4 == 0 { :fail } else { :pass }
 }
 
-fn Pool.new() -> Pool {
+fn Pool.new(repeats: Repeats) -> Pool {
   var state = State()
-  runs.create(edit state, "nightly", "b2", "b1")
+  runs.create(edit state, "nightly", "b2", "b1", repeats)
   suite = List.filled_by(suite_size, i => {
     Submission { test: test_name("t{i}"), expected: expected_of(i) }
   })
 
   _ = runs.add(edit state, "nightly", suite)
   runs.start(edit state, "nightly")
-  Pool { state }
+  Pool { state, repeats }
 }
 
 fn Pool.is_doubted(self, runner: Name) -> Bool {
@@ -75,6 +76,11 @@ fn Pool.could_take(self, runner: Name, trial: Trial) -> Bool {
 }
 
 fn Pool.may_be_dealt(self, runner: Name, trial: Trial) -> Bool {
+  if trial.answers[..] is [_, second, _, ..] {
+    is_kept = @is_active(second.runner) and not @state.has_set_aside("nightly", second.runner)
+    return @could_take(runner, trial) and (runner == second.runner or not is_kept)
+  }
+
   has_better_taker = (unruly + steady).any(other => {
     @could_take(other, trial) and @is_active(other) and not @is_doubted(other)
   })
@@ -83,11 +89,22 @@ fn Pool.may_be_dealt(self, runner: Name, trial: Trial) -> Bool {
   @could_take(runner, trial) and not (is_check and @is_doubted(runner) and has_better_taker)
 }
 
-fn Pool.write_down(edit self, runner: Name, deal: Deal, test: TestName, outcome: Outcome) {
+fn Pool.is_repeat(self, test: TestName) -> Bool {
+  @state.trial(("nightly", test)).answers.size >= 3
+}
+
+fn Pool.write_down(
+  edit self,
+  runner: Name,
+  deal: Deal,
+  test: TestName,
+  outcome: Outcome,
+  is_repeat: Bool,
+) {
   expect @holders.swap_remove(test) == deal.batch
   @diary.add((test, deal.build, "{runner}:{outcome.name}"))
   is_surprise = outcome != @expected(test)
-  if deal.build == "b2" { @surprises.get_or_insert(runner, []).push(is_surprise) }
+  if deal.build == "b2" and not is_repeat { @surprises.get_or_insert(runner, []).push(is_surprise) }
 }
 
 // The runner is about to lose its batch. That answers a test which was lost twice before.
@@ -95,7 +112,9 @@ fn Pool.foresee_loss(edit self, runner: Name) {
   (_, deal) = copy (@deals.last_where(((owner, _)) => owner == runner) else return)
   trial = @state.trial(("nightly", deal.tests[0]))
   is_held = trial.hold?.place.batch == deal.batch and @state.phase_of("nightly") == :running
-  if is_held and trial.losses >= 2 { @write_down(runner, deal, deal.tests[0], :lost) }
+  if is_held and trial.losses >= 2 {
+    @write_down(runner, deal, deal.tests[0], :lost, @is_repeat(deal.tests[0]))
+  }
 }
 
 fn Pool.expire(edit self, runner: Name) {
@@ -117,6 +136,11 @@ fn Pool.fetch(edit self, runner: Name) -> Deal? {
   deal = try dealt
   expect not deal.tests.is_empty() and not @state.run("nightly").set_aside.has(runner)
   expect deal.tests.filter(test => not allowed.has(test)) == []
+
+  // It's dealt its repeats before anything else, but for those that have been lost twice.
+  urgent = allowed.filter(test => @is_repeat(test) and @state.trial(("nightly", test)).losses < 2)
+  expect deal.tests.first_items(urgent.size).all(test => urgent.has(test))
+
   for test in deal.tests { @holders[test] = deal.batch }
   @deals.push((runner, deal))
   deal
@@ -125,8 +149,9 @@ fn Pool.fetch(edit self, runner: Name) -> Deal? {
 fn Pool.expected(self, test: TestName) -> Outcome { @state.trial(("nightly", test)).expected }
 
 fn Pool.answer(edit self, runner: Name, deal: Deal, test: TestName, outcome: Outcome) {
+  is_repeat = @is_repeat(test)
   helpers.answer(edit @state, runner, deal, test, outcome, touchy) catch Rejection(_) { return }
-  @write_down(runner, deal, test, outcome)
+  @write_down(runner, deal, test, outcome, is_repeat)
 }
 
 fn Pool.take_random_step(edit self, edit rng: random.Rng) {
@@ -162,25 +187,59 @@ fn Pool.finish(edit self) {
   }
 }
 
+// The label that a test has after these outcomes, as README.md words it.
+fn label_for(expected: Str, results: [Str], repeats: Repeats) -> Label {
+  if results == [expected] { return :expected }
+  [first, second, previous, ..] = results else return :unfinished
+  later = [second] + results[3..]
+  if later.any(
+    outcome => outcome == expected or [first, outcome].count(one => one == "pass") == 1
+  ) {
+    return :flaky
+  }
+
+  if results[3..].size < repeats and first != "lost" and not later.has("lost") {
+    return :unfinished
+  }
+
+  if first == "pass" {
+    :unexpected_pass
+  } else if previous == "pass" {
+    :regression
+  } else {
+    :already_failing
+  }
+}
+
 fn Pool.check_line(self, line: Str) {
   [label, expected, evidence, test] = line.words().list() else panic("a line has four words")
   answers = if evidence == "-" { [] } else { evidence.split(',').list() }
   runners = answers.map(answer => answer.cut(':').0)
   results = answers.map(answer => answer.cut(':').1 else panic("an answer has an outcome"))
   for step, answer in answers {
-    expect @diary.has((test, if step < 2 { "b2" } else { "b1" }, answer))
+    expect @diary.has((test, if step == 2 { "b1" } else { "b2" }, answer))
+    expect label_for(expected, results[..step], @repeats) == :unfinished
     expect not @state.run("nightly").set_aside.any(runner => runner == runners[step])
   }
 
-  expect (label == "expected") == (results == [expected])
-  expect (label == "regression")
-    == (results is [first, second, "pass"]
-      and runners[0] != runners[1]
-      and [first, second].all(outcome => outcome != "pass" and outcome != expected))
+  expect label == label_for(expected, results, @repeats).name
+  expect runners.size < 2 or runners[0] != runners[1]
 }
 
 test "whatever the runners do, the run ends with an honest report" (seed: u64, is_stopped: Bool) {
-  var pool = Pool(), rng = random.new(seed)
+  play(seed, is_stopped, repeats: 0)
+}
+
+test "whatever the runners do, a run with repeats ends with an honest report" (
+  seed: u64,
+  is_stopped: Bool,
+  repeats: Repeats,
+) {
+  play(seed, is_stopped, repeats)
+}
+
+fn play(seed: u64, is_stopped: Bool, repeats: Repeats) {
+  var pool = Pool(repeats), rng = random.new(seed)
   pool.careful = unruly[..rng.below(unruly.size)]
   for _ in 0..rng.below(200) {
     before = copy pool.state
@@ -249,6 +308,36 @@ test "two quick machines that crash everything are set aside, and every regressi
     == "finished tests=5000 expected=4950 regression=50 flaky=0 already_failing=0 unexpected_pass=0 unfinished=0 set_aside=r0,r1"
 }
 
+// ## Flaky tests
+
+test "five repeats tell 300 flaky tests from 100 regressions, in exactly 12,200 results" {
+  policy = Policy { ..helpers.roomy, pool_size: 12, batch_time: 1m, strikes: 10, window: 30 }
+  runners = List.filled_by(policy.pool_size, i => Name.of("r{i}") else panic("it's a name"))
+  tests = List.filled_by(10_000, i => i.zero_pad(4))
+  var state = helpers.nightly(tests.map(test => test[..]), repeats: 5)
+  var tries = List.filled(tests.size, 0), results = 0
+  while state.phase_of("nightly") == :running {
+    deals = runners.map(runner => helpers.fetch(edit state, runner, policy))
+    for at, dealt in deals {
+      deal = dealt else continue
+      for test in deal.tests {
+        i = test.to_int() else panic("a test's name is a number")
+        if deal.build == "b2" { tries[i] += 1 }
+        is_broken = i % 100 == 0 or (i % 100 <= 3 and tries[i] <= 4)
+        outcome: Outcome = if is_broken and deal.build == "b2" { :fail } else { :pass }
+        helpers.answer(edit state, runners[at], deal, test, outcome, policy)
+        results += 1
+      }
+    }
+
+    expect deals.any(dealt => dealt is not none)
+  }
+
+  expect results == 12_200
+  expect report.status(state, "nightly")
+    == "finished tests=10000 expected=9600 regression=100 flaky=300 already_failing=0 unexpected_pass=0 unfinished=0 set_aside=-"
+}
+
 // ## Tests that kill machines
 
 // The builds on which a test kills whichever machine runs it. Otherwise it passes.
@@ -262,10 +351,11 @@ type Dangers = List<Danger> where it.size <= 8
 
 test "whichever tests kill machines, each try costs three, and the run ends" (
   dangers: Dangers,
+  repeats: Repeats,
   seed: u64,
 ) {
   names = List.filled_by(dangers.size, i => "{i}")
-  var state = helpers.nightly(names.map(name => name[..])), rng = random.new(seed)
+  var state = helpers.nightly(names.map(name => name[..]), repeats), rng = random.new(seed)
   var deaths = List.filled(dangers.size, 0)
   while state.phase_of("nightly") == :running {
     runner = unruly[rng.below(unruly.size)]
