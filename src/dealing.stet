@@ -34,6 +34,13 @@ pub fn fetch(
     }
   }
 
+  // **Repeats.** None goes to another runner while its second runner is active and not set aside.
+  claim if result is some(deal) {
+    every test in deal.tests {
+      not is_kept_from(state, policy, runner, (deal.run, test), steady_now)
+    }
+  }
+
   // Only the run of the last batch can change, by finishing.
   claim identical(state.runs, (old state).runs)
     or ((old state).batch_of(runner) is some(last) and runs.is_settled(old state, state, last.run))
@@ -96,6 +103,12 @@ pub fn fetch(
     }
   }
 
+  prove if deal is some(dealt) {
+    every test in dealt.tests {
+      state.trials.row((dealt.run, test))?.answers == weighed.trials.row((dealt.run, test))?.answers
+    }
+  }
+
   prove every other: Name {
     other == runner or state.batch_of(other) == weighed.batch_of(other)
   }
@@ -106,6 +119,22 @@ pub fn fetch(
 // Whether the trial is `was`, which this runner held after two losses, and has now lost again.
 spec fn is_lost_by(runner: Name, was: Trial, trial: Trial) -> Bool {
   was.losses >= 2 and was.hold?.runner == runner and trial.is_lost_from(was)
+}
+
+// Whether the test is due a repeat, and its second answer is from another runner that could give
+// it.
+spec fn is_kept_from(
+  state: State,
+  policy: Policy,
+  runner: Name,
+  key: TrialKey,
+  now: MonotonicTime,
+) -> Bool {
+  state.trials.row(key) is some(trial)
+    and trial.answers[..] is [_, second, _, ..]
+    and second.runner != runner
+    and doubts.is_active(state, policy, second.runner, now)
+    and not state.has_set_aside(key.0, second.runner)
 }
 
 spec fn Deal.has(self, key: TrialKey) -> Bool { key.0 == @run and @tests.has(key.1) }
@@ -145,6 +174,7 @@ fn deal_next(edit state: State, policy: Policy, runner: Name, now: MonotonicTime
   claim if result is some(deal) {
     not deal.tests.is_empty() and every test in deal.tests {
       not doubts.must_leave(old state, policy, runner, (deal.run, test), now)
+        and not is_kept_from(old state, policy, runner, (deal.run, test), now)
     }
   }
 
@@ -216,7 +246,10 @@ fn longest_within(state: State, run: Name, lane: Lane, room: Int) -> (TrialKey, 
 
   var fitting =
     state.trials.all_by(it => it.queue).under(lane.key(run)).from(lane.queue_key(run, room))
-  fitting.next().map(row => (row.key(), row.value()))
+  row = try fitting.next()
+  found = (row.key(), row.value())
+  prove Lane.of(found.1) == lane
+  found
 }
 
 // Finds the most urgent lane that this runner may take tests from. It steps over a whole lane at
@@ -230,6 +263,9 @@ fn first_lane_for(
   now: MonotonicTime,
 ) -> Lane? {
   claim if result is some(lane) { lane.is_open_to(runner, preferred) }
+  claim if result?.keeper() is some(keeper) {
+    keeper == runner or not can_repeat(state, policy, run, keeper, now)
+  }
 
   var skipped: LaneKey? = none
   loop {

@@ -38,6 +38,8 @@ pub fn Lane.of_key(key: QueueKey) -> Lane {
 pub fn Lane.first_tries() -> Lane { Lane {} }
 
 pub fn Lane.of(trial: Trial) -> Lane {
+  claim result.suits(trial)
+
   Lane {
     losses: if trial.losses >= losses_to_isolate { trial.losses } else { 0 },
     answers_left: max(3 - trial.answers.size, 0),

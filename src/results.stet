@@ -34,7 +34,7 @@ pub fn record(
   // It's only missing if this same change has withdrawn it.
   claim if succeeds and awaited(old state, runner, given) is some((key, was)) {
     state.trials.row(key) is some(trial)
-      and trial.expected == was.expected
+      and trial.has_terms_of(was)
       and trial.hold is none
       and (is_answered(was, trial, runner, given)
         or (result is not none

@@ -52,6 +52,7 @@ pub fn add(edit state: State, run: Name, submissions: [Submission]) -> Int {
         and (old state).trials.row(key) is none
         and state.trials.row(key) is some(trial)
         and submissions.any(given => given.test == key.1 and given.expected == trial.expected)
+        and state.runs.row(run)?.repeats == trial.repeats
         and trial.answers.is_empty()
         and trial.hold is none)
   }

@@ -6,7 +6,7 @@ import server/store
 import ./lanes { Lane, QueueKey }
 import ./names { Name, TestName }
 import ./rejection { Rejection }
-import ./trials { Build, Millis, Outcome, Repeats, Trial }
+import ./trials { Answer, Build, Millis, Outcome, Repeats, Trial }
 
 pub type Phase =
   | loading   // The team is adding tests.
@@ -107,22 +107,19 @@ pub TrialIndexes is store.Indexes<TrialKey, Trial> {
       @queued_ms.add_amount(run, trial.estimate)
     }
 
-    // A proof couldn't tell which rows a walk finds if this were a loop.
-    if trial.answers.get(0) is some(answer) { @answered_by.add((run, answer.runner)) }
-    if trial.answers.get(1) is some(answer) { @answered_by.add((run, answer.runner)) }
-    if trial.answers.get(2) is some(answer) { @answered_by.add((run, answer.runner)) }
-    if trial.answers.get(3) is some(answer) { @answered_by.add((run, answer.runner)) }
-    if trial.answers.get(4) is some(answer) { @answered_by.add((run, answer.runner)) }
-    if trial.answers.get(5) is some(answer) { @answered_by.add((run, answer.runner)) }
-    if trial.answers.get(6) is some(answer) { @answered_by.add((run, answer.runner)) }
-    if trial.answers.get(7) is some(answer) { @answered_by.add((run, answer.runner)) }
-    if trial.answers.get(8) is some(answer) { @answered_by.add((run, answer.runner)) }
-    if trial.answers.get(9) is some(answer) { @answered_by.add((run, answer.runner)) }
-    if trial.answers.get(10) is some(answer) { @answered_by.add((run, answer.runner)) }
-    if trial.answers.get(11) is some(answer) { @answered_by.add((run, answer.runner)) }
-    if trial.answers.get(12) is some(answer) { @answered_by.add((run, answer.runner)) }
+    add_runners(edit @answered_by, run, trial.answers)
     if trial.strike() is some(answer) { @strikes.add((run, answer.runner, answer.number)) }
   }
+}
+
+// With this loop in `add_keys` itself, a proof couldn't tell which rows a walk finds.
+fn add_runners(edit index: store.Index<(Name, Name)>, run: Name, answers: [Answer]) {
+  claim every key: (Name, Name) {
+    index.has(key)
+      == ((old index).has(key) or (key.0 == run and answers.any(answer => answer.runner == key.1)))
+  }
+
+  for answer in answers { index.add((run, answer.runner)) }
 }
 
 // How many answers a runner has given on a run's current build, and how many were unexpected.

@@ -125,6 +125,15 @@ test "a run can't be given another build" {
   })) == "a run only moves forward, and keeps its builds"
 }
 
+test "a run can't be given another number of repeats, and nor can a test of it" {
+  rule = "a test has the number of repeats that its run was created with"
+  before = in_phase(:loading)
+  expect broken_by(before, state => state.update_run("nightly", run => { run.repeats = 1 })) == rule
+  test: TestName = each("a", "new")
+  expect broken_by(before, state => state.trials.put(("nightly", test), Trial(:pass, 10, 1)))
+    == rule
+}
+
 test "a run can't end with an unfinished test unless it's stopped" {
   phase: Phase = each(:stopping, :finished)
   before = held_by_ann(each(:loading, :running))

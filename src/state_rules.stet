@@ -29,6 +29,12 @@ pub State is saved_state.Stored {
       tx.keeps_rule("a run only moves forward, and keeps its builds", moves_forward(before, after))
     proved require kept_order
 
+    kept_repeats = tx.keeps_rule(
+      "a test has the number of repeats that its run was created with",
+      repeats_are_fixed(before, after),
+    )
+    proved require kept_repeats
+
     kept_full =
       tx.keeps_rule("a run that isn't stopped finishes every test", ends_in_full(before, after))
     proved require kept_full
@@ -109,6 +115,18 @@ fn may_follow(was: Phase?, now: Phase?) -> Bool {
     some(:finished) => now is some(:dropping) | none
     some(:dropping) => now is none
   }
+}
+
+fn repeats_are_fixed(before: State, after: State) -> Bool {
+  after.runs.all_changes(before.runs, (_, was, now) => {
+    (some(old_run), some(run)) = (was, now) else return true
+    old_run.repeats == run.repeats
+  })
+    and after.trials.all_changes(before.trials, (key, was, now) => match (was, now) {
+      (_, none) => true
+      (none, some(trial)) => after.runs.get(key.0)?.repeats == trial.repeats
+      (some(old_trial), some(trial)) => old_trial.repeats == trial.repeats
+    })
 }
 
 fn ends_in_full(before: State, after: State) -> Bool {

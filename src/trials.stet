@@ -138,7 +138,7 @@ pub spec fn Trial.has_record_of(self, was: Trial) -> Bool {
 }
 
 // Whether it's judged just as `was` is.
-pub fn Trial.has_terms_of(self, was: Trial) -> Bool {
+pub spec fn Trial.has_terms_of(self, was: Trial) -> Bool {
   @expected == was.expected and @repeats == was.repeats
 }
 
