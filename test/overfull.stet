@@ -7,7 +7,7 @@ import net
 import settings
 import ./support/client { expect_ok }
 import ./support/small_server {
-  answer_all, ask_as, drop, fill_memory, load, restart, start_server, test_name,
+  answer_all, ask_as, drop, fail_all, fill_memory, load, restart, start_server, test_name,
 }
 
 const name_sizes = [40, 300, 1_024]
@@ -26,10 +26,18 @@ fn make_runs(port: net.Port, name_size: Size) -> List<Text> {
   runs
 }
 
+// Makes a run of the largest rows, which have the longest names and the most answers.
+fn make_repeated_run(port: net.Port) -> Text {
+  run = "repeated".pad_end(64, '_')
+  if load(port, run, "suite", run_size, repeats: 10) != run_size { panic("the run didn't fit") }
+  fail_all(port, run)
+  run
+}
+
 fn main() {
   port = settings.port("PORT") else panic("PORT isn't set")
   var server = start_server(port, "84M", batch_time: "1h")
-  var runs = List<Text>()
+  var runs: List<Text> = [make_repeated_run(port)]
   for name_size in name_sizes { runs += make_runs(port, name_size) }
   _ = fill_memory(port, "ballast")
 

@@ -65,8 +65,9 @@ pub fn load(
   suite: Str,
   size: Int,
   name_size: Size = longest_name,
+  repeats: Size = 0,
 ) -> Int {
-  expect_ok(ask_as(port, "team", "CREATE {run} b2 b1"))
+  expect_ok(ask_as(port, "team", "CREATE {run} b2 b1 repeats={repeats}"))
   for first in 0..size by tests_per_add {
     lines = List.filled_by(tests_per_add, i => "pass {test_name(suite, first + i, name_size)}")
     reply = ask_as(port, "team", "ADD {run} {lines.size}\n{lines.join("\n")}")
@@ -114,6 +115,19 @@ pub fn answer_all(port: net.Port, run: Str, failing_test: Str = "") {
       })
     }
   })
+}
+
+// Starts the run, and has Ann and Cy fail all of its tests, on both builds and in every repeat.
+pub fn fail_all(port: net.Port, run: Str) {
+  expect_ok(ask_as(port, "team", "START {run}"))
+  while not ask_as(port, "team", "STATUS {run}").starts_with("OK finished") {
+    for name in ["ann", "cy"] {
+      as_client(port, name, runner => {
+        (batch, tests) = fetch(edit runner) else return
+        for test in tests { expect_ok(ask(edit runner, "RESULT {batch} fail 1000 {test}")) }
+      })
+    }
+  }
 }
 
 fn answer(port: net.Port, batch: Str, tests: [Text], failing_test: Str) {
