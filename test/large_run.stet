@@ -1,6 +1,8 @@
 // Takes a large suite through the built server, with a pool of runners on real sockets. One runner
 // breaks down, one vanishes with its batch, and the server is killed in the middle of the run.
 //
+// It's played with no repeats, and then with the most that a run may ask for.
+//
 // PROGRAM is the server's path, PORT is a free port, and TESTS may set the size of the suite.
 import exec
 import net
@@ -63,8 +65,8 @@ fn true_outcome(test: Str, build: Str) -> Str {
   if is_broken { "fail" } else { "pass" }
 }
 
-fn submit(edit team: listener.Connection, size: Int) {
-  expect_ok(ask(edit team, "CREATE big b2 b1"))
+fn submit(edit team: listener.Connection, size: Int, repeats: Int) {
+  expect_ok(ask(edit team, "CREATE big b2 b1 repeats={repeats}"))
   for first in 0..size by tests_per_add {
     lines = List.filled_by(min(tests_per_add, size - first), i => "pass {test_name(first + i)}")
     expect_ok(ask(edit team, "ADD big {lines.size}\n{lines.join("\n")}"))
@@ -73,7 +75,7 @@ fn submit(edit team: listener.Connection, size: Int) {
   expect_ok(ask(edit team, "START big"))
 }
 
-fn check_report(edit team: listener.Connection, size: Int) {
+fn check_report(edit team: listener.Connection, size: Int, repeats: Int) {
   if ask(edit team, "REPORT big") != "OK {size}" { panic("the report has the wrong size") }
   var missing = Set.of(List.filled_by(size, i => test_name(i)))
   for _ in 0..size {
@@ -81,6 +83,8 @@ fn check_report(edit team: listener.Connection, size: Int) {
     [label, "pass", answers, test] = line.words().list() else panic("a bad line: {line}")
     if not missing.swap_remove(test) { panic("a repeated or unknown test: {line}") }
     if not test.ends_with("#{label}") or answers.contains("broken") { panic("wrong: {line}") }
+    answer_count = if label == "expected" { 1 } else { 3 + repeats }
+    if answers.split(',').count() != answer_count { panic("too many or too few answers: {line}") }
   }
 }
 
@@ -131,12 +135,9 @@ fn timed<E>(step: Literal, action: fn() fails E) {
   Console.print("{step}: {Clock.monotonic() - started}")
 }
 
-fn main() {
-  port = settings.port("PORT") else panic("PORT isn't set")
-  size = (Env.get("TESTS") else "30000").to_int() else panic("TESTS isn't a number")
-
+fn play(port: net.Port, size: Int, repeats: Int) {
   var server = start_server(port)
-  timed("submit", () => as_client(port, "team", team => submit(edit team, size)))
+  timed("submit", () => as_client(port, "team", team => submit(edit team, size, repeats)))
   as_client(port, "broken", runner => break_down(edit runner))
   as_client(port, "vanishing", runner => expect_ok(ask(edit runner, "FETCH")))
 
@@ -152,7 +153,7 @@ fn main() {
   timed("report", () => as_client(port, "team", team => {
     status = ask(edit team, "STATUS big")
     if not status.ends_with(" set_aside=broken") { panic("the wrong suspects: {status}") }
-    check_report(edit team, size)
+    check_report(edit team, size, repeats)
   }))
 
   timed("drop", () => as_client(port, "team", team => {
@@ -161,4 +162,10 @@ fn main() {
   }))
 
   if exec.stop(server, :term, 10s) is not :exited(0) { panic("the server didn't stop cleanly") }
+}
+
+fn main() {
+  port = settings.port("PORT") else panic("PORT isn't set")
+  size = (Env.get("TESTS") else "30000").to_int() else panic("TESTS isn't a number")
+  for repeats in [0, 10] { play(port, size, repeats) }
 }

@@ -124,7 +124,9 @@ pub fn fail_all(port: net.Port, run: Str) {
     for name in ["ann", "cy"] {
       as_client(port, name, runner => {
         (batch, tests) = fetch(edit runner) else return
-        for test in tests { expect_ok(ask(edit runner, "RESULT {batch} fail 1000 {test}")) }
+        for test in tests {
+          expect_ok(ask(edit runner, "RESULT {batch} fail 1000 {test}"))
+        }
       })
     }
   }
