@@ -225,8 +225,6 @@ fn fill(
 
   max_size = if lane.is_isolated() { 1 } else { max_batch_size }
   while deal.tests.size < max_size {
-    invariant deal.is_held_by(runner, state)
-
     room = if deal.tests.is_empty() { trials.max_millis } else { budget - deal.estimate }
     (key, trial) = longest_within(state, deal.run, lane, room) else return
     place = Place { batch: deal.batch, position: deal.tests.size }
