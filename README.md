@@ -1,8 +1,9 @@
 # Conformance test work queue
 A TCP server that deals browser tests to runners, in batches that are balanced by how long each test
 took last time. An unexpected result is tried again on a different runner, and then on the previous
-build. From those answers the server labels regressions and flaky tests, sets faulty runners aside
-and makes a final report. It saves each change to disk before it confirms it.
+build, and a run may ask for it to be repeated. From those answers the server labels regressions and
+flaky tests, sets faulty runners aside and makes a final report. It saves each change to disk before
+it confirms it.
 
 ## Running it
     stet build
@@ -14,7 +15,8 @@ Give each machine a random token of its own, since that's how runners are told a
 TLS, so keep the server on a private network. Guesses aren't throttled there, so a token needs 16
 random bytes or more.
 
-Data from a release without `--test-time` opens as it is, but going back to one takes a backup.
+Data from an earlier release opens as it is. Going back to one without `--test-time` takes a backup,
+and so may going back to one without repeats, once a run has asked for them.
 
 | Flag | Default | Meaning |
 |-|-|-|
@@ -49,7 +51,7 @@ have spaces inside.
 
 | The team sends | And gets |
 |-|-|
-| `CREATE run build previous-build` | `OK` |
+| `CREATE run build previous-build`, which may end in `repeats=N`, from 0 (the default) to 10 | `OK` |
 | `ADD run n`, and then n lines of `expected-outcome test`, up to 1,000 | `OK total` |
 | `START run`, once all of its tests are added | `OK` |
 | `STATUS run` | `OK phase tests=n`, then `label=n` for each label, then `set_aside=cy,di` or `set_aside=-` |
@@ -69,16 +71,17 @@ src/rejection.stet explains the other errors, and says which of them close the c
 After that, or no reply, the request may or may not have been saved. Any request is safe to send
 again.
 
-In a report, the answers are the first runner's, the second runner's and the previous build's. An
-answer may also be `lost`, which no client can send. A test that was running twice when its batch was
-lost or given up is dealt alone, and if that happens again, `lost` is saved as that runner's answer.
-It's a failure like any other, and its time is the test's estimate. The next try starts with no losses.
+In a report, the answers are the first runner's, the second runner's, the previous build's and then
+any repeats. An answer may also be `lost`, which no client can send. A test that was running twice
+when its batch was lost or given up is dealt alone, and if that happens again, `lost` is saved as that
+runner's answer. It's a failure like any other, and its time is the test's estimate. The next try
+starts with no losses.
 
 | Label | Meaning |
 |-|-|
 | `expected` | The first outcome was the expected one |
 | `regression` | It failed unexpectedly on two runners, and passed on the previous build |
-| `flaky` | The first outcome was unexpected, and the second runner got the expected one, or only one of the two got a pass |
+| `flaky` | The first outcome was unexpected, and the second runner or a repeat *disagreed*: it got the expected one, or only one of the two got a pass |
 | `already_failing` | It failed unexpectedly on two runners, and didn't pass on the previous build either |
 | `unexpected_pass` | It was expected to fail, and passed on two runners |
 | `unfinished` | The run was stopped before it had enough answers |
@@ -90,6 +93,24 @@ run's current build weren't the expected outcome, even if they've since been dis
 batch and still gets first tries. But it isn't dealt a *check*, which is a second try or the previous
 build, while an active runner that isn't doubted could take it. A runner is *active* while it holds a
 batch, and for a lease after any FETCH. A restart keeps doubts, and forgets an idle runner's FETCH.
+
+### Repeats
+A test that fails half the time often fails twice in a row. To keep it from being called a regression,
+ask for repeats:
+
+    CREATE nightly b2 b1 repeats=5
+
+A test whose three answers would make it `regression`, `already_failing` or `unexpected_pass` then
+stays `unfinished`, and is tried up to five more times on the current build, one after another. It's
+`flaky` as soon as a repeat disagrees, and has the label that its three answers gave if all five agree.
+A test that has a `lost` answer on the current build gets no more repeats, and is labeled by the
+answers that it has.
+
+A repeat is kept for the runner that gave the second answer, while that runner is active and not set
+aside. Otherwise any runner that isn't set aside may take it, even the first. A runner is dealt its
+repeats before checks and first tries. A repeat isn't a check: doubt doesn't hold it back, it doesn't
+count toward doubt, and it earns nobody a strike, though it takes its place in the window for strikes.
+It's withdrawn like any other answer.
 
 NOTES.md has the finer rules.
 
@@ -104,8 +125,18 @@ No finished test is sampled or run again, so some faults still spoil a report:
 - Doubted runners do check each other when no other active runner could, as when the healthy ones are
   all silent or doubted too, or haven't fetched since a restart.
 
+Repeats have limits of their own:
+- A test that nearly always fails can still be called a regression. One that fails nine times in ten
+  gets through five repeats more often than not.
+- The previous build is still tried once, so one lucky or unlucky try there decides between
+  `regression` and `already_failing`.
+- A badly broken build takes much longer, since each of its failures takes 3 + N tries and not 3. It
+  also takes more memory, which an ADD doesn't leave room for.
+- A restart forgets an idle runner's FETCH, so another may take its repeats until it fetches again.
+
 A run can also still wait until it's stopped. It does if only one runner is left to confirm its own
-failure, or if a runner holds a batch by sending stale results and no others.
+failure, or if a runner holds a batch by sending stale results and no others. Such a runner is active,
+so it also holds up the repeats that are kept for it, in any run.
 
 ## What's proved, and what isn't
 The proofs take the store's word for how its tables and indexes behave, and for saving a change
@@ -113,18 +144,23 @@ whole or not at all. They're about requests that get a reply, and don't rule out
 
 **Labels** (src/trials.stet). These are proved of every test's record:
 - A test is labeled a regression only if it has failures from two different runners and a pass on
-  the previous build. One that's expected to pass, and has those, always is.
-- Each label goes to exactly the tests that the table above describes. After an unexpected result, a
-  test stays `unfinished` until the previous build has been tried.
-- Neither later answer comes from the runner that gave the first.
-- An answer is a strike exactly when it was unexpected and the other two were as expected. Those may
-  both be from one other runner. Deciding whom to set aside from the strikes is only tested.
+  the previous build. One that's expected to pass, and has those, always is, unless a repeat
+  disagreed or is still owed.
+- No test is labeled `regression`, `already_failing` or `unexpected_pass` if a repeat disagreed, or
+  before it has had all N, unless it has a `lost` answer on the current build. It gets no more than N
+  repeats, and none after such a `lost`, or after an answer that disagreed.
+- Each label goes to exactly the tests that the table and the rules on repeats describe. After an
+  unexpected result, a test stays `unfinished` until the previous build has been tried.
+- Neither check comes from the runner that gave the first answer.
+- A first answer is a strike exactly when it was unexpected and both checks were as expected. Those
+  may both be from one other runner. Deciding whom to set aside from the strikes is only tested.
 
 **Every change** (src/state_rules.stet). These are proved for every command and chore, including any
 that's added later. They're also checked as the server runs, and a change that breaks one isn't saved:
 - No test is added to a run after it starts, or removed from it until it's dropped.
 - A run that's gone leaves no test, batch or doubt for the next run of its name.
 - A run never goes back to an earlier phase, and its builds never change.
+- Each test is asked for the number of repeats that its run was created with.
 - A test is with one runner at a time, and only that runner's answer is saved, once, for the build
   that the test was held for. That goes for a `lost` answer too.
 - An answer is never edited. It's removed only if it or an earlier one came from a set-aside runner,
@@ -145,6 +181,10 @@ checked as the server runs. When a lease or a test time starts and runs out is o
 - A doubted runner is dealt no check that an active, undoubted runner could take. Working out who's
   doubted and who's active is only tested, against a model. So is that doubt holds nothing else back,
   and so never stalls a run.
+- A repeat is dealt to no other runner while the test's second runner is active and not set aside.
+  Here too, who's active is only tested. It's also only tested, against a model, that repeats come
+  first, that they don't count toward doubt, and that nothing else holds one back, so that they never
+  stall a run.
 - A FETCH, or a batch's running out of time, adds no answer but a `lost` from that runner, for a test
   that it held after at least two losses. That the third loss always is saved so is only tested.
 - A RESULT is accepted exactly if its sender holds the test in that batch of a running run, and
@@ -163,7 +203,8 @@ checked as the server runs. When a lease or a test time starts and runs out is o
 **What a runner is told.** It's proved that the reply to a RESULT or a RENEW is decided by who holds
 what, and not by the outcome that's expected or given, or by whether it's a check. For FETCH that's
 only tested: whole runs that differ only in their expected outcomes send the runners the same bytes,
-if the same results are unexpected. A runner can still work out that it's doing a check.
+if the same results are unexpected and there are no repeats, and a repeat is worded as a first try is.
+A runner can still work out that it's doing a check or a repeat.
 
 That a run does finish, and that a withdrawal gets to its end, are only tested.
 test/full_store.sh, test/overfull.stet and test/full_withdrawal.stet stop, drop and withdraw with
@@ -171,4 +212,5 @@ the memory full.
 test/room_to_finish.stet finishes the largest runs that the server will take, and
 test/many_nights.stet checks that dropped runs give their memory back.
 test/large_run.stet takes 30,000 tests through the built server with 100 runners, and kills the
-server on the way. With a million tests, that took about two minutes and 200 MB of memory.
+server on the way, once with no repeats and once with ten. With a million tests and no repeats, that
+took about two minutes and 200 MB of memory.
