@@ -1,11 +1,16 @@
 # Notes
 
 ## Open questions about the spec
-- **Can a `lost` repeat disagree?** Yes, since it's a failure like any other. So a test that passed
-  unexpectedly, and then has a repeat lost, is `flaky` and not `unexpected_pass`.
+- **What does ASIDE do once a run has ended?** A final report never changes, so a `finished` run gives
+  `ERR finished`, unless the runner is already set aside there. That's so even if it has no answer in
+  the report. A run that's `stopping` still takes an ASIDE, and one that's `dropping` is `missing`.
+- **Is being active part of a runner's standing in other runs?** No, since it belongs to no run. A
+  runner that loses its batch to an ASIDE is active only until a lease after its last FETCH, as when
+  strikes set it aside. Its repeats in other runs may then go to others.
 - **What makes a runner suspect?** The spec doesn't say. Here a runner gets a strike when it alone
   was surprised: another runner got the expected outcome, and so did the previous build. It's set
-  aside for ten strikes within thirty answers in a row. Flags change both numbers.
+  aside for ten strikes within thirty answers in a row. Flags change both numbers. The team may
+  also set it aside by hand.
 - **For how long is a runner set aside?** For the rest of that run. Each run judges it afresh.
 - **What is a failure, for a test that's expected to fail?** "Failure" and "pass" are taken
   literally. A test that went from failing to crashing isn't a regression, since it didn't pass on
@@ -36,12 +41,18 @@
     or before it has had all of its run's repeats, unless a `lost` answer cut them short.
 14. A repeat never goes to another runner while the test's second runner is active and not set aside.
 15. Repeats never stall a run that its active runners could otherwise finish.
+16. Once an ASIDE has got `OK`, that run's report has nothing that the runner said, even if the server
+    is killed at once.
+17. ASIDE leaves the runner's batch, answers and standing in every other run as they were.
 
 ## Other rules
 - Two kinds of failure, such as a crash and a timeout, confirm each other.
 - The previous build may be tried by the second runner, so a pool of two can finish a run.
 - Withdrawing an answer also discards that test's later answers, which were asked for because of it.
 - A runner stays set aside even if one that contradicted it is set aside later.
+- An ASIDE is confirmed once the runner is set aside. Many answers are withdrawn in steps after that,
+  so STATUS may count some for a while, and the run can't finish until they're gone.
+- An ASIDE of an unknown name gets `ERR unknown` even if the run has finished.
 - A runner with too few strikes to be set aside leaves its tests labeled flaky.
 - Runners aren't told a test's expected outcome, or that they're checking another's result: no reply
   says so, and a check on the current build is worded just as a first try is. They may work it out,
@@ -55,6 +66,7 @@
 - A batch of repeats is topped up with first tries only if that passes over no repeat or check that
   its runner could take.
 - A repeat neither adds to a runner's doubt nor helps to clear it, even if it's lost.
+- A `lost` repeat can disagree, like any other failure. After an unexpected pass it makes a test `flaky`.
 - A `lost` answer on the previous build doesn't cut a test's repeats short.
 - A batch is for one build, and has at most 500 tests. It's no longer than `--batch-time`, or than
   an equal share of the queued work among all the runners that have tokens, unless it's one test.
