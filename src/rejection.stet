@@ -14,6 +14,8 @@ pub table Rejection | closes: Bool {
   started           | false  // The run is past the phase in which tests are added.
   conflict          | false  // A test was already added with another expected outcome.
   unfinished        | false  // The report isn't final yet.
+  finished          | false  // The report is final, so no runner can be set aside.
+  unknown           | false  // No runner has that name, and the run knows of none that did.
   expired           | false  // The runner doesn't have that batch any more, and should fetch another.
   stale             | false  // The batch isn't waiting for that test's result.
 }

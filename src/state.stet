@@ -171,7 +171,7 @@ pub fn State.runner_to_withdraw(self, name: Name) -> Name? {
   none
 }
 
-fn State.has_answers_from(self, run: Name, runner: Name) -> Bool {
+pub fn State.has_answers_from(self, run: Name, runner: Name) -> Bool {
   claim result == any key: TrialKey {
     key.0 == run
       and @trials.row(key) is some(trial)

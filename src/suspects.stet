@@ -1,10 +1,12 @@
-// Sets aside the runners that are contradicted too often, and withdraws what they said.
+// Sets aside the runners that are contradicted too often, or that the team names, and withdraws
+// what they said.
 //
 // A runner may have answered more tests than one change can edit. So it's set aside at once, and
 // its answers are withdrawn in steps. A run can't finish until the last of those.
 import ./dealing
 import ./names { Name, TestName }
 import ./policy { Policy }
+import ./rejection { Rejection }
 import ./runs
 import ./state { Run, State, TrialKey }
 import ./trials { Answer }
@@ -27,8 +29,27 @@ pub fn is_last_straw(state: State, policy: Policy, run: Name, strike: Answer) ->
   policy.is_suspect(numbers)
 }
 
+// Carries out the team's ASIDE. A runner whose token was taken away is still known to a run in
+// which it has a part.
+pub fn set_aside_by_hand(
+  edit state: State,
+  policy: Policy,
+  run: Name,
+  runner: Name,
+  has_token: Bool,
+) {
+  row = state.run(run)
+  if row.phase is :dropping { fail Rejection.missing }
+  if row.set_aside.has(runner) { return }
+
+  has_part = state.has_answers_from(run, runner) or state.batch_of(runner)?.run == run
+  if not has_token and not has_part { fail Rejection.unknown }
+  if row.phase is :finished { fail Rejection.finished }
+  set_aside(edit state, policy, run, runner)
+}
+
 pub fn set_aside(edit state: State, policy: Policy, run: Name, runner: Name) {
-  proved require state.phase_of(run) == :running
+  proved require state.phase_of(run) is some(:loading | :running | :stopping)
   claim succeeds
   claim if (old state).holds_are_live() { state.holds_are_live() }
 
@@ -37,7 +58,7 @@ pub fn set_aside(edit state: State, policy: Policy, run: Name, runner: Name) {
   claim (old state).runs.row(run) is some(was)
     and state.runs.row(run) is some(row)
     and row == Run { ..was, set_aside: was.set_aside + [runner], phase: row.phase }
-    and (row.phase is :running or (row.phase is :finished and runs.is_done(was, state, run)))
+    and (row.phase == was.phase or (row.phase is :finished and runs.is_done(was, state, run)))
 
   // A test can only lose its hold, or be withdrawn.
   claim every key: TrialKey {

@@ -1,4 +1,5 @@
 import random
+import ./doubts
 import ./policy { Count }
 import ./helpers { answer, fetch, label_of, must_fetch, nightly, roomy, start_run, work }
 import ./results
@@ -186,6 +187,103 @@ test "a build that breaks every test gets nobody set aside" {
   _ = work(edit state, "cy", :pass, policy)
   expect state.count_labeled("nightly", :regression) == 2
   expect state.run("nightly").set_aside.is_empty()
+}
+
+// ## By hand
+
+test "a run that's still stopping takes an ASIDE, and finishes without that runner's answers" {
+  var state = nightly(["a", "b", "c", "d", "e"])
+  policy = Policy { ..slow_withdrawal, batch_time: 10s }
+  _ = work(edit state, "ann", :pass, policy)
+  _ = work(edit state, "bo", :pass, policy)
+  expect must_fetch(edit state, "bo").tests == ["e"]
+  set_aside_by_hand(edit state, policy, "nightly", "ann", has_token: true)
+  runs.stop(edit state, "nightly")
+
+  set_aside_by_hand(edit state, policy, "nightly", "bo", has_token: true)
+  expect state.batch_of("bo") is none
+  for _ in 0..2 {
+    expect state.phase_of("nightly") == :stopping
+    withdraw_some(edit state, policy, "nightly")
+  }
+
+  expect state.phase_of("nightly") == :finished and state.count_labeled("nightly", :unfinished) == 5
+  expect state.run("nightly").set_aside == ["ann", "bo"]
+}
+
+test "a finished run takes an ASIDE only of a runner that it has set aside already" {
+  var state = nightly(["a", "b"])
+  set_aside_by_hand(edit state, roomy, "nightly", "ann", has_token: true)
+  _ = work(edit state, "bo", :pass)
+
+  has_token = each(true, false)
+  set_aside_by_hand(edit state, roomy, "nightly", "ann", has_token)
+  expect set_aside_by_hand(edit state, roomy, "nightly", "bo", has_token) fails :finished
+  expect set_aside_by_hand(edit state, roomy, "nightly", "cy", has_token: true) fails :finished
+  expect set_aside_by_hand(edit state, roomy, "nightly", "cy", has_token: false) fails :unknown
+  expect state.run("nightly").set_aside == ["ann"] and label_of(state, "a") == :expected
+
+  runs.drop(edit state, slow_withdrawal, "nightly")
+  expect state.phase_of("nightly") == :dropping
+  expect set_aside_by_hand(
+    edit state,
+    roomy,
+    "nightly",
+    each("ann", "bo"),
+    has_token,
+  ) fails :missing
+}
+
+test "a runner with no token is known only to a run in which it has an answer or a batch" {
+  var state = nightly(["a", "b"])
+  start_run(edit state, "later", ["a"])
+  deal = must_fetch(edit state, "ann")
+  (has_answer, has_batch) = (each(true, false), each(true, false))
+  if has_answer { answer(edit state, "ann", deal, "a", :pass) }
+  if not has_batch { dealing.expire(edit state, roomy, "ann") }
+
+  expect set_aside_by_hand(edit state, roomy, "later", "ann", has_token: false) fails :unknown
+  if has_answer or has_batch {
+    for _ in 0..2 {
+      set_aside_by_hand(edit state, roomy, "nightly", "ann", has_token: false)
+    }
+
+    expect state.run("nightly").set_aside == ["ann"]
+  } else {
+    expect set_aside_by_hand(edit state, roomy, "nightly", "ann", has_token: false) fails :unknown
+  }
+}
+
+test "an ASIDE counts as a loss of the test that was running, but never as a lost answer" {
+  var state = nightly(["k"])
+  runners: [Name] = ["ann", "bo", "cy"]
+  for runner in runners {
+    _ = must_fetch(edit state, runner)
+    set_aside_by_hand(edit state, roomy, "nightly", runner, has_token: true)
+  }
+
+  trial = state.trial(("nightly", "k"))
+  expect trial.losses == 3 and trial.answers.is_empty() and trial.is_queued()
+}
+
+test "a runner that's set aside by hand keeps its answers, strikes and doubt in another run" {
+  var state = nightly(["x", "y"])
+  policy = Policy { ..roomy, strikes: 2 }
+  deal = must_fetch(edit state, "ann")
+  for test in deal.tests { answer(edit state, "ann", deal, test, :fail) }
+  _ = work(edit state, "bo", :pass, policy)
+  previous = must_fetch(edit state, "bo")
+  answer(edit state, "bo", previous, "x", :pass, policy)
+
+  start_run(edit state, "later", ["x"])
+  _ = work(edit state, "ann", :fail)
+  set_aside_by_hand(edit state, policy, "later", "ann", has_token: true)
+  expect label_of(state, "x") == :flaky and not state.has_set_aside("nightly", "ann")
+  expect doubts.preferred_to(state, policy, "nightly", "ann", helpers.start_time).has("bo")
+
+  // Her second strike there adds to her first.
+  answer(edit state, "bo", previous, "y", :pass, policy)
+  expect state.has_set_aside("nightly", "ann")
 }
 
 // ## Repeats
