@@ -27,6 +27,8 @@ pub fn Roster.from_env() -> Roster {
 
 pub fn Roster.runner_count(self) -> Size { @runners.names().size }
 
+pub fn Roster.has_runner(self, name: Name) -> Bool { @runners.has(name) }
+
 pub fn Roster.identify(self, socket: net.Conn, token: Str) -> Client {
   // Both lists are searched in one attempt, since a miss in just one of them isn't a wrong guess.
   source = auth_throttle.from_conn(socket).unless_long_token_text(token)

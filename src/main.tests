@@ -986,6 +986,152 @@ test "whatever fails, a result that's sent twice counts as one repeat" {
   })
 }
 
+// ## Setting a runner aside by hand
+
+// Starts the server with default flags, and signs in Di too.
+fn with_four_runners(scene: fn()) {
+  with_four_tokens("", () => {
+    sign_in("di")
+    scene()
+  })
+}
+
+test "an ASIDE takes the runner's batch and withdraws its answers, so a hidden regression is found" {
+  with_four_runners(() => {
+    start_n(["a", "b"])
+    give("ann", "pass", "a")
+    expect send("ann", "FETCH") == "OK 1 2 n new\nb"
+    expect send("team", "ASIDE n ann") == "OK"
+    expect send("team", "STATUS n")
+      == "OK running tests=2 expected=0 regression=0 flaky=0 already_failing=0 unexpected_pass=0 unfinished=2 set_aside=ann"
+    expect send("ann", "RESULT 2 pass 20 b\nFETCH") == "ERR expired\nOK 0"
+
+    give("bo", "fail", "a")
+    give("cy", "fail", "a")
+    give("cy", "pass", "a", "old")
+    give("bo", "pass", "b")
+    expect send("team", "REPORT n")
+      == "OK 2\nregression pass bo:fail,cy:fail,cy:pass a\nexpected pass bo:pass b"
+  })
+}
+
+test "an ASIDE before the start keeps a runner out, even across a restart" {
+  with_four_runners(() => {
+    expect send("team", "CREATE n new old\nADD n 1\npass a") == "OK\nOK 1"
+    for runner in ["cy", "ann", "cy"] { expect send("team", "ASIDE n {runner}") == "OK" }
+    expect send("team", "STATUS n")
+      == "OK loading tests=1 expected=0 regression=0 flaky=0 already_failing=0 unexpected_pass=0 unfinished=1 set_aside=cy,ann"
+
+    kill()
+    start([])
+    reconnect()
+    expect send("team", "START n") == "OK"
+    expect send("ann", "FETCH") == "OK 0" and send("cy", "FETCH") == "OK 0"
+    give("bo", "pass", "a")
+    expect send("team", "REPORT n") == "OK 1\nexpected pass bo:pass a"
+  })
+}
+
+test "a test isn't flaky once the runner that disagreed is set aside" {
+  with_four_runners(() => {
+    start_n(["a", "b"])
+    give("ann", "fail", "a")
+    give("bo", "pass", "a")
+    give("cy", "pass", "a", "old")
+    expect send("team", "STATUS n").contains(" flaky=1 ")
+    expect send("team", "ASIDE n bo\nSTATUS n")
+      == "OK\nOK running tests=2 expected=0 regression=0 flaky=0 already_failing=0 unexpected_pass=0 unfinished=2 set_aside=bo"
+
+    give("di", "fail", "a")
+    give("di", "pass", "a", "old")
+    give("di", "pass", "b")
+    expect send("team", "REPORT n")
+      == "OK 2\nregression pass ann:fail,di:fail,di:pass a\nexpected pass di:pass b"
+  })
+}
+
+test "a repeat doesn't wait for a second runner that's set aside" {
+  with_four_runners(() => {
+    start_repeating(1, ["pass a"])
+    give("ann", "fail", "a")
+    give("bo", "fail", "a")
+    give("cy", "pass", "a", "old")
+    expect send("di", "FETCH") == "OK 0"
+    expect send("team", "ASIDE n bo") == "OK"
+
+    give("di", "fail", "a")
+    give("di", "pass", "a", "old")
+    give("di", "fail", "a")
+    expect send("team", "REPORT n") == "OK 1\nregression pass ann:fail,di:fail,di:pass,di:fail a"
+  })
+}
+
+test "an ASIDE of a missing run or an unknown name is refused, and the connection stays open" {
+  with_four_runners(() => {
+    start_n(["a", "b"])
+    expect send("team", "ASIDE x ann") == "ERR missing"
+      and send("team", "ASIDE x zed") == "ERR missing"
+    for name in ["zed", "lead"] { expect send("team", "ASIDE n {name}") == "ERR unknown" }
+    expect send("team", "STATUS n").ends_with(" set_aside=-")
+  })
+}
+
+test "an ASIDE of the wrong form, or from a runner, closes the connection" {
+  with_four_runners(() => {
+    start_n(["a", "b"])
+    (client, request) = each(
+      ("team", "ASIDE n"),
+      ("team", "ASIDE n ann bo"),
+      ("team", "ASIDE n "),
+      ("team", "ASIDE n ann,bo"),
+      ("bo", "ASIDE n ann"),
+    )
+    expect_closed(client, request, "ERR malformed")
+    expect send("team", "STATUS n").ends_with(" set_aside=-")
+  })
+}
+
+test "a runner whose token was taken away can still be set aside, and again" {
+  with_four_runners(() => {
+    start_n(["a", "b"])
+    give("ann", "pass", "a")
+    kill()
+    start(["RUNNER_TOKENS=bo:{token_of("bo")},cy:{token_of("cy")},di:{token_of("di")}"])
+    for client in ["ann", "team"] { close(client) }
+    expect send("ann", "AUTH {token_of("ann")}") == "ERR denied"
+
+    sign_in("team")
+    for _ in 0..2 { expect send("team", "ASIDE n ann") == "OK" }
+    expect send("team", "STATUS n")
+      == "OK running tests=2 expected=0 regression=0 flaky=0 already_failing=0 unexpected_pass=0 unfinished=2 set_aside=ann"
+  })
+}
+
+test "an ASIDE leaves the runner its batch of another run" {
+  with_four_runners(() => {
+    start_n(["a"])
+    expect send("team", "CREATE m new old\nADD m 1\npass c\nSTART m") == "OK\nOK 1\nOK"
+    expect send("ann", "FETCH") == "OK 1 1 n new\na"
+    expect send("team", "ASIDE m ann") == "OK"
+    expect send("ann", "RESULT 1 pass 20 a") == "OK"
+    expect send("team", "REPORT n") == "OK 1\nexpected pass ann:pass a"
+    expect send("team", "STATUS n").ends_with(" set_aside=-")
+    expect send("ann", "FETCH") == "OK 0" and send("bo", "FETCH") == "OK 1 2 m new\nc"
+  })
+}
+
+test "a run whose runners are all set aside waits until it's stopped" {
+  with_server(() => {
+    start_n(["a", "b"])
+    give("ann", "pass", "a")
+    for runner in runners { expect send("team", "ASIDE n {runner}") == "OK" }
+    wait(short_lease + 2s)
+    for runner in runners { expect send(runner, "FETCH") == "OK 0" }
+    expect send("team", "REPORT n\nSTOP n\nREPORT n")
+      == "ERR unfinished\nOK\nOK 2\nunfinished pass - a\nunfinished pass - b"
+  })
+}
+
 // ## What a runner is told
 
 const outcomes: List<Text> = ["pass", "fail", "crash", "timeout", "error"]

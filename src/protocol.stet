@@ -12,6 +12,7 @@ pub type TeamRequest =
   | create(run: Name, build: Name, previous_build: Name, repeats: Repeats)
   | add(run: Name, count: AddCount)
   | start(run: Name)
+  | aside(run: Name, runner: Name)
   | stop(run: Name)
   | drop(run: Name)
   | status(run: Name)
@@ -33,6 +34,7 @@ pub fn parse_team_request(line: [u8]) -> TeamRequest {
     ["ADD", run, count] =>
       :add(parse_name(run), AddCount.of(parse_number(count)) else fail Rejection.malformed)
     ["START", run] => :start(parse_name(run))
+    ["ASIDE", run, runner] => :aside(parse_name(run), parse_name(runner))
     ["STOP", run] => :stop(parse_name(run))
     ["DROP", run] => :drop(parse_name(run))
     ["STATUS", run] => :status(parse_name(run))

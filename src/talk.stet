@@ -17,6 +17,7 @@ import ./report
 import ./results
 import ./runs
 import ./state { database, State }
+import ./suspects
 
 const max_line_size = 2_048
 const report_page_size = 200
@@ -33,11 +34,12 @@ pub fn handle_connection(edit connection: listener.Connection, roster: Roster, p
   claim before dealing.fetch(_, _, runner, _, _) { Roster.identify returned :runner(runner) }
   claim before dealing.renew(_, runner, _, _, _) { Roster.identify returned :runner(runner) }
   claim before results.record(_, _, runner, _, _) { Roster.identify returned :runner(runner) }
-  claim before serve_team(_, _, _) { Roster.identify returned :team }
+  claim before serve_team(_, _, _, _) { Roster.identify returned :team }
   claim Roster.identify.calls.size <= 1
   claim never uses runs.create except [serve_team]
   claim never uses runs.add except [serve_team]
   claim never uses runs.start except [serve_team]
+  claim never uses suspects.set_aside_by_hand except [serve_team]
   claim never uses runs.stop except [serve_team]
   claim never uses runs.drop except [serve_team]
   claim never uses report.status except [serve_team]
@@ -50,7 +52,7 @@ pub fn handle_connection(edit connection: listener.Connection, roster: Roster, p
 
   loop {
     connection.mark_idle()
-    serve_request(edit connection, client, policy) catch e {
+    serve_request(edit connection, client, roster, policy) catch e {
       match e {
         Rejection(reason) => {
           connection.send("ERR {reason.name}\n")
@@ -77,19 +79,29 @@ fn sign_in(edit connection: listener.Connection, roster: Roster) -> Client {
   client
 }
 
-fn serve_request(edit connection: listener.Connection, client: Client, policy: Policy) {
+fn serve_request(
+  edit connection: listener.Connection,
+  client: Client,
+  roster: Roster,
+  policy: Policy,
+) {
   // A runner is sent the reply that was made for it.
   claim after serve_runner(_, _, _) returned reply { listener.Connection.send(_, reply) called }
 
   line = connection.read_line(max_line_size)
   match client {
-    :team => serve_team(edit connection, protocol.parse_team_request(line), policy)
+    :team => serve_team(edit connection, protocol.parse_team_request(line), roster, policy)
     :runner(name) =>
       connection.send(serve_runner(name, protocol.parse_runner_request(line), policy))
   }
 }
 
-fn serve_team(edit connection: listener.Connection, request: protocol.TeamRequest, policy: Policy) {
+fn serve_team(
+  edit connection: listener.Connection,
+  request: protocol.TeamRequest,
+  roster: Roster,
+  policy: Policy,
+) {
   claim before runs.create(_, run, build, previous_build, repeats) {
     request == :create(run, build, previous_build, repeats)
   }
@@ -130,6 +142,11 @@ fn serve_team(edit connection: listener.Connection, request: protocol.TeamReques
     }
     :start(run) => {
       change((state, _) => runs.start(edit state, run))
+      connection.send("OK\n")
+    }
+    :aside(run, runner) => {
+      has_token = roster.has_runner(runner)
+      change((state, _) => suspects.set_aside_by_hand(edit state, policy, run, runner, has_token))
       connection.send("OK\n")
     }
     :stop(run) => {
