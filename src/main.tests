@@ -1132,6 +1132,76 @@ test "a run whose runners are all set aside waits until it's stopped" {
   })
 }
 
+test "when an ASIDE races with the run's last result, the report is clean exactly if it got OK" {
+  with_server(() => {
+    start_n(["a"])
+    expect send("ann", "FETCH") == "OK 1 1 n new\na"
+    (result_reply, reply) = simulate(only: [], () => {
+      tasks.all(() => send("ann", "RESULT 1 pass 20 a"), () => send("team", "ASIDE n ann"))
+    })
+
+    _ = work("bo", "pass")
+    expect (result_reply, reply, send("team", "REPORT n")) is (
+      "ERR expired",
+      "OK",
+      "OK 1\nexpected pass bo:pass a",
+    ) | ("OK", "ERR finished", "OK 1\nexpected pass ann:pass a")
+  })
+}
+
+test "an ASIDE that repeats one that's still being saved isn't confirmed any sooner" {
+  with_server(() => {
+    start_n(["a"])
+    expect send("deputy", "AUTH {token_of("team")}") == "OK team"
+    set_disk_fault(:slow(5s))
+    for client in ["team", "deputy"] {
+      expect write_bytes(client, "ASIDE n ann\n", 1s).bytes().is_empty()
+    }
+
+    expect write_bytes("deputy", "", 20s).bytes() == "OK\n"
+    power_loss()
+    set_disk_fault(:ok)
+    start([])
+    reconnect()
+    expect send("team", "STATUS n").ends_with(" set_aside=ann")
+  })
+}
+
+test "an ASIDE that the disk has no room for is refused, and changes nothing" {
+  with_server(() => {
+    start_n(["a", "b"])
+    give("ann", "pass", "a")
+    expect send("ann", "FETCH") == "OK 1 2 n new\nb"
+    set_disk_fault(:full)
+    expect send("team", "ASIDE n ann") == "ERR down"
+    set_disk_fault(:ok)
+    reconnect()
+    expect send("ann", "RESULT 2 pass 20 b") == "OK"
+    expect send("team", "REPORT n") == "OK 2\nexpected pass ann:pass a\nexpected pass ann:pass b"
+  })
+}
+
+test "whatever fails, an ASIDE is done whole or not at all, and whole if it was confirmed" {
+  set_time_limit(120s)
+  with_server(lease: 5m, () => {
+    // Cy has answered every test, which takes two steps to withdraw.
+    _ = prepare_last_straw()
+    untouched = send("team", "STATUS nightly")
+    reply = simulate(() => {
+      first_reply = send("team", "ASIDE nightly cy")
+      wait(2s)
+      first_reply
+    })
+
+    reconnect()
+    wait(2s)
+    status = send("team", "STATUS nightly")
+    if reply != "OK" and status == untouched { return }
+    expect status
+      == "OK running tests=61 expected=0 regression=0 flaky=0 already_failing=0 unexpected_pass=0 unfinished=61 set_aside=cy"
+  })
+}
+
 // ## What a runner is told
 
 const outcomes: List<Text> = ["pass", "fail", "crash", "timeout", "error"]

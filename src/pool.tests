@@ -38,6 +38,7 @@ type Pool {
   // the batch that each test was last dealt in, until answered
   holders: Map<TestName, Int> = Map(),
   diary: Set<Said> = Set(),
+  named: List<Name> = [],    // the runners whose ASIDE was confirmed
   careful: List<Name> = [],  // the runners that mostly get the expected outcome
   elapsed: Duration = 0s,
   last_fetches: Map<Name, Duration> = Map(),
@@ -154,6 +155,21 @@ fn Pool.answer(edit self, runner: Name, deal: Deal, test: TestName, outcome: Out
   @write_down(runner, deal, test, outcome, is_repeat)
 }
 
+// The team names the runner in an ASIDE, which only a final report can refuse.
+fn Pool.name(edit self, runner: Name) {
+  was = @state.run("nightly")
+  is_late = was.phase is :finished and not was.set_aside.has(runner)
+  suspects.set_aside_by_hand(edit @state, touchy, "nightly", runner, has_token: true) catch e {
+    expect is_late and e is :finished
+    return
+  }
+
+  expect not is_late
+    and @state.run("nightly").set_aside
+      == if was.set_aside.has(runner) { was.set_aside } else { was.set_aside + [runner] }
+  @named.push(runner)
+}
+
 fn Pool.take_random_step(edit self, edit rng: random.Rng) {
   runner = unruly[rng.below(unruly.size)]
   match rng.below(13) {
@@ -220,6 +236,7 @@ fn Pool.check_line(self, line: Str) {
     expect @diary.has((test, if step == 2 { "b1" } else { "b2" }, answer))
     expect label_for(expected, results[..step], @repeats) == :unfinished
     expect not @state.run("nightly").set_aside.any(runner => runner == runners[step])
+    expect not @named.any(runner => runner == runners[step])
   }
 
   expect label == label_for(expected, results, @repeats).name
@@ -238,12 +255,24 @@ test "whatever the runners do, a run with repeats ends with an honest report" (
   play(seed, is_stopped, repeats)
 }
 
-fn play(seed: u64, is_stopped: Bool, repeats: Repeats) {
+test "whomever the team sets aside, and whenever, the run ends with an honest report" (
+  seed: u64,
+  is_stopped: Bool,
+  repeats: Repeats,
+) {
+  play(seed, is_stopped, repeats, has_asides: true)
+}
+
+fn play(seed: u64, is_stopped: Bool, repeats: Repeats, has_asides: Bool = false) {
   var pool = Pool(repeats), rng = random.new(seed)
   pool.careful = unruly[..rng.below(unruly.size)]
   for _ in 0..rng.below(200) {
     before = copy pool.state
-    pool.take_random_step(edit rng)
+    if has_asides and rng.below(50) == 0 {
+      pool.name(unruly[rng.below(unruly.size)])
+    } else {
+      pool.take_random_step(edit rng)
+    }
 
     var tx = saved_state.fake_tx("", Moment.epoch())
     saved_state.run_rules(before, pool.state, edit tx)
@@ -251,6 +280,7 @@ fn play(seed: u64, is_stopped: Bool, repeats: Repeats) {
   }
 
   if is_stopped { runs.stop(edit pool.state, "nightly") }
+  if has_asides { pool.name(unruly[rng.below(unruly.size)]) }
   pool.finish()
 
   var reader = report.Reader(pool.state, "nightly")
