@@ -93,6 +93,7 @@
 - If the memory fills anyway, runners' requests fail or are reset, but STOP and DROP work. A
   withdrawal or the end of a lease may then have to wait until a run is dropped. A run that's dropped
   while it's `stopping` leaves behind the durations that hadn't been withdrawn yet.
+- An ASIDE that the memory has no room for gets `ERR down`. It may work once another run is dropped.
 - The report is in the order of the tests' names. If its run is dropped while it's being sent, the
   connection is reset.
 - A connection that's idle for ten minutes is closed.

@@ -7,7 +7,7 @@ pub table Rejection | closes: Bool {
   malformed         | true  // It isn't a command for this client, or an argument has the wrong form.
   denied            | true  // The token is wrong.
   busy              | true  // There are too many connections, or have been too many wrong tokens.
-  down              | true  // There's no room for more tests. A failed save gets this word too.
+  down              | true  // There's no room for an ADD or an ASIDE. A failed save gets it too.
   exists            | false  // A run already has that name.
   same_build        | false  // The build is its own previous build, so no regression could be real.
   missing           | false  // There's no such run.

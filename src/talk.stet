@@ -146,7 +146,16 @@ fn serve_team(
     }
     :aside(run, runner) => {
       has_token = roster.has_runner(runner)
-      change((state, _) => suspects.set_aside_by_hand(edit state, policy, run, runner, has_token))
+
+      // Taking back a large batch may need more memory than is left. That stops the task that it's
+      // in, so it has one of its own, and the team still gets a reply.
+      tasks.isolated(() => {
+        change((state, _) => suspects.set_aside_by_hand(edit state, policy, run, runner, has_token))
+      }) catch tasks.StopReport(stop) {
+        Log.line("can't set {runner} aside: {stop}")
+        fail Rejection.down
+      }
+
       connection.send("OK\n")
     }
     :stop(run) => {

@@ -1,0 +1,53 @@
+// Sends ASIDE while the memory is too full to take back the runner's batch, which is the largest
+// there can be. The team has to get a reply, and to be able to make room and try again.
+//
+// PROGRAM is the server's path, and PORT is a free port.
+import exec
+import net
+import settings
+import ./support/client { as_client, ask, expect_ok }
+import ./support/small_server {
+  ask_as, drop, fetch, fill_memory, load, restart, start_server, wait_for_status,
+}
+
+const largest_batch = 500
+
+fn expect_reply(port: net.Port, request: Str, expected: Str) {
+  reply = ask_as(port, "team", request)
+  if reply != expected { panic("{request} gave {reply}") }
+}
+
+// Has Cy answer one batch of the run "n", and hold another. Ann is kept out of it.
+fn prepare(port: net.Port) {
+  if load(port, "n", "suite", 2_000) != 2_000 { panic("the run didn't fit") }
+  for request in ["ASIDE n ann", "START n"] { expect_reply(port, request, "OK") }
+  as_client(port, "cy", cy => {
+    (batch, tests) = fetch(edit cy) else panic("there's work for Cy")
+    for test in tests { expect_ok(ask(edit cy, "RESULT {batch} pass 1000 {test}")) }
+    if fetch(edit cy)?.1.size != largest_batch { panic("the batch is too small") }
+  })
+}
+
+fn main() {
+  port = settings.port("PORT") else panic("PORT isn't set")
+  var server = start_server(port, "84M", batch_time: "1h")
+  prepare(port)
+  _ = fill_memory(port, "ballast")
+
+  restart(edit server, port, "56M")
+  status = ask_as(port, "team", "STATUS n")
+  expect_reply(port, "ASIDE n cy", "ERR down")
+  expect_reply(port, "ASIDE n ann", "OK")
+  expect_reply(port, "ASIDE n zed", "ERR unknown")
+  expect_reply(port, "ASIDE x cy", "ERR missing")
+  expect_reply(port, "STATUS n", status)
+
+  drop(port, "ballast")
+  expect_reply(port, "ASIDE n cy", "OK")
+  wait_for_status(
+    port,
+    "n",
+    "OK running tests=2000 expected=0 regression=0 flaky=0 already_failing=0 unexpected_pass=0 unfinished=2000 set_aside=ann,cy",
+  )
+  if exec.stop(server, :term, 10s) is not :exited(0) { panic("the server didn't stop cleanly") }
+}
