@@ -1202,6 +1202,53 @@ test "whatever fails, an ASIDE is done whole or not at all, and whole if it was 
   })
 }
 
+// Has the runner fetch a batch, and answer up to `limit` of its tests at once. If it's truthful, it
+// fails every hundredth test on the current build. Returns how many it answered.
+fn answer_batch(runner: Str, is_truthful: Bool, limit: Int) -> Size {
+  lines = send(runner, "FETCH").lines().map(line => Text(line))
+  ["OK", _, batch, _, build] = lines[0].words().list() else return 0
+  results = lines[1..].first_items(limit).map(test => {
+    has_regressed = build == "new" and test.ends_with("00")
+    "RESULT {batch} {if is_truthful and has_regressed { "fail" } else { "pass" }} 20 {test}"
+  })
+
+  expect send(runner, results.join("\n")) == List.filled(results.size, Text("OK")).join("\n")
+  results.size
+}
+
+test "5,000 passes are withdrawn though the server is killed at once, and 100 regressions found" {
+  set_time_limit(120s)
+  with_four_runners(() => {
+    size = 10_000
+    expect send("team", "CREATE n new old") == "OK"
+    for first in 0..size by 1_000 {
+      lines = List.filled_by(1_000, i => "pass {(first + i).zero_pad(4)}")
+      expect send("team", "ADD n 1000\n{lines.join("\n")}") == "OK {first + 1_000}"
+    }
+
+    expect send("team", "START n") == "OK"
+    var passed = 0
+    while passed < 5_000 {
+      passed += answer_batch("ann", is_truthful: false, limit: 5_000 - passed)
+    }
+
+    expect send("team", "ASIDE n ann") == "OK"
+    kill()
+    start([])
+    reconnect()
+    close("di")
+    sign_in("di")
+    while send("team", "STATUS n").starts_with("OK running") {
+      for runner in ["bo", "cy", "di"] { _ = answer_batch(runner, is_truthful: true, limit: size) }
+    }
+
+    expect send("team", "STATUS n")
+      == "OK finished tests=10000 expected=9900 regression=100 flaky=0 already_failing=0 unexpected_pass=0 unfinished=0 set_aside=ann"
+    report = send("team", "REPORT n")
+    expect report.lines().size == 1 + size and not report.contains("ann:")
+  })
+}
+
 // ## What a runner is told
 
 const outcomes: List<Text> = ["pass", "fail", "crash", "timeout", "error"]
