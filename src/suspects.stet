@@ -38,6 +38,31 @@ pub fn set_aside_by_hand(
   runner: Name,
   has_token: Bool,
 ) {
+  claim if (old state).phase_of(run) is none | some(:dropping) {
+    fails Rejection.missing
+  } else if (old state).has_set_aside(run, runner) {
+    succeeds
+  } else if not has_token and is_stranger(old state, run, runner) {
+    fails Rejection.unknown
+  } else if (old state).phase_of(run) == :finished {
+    fails Rejection.finished
+  } else {
+    succeeds
+  }
+
+  // **By hand.** If it's confirmed, the runner is set aside, and the rules on every change then
+  // keep its answers out of the report.
+  claim if succeeds { state.has_set_aside(run, runner) }
+  claim if fails or (old state).has_set_aside(run, runner) {
+    identical(state, old state)
+  } else {
+    joins_set_aside(old state, state, run, runner) and state.batch_of(runner)?.run != run
+  }
+
+  claim spares_other_runs(old state, state, run, runner)
+  claim only_takes_back(old state, state, run)
+  claim if (old state).holds_are_live() { state.holds_are_live() }
+
   row = state.run(run)
   if row.phase is :dropping { fail Rejection.missing }
   if row.set_aside.has(runner) { return }
@@ -53,19 +78,9 @@ pub fn set_aside(edit state: State, policy: Policy, run: Name, runner: Name) {
   claim succeeds
   claim if (old state).holds_are_live() { state.holds_are_live() }
 
-  // The runner joins those that were set aside before. The run may finish, if it's done.
-  claim state.runs.differs_only_at((old state).runs, run)
-  claim (old state).runs.row(run) is some(was)
-    and state.runs.row(run) is some(row)
-    and row == Run { ..was, set_aside: was.set_aside + [runner], phase: row.phase }
-    and (row.phase == was.phase or (row.phase is :finished and runs.is_done(was, state, run)))
-
-  // A test can only lose its hold, or be withdrawn.
-  claim every key: TrialKey {
-    identical(state.trials.row(key), (old state).trials.row(key))
-      or (key.0 == run
-        and (is_withdrawn(old state, state, key) or is_released(old state, state, key)))
-  }
+  claim joins_set_aside(old state, state, run, runner) and state.batch_of(runner)?.run != run
+  claim spares_other_runs(old state, state, run, runner)
+  claim only_takes_back(old state, state, run)
 
   if state.batch_of(runner)?.run == run { dealing.take_back(edit state, runner) }
   state.update_run(run, row => row.set_aside.push(runner))
@@ -118,6 +133,56 @@ pub fn withdraw_some(edit state: State, policy: Policy, run: Name) {
   }
 
   runs.finish_if_done(edit state, run)
+}
+
+// Whether the runner has neither an answer nor a batch in the run.
+spec fn is_stranger(state: State, run: Name, runner: Name) -> Bool {
+  state.batch_of(runner)?.run != run and every key: TrialKey {
+    if key.0 == run and state.trials.row(key) is some(trial) {
+      every answer in trial.answers { answer.runner != runner }
+    }
+  }
+}
+
+// Whether the runner has joined those that were set aside before. The run may finish, if it's done.
+spec fn joins_set_aside(before: State, after: State, run: Name, runner: Name) -> Bool {
+  after.runs.differs_only_at(before.runs, run)
+    and before.runs.row(run) is some(was)
+    and after.runs.row(run) is some(row)
+    and row == Run { ..was, set_aside: was.set_aside + [runner], phase: row.phase }
+    and (row.phase == was.phase or (row.phase is :finished and runs.is_done(was, after, run)))
+}
+
+// Whether every other run is as it was, with its tests, batches and doubts. Of this run's batches,
+// only the runner's may have changed.
+spec fn spares_other_runs(before: State, after: State, run: Name, runner: Name) -> Bool {
+  identical(after, State {
+    ..before,
+    runs: after.runs,
+    trials: after.trials,
+    runners: after.runners,
+    durations: after.durations,
+  })
+    and (every other: Name {
+      other == run or after.runs.row(other) == before.runs.row(other)
+    })
+    and (every key: TrialKey {
+      key.0 == run or identical(after.trials.row(key), before.trials.row(key))
+    })
+    and every name: Name {
+      after.runners.row(name) == before.runners.row(name)
+        or (name == runner
+          and before.batch_of(name)?.run == run
+          and after.runners.row(name)?.answers_given == before.runners.row(name)?.answers_given)
+    }
+}
+
+// Whether each test that has changed is of this run, and has only lost its hold or been withdrawn.
+spec fn only_takes_back(before: State, after: State, run: Name) -> Bool {
+  every key: TrialKey {
+    identical(after.trials.row(key), before.trials.row(key))
+      or (key.0 == run and (is_withdrawn(before, after, key) or is_released(before, after, key)))
+  }
 }
 
 // Whether each duration that has changed was the one measured by a test that's to be withdrawn.

@@ -114,10 +114,20 @@ fn serve_team(
   }
 
   claim before listener.Connection.send(_, _) {
-    request is :status(_) | :report(_) or last saved_state.Database.change returned _
+    match request {
+      :create(_, _, _, _) | :add(_, _) | :start(_) => last change returned _
+      :stop(_) | :drop(_) => last make_room returned _
+      :aside(_, _) => set_aside returned _
+      :status(_) | :report(_) => true
+    }
   }
 
   claim before listener.Connection.send(_, _) { request is not :add(_, _) or runs.add returned _ }
+
+  // An ASIDE is for the run and the runner that it names.
+  claim before suspects.set_aside_by_hand(_, _, run, runner, has_token) {
+    request == :aside(run, runner) and has_token == roster.has_runner(runner)
+  }
 
   // The team can always get rid of a run, even if the store is full.
   claim before runs.stop(_, _) { saved_state.Tx.allow_when_full called }
@@ -145,17 +155,7 @@ fn serve_team(
       connection.send("OK\n")
     }
     :aside(run, runner) => {
-      has_token = roster.has_runner(runner)
-
-      // Taking back a large batch may need more memory than is left. That stops the task that it's
-      // in, so it has one of its own, and the team still gets a reply.
-      tasks.isolated(() => {
-        change((state, _) => suspects.set_aside_by_hand(edit state, policy, run, runner, has_token))
-      }) catch tasks.StopReport(stop) {
-        Log.line("can't set {runner} aside: {stop}")
-        fail Rejection.down
-      }
-
+      set_aside(run, runner, roster.has_runner(runner), policy)
       connection.send("OK\n")
     }
     :stop(run) => {
@@ -171,6 +171,21 @@ fn serve_team(
     :report(run) => send_report(edit connection, run) catch report.Dropped(_) {
       fail listener.EndReason.aborted
     }
+  }
+}
+
+// Taking back a large batch may need more memory than is left. That stops the task that it's in, so
+// it has one of its own, and the team still gets a reply.
+fn set_aside(run: Name, runner: Name, has_token: Bool, policy: Policy) {
+  claim if succeeds {
+    suspects.set_aside_by_hand returned _ and saved_state.Database.change returned _
+  }
+
+  tasks.isolated(() => database.change(rules.no_caller(), (state, _) => {
+    suspects.set_aside_by_hand(edit state, policy, run, runner, has_token)
+  })) catch tasks.StopReport(stop) {
+    Log.line("can't set {runner} aside: {stop}")
+    fail Rejection.down
   }
 }
 
@@ -289,11 +304,15 @@ fn serve_runner(runner: Name, request: protocol.RunnerRequest, policy: Policy) -
 fn change<T: Copy + Owned>(
   apply: pure fn(edit State, Moment) -> T fails Rejection uses nothing,
 ) -> T {
+  claim if succeeds { last saved_state.Database.change returned _ }
+
   database.change(rules.no_caller(), (state, tx) => apply(edit state, tx.now))
 }
 
 // Like `change`, for the steps of getting rid of data, which have to work when the store is full.
 fn make_room<T: Copy + Owned>(apply: pure fn(edit State) -> T fails Rejection uses nothing) -> T {
+  claim if succeeds { last saved_state.Database.change returned _ }
+
   database.change(rules.no_caller(), (state, tx) => {
     tx.allow_when_full()
     apply(edit state)
