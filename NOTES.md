@@ -4,6 +4,9 @@
 - **What does ASIDE do once a run has ended?** A final report never changes, so a `finished` run gives
   `ERR finished`, unless the runner is already set aside there. That's so even if it has no answer in
   the report. A run that's `stopping` still takes an ASIDE, and one that's `dropping` is `missing`.
+- **Is an ASIDE that the disk fails under refused?** It gets `ERR down`, like any request. If a sync
+  failed, the store can't promise that it wasn't saved, so send it again. One that's stopped for lack
+  of memory while it's already being saved gets no reply, and not an `ERR`.
 - **Is being active part of a runner's standing in other runs?** No, since it belongs to no run. A
   runner that loses its batch to an ASIDE is active only until a lease after its last FETCH, as when
   strikes set it aside. Its repeats in other runs may then go to others.

@@ -1196,6 +1196,7 @@ test "whatever fails, an ASIDE is done whole or not at all, and whole if it was 
     reconnect()
     wait(2s)
     status = send("team", "STATUS nightly")
+    if reply.starts_with("ERR") { expect status == untouched }
     if reply != "OK" and status == untouched { return }
     expect status
       == "OK running tests=61 expected=0 regression=0 flaky=0 already_failing=0 unexpected_pass=0 unfinished=61 set_aside=cy"

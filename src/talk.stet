@@ -184,7 +184,10 @@ fn set_aside(run: Name, runner: Name, has_token: Bool, policy: Policy) {
   tasks.isolated(() => database.change(rules.no_caller(), (state, _) => {
     suspects.set_aside_by_hand(edit state, policy, run, runner, has_token)
   })) catch tasks.StopReport(stop) {
-    Log.line("can't set {runner} aside: {stop}")
+    Log.line("the ASIDE of {runner} was stopped: {stop}")
+
+    // One that was already being saved may yet count, so it mustn't be called refused.
+    if stop.had_side_effect { fail listener.EndReason.aborted }
     fail Rejection.down
   }
 }
