@@ -54,6 +54,7 @@ have spaces inside.
 | `CREATE run build previous-build`, which may end in `repeats=N`, from 0 (the default) to 10 | `OK` |
 | `ADD run n`, and then n lines of `expected-outcome test`, up to 1,000 | `OK total` |
 | `START run`, once all of its tests are added | `OK` |
+| `ASIDE run runner`, to set a runner aside by hand | `OK` |
 | `STATUS run` | `OK phase tests=n`, then `label=n` for each label, then `set_aside=cy,di` or `set_aside=-` |
 | `REPORT run`, once its phase is `finished` | `OK n`, and then n lines of `label expected-outcome answers test` |
 | `STOP run`, to finish without the remaining tests | `OK` |
@@ -112,6 +113,29 @@ repeats before checks and first tries. A repeat isn't a check: doubt doesn't hol
 count toward doubt, and it earns nobody a strike, though it takes its place in the window for strikes.
 It's withdrawn like any other answer.
 
+### Setting a runner aside by hand
+Some faulty machines never earn enough strikes. If you find one, name it before the run finishes:
+
+    ASIDE nightly cy
+
+That sets it aside in that run, just as strikes do, and STATUS adds it at the end of `set_aside`. It
+loses any batch that it has of the run, and is dealt no more. Its answers are withdrawn, and their
+tests are queued again. If there are many, that goes on after the `OK`, and the run waits for it. Its
+batch, answers, strikes and doubt in other runs stay as they were.
+
+An ASIDE may come before START, to keep a machine out from the beginning. If the runner is already set
+aside there, the reply is `OK` and nothing changes. It can't be undone.
+
+| An ASIDE gets | If |
+|-|-|
+| `ERR missing` | There's no such run, or it's being dropped |
+| `ERR unknown` | No runner's token has that name, and it has no answer or batch in the run, and isn't set aside there |
+| `ERR finished` | The run has finished without setting that runner aside. A final report never changes |
+| `ERR malformed` | It has the wrong form, or came from a runner. This closes the connection |
+| `ERR down` | The disk failed, or it or the memory has no room. This closes the connection |
+
+One that's refused changes nothing. After a disk failure it may still have been saved, so send it again.
+
 NOTES.md has the finer rules.
 
 ## Limits
@@ -125,6 +149,10 @@ No finished test is sampled or run again, so some faults still spoil a report:
 - Doubted runners do check each other when no other active runner could, as when the healthy ones are
   all silent or doubted too, or haven't fetched since a restart.
 
+If you find such a machine before its run finishes, `ASIDE` takes back all that it said. But a runner
+that was set aside on that machine's word stays so. A run can finish at any moment, and each run has
+its own list, so to keep a machine out of the next one, send `ASIDE` before its START.
+
 Repeats have limits of their own:
 - A test that nearly always fails can still be called a regression. One that fails nine times in ten
   gets through five repeats more often than not.
@@ -135,8 +163,9 @@ Repeats have limits of their own:
 - A restart forgets an idle runner's FETCH, so another may take its repeats until it fetches again.
 
 A run can also still wait until it's stopped. It does if only one runner is left to confirm its own
-failure, or if a runner holds a batch by sending stale results and no others. Such a runner is active,
-so it also holds up the repeats that are kept for it, in any run.
+failure, or if every runner is set aside. It also waits for a runner that holds a batch by sending
+stale results and no others. Such a runner is active, so it holds up the repeats that are kept for it,
+in any run. An `ASIDE` in the run of its batch ends that batch.
 
 ## What's proved, and what isn't
 The proofs take the store's word for how its tables and indexes behave, and for saving a change
@@ -192,6 +221,10 @@ checked as the server runs. When a lease or a test time starts and runs out is o
 - A connection fetches and answers only as the runner that its token was found to belong to, and only
   the team's can manage runs. Finding a token's owner is only tested, and so is parsing a request.
 - An ADD that's confirmed has stored each of its tests with its expected outcome, and nothing else.
+- An ASIDE that's confirmed has set the runner that it names aside, so by the rules above, the final
+  report has no answer from it. It leaves every other run's tests, batches, strikes and doubts as they
+  were. It gets `missing`, `unknown` and `finished` exactly as the table says, and then changes nothing.
+  Whether a name has a token, and what an ASIDE gets when the disk or the memory fails, are only tested.
 - A report's pages have a line for each of the run's tests, once, and no others. There are as many as
   the report's first line says, each starts with the test's label and ends with its name, and every
   page is sent. This assumes that the run's tests stay the same between pages, which is the rule on
@@ -208,7 +241,7 @@ A runner can still work out that it's doing a check or a repeat.
 
 That a run does finish, and that a withdrawal gets to its end, are only tested.
 test/full_store.sh, test/overfull.stet and test/full_withdrawal.stet stop, drop and withdraw with
-the memory full.
+the memory full, and test/full_aside.stet sends ASIDE then.
 test/room_to_finish.stet finishes the largest runs that the server will take, and
 test/many_nights.stet checks that dropped runs give their memory back.
 test/large_run.stet takes 30,000 tests through the built server with 100 runners, and kills the
