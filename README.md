@@ -171,6 +171,12 @@ in any run. An `ASIDE` in the run of its batch ends that batch.
 The proofs take the store's word for how its tables and indexes behave, and for saving a change
 whole or not at all. They're about requests that get a reply, and don't rule out a panic.
 
+These are only tested, wherever a rule below depends on them:
+- Parsing a request, and finding whose a token is or whether a name has one.
+- Working out who's doubted and who's active, and counting a test's losses.
+- Sending the right `ERR`. Where a rule says when a request is refused, it's the decision that's proved.
+- Crashes, disk faults and a full memory. A request that a rule accepts may still get `ERR down`.
+
 **Labels** (src/trials.stet). These are proved of every test's record:
 - A test is labeled a regression only if it has failures from two different runners and a pass on
   the previous build. One that's expected to pass, and has those, always is, unless a repeat
@@ -189,60 +195,53 @@ that's added later. They're also checked as the server runs, and a change that b
 - No test is added to a run after it starts, or removed from it until it's dropped.
 - A run that's gone leaves no test, batch or doubt for the next run of its name.
 - A run never goes back to an earlier phase, and its builds never change.
-- Each test is asked for the number of repeats that its run was created with.
+- A test's number of repeats, N, is the one that its run was created with.
 - A test is with one runner at a time, and only that runner's answer is saved, once, for the build
   that the test was held for. That goes for a `lost` answer too.
 - An answer is never edited. It's removed only if it or an earlier one came from a set-aside runner,
   and then its test is queued again. Dropping the run also removes it.
-- A runner that's set aside stays so for the run, and is dealt and can answer none of its tests.
+- A runner that's set aside stays so for the run, and can neither get nor answer that run's tests.
 - A final report has no answer from a set-aside runner, and never changes.
-- A run has no unfinished test when it finishes, unless the change that ends it marks it as stopped.
-  That no command but STOP does so isn't proved.
+- A run finishes with no unfinished test, unless it's marked as stopped. That only STOP marks it so
+  isn't proved.
 
-It's also proved, starting from an empty store, that each test that a running run has dealt is in
-its runner's present batch. So taking that batch back leaves the runner with none. This isn't
-checked as the server runs. When a lease or a test time starts and runs out is only tested.
+It's also proved that ending a runner's batch leaves no test of a running run stranded with that runner.
+This proof starts from an empty store, and isn't checked as the server runs. When a lease or a test
+time starts and runs out is only tested.
 
 **Requests.** These are proved too:
 - The reply to a FETCH lists exactly the tests that it dealt to that runner, and names the build that
   their answers will be saved under. That a runner gets work whenever there's some for it is only
   tested, as are the order and the balance of batches.
-- A doubted runner is dealt no check that an active, undoubted runner could take. Working out who's
-  doubted and who's active is only tested, against a model. So is that doubt holds nothing else back,
-  and so never stalls a run.
+- A doubted runner is dealt no check that an active, undoubted runner could take. That doubt never
+  stalls a run is only tested.
 - A repeat is dealt to no other runner while the test's second runner is active and not set aside.
-  Here too, who's active is only tested. It's also only tested, against a model, that repeats come
-  first, that they don't count toward doubt, and that nothing else holds one back, so that they never
-  stall a run.
-- A FETCH, or a batch's running out of time, adds no answer but a `lost` from that runner, for a test
-  that it held after at least two losses. That the third loss always is saved so is only tested.
+  It's only tested that repeats come first, don't count toward doubt and never stall a run.
+- When a runner gives up its batch or runs out of time, the only answer that can be saved is its own
+  `lost`, for a test that it held and that already had two losses. That a third loss always gives a
+  `lost` is only tested.
 - A RESULT is accepted exactly if its sender holds the test in that batch of a running run, and
   hasn't been set aside. It's saved as that runner's answer, with the outcome that was given.
-- A connection fetches and answers only as the runner that its token was found to belong to, and only
-  the team's can manage runs. Finding a token's owner is only tested, and so is parsing a request.
+- A runner can fetch and answer only as itself, and only the team can manage runs.
 - An ADD that's confirmed has stored each of its tests with its expected outcome, and nothing else.
 - An ASIDE that's confirmed has set the runner that it names aside, so by the rules above, the final
   report has no answer from it. It leaves every other run's tests, batches, strikes and doubts as they
   were. It gets `missing`, `unknown` and `finished` exactly as the table says, and then changes nothing.
-  Whether a name has a token, and what an ASIDE gets when the disk or the memory fails, are only tested.
-- A report's pages have a line for each of the run's tests, once, and no others. There are as many as
-  the report's first line says, each starts with the test's label and ends with its name, and every
-  page is sent. This assumes that the run's tests stay the same between pages, which is the rule on
-  final reports above. The answers in a line, and the text of STATUS, are only tested.
+- A report has one line for each of the run's tests, and its first line says how many. Each line starts
+  with the test's label and ends with its name. This relies on the rule that a final report never
+  changes. Printing the answers in a line, and the text of STATUS, are only tested.
 - STOP and DROP ask the store to let them through when it's full. That they then fit is only tested.
-- No change is confirmed until the store says that it's saved. Surviving crashes and disk faults is
-  only tested.
+- No change is confirmed until the store says that it's saved.
 
-**What a runner is told.** It's proved that the reply to a RESULT or a RENEW is decided by who holds
-what, and not by the outcome that's expected or given, or by whether it's a check. For FETCH that's
-only tested: whole runs that differ only in their expected outcomes send the runners the same bytes,
-if the same results are unexpected and there are no repeats, and a repeat is worded as a first try is.
-A runner can still work out that it's doing a check or a repeat.
+**What a runner is told.** It's proved that the reply to a RESULT or a RENEW depends on who holds which
+tests, and not on the outcome that's expected or given. It's only tested that a FETCH words a check or
+a repeat just as it does a first try. A runner can still work out that it's doing one.
 
 That a run does finish, and that a withdrawal gets to its end, are only tested.
 test/full_store.sh, test/overfull.stet and test/full_withdrawal.stet stop, drop and withdraw with
 the memory full, and test/full_aside.stet sends ASIDE then.
-test/room_to_finish.stet finishes the largest runs that the server will take, and
+test/room_to_finish.stet finishes the largest runs that the server will take, but only with a short
+runner's name. With one of 50 characters or more, such a run can run out of memory (see REVIEWS.md).
 test/many_nights.stet checks that dropped runs give their memory back.
 test/large_run.stet takes 30,000 tests through the built server with 100 runners, and kills the
 server on the way, once with no repeats and once with ten. With a million tests and no repeats, that
