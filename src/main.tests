@@ -524,6 +524,32 @@ test "a runner's strikes needn't come one after another" {
   })
 }
 
+test "a runner's further strikes in a folder count a half each" {
+  (suite, is_set_aside) = each(
+    ("w/1 w/2 w/x/3 w/y/4", false),
+    ("/w/1 /w/2 /w/3 /w/4", false),
+    ("w/1 w/2 w/3 w/4 w/5", true),
+    ("w/1 w/2 x/1 x/2", true),
+    ("a b c", true),
+    ("/a/1 /b/1 /c/1", true),
+  )
+  with_four_tokens("--strikes 3 --window 10", () => {
+    tests = suite.words().list()
+    start_n(tests)
+    while work("ann", "fail") > 0 {}
+    while work("bo", "pass") > 0 {}
+
+    (expected, flaky, aside) = if is_set_aside {
+      (tests.size, 0, "ann")
+    } else {
+      (0, tests.size, "-")
+    }
+
+    expect send("team", "STATUS n")
+      == "OK finished tests={tests.size} expected={expected} regression=0 flaky={flaky} already_failing=0 unexpected_pass=0 unfinished=0 set_aside={aside}"
+  })
+}
+
 // Cy has answered all 61 tests, which take two steps to withdraw. Returns the result that will
 // set Cy aside, for Ann to send.
 fn prepare_last_straw() -> Text {

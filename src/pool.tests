@@ -368,6 +368,32 @@ test "five repeats tell 300 flaky tests from 100 regressions, in exactly 12,200 
     == "finished tests=10000 expected=9600 regression=100 flaky=300 already_failing=0 unexpected_pass=0 unfinished=0 set_aside=-"
 }
 
+test "one folder of flaky tests gets none of four healthy runners set aside" {
+  policy = Policy { ..helpers.roomy, pool_size: 4, batch_time: 1m, strikes: 10, window: 30 }
+  tests = List.filled_by(9_600, i => "css/{i.zero_pad(5)}")
+    + List.filled_by(100, i => "dom/reg{i.zero_pad(3)}")
+    + List.filled_by(300, i => "webrtc/{i.zero_pad(4)}")
+  var state = helpers.nightly(tests.map(test => test[..]))
+  var fails_once = Set.of(List.filled_by(150, i => "webrtc/{(2 * i).zero_pad(4)}"))
+  var had_work = true
+  while replace(edit had_work, false) {
+    for runner in unruly {
+      suspects.withdraw_some(edit state, policy, "nightly")
+      deal = helpers.fetch(edit state, runner, policy) else continue
+      had_work = true
+      for test in deal.tests {
+        is_broken =
+          deal.build == "b2" and (test.starts_with("dom/") or fails_once.swap_remove(test))
+        outcome: Outcome = if is_broken { :fail } else { :pass }
+        helpers.answer(edit state, runner, deal, test, outcome, policy) catch Rejection.stale {}
+      }
+    }
+  }
+
+  expect report.status(state, "nightly")
+    == "finished tests=10000 expected=9750 regression=100 flaky=150 already_failing=0 unexpected_pass=0 unfinished=0 set_aside=-"
+}
+
 // ## Tests that kill machines
 
 // The builds on which a test kills whichever machine runs it. Otherwise it passes.
