@@ -189,6 +189,89 @@ test "a build that breaks every test gets nobody set aside" {
   expect state.run("nightly").set_aside.is_empty()
 }
 
+// ## Folders
+
+// How a test's name may begin, and which folder that puts it in. With none, it has one of its own.
+const name_starts: [(Str, Int?)] = [
+  ("a/", 0),
+  ("a/b/", 0),
+  ("b/", 1),
+  ("", none),
+  ("/a/", 2),
+  ("/a/b/", 2),
+  ("/", none),
+  ("//", 3),
+  ("é/", 4),
+]
+
+// Ann's answers in the order that she gave them, each with its test's folder.
+type Diary = List<(TestName, Int?)>
+
+// Whether the strikes in any window add up to enough, as README.md words it.
+fn has_enough(diary: Diary, strikes: [TestName], policy: Policy) -> Bool {
+  for start in 0..diary.size {
+    var total = 0.0, folders = Set<Int>()
+    for (test, folder) in diary[start..].first_items(policy.window) {
+      if not strikes.has(test) { continue }
+      is_further = folder is some(shared) and not folders.add(shared)
+      total += if is_further { 0.5 } else { 1.0 }
+    }
+
+    if total >= F64(policy.strikes) { return true }
+  }
+
+  false
+}
+
+// The tests that are evidence against Ann, once this one has been passed.
+fn strikes_after_pass(state: State, diary: Diary, passed: TestName) -> List<TestName> {
+  diary.map(((test, _)) => test).filter(test => {
+    answers = state.trial(("nightly", test)).answers
+    answers.size == (if test == passed { 2 } else { 3 })
+      and not answers.any(given => state.has_set_aside("nightly", given.runner))
+  })
+}
+
+test "whatever the folders, a runner is set aside just when the strikes in a window add up" (
+  strikes: SmallCount,
+  seed: u64,
+) {
+  var rng = random.new(seed)
+  window = Count.of(strikes + rng.below(12)) else panic("it's small")
+  policy = Policy { ..slow_withdrawal, strikes, window }
+  variety = 1 + rng.below(name_starts.size)
+  diary: Diary = List.filled_by(1 + rng.below(30), i => {
+    (start, folder) = name_starts[rng.below(variety)]
+    (helpers.test_name("{start}{i}"), folder)
+  })
+
+  var state = nightly(diary.map(((test, _)) => test[..]) + ["unanswered"])
+  deal = must_fetch(edit state, "ann")
+  for (test, _) in diary {
+    answer(edit state, "ann", deal, test, if rng.below(4) == 0 { :pass } else { :fail })
+  }
+
+  // Her strikes are found in any order. Those that rest on Cy's word may be withdrawn, and then
+  // found again.
+  checkers: [Name] = ["bo", "cy"]
+  for _ in 0..40 {
+    if rng.below(8) == 0 {
+      set_aside_by_hand(edit state, policy, "nightly", "cy", has_token: true)
+    }
+
+    withdraw_some(edit state, policy, "nightly")
+    checker = checkers[rng.below(2)]
+    var check = fetch(edit state, checker) else continue
+    rng.shuffle(edit check.tests)
+    for test in check.tests.first_items(1 + rng.below(20)) {
+      is_due = has_enough(diary, strikes_after_pass(state, diary, test), policy)
+      answer(edit state, checker, check, test, :pass, policy)
+      expect state.has_set_aside("nightly", "ann") == is_due
+      if is_due { return }
+    }
+  }
+}
+
 // ## By hand
 
 test "a run that's still stopping takes an ASIDE, and finishes without that runner's answers" {
