@@ -12,8 +12,8 @@
   strikes set it aside. Its repeats in other runs may then go to others.
 - **What makes a runner suspect?** The spec doesn't say. Here a runner gets a strike when it alone
   was surprised: another runner got the expected outcome, and so did the previous build. It's set
-  aside for ten strikes within thirty answers in a row. Flags change both numbers. The team may
-  also set it aside by hand.
+  aside when its strikes within thirty answers in a row add up to ten, where all but the first in a
+  folder count a half. Flags change both numbers. The team may also set it aside by hand.
 - **For how long is a runner set aside?** For the rest of that run. Each run judges it afresh.
 - **What is a failure, for a test that's expected to fail?** "Failure" and "pass" are taken
   literally. A test that went from failing to crashing isn't a regression, since it didn't pass on
@@ -56,6 +56,7 @@
 - An ASIDE is confirmed once the runner is set aside. Many answers are withdrawn in steps after that,
   so STATUS may count some for a while, and the run can't finish until they're gone.
 - An ASIDE of an unknown name gets `ERR unknown` even if the run has finished.
+- Each window is added up by itself, so a strike may count a half in one window and one in the next.
 - A runner with too few strikes to be set aside leaves its tests labeled flaky.
 - Runners aren't told a test's expected outcome, or that they're checking another's result: no reply
   says so, and a check on the current build is worded just as a first try is. They may work it out,

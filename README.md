@@ -24,7 +24,7 @@ and so may going back to one without repeats, once a run has asked for them.
 | `--batch-time` | `1m` | How long a batch should take |
 | `--lease` | `5m` | How long a runner may be silent before it loses its batch |
 | `--test-time` | `30m` | How long it may send no result before it loses its batch, even if it sends RENEW. At least `1s` |
-| `--strikes`, `--window` | 10, 30 | A runner is set aside for this many strikes, within this many of its answers in a row. They also decide when it's doubted |
+| `--strikes`, `--window` | 10, 30 | A runner is set aside when its strikes add up to this many, within this many of its answers in a row. They also decide when it's doubted |
 
 This plays a whole run from another bash:
 
@@ -88,6 +88,9 @@ starts with no losses.
 | `unfinished` | The run was stopped before it had enough answers |
 
 A runner gets a strike when its result was unexpected, but both later answers were as expected.
+Within a window, its first strike in each folder counts one, and each further one there counts a half.
+It's set aside when they add up to at least `--strikes`. A test's *folder* is its name up to and
+including the first `/` that isn't its first character. A test with no such `/` is a folder of its own.
 
 A runner is *doubted* in a run while at least `--strikes` of its last `--window` answers on that
 run's current build weren't the expected outcome, even if they've since been discarded. It keeps its
@@ -146,6 +149,10 @@ No finished test is sampled or run again, so some faults still spoil a report:
   fails less often than `--strikes` in `--window`, or only on the previous build, is never doubted.
 - Only first tries earn strikes. A machine that crashes everything but is dealt only checks isn't set
   aside, so those answers stay, and can turn a regression into `already_failing`.
+- Flaky tests in many folders can still get a healthy runner set aside. So can one folder, if enough
+  of its tests fail just their first try: 19 within 30 answers, by default.
+- A faulty runner lasts longer, or stays, if its tests share a folder. If every test's name begins
+  with the same folder, it takes 2 × `--strikes` − 1 strikes, which a narrower window can't hold.
 - Doubted runners do check each other when no other active runner could, as when the healthy ones are
   all silent or doubted too, or haven't fetched since a restart.
 

@@ -8,6 +8,13 @@ pub type Name = Text where is_name(it)
 // on a line.
 pub type TestName = Text where is_test_name(it)
 
+// The name up to and including the first slash that doesn't begin it. A test with no such slash is
+// a folder of its own.
+pub fn folder_of(test: TestName) -> Text {
+  slash = test.bytes[1..].find('/') else return test
+  test.first_bytes(slash + 2)
+}
+
 fn is_name(text: Str) -> Bool {
   1 <= text.size <= 64
     and text.bytes.all(c => c is 'a'..='z' | 'A'..='Z' | '0'..='9' | '-' | '_' | '.' | '+')

@@ -22,10 +22,24 @@ pub fn Policy.batch_ms(self, queued_ms: Size) -> Int {
   min(@batch_time.ms(), queued_ms.ceil_div(@pool_size))
 }
 
-// Takes the numbers of the answers that earned one runner a strike, in rising order.
-pub fn Policy.is_suspect(self, numbers: [Size]) -> Bool {
-  for first in 0..numbers.size - @strikes + 1 {
-    if numbers[first + @strikes - 1] - numbers[first] < @window { return true }
+// The number of the answer that earned a strike, and its test's folder.
+pub data Strike { number: Size, folder: Text }
+
+// Whether some window has enough of one runner's strikes, which are given in rising order. They're
+// added up in halves: one for each strike, and one more for each folder.
+pub fn Policy.is_suspect(self, strikes: [Strike]) -> Bool {
+  var in_folder = Map<Text, Int>(), first = 0
+  for last, strike in strikes {
+    in_folder.increment(strike.folder)
+    while strike.number - strikes[first].number >= @window {
+      folder = strikes[first].folder
+      edit count = in_folder.get(folder) else panic("each strike in the window is counted")
+      count -= 1
+      if count == 0 { _ = in_folder.swap_remove(folder) }
+      first += 1
+    }
+
+    if last - first + 1 + in_folder.size >= 2 * @strikes { return true }
   }
 
   false

@@ -5,7 +5,7 @@
 // its answers are withdrawn in steps. A run can't finish until the last of those.
 import ./dealing
 import ./names { Name, TestName }
-import ./policy { Policy }
+import ./policy { Policy, Strike }
 import ./rejection { Rejection }
 import ./runs
 import ./state { Run, State, TrialKey }
@@ -19,14 +19,14 @@ pub fn is_last_straw(state: State, policy: Policy, run: Name, strike: Answer) ->
     .after((run, strike.runner, strike.number - policy.window))
     .before((run, strike.runner, strike.number + policy.window))
 
-  var numbers = List<Size>()
+  var strikes = List<Strike>()
   for row in nearby {
     // An answer that's waiting to be withdrawn is no evidence against anyone.
     if row.value().answers.any(answer => set_aside.has(answer.runner)) { continue }
-    numbers.push(row.walk_key().2)
+    strikes.push(Strike { number: row.walk_key().2, folder: names.folder_of(row.key().1) })
   }
 
-  policy.is_suspect(numbers)
+  policy.is_suspect(strikes)
 }
 
 // Carries out the team's ASIDE. A runner whose token was taken away is still known to a run in
