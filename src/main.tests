@@ -746,6 +746,46 @@ test "a test is lost when its third lease runs out, whatever restarts come betwe
   })
 }
 
+// ## Machines that keep rebooting
+
+test "an unsteady runner leaves a twice-lost test to a steady one, even across a restart" {
+  with_four_tokens("", () => {
+    start_n(["k"])
+    give("bo", "fail", "k")
+    give("cy", "fail", "k")
+    lose_k("ann", [3, 4], "old")
+    if each(true, false) {
+      power_loss()
+      start([])
+      reconnect()
+    }
+
+    expect send("ann", "FETCH") == "OK 0"
+    give("cy", "pass", "k", "old")
+    expect send("team", "REPORT n") == "OK 1\nregression pass bo:fail,cy:fail,cy:pass k"
+  })
+}
+
+test "a test is still lost when no steady runner could take it" {
+  with_four_tokens("", () => {
+    start_n(["k"])
+    lose_k("ann", [1, 2, 3])
+    lose_k("bo", [4, 5, 6])
+    give("cy", "pass", "k", "old")
+    expect send("team", "REPORT n") == "OK 1\nregression pass ann:lost,bo:lost,cy:pass k"
+  })
+}
+
+test "when runners fetch at once, only the steady one gets a twice-lost test" {
+  with_four_tokens("", () => {
+    start_n(["k"], waiting: ["cy"])
+    lose_k("ann", [1])
+    lose_k("bo", [2])
+    replies = simulate(only: [], () => tasks.map(runners, runner => send(runner, "FETCH")))
+    expect replies == ["OK 0", "OK 0", "OK 1 3 n new\nk"]
+  })
+}
+
 // ## Runners that hang
 
 test "a runner that only sends RENEW loses its batch after half an hour" {

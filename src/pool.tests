@@ -437,3 +437,42 @@ test "whichever tests kill machines, each try costs three, and the run ends" (
     expect deaths[i] == danger.deaths
   }
 }
+
+// ## Machines that keep rebooting
+
+test "two machines that only send FETCH hide none of 40 regressions" {
+  policy = Policy { ..helpers.roomy, pool_size: 10, batch_time: 1m, strikes: 10, window: 30 }
+  tests = List.filled_by(2_000, i => i.zero_pad(4))
+  var state = helpers.nightly(tests.map(test => test[..]))
+  var rng = random.new(u64(each(0..8))), regressions = Set<Text>()
+  while regressions.size < 40 { regressions.add(tests[rng.below(tests.size)]) }
+
+  var machines = List.filled_by(policy.pool_size, i => {
+    Machine { name: Name.of("r{i}") else panic("it's a name"), is_broken: i < 2 }
+  })
+
+  var wakes_at = machines.map(_ => rng.below(10))
+  for second in 0..3_600 {
+    for i, edit machine in machines {
+      if wakes_at[i] != second { continue }
+      if machine.deal is some(deal) {
+        test = deal.tests[machine.answered]
+        outcome: Outcome = if regressions.has(test) and deal.build == "b2" { :fail } else { :pass }
+        helpers.answer(edit state, machine.name, deal, test, outcome, policy)
+        machine.answered += 1
+      }
+
+      if machine.answered == (machine.deal?.tests.size else 0) {
+        dealt = helpers.fetch(edit state, machine.name, policy, Duration.from_seconds(second))
+        machine.deal = if machine.is_broken { none } else { dealt }
+        machine.answered = 0
+      }
+
+      wakes_at[i] += if machine.deal is none { 10 } else { 5 }
+    }
+  }
+
+  expect report.status(state, "nightly")
+    == "finished tests=2000 expected=1960 regression=40 flaky=0 already_failing=0 unexpected_pass=0 unfinished=0 set_aside=-"
+  expect state.trials.all().values().all(trial => trial.answers.all(said => said.outcome != :lost))
+}
