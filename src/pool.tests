@@ -14,7 +14,7 @@ import ./suspects
 import ./trials { Label, Outcome, Repeats, Trial }
 
 const unruly: List<Name> = ["ann", "bo", "cy", "di"]
-const steady: List<Name> = ["eve", "flo"]
+const finishers: List<Name> = ["eve", "flo"]
 const outcomes: List<Outcome> = [:pass, :pass, :fail, :crash]
 const suite_size = 24
 
@@ -42,6 +42,7 @@ type Pool {
   careful: List<Name> = [],  // the runners that mostly get the expected outcome
   elapsed: Duration = 0s,
   last_fetches: Map<Name, Duration> = Map(),
+  unsteady: Set<Name> = Set(),
   // whether each answer that a runner gave on the current build was unexpected, but for repeats
   surprises: Map<Name, List<Bool>> = Map(),
 }
@@ -77,13 +78,35 @@ fn Pool.could_take(self, runner: Name, trial: Trial) -> Bool {
 }
 
 fn Pool.may_be_dealt(self, runner: Name, trial: Trial) -> Bool {
+  has_steady_taker = (unruly + finishers).any(other => {
+    @is_active(other) and not @unsteady.has(other) and @is_eligible(other, trial)
+  })
+
+  @is_eligible(runner, trial)
+    and not (trial.losses >= 2 and @unsteady.has(runner) and has_steady_taker)
+}
+
+// The rules mustn't leave the active runners waiting for each other.
+fn Pool.check_for_stall(self) {
+  active = (unruly + finishers).filter(runner => @is_active(runner))
+  for trial in @state.trials.all().values() {
+    expect active.any(runner => @may_be_dealt(runner, trial))
+      == active.any(runner => @could_take(runner, trial))
+  }
+}
+
+// Whether the rules on checks, doubt and repeats let the runner take the test.
+fn Pool.is_eligible(self, runner: Name, trial: Trial) -> Bool {
   if trial.answers[..] is [_, second, _, ..] {
     is_kept = @is_active(second.runner) and not @state.has_set_aside("nightly", second.runner)
     return @could_take(runner, trial) and (runner == second.runner or not is_kept)
   }
 
-  has_better_taker = (unruly + steady).any(other => {
-    @could_take(other, trial) and @is_active(other) and not @is_doubted(other)
+  has_better_taker = (unruly + finishers).any(other => {
+    @could_take(other, trial)
+      and @is_active(other)
+      and not @is_doubted(other)
+      and not @unsteady.has(other)
   })
 
   is_check = not trial.answers.is_empty()
@@ -108,9 +131,14 @@ fn Pool.write_down(
   if deal.build == "b2" and not is_repeat { @surprises.get_or_insert(runner, []).push(is_surprise) }
 }
 
-// The runner is about to lose its batch. That answers a test which was lost twice before.
+// The runner is about to lose its batch. That makes it unsteady if a test is unanswered, and
+// answers one that was lost twice before.
 fn Pool.foresee_loss(edit self, runner: Name) {
   (_, deal) = copy (@deals.last_where(((owner, _)) => owner == runner) else return)
+  if deal.tests.any(test => @state.trial(("nightly", test)).hold?.place.batch == deal.batch) {
+    @unsteady.add(runner)
+  }
+
   trial = @state.trial(("nightly", deal.tests[0]))
   is_held = trial.hold?.place.batch == deal.batch and @state.phase_of("nightly") == :running
   if is_held and trial.losses >= 2 {
@@ -152,6 +180,7 @@ fn Pool.expected(self, test: TestName) -> Outcome { @state.trial(("nightly", tes
 fn Pool.answer(edit self, runner: Name, deal: Deal, test: TestName, outcome: Outcome) {
   is_repeat = @is_repeat(test)
   helpers.answer(edit @state, runner, deal, test, outcome, touchy) catch Rejection(_) { return }
+  @unsteady.swap_remove(runner)
   @write_down(runner, deal, test, outcome, is_repeat)
 }
 
@@ -196,7 +225,7 @@ fn Pool.finish(edit self) {
     if @state.phase_of("nightly") == :finished { return }
     suspects.withdraw_some(edit @state, touchy, "nightly")
     @elapsed += touchy.lease / 2
-    for runner in steady {
+    for runner in finishers {
       deal = @fetch(runner) else continue
       for test in deal.tests { @answer(runner, deal, test, :timeout) }
     }
@@ -263,13 +292,29 @@ test "whomever the team sets aside, and whenever, the run ends with an honest re
   play(seed, is_stopped, repeats, has_asides: true)
 }
 
-fn play(seed: u64, is_stopped: Bool, repeats: Repeats, has_asides: Bool = false) {
+test "however many machines keep rebooting, the run ends with an honest report" (
+  seed: u64,
+  repeats: Repeats,
+) {
+  play(seed, is_stopped: false, repeats: repeats, has_reboots: true)
+}
+
+fn play(
+  seed: u64,
+  is_stopped: Bool,
+  repeats: Repeats,
+  has_asides: Bool = false,
+  has_reboots: Bool = false,
+) {
   var pool = Pool(repeats), rng = random.new(seed)
+  rebooting = unruly.last_items(if has_reboots { 1 + rng.below(unruly.size) } else { 0 })
   pool.careful = unruly[..rng.below(unruly.size)]
   for _ in 0..rng.below(200) {
     before = copy pool.state
     if has_asides and rng.below(50) == 0 {
       pool.name(unruly[rng.below(unruly.size)])
+    } else if has_reboots and rng.below(2) == 0 {
+      _ = pool.fetch(rebooting[rng.below(rebooting.size)])
     } else {
       pool.take_random_step(edit rng)
     }
@@ -277,6 +322,7 @@ fn play(seed: u64, is_stopped: Bool, repeats: Repeats, has_asides: Bool = false)
     var tx = saved_state.fake_tx("", Moment.epoch())
     saved_state.run_rules(before, pool.state, edit tx)
     expect tx.broken_rule is none
+    pool.check_for_stall()
   }
 
   if is_stopped { runs.stop(edit pool.state, "nightly") }
