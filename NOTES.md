@@ -1,15 +1,6 @@
 # Notes
 
 ## Open questions about the spec
-- **What does ASIDE do once a run has ended?** A final report never changes, so a `finished` run gives
-  `ERR finished`, unless the runner is already set aside there. That's so even if it has no answer in
-  the report. A run that's `stopping` still takes an ASIDE, and one that's `dropping` is `missing`.
-- **Is an ASIDE that the disk fails under refused?** It gets `ERR down`, like any request. If a sync
-  failed, the store can't promise that it wasn't saved, so send it again. One that's stopped for lack
-  of memory while it's already being saved gets no reply, and not an `ERR`.
-- **Is being active part of a runner's standing in other runs?** No, since it belongs to no run. A
-  runner that loses its batch to an ASIDE is active only until a lease after its last FETCH, as when
-  strikes set it aside. Its repeats in other runs may then go to others.
 - **What makes a runner suspect?** The spec doesn't say. Here a runner gets a strike when it alone
   was surprised: another runner got the expected outcome, and so did the previous build. It's set
   aside when its strikes within thirty answers in a row add up to ten, where all but the first in a
@@ -36,7 +27,7 @@
 7. Only the team can manage runs, and a runner can answer only as itself.
 8. An answer is saved under the build that its runner was told to try.
 9. A run that isn't stopped finishes with no unfinished test.
-10. A doubted runner is never dealt a check that an active, undoubted runner could take.
+10. A doubted runner is never dealt a check that an active, undoubted and steady runner could take.
 11. Doubt never stalls a run that its active runners could otherwise finish.
 12. A `lost` answer is credited only to the runner that held the test, for the build that it was
     told to try.
@@ -47,6 +38,8 @@
 16. Once an ASIDE has got `OK`, that run's report has nothing that the runner said, even if the server
     is killed at once.
 17. ASIDE leaves the runner's batch, answers and standing in every other run as they were.
+18. An unsteady runner is never dealt a twice-lost test that an active, steady runner could take.
+19. Unsteadiness never stalls a run that its active runners could otherwise finish.
 
 ## Other rules
 - Two kinds of failure, such as a crash and a timeout, confirm each other.
@@ -55,6 +48,11 @@
 - A runner stays set aside even if one that contradicted it is set aside later.
 - An ASIDE is confirmed once the runner is set aside. Many answers are withdrawn in steps after that,
   so STATUS may count some for a while, and the run can't finish until they're gone.
+- A run that's `stopping` still takes an ASIDE. A `finished` one refuses it even if the runner has no
+  answer in the report.
+- An ASIDE that's stopped for lack of memory while it's already being saved gets no reply.
+- Being active belongs to no run. A runner that loses its batch by being set aside is active only until
+  a lease after its last FETCH, and its repeats in other runs may then go to others.
 - An ASIDE of an unknown name gets `ERR unknown` even if the run has finished.
 - Each window is added up by itself, so a strike may count a half in one window and one in the next.
 - A runner with too few strikes to be set aside leaves its tests labeled flaky.
@@ -82,6 +80,8 @@
   those of the tests that are in no run, including any of its own suite that are still to be added.
 - A test that was running twice when its batch was lost or given up is dealt last and alone. The
   losses may be any runners', and a withdrawal doesn't clear them.
+- A test that a withdrawal called off is no longer in its batch, so leaving it unanswered doesn't make
+  a runner unsteady. A `lost` answer doesn't make one steady.
 - A batch that ends because its runner is set aside counts as a loss, but never as a `lost` answer.
 - A FETCH that makes a test `lost` isn't dealt that test, and is judged with that answer counted.
 - A batch outlives its connection, but not its run. Any RESULT for it renews its lease, even a stale

@@ -95,8 +95,15 @@ including the first `/` that isn't its first character. A test with no such `/` 
 A runner is *doubted* in a run while at least `--strikes` of its last `--window` answers on that
 run's current build weren't the expected outcome, even if they've since been discarded. It keeps its
 batch and still gets first tries. But it isn't dealt a *check*, which is a second try or the previous
-build, while an active runner that isn't doubted could take it. A runner is *active* while it holds a
-batch, and for a lease after any FETCH. A restart keeps doubts, and forgets an idle runner's FETCH.
+build, while an active, undoubted and steady runner could take it. Folders don't affect doubt. A runner
+is *active* while it holds a batch, and for a lease after any FETCH.
+
+A runner is *unsteady* in a run from when it loses or gives up a batch of it with a test unanswered,
+until its next RESULT there gets `OK`. The FETCH that gives up the batch is already judged so. It isn't
+dealt a test that has two losses while an active, steady runner could take it under the rules on checks,
+doubt and repeats. Otherwise it's dealt work like any other.
+
+A restart keeps doubts and unsteadiness, and forgets an idle runner's FETCH.
 
 ### Repeats
 A test that fails half the time often fails twice in a row. To keep it from being called a regression,
@@ -154,7 +161,9 @@ No finished test is sampled or run again, so some faults still spoil a report:
 - A faulty runner lasts longer, or stays, if its tests share a folder. If every test's name begins
   with the same folder, it takes 2 × `--strikes` − 1 strikes, which a narrower window can't hold.
 - Doubted runners do check each other when no other active runner could, as when the healthy ones are
-  all silent or doubted too, or haven't fetched since a restart.
+  all silent, unsteady or doubted too, or haven't fetched since a restart.
+- A machine that keeps rebooting can still give `lost` when no steady runner could take the test, as
+  with a repeat that's kept for it. So can one that sends a result between its reboots.
 
 If you find such a machine before its run finishes, `ASIDE` takes back all that it said. But a runner
 that was set aside on that machine's word stays so. A run can finish at any moment, and each run has

@@ -6,6 +6,7 @@ import ./policy { Policy }
 import ./rejection { Rejection }
 import ./runs
 import ./state { Batch, State, TrialKey }
+import ./steadiness
 import ./trials { Place, Trial }
 
 const max_batch_size = 500
@@ -20,7 +21,7 @@ pub fn fetch(
   policy: Policy,
   runner: Name,
   now: Moment,
-  steady_now: MonotonicTime,
+  monotonic_now: MonotonicTime,
 ) -> Deal? {
   // **The right build.** Each test that the runner is told of is held for it, on the build that
   // it's told to try.
@@ -30,14 +31,14 @@ pub fn fetch(
   // **Doubt.** A doubted runner is dealt no check that an active, undoubted runner could take.
   claim if result is some(deal) {
     every test in deal.tests {
-      not doubts.must_leave(state, policy, runner, (deal.run, test), steady_now)
+      not doubts.must_leave(state, policy, runner, (deal.run, test), monotonic_now)
     }
   }
 
   // **Repeats.** None goes to another runner while its second runner is active and not set aside.
   claim if result is some(deal) {
     every test in deal.tests {
-      not is_kept_from(state, policy, runner, (deal.run, test), steady_now)
+      not is_kept_from(state, policy, runner, (deal.run, test), monotonic_now)
     }
   }
 
@@ -68,7 +69,8 @@ pub fn fetch(
   last_batch = state.batch_of(runner)
   if last_batch is some(batch) and batch.id > state.batches_dealt { panic("ids only rise") }
 
-  state.fetched_at.put(runner, steady_now)
+  state.fetched_at.put(runner, monotonic_now)
+  steadiness.weigh_loss(edit state, runner)
 
   // A test that's lost by this FETCH may put the runner in doubt, which decides what it's dealt.
   lost = last_chance(state, runner)
@@ -77,7 +79,7 @@ pub fn fetch(
   spec weighed = state
 
   // Deal first, or a machine that keeps restarting would always win its own tests back.
-  deal = deal_next(edit state, policy, runner, steady_now)
+  deal = deal_next(edit state, policy, runner, monotonic_now)
   if lost is some(key) { save_loss(edit state, key) }
   if last_batch is some(batch) { abandon(edit state, batch) }
 
@@ -265,14 +267,18 @@ fn first_lane_for(
     keeper == runner or not can_repeat(state, policy, run, keeper, now)
   }
 
+  steadier = steadiness.steadier_than(state, policy, run, runner, now)
   var skipped: LaneKey? = none
   loop {
     var waiting = state.trials.all_by(it => it.queue).under(run).after(skipped)
     lane = Lane.of_key((try waiting.next()).walk_key())
-    is_kept = lane.keeper() is some(keeper)
-      and keeper != runner
-      and can_repeat(state, policy, run, keeper, now)
-    if lane.is_open_to(runner, preferred) and not is_kept { return lane }
+    may_take = if lane.keeper() is some(keeper) and can_repeat(state, policy, run, keeper, now) {
+      keeper == runner
+    } else {
+      lane.is_open_to(runner, preferred) and not lane.is_left_to(steadier)
+    }
+
+    if may_take { return lane }
     skipped = lane.key(run)
   }
 }
@@ -356,6 +362,7 @@ pub fn expire(edit state: State, policy: Policy, runner: Name) {
   claim identical(state.runs, (old state).runs)
     or ((old state).batch_of(runner) is some(last) and runs.is_settled(old state, state, last.run))
 
+  steadiness.weigh_loss(edit state, runner)
   lost = last_chance(state, runner)
   if lost is some(key) {
     doubts.weigh(edit state, policy, key, :lost)

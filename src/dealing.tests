@@ -190,7 +190,7 @@ test "a FETCH that puts its runner in doubt, by losing a test, isn't dealt a che
   var state = nightly(["a", "k"])
   policy = Policy { ..roomy, batch_time: 1ms, strikes: 1 }
   first = must_fetch(edit state, "bo", policy)
-  lose(edit state, "ann", 2, policy)
+  lose(edit state, "di", 2, policy)
   expect must_fetch(edit state, "ann", policy).tests == ["k"]
   is_cy_active = each(true, false)
   if is_cy_active { expect helpers.fetch(edit state, "cy", policy) is none }

@@ -3,6 +3,7 @@
 import ./names { Name }
 import ./policy { Policy }
 import ./state { State, Tally, TrialKey }
+import ./steadiness
 import ./trials { Outcome }
 
 // Takes account of the answer that the test's holder is about to give. Repeats are left out,
@@ -43,8 +44,7 @@ pub fn is_active(state: State, policy: Policy, runner: Name, now: MonotonicTime)
 
 // Whether a doubted runner has to leave to this one the checks that it could take.
 fn is_trusted(state: State, policy: Policy, run: Name, runner: Name, now: MonotonicTime) -> Bool {
-  is_active(state, policy, runner, now)
-    and not state.has_set_aside(run, runner)
+  steadiness.is_dependable(state, policy, run, runner, now)
     and not is_doubted(state, policy, run, runner)
 }
 
@@ -77,8 +77,7 @@ pub fn preferred_to(
   }
 
   if not is_doubted(state, policy, run, runner) { return [] }
-  known = state.runners.all().keys() + state.fetched_at.all().keys()
-  known.filter(other => is_trusted(state, policy, run, other, now))
+  state.known_runners().filter(other => is_trusted(state, policy, run, other, now))
 }
 
 // Takes one step in deleting the run's tallies and surprises.

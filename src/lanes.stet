@@ -54,6 +54,12 @@ pub fn Lane.is_open_to(self, runner: Name, preferred: [Name]) -> Bool {
   not is_check or (runner != @runner and preferred.all(other => other == @runner))
 }
 
+// Whether its tests have been lost twice, and one of these steady runners could take them. Doubt
+// makes no difference, since it only ever leaves a check to another that's steady.
+pub fn Lane.is_left_to(self, steadier: [Name]) -> Bool {
+  @is_isolated() and steadier.any(other => @is_open_to(other, preferred: []))
+}
+
 // The runner that the lane is kept for, if its tests are repeats.
 pub fn Lane.keeper(self) -> Name? {
   if @answers_left == 0 { Name.of(@runner) } else { none }

@@ -72,6 +72,7 @@ pub fn record(
   hold = state.trials.get(key)?.hold else fail Rejection.stale
   if hold.runner != runner or hold.place.batch != given.batch { fail Rejection.stale }
 
+  state.unsteady.remove((run, runner))
   doubts.weigh(edit state, policy, key, given.outcome)
   state.save_answer(key, given.outcome, given.duration)
   trial = state.trial(key)

@@ -161,6 +161,7 @@ pub fn drop_some(edit state: State, policy: Policy, run: Name) {
     runners: state.runners,
     tallies: state.tallies,
     surprises: state.surprises,
+    unsteady: state.unsteady,
   })
 
   claim every key: TrialKey {
@@ -173,7 +174,7 @@ pub fn drop_some(edit state: State, policy: Policy, run: Name) {
       and state.runs.row(run) is none
       and state.trials.count_in(:under(run)) == 0
       and not state.has_batches(run)
-      and not state.has_tallies(run))
+      and not state.has_standings(run))
 
   claim every runner: Name {
     state.batch_of(runner) == (old state).batch_of(runner)
@@ -190,9 +191,10 @@ pub fn drop_some(edit state: State, policy: Policy, run: Name) {
   for runner in runners { state.set_batch(runner, none) }
 
   doubts.forget_some(edit state, policy, run)
+  _ = state.unsteady.remove_range(:under(run), policy.rows_per_change)
   if state.trials.count_under(run) == 0
       and not state.has_batches(run)
-      and not state.has_tallies(run) {
+      and not state.has_standings(run) {
     state.runs.remove(run)
   }
 }

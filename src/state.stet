@@ -141,6 +141,9 @@ pub type State {
   // Which of a tally's answers was its nth surprise, for the latest of those. Both count from 0.
   pub surprises: store.Table<(Name, Name, Int), Size> = store.Table(),
 
+  // By run and runner, for those that have left a test unanswered since their last result there.
+  pub unsteady: store.Table<(Name, Name), ()> = store.Table(),
+
   // Each runner's last FETCH. It isn't saved, so that asking for work in vain writes nothing.
   pub fetched_at: store.Table<Name, MonotonicTime, store.Unsaved> = store.Table(),
 }
@@ -212,9 +215,15 @@ pub fn State.has_batches(self, run: Name) -> Bool {
   @runners.count_by(it => it.run, run) > 0
 }
 
-pub fn State.has_tallies(self, run: Name) -> Bool {
-  @tallies.count_under(run) > 0 or @surprises.count_under(run) > 0
+// Whether the run has any record of who's doubted or unsteady.
+pub fn State.has_standings(self, run: Name) -> Bool {
+  @tallies.count_under(run) > 0 or @surprises.count_under(run) > 0 or @unsteady.count_under(run) > 0
 }
+
+pub fn State.is_unsteady(self, run: Name, runner: Name) -> Bool { @unsteady.has((run, runner)) }
+
+// Every runner that may be active. Some may be listed twice.
+pub fn State.known_runners(self) -> List<Name> { @runners.all().keys() + @fetched_at.all().keys() }
 
 pub fn State.set_batch(edit self, runner: Name, batch: Batch?) {
   claim every name: Name {

@@ -87,13 +87,13 @@ test "a run can't be removed while a runner has a batch of it" {
   }) == (run == "other")
 }
 
-test "a run can't be removed while it has doubts" {
+test "a run can't be removed while it has doubts or unsteady runners" {
   var before = in_phase(:dropping)
   run: Name = each("nightly", "other")
-  if each(true, false) {
-    before.tallies.put((run, "ann"), Tally {})
-  } else {
-    before.surprises.put((run, "ann", 0), 0)
+  match each(0..3) {
+    0 => before.tallies.put((run, "ann"), Tally {})
+    1 => before.surprises.put((run, "ann", 0), 0)
+    else => before.unsteady.put((run, "ann"), ())
   }
 
   expect is_allowed(before, state => {

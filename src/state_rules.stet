@@ -76,7 +76,7 @@ fn nothing_is_left(before: State, after: State) -> Bool {
     now is not none
       or (after.trials.count_under(name) == 0
         and not after.has_batches(name)
-        and not after.has_tallies(name))
+        and not after.has_standings(name))
   })
 }
 

@@ -279,8 +279,8 @@ fn serve_runner(runner: Name, request: protocol.RunnerRequest, policy: Policy) -
 
   match request {
     :fetch => {
-      steady_now = Clock.monotonic()
-      deal = change((state, now) => dealing.fetch(edit state, policy, runner, now, steady_now))
+      monotonic_now = Clock.monotonic()
+      deal = change((state, now) => dealing.fetch(edit state, policy, runner, now, monotonic_now))
         else return "OK 0\n"
       "OK {deal.tests.size} {deal.batch} {deal.run} {deal.build}\n{deal.tests.join("\n")}\n"
     }
