@@ -1,8 +1,10 @@
 import random
+import runtime
 import ./doubts
 import ./policy { Count }
 import ./helpers { answer, fetch, label_of, must_fetch, nightly, roomy, start_run, work }
 import ./results
+import ./report
 
 const slow_withdrawal = Policy { ..roomy, rows_per_change: 1 }
 
@@ -270,6 +272,35 @@ test "whatever the folders, a runner is set aside just when the strikes in a win
       if is_due { return }
     }
   }
+}
+
+// ## Wide windows
+
+fn steps_so_far() -> Int {
+  runtime.read(:test_steps) else panic("a test counts its steps")
+}
+
+// Ann crashes every test, and then Bo passes each on both builds. Returns the steps that it took.
+fn contradict_all(size: Size, policy: Policy) -> Int {
+  tests = List.filled_by(size, i => "t{i}")
+  var state = nightly(tests.map(test => test[..]))
+  start = steps_so_far()
+  turns: [(Name, trials.Outcome)] = [("ann", :crash), ("bo", :pass)]
+  for (runner, outcome) in turns {
+    while fetch(edit state, runner, policy) is some(deal) {
+      for test in deal.tests { answer(edit state, runner, deal, test, outcome, policy) }
+    }
+  }
+
+  expect report.status(state, "nightly")
+    == "finished tests={size} expected=0 regression=0 flaky={size} already_failing=0 unexpected_pass=0 unfinished=0 set_aside=-"
+  steps_so_far() - start
+}
+
+test "with the widest window, 40,000 flaky tests take about four times the work of 10,000" {
+  set_time_limit(120s)
+  policy = Policy { ..roomy, strikes: 1_000_000, window: 1_000_000 }
+  expect contradict_all(40_000, policy) < 5 * contradict_all(10_000, policy)
 }
 
 // ## By hand
