@@ -303,6 +303,40 @@ test "with the widest window, 40,000 flaky tests take about four times the work 
   expect contradict_all(40_000, policy) < 5 * contradict_all(10_000, policy)
 }
 
+// Ann crashes one test in `spacing`, and those go round `folders` folders. The flags leave her just
+// short of being set aside, which is when it's hardest to tell. Returns the steps that Bo's checks
+// took.
+fn come_close(size: Size, window: Int, spacing: Int, folders: Int, is_shuffled: Bool) -> Int {
+  most = window.ceil_div(spacing)
+  policy = Policy { ..roomy, strikes: (most + min(most, folders)) / 2 + 1, window }
+  tests = List.filled_by(size, i => helpers.test_name("{i / spacing % folders}/{i.zero_pad(3)}"))
+  var state = nightly(tests.map(test => test[..])), rng = random.new(1)
+  deal = must_fetch(edit state, "ann")
+  for i, test in tests {
+    answer(edit state, "ann", deal, test, if i % spacing == 0 { :crash } else { :pass }, policy)
+  }
+
+  start = steps_so_far()
+  for _ in 0..2 {
+    var check = must_fetch(edit state, "bo")
+    if is_shuffled { rng.shuffle(edit check.tests) }
+    for test in check.tests { answer(edit state, "bo", check, test, :pass, policy) }
+  }
+
+  expect state.phase_of("nightly") == :finished
+  steps_so_far() - start
+}
+
+test "whatever the flags and the folders, four times the results take under six times the work" {
+  (windows, spacing, is_shuffled) = (each(1, 3), each(1, 2), each(true, false))
+  per_folder = each(1, 4, 30, 480)
+  steps = [120, 480].map(size => {
+    come_close(size, size / windows, spacing, size.ceil_div(per_folder), is_shuffled)
+  })
+
+  expect steps[1] < 6 * steps[0]
+}
+
 // ## By hand
 
 test "a run that's still stopping takes an ASIDE, and finishes without that runner's answers" {
