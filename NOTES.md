@@ -55,6 +55,8 @@
   a lease after its last FETCH, and its repeats in other runs may then go to others.
 - An ASIDE of an unknown name gets `ERR unknown` even if the run has finished.
 - Each window is added up by itself, so a strike may count a half in one window and one in the next.
+- Judging strikes takes time in proportion to the results, whatever the flags. It may be slower in a
+  run that has many strikes from before an upgrade to this release, or from before `--window` changed.
 - A runner with too few strikes to be set aside leaves its tests labeled flaky.
 - Runners aren't told a test's expected outcome, or that they're checking another's result: no reply
   says so, and a check on the current build is worded just as a first try is. They may work it out,

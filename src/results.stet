@@ -6,6 +6,7 @@ import ./policy { Policy }
 import ./rejection { Rejection }
 import ./runs
 import ./state { Run, State, TrialKey }
+import ./strikes
 import ./suspects
 import ./trials { GivenOutcome, Millis, Trial }
 
@@ -75,10 +76,12 @@ pub fn record(
   state.unsteady.remove((run, runner))
   doubts.weigh(edit state, policy, key, given.outcome)
   state.save_answer(key, given.outcome, given.duration)
-  trial = state.trial(key)
-  if trial.strike() is some(strike) and suspects.is_last_straw(state, policy, run, strike) {
-    suspects.set_aside(edit state, policy, run, strike.runner)
-    return strike.runner
+  if state.trial(key).strike() is some(strike) {
+    strikes.link(edit state, policy, key, strike)
+    if strikes.is_last_straw(state, policy, run, strike) {
+      suspects.set_aside(edit state, policy, run, strike.runner)
+      return strike.runner
+    }
   }
 
   runs.finish_if_done(edit state, run)

@@ -162,6 +162,7 @@ pub fn drop_some(edit state: State, policy: Policy, run: Name) {
     tallies: state.tallies,
     surprises: state.surprises,
     unsteady: state.unsteady,
+    strike_links: state.strike_links,
   })
 
   claim every key: TrialKey {
@@ -192,6 +193,7 @@ pub fn drop_some(edit state: State, policy: Policy, run: Name) {
 
   doubts.forget_some(edit state, policy, run)
   _ = state.unsteady.remove_range(:under(run), policy.rows_per_change)
+  _ = state.strike_links.remove_range(:under(run), policy.rows_per_change)
   if state.trials.count_under(run) == 0
       and not state.has_batches(run)
       and not state.has_standings(run) {

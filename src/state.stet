@@ -125,6 +125,25 @@ fn add_runners(edit index: store.Index<(Name, Name)>, run: Name, answers: [Answe
 // How many answers a runner has given on a run's current build, and how many were unexpected.
 pub data Tally { answers: Size = 0, surprises: Size = 0 }
 
+// A strike's folder, and the number of the strike that it's linked to. See strikes.stet.
+pub data StrikeLink { folder: Text, earlier: Int? }
+
+// Each is by run and runner, and ends with a strike's number.
+pub data StrikeLinkIndexes {
+  folder: store.Index<(Name, Name, Text, Int)>,
+  earlier_end: store.Index<(Name, Name, Int)>,
+  later_end: store.Index<(Name, Name, Int)>,
+}
+
+pub StrikeLinkIndexes is store.Indexes<(Name, Name, Int), StrikeLink> {
+  fn add_keys(edit self, key: (Name, Name, Int), link: StrikeLink) {
+    (run, runner, number) = key
+    @folder.add((run, runner, link.folder, number))
+    @earlier_end.add((run, runner, link.earlier else return))
+    @later_end.add(key)
+  }
+}
+
 pub type State {
   pub runs_created: Int = 0,
   pub batches_dealt: Int = 0,
@@ -143,6 +162,10 @@ pub type State {
 
   // By run and runner, for those that have left a test unanswered since their last result there.
   pub unsteady: store.Table<(Name, Name), ()> = store.Table(),
+
+  // By run, runner and the number of the answer that earned the strike.
+  pub strike_links: store.Table<(Name, Name, Int), StrikeLink, store.InMemory, StrikeLinkIndexes> =
+    store.Table(),
 
   // Each runner's last FETCH. It isn't saved, so that asking for work in vain writes nothing.
   pub fetched_at: store.Table<Name, MonotonicTime, store.Unsaved> = store.Table(),
@@ -215,9 +238,12 @@ pub fn State.has_batches(self, run: Name) -> Bool {
   @runners.count_by(it => it.run, run) > 0
 }
 
-// Whether the run has any record of who's doubted or unsteady.
+// Whether the run has any record of its runners' doubts, unsteadiness or strikes' links.
 pub fn State.has_standings(self, run: Name) -> Bool {
-  @tallies.count_under(run) > 0 or @surprises.count_under(run) > 0 or @unsteady.count_under(run) > 0
+  @tallies.count_under(run) > 0
+    or @surprises.count_under(run) > 0
+    or @unsteady.count_under(run) > 0
+    or @strike_links.count_under(run) > 0
 }
 
 pub fn State.is_unsteady(self, run: Name, runner: Name) -> Bool { @unsteady.has((run, runner)) }

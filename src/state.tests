@@ -87,12 +87,13 @@ test "a run can't be removed while a runner has a batch of it" {
   }) == (run == "other")
 }
 
-test "a run can't be removed while it has doubts or unsteady runners" {
+test "a run can't be removed while it has doubts, unsteady runners or links between strikes" {
   var before = in_phase(:dropping)
   run: Name = each("nightly", "other")
-  match each(0..3) {
+  match each(0..4) {
     0 => before.tallies.put((run, "ann"), Tally {})
     1 => before.surprises.put((run, "ann", 0), 0)
+    2 => before.strike_links.put((run, "ann", 0), StrikeLink { folder: "a/", earlier: none })
     else => before.unsteady.put((run, "ann"), ())
   }
 

@@ -5,29 +5,11 @@
 // its answers are withdrawn in steps. A run can't finish until the last of those.
 import ./dealing
 import ./names { Name, TestName }
-import ./policy { Policy, Strike }
+import ./policy { Policy }
 import ./rejection { Rejection }
 import ./runs
 import ./state { Run, State, TrialKey }
-import ./trials { Answer }
-
-// Whether a new strike, along with those near it, is enough to set its runner aside.
-pub fn is_last_straw(state: State, policy: Policy, run: Name, strike: Answer) -> Bool {
-  set_aside = state.run(run).set_aside
-  nearby = state.trials
-    .all_by(it => it.strikes)
-    .after((run, strike.runner, strike.number - policy.window))
-    .before((run, strike.runner, strike.number + policy.window))
-
-  var strikes = List<Strike>()
-  for row in nearby {
-    // An answer that's waiting to be withdrawn is no evidence against anyone.
-    if row.value().answers.any(answer => set_aside.has(answer.runner)) { continue }
-    strikes.push(Strike { number: row.walk_key().2, folder: names.folder_of(row.key().1) })
-  }
-
-  policy.is_suspect(strikes)
-}
+import ./strikes
 
 // Carries out the team's ASIDE. A runner whose token was taken away is still known to a run in
 // which it has a part.
@@ -103,6 +85,7 @@ pub fn withdraw_some(edit state: State, policy: Policy, run: Name) {
     ..old state,
     trials: state.trials,
     durations: state.durations,
+    strike_links: state.strike_links,
     runs: state.runs,
   })
 
@@ -129,6 +112,7 @@ pub fn withdraw_some(edit state: State, policy: Policy, run: Name) {
       runs.restore_estimate(edit state, key.1, trial.estimate)
     }
 
+    if trial.strike() is some(strike) { strikes.unlink(edit state, policy, key, strike) }
     state.update_trial(key, answered_trial => answered_trial.withdraw(runner))
   }
 
@@ -162,6 +146,7 @@ spec fn spares_other_runs(before: State, after: State, run: Name, runner: Name) 
     trials: after.trials,
     runners: after.runners,
     durations: after.durations,
+    strike_links: after.strike_links,
   })
     and (every other: Name {
       other == run or after.runs.row(other) == before.runs.row(other)

@@ -1,10 +1,15 @@
 import random
 import runtime
+import system { FakeDisk }
+import server/rules
+import server/saved_state
 import ./doubts
 import ./policy { Count }
 import ./helpers { answer, fetch, label_of, must_fetch, nightly, roomy, start_run, work }
 import ./results
 import ./report
+import ./state { database }
+import ./trials
 
 const slow_withdrawal = Policy { ..roomy, rows_per_change: 1 }
 
@@ -274,6 +279,26 @@ test "whatever the folders, a runner is set aside just when the strikes in a win
   }
 }
 
+test "strikes count the same if they were found with another window, or before links were kept" {
+  (size, window, earlier_window) = (each(4, 5), each(4, 5), each(1, 5, 100))
+  var state = nightly(List.filled_by(size, i => "w/{i}").map(test => test[..]))
+  _ = work(edit state, "ann", :fail)
+  _ = work(edit state, "bo", :pass)
+  var check = must_fetch(edit state, "bo")
+  last = check.tests.remove(each(0..size))
+  for test in check.tests {
+    answer(edit state, "bo", check, test, :pass, Policy { ..roomy, window: earlier_window })
+  }
+
+  if each(true, false) { state.strike_links.clear() }
+  answer(edit state, "bo", check, last, :pass, Policy { ..roomy, strikes: 3, window })
+  expect state.has_set_aside("nightly", "ann") == (size == 5 and window == 5)
+
+  runs.stop(edit state, "nightly")
+  runs.drop(edit state, roomy, "nightly")
+  expect state.phase_of("nightly") is none and state.strike_links.size() == 0
+}
+
 // ## Wide windows
 
 fn steps_so_far() -> Int {
@@ -281,23 +306,39 @@ fn steps_so_far() -> Int {
 }
 
 // Ann crashes every test, and then Bo passes each on both builds. Returns the steps that it took.
+// This needs a store, since a count visits every unsaved edit, and a plain State never saves any.
 fn contradict_all(size: Size, policy: Policy) -> Int {
-  tests = List.filled_by(size, i => "t{i}")
-  var state = nightly(tests.map(test => test[..]))
-  start = steps_so_far()
-  turns: [(Name, trials.Outcome)] = [("ann", :crash), ("bo", :pass)]
-  for (runner, outcome) in turns {
-    while fetch(edit state, runner, policy) is some(deal) {
-      for test in deal.tests { answer(edit state, runner, deal, test, outcome, policy) }
-    }
-  }
+  with saved_state.Store = database.open_in("data-{size}") {
+    tests = List.filled_by(size, i => "t{i}")
+    database.change(rules.no_caller(), (state, _) => runs.create(edit state, "nightly", "b2", "b1"))
+    database.change(rules.no_caller(), (state, _) => {
+      _ = runs.add(edit state, "nightly", tests.map(test => runs.Submission {
+        test: helpers.test_name(test),
+        expected: :pass,
+      }))
 
-  expect report.status(state, "nightly")
-    == "finished tests={size} expected=0 regression=0 flaky={size} already_failing=0 unexpected_pass=0 unfinished=0 set_aside=-"
-  steps_so_far() - start
+      runs.start(edit state, "nightly")
+    })
+
+    start = steps_so_far()
+    turns: [(Name, trials.Outcome)] = [("ann", :crash), ("bo", :pass)]
+    for (runner, outcome) in turns {
+      while database.change(rules.no_caller(), (state, _) => fetch(edit state, runner, policy))
+          is some(deal) {
+        database.change(rules.no_caller(), (state, _) => {
+          for test in deal.tests { answer(edit state, runner, deal, test, outcome, policy) }
+        })
+      }
+    }
+
+    expect report.status(database.state(), "nightly")
+      == "finished tests={size} expected=0 regression=0 flaky={size} already_failing=0 unexpected_pass=0 unfinished=0 set_aside=-"
+    steps_so_far() - start
+  }
 }
 
-test "with the widest window, 40,000 flaky tests take about four times the work of 10,000" {
+test "with the widest window, 40,000 flaky tests take about four times the work of 10,000"
+    with Fs, Disk, FileInfo, FileControl = FakeDisk.new() {
   set_time_limit(120s)
   policy = Policy { ..roomy, strikes: 1_000_000, window: 1_000_000 }
   expect contradict_all(40_000, policy) < 5 * contradict_all(10_000, policy)

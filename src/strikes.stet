@@ -1,0 +1,106 @@
+// Decides whether a runner's strikes add up, in a time that hardly depends on the window's width.
+//
+// A strike is *linked* to the one before it in its folder, if a window could hold both. It counts a
+// half in just the windows that do. So counting strikes and links, which the store does without
+// reading them, can rule windows out. The strikes are only read if one is left.
+//
+// A link may be missing, for a strike that was found by an earlier release or with a narrower
+// window. That rules out fewer windows, and never changes the answer.
+import ./names { Name }
+import ./policy { Policy, Strike }
+import ./state { State, StrikeLink, TrialKey }
+import ./trials { Answer }
+
+// Whether a new strike, along with those near it, is enough to set its runner aside.
+pub fn is_last_straw(state: State, policy: Policy, run: Name, strike: Answer) -> Bool {
+  first_start = strike.number - policy.window + 1
+  if not may_add_up(state, policy, run, strike.runner, first_start, strike.number) { return false }
+
+  set_aside = state.run(run).set_aside
+  nearby = state.trials
+    .all_by(it => it.strikes)
+    .from((run, strike.runner, first_start))
+    .before((run, strike.runner, strike.number + policy.window))
+
+  var strikes = List<Strike>()
+  for row in nearby {
+    // An answer that's waiting to be withdrawn is no evidence against anyone.
+    if row.value().answers.any(answer => set_aside.has(answer.runner)) { continue }
+    strikes.push(Strike { number: row.walk_key().2, folder: names.folder_of(row.key().1) })
+  }
+
+  policy.is_suspect(strikes)
+}
+
+// Whether a window that starts at an answer from `first` to `last` may have enough strikes. None
+// has more than they all have together, so the range is only split while that's enough.
+fn may_add_up(
+  state: State,
+  policy: Policy,
+  run: Name,
+  runner: Name,
+  first: Int,
+  last: Int,
+) -> Bool {
+  start = (run, runner, first)
+  end = (run, runner, last + policy.window)
+  strikes = state.trials.all_by(it => it.strikes).from(start).before(end).count()
+
+  // At least this many links lie wholly between the two.
+  halved = state.strike_links.all_by(it => it.later_end).before(end).count()
+    - state.strike_links.all_by(it => it.earlier_end).before(start).count()
+  if 2 * strikes - halved < 2 * policy.strikes { return false }
+
+  middle = (first + last).floor_div(2)
+  first == last
+    or may_add_up(state, policy, run, runner, first, middle)
+    or may_add_up(state, policy, run, runner, middle + 1, last)
+}
+
+// Links in the strike that this test has just earned.
+pub fn link(edit state: State, policy: Policy, key: TrialKey, strike: Answer) {
+  claim identical(state, State { ..old state, strike_links: state.strike_links })
+
+  (earlier, later) = neighbors(state, key, strike)
+  set_link(edit state, policy, key, strike.runner, earlier, strike.number)
+  if later is some(next) {
+    set_link(edit state, policy, key, strike.runner, strike.number, next)
+  }
+}
+
+// Closes the gap that's left when this test's strike is withdrawn.
+pub fn unlink(edit state: State, policy: Policy, key: TrialKey, strike: Answer) {
+  claim identical(state, State { ..old state, strike_links: state.strike_links })
+
+  (earlier, later) = neighbors(state, key, strike)
+  state.strike_links.remove((key.0, strike.runner, strike.number))
+  if later is some(next) {
+    set_link(edit state, policy, key, strike.runner, earlier, next)
+  }
+}
+
+// The numbers of the runner's strikes that come just before and after this one in its folder.
+fn neighbors(state: State, key: TrialKey, strike: Answer) -> (Int?, Int?) {
+  (run, folder) = (key.0, names.folder_of(key.1))
+  in_folder = (run, strike.runner, folder)
+  place = (run, strike.runner, folder, strike.number)
+  var earlier = state.strike_links.all_by(it => it.folder).under(in_folder).before(place).reversed()
+  var later = state.strike_links.all_by(it => it.folder).under(in_folder).after(place)
+  (earlier.next().map(row => row.key().2), later.next().map(row => row.key().2))
+}
+
+// Records which strike comes before the `later` one, in this test's folder.
+fn set_link(
+  edit state: State,
+  policy: Policy,
+  key: TrialKey,
+  runner: Name,
+  earlier: Int?,
+  later: Int,
+) {
+  is_near = earlier is some(number) and later - number < policy.window
+  state.strike_links.put((key.0, runner, later), StrikeLink {
+    folder: names.folder_of(key.1),
+    earlier: if is_near { earlier } else { none },
+  })
+}
