@@ -1,0 +1,111 @@
+// Takes large suites through a fresh server whose runners all work at once, and pass every test.
+import exec
+import io
+import net
+import random
+import tasks
+import ./client { as_client, ask, expect_ok, read_line }
+import ./small_server { ask_as, fetch }
+
+// A child's settings are built from literals.
+const runner_names: [Literal] = [
+  "r00", "r01", "r02", "r03", "r04", "r05", "r06", "r07", "r08", "r09",
+  "r10", "r11", "r12", "r13", "r14", "r15", "r16", "r17", "r18", "r19",
+]
+
+// This makes a name of three letters as long as a name may be.
+pub const longest: Literal = "yyyyyyyyyyyyyyyyyyyyyyyyyyyyyyyyyyyyyyyyyyyyyyyyyyyyyyyyyyyyy"
+
+// The store saves memory on what neighboring names have in common, so their shape matters.
+pub type Shape = same_end | same_start | unlike
+
+pub data Pool {
+  port: net.Port,
+  memory: Literal,
+  name_size: Size,
+  shape: Shape = :same_end,
+  runners: Size = 20,
+  runner_padding: Literal = "",
+  run: Text = "n",
+  tests_per_add: Size = 1_000,
+  batch_time: Literal = "1m",
+  has_varied_times: Bool = false,
+}
+
+pub fn Pool.with_server<T: Owned, E>(self, action: fn() -> T fails E) -> T {
+  var tokens: Setting = "r00{@runner_padding}:secret-token-of-r00"
+  for name in runner_names[1..@runners] {
+    tokens = "{tokens},{name}{@runner_padding}:secret-token-of-{name}"
+  }
+
+  environment = [
+    exec.EnvVar { name: "TEAM_TOKENS", value: "lead:secret-token-of-team" },
+    exec.EnvVar { name: "RUNNER_TOKENS", value: tokens },
+    exec.EnvVar { name: "STET_MEMORY", value: "{@memory}" },
+  ]
+  program = Env.get("PROGRAM") else panic("PROGRAM isn't set")
+  command = exec.any_program(program, [
+    "--listen", "127.0.0.1:{@port}", "--batch-time", @batch_time, "--data", "pool-data",
+  ])
+  options = exec.Start { output: :pipe, error: :inherit, settings: environment }
+  :started(server) = exec.start(command, options) else panic("the server didn't start")
+  if Exec.stream(server, :output)?.next() is none { panic("the server didn't start") }
+  outcome = action()
+  if exec.stop(server, :term, 10s) is not :exited(0) { panic("the server didn't stop cleanly") }
+  io.remove_tree("pool-data")
+  outcome
+}
+
+fn Pool.test_name(self, number: Size) -> Text {
+  match @shape {
+    :same_end => "{number.zero_pad(7)}/".pad_end(@name_size, 'x')
+    :same_start => "/{number.zero_pad(7)}".pad_start(@name_size, 'x')
+    :unlike => {
+      var name = "", rng = random.new(u64(number))
+      while name.size < @name_size { name.add(rng.below(1 << 32).hex(8)) }
+      name.first_bytes(@name_size)
+    }
+  }
+}
+
+// Creates the run, and adds tests until it has `size` or an ADD is refused. Returns how many it has.
+// Their names are numbered from `first`.
+pub fn Pool.load(self, size: Size = 5_000_000, first: Size = 0) -> Size {
+  expect_ok(ask_as(@port, "team", "CREATE {@run} new old"))
+  for done in 0..size by @tests_per_add {
+    lines = List.filled_by(min(@tests_per_add, size - done), i => "pass {@test_name(first + done + i)}")
+    reply = ask_as(@port, "team", "ADD {@run} {lines.size}\n{lines.join("\n")}")
+    if reply == "ERR down" { return done }
+    expect_ok(reply)
+  }
+
+  size
+}
+
+// Starts the run, and expects it to finish with no request refused.
+pub fn Pool.finish(self, size: Size) {
+  expect_ok(ask_as(@port, "team", "START {@run}"))
+  _ = tasks.map_index(@runners, i => {
+    @work(runner_names[i], seed: u64(i)) catch e { panic("a runner lost the server: {e}") }
+  })
+
+  status = ask_as(@port, "team", "STATUS {@run}")
+  if not status.starts_with("OK finished tests={size} expected={size} ") {
+    panic("the run didn't finish: {status}")
+  }
+}
+
+// Each batch's results are sent together.
+fn Pool.work(self, name: Str, seed: u64) {
+  var rng = random.new(seed)
+  as_client(@port, name, runner => {
+    while fetch(edit runner) is some((batch, tests)) {
+      for test in tests {
+        millis = if @has_varied_times { rng.below(10_000) } else { 5_000 }
+        runner.send("RESULT {batch} pass {millis} {test}\n")
+      }
+
+      for _ in tests { expect_ok(read_line(edit runner)) }
+    }
+  })
+}
