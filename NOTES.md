@@ -40,6 +40,7 @@
 17. ASIDE leaves the runner's batch, answers and standing in every other run as they were.
 18. An unsteady runner is never dealt a twice-lost test that an active, steady runner could take.
 19. Unsteadiness never stalls a run that its active runners could otherwise finish.
+20. A run that the server took has the memory to finish, if its tests go as expected.
 
 ## Other rules
 - Two kinds of failure, such as a crash and a timeout, confirm each other.
@@ -95,7 +96,7 @@
 - A run is `loading`, `running` and then `finished`. After a STOP it's `stopping` while answers are
   still being withdrawn, and after a DROP it's `dropping` until its name is free.
 - Runs are kept in memory until they're dropped. An ADD of new tests gets `ERR down` while there's
-  still room to run those that are waiting, if most go as expected.
+  still room to run those that are waiting, on runners with the longest names.
 - If the memory fills anyway, runners' requests fail or are reset, but STOP and DROP work. A
   withdrawal or the end of a lease may then have to wait until a run is dropped. A run that's dropped
   while it's `stopping` leaves behind the durations that hadn't been withdrawn yet.

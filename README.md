@@ -256,8 +256,8 @@ a repeat just as it does a first try. A runner can still work out that it's doin
 That a run does finish, and that a withdrawal gets to its end, are only tested.
 test/full_store.sh, test/overfull.stet and test/full_withdrawal.stet stop, drop and withdraw with
 the memory full, and test/full_aside.stet sends ASIDE then.
-test/room_to_finish.stet finishes the largest runs that the server will take, but only with a short
-runner's name. With one of 50 characters or more, such a run can run out of memory (see REVIEWS.md).
+test/room_to_finish.stet and test/any_names.stet finish the largest runs that the server will take, with
+names of many sizes, and slow/largest_runs.stet does so with more memory.
 test/many_nights.stet checks that dropped runs give their memory back.
 test/large_run.stet takes 30,000 tests through the built server with 100 runners, and kills the
 server on the way, once with no repeats and once with ten. With a million tests and no repeats, that

@@ -3,24 +3,35 @@
 import server/config
 import ./names { TestName }
 import ./policy { Policy }
-import ./state { State }
+import ./state { State, TrialKey }
+import ./trials { Label }
 
 // Enough for the largest ADD, and then for a change that deals or takes back the largest batch.
 const room_for_changes = 12 << 20
 
-// About twice what a test grows by with one answer, which leaves some for those that need three.
-const room_per_test = 64
+// What an answer adds to its test's row, if the runner has the longest name. A restart may bring
+// one.
+const room_per_answer = 104
 
 // Close to the limit, a change is stopped once it uses about 100 KB, even if it would free more.
 const rows_per_tight_drop = 4
 
+// The room that's kept for an unfinished test's name. It's copied as the test is dealt, answered
+// and timed, and the gaps that it leaves in the queue may be the wrong size for those copies. The
+// factor is from measurements, which test/any_names.stet and slow/largest_runs.stet repeat.
+pub fn room_for_name(key: TrialKey) -> Size { 2 * (key.0.size + key.1.size) }
+
 pub fn has_room_for_tests(state: State) -> Bool {
-  var waiting = 0
+  var for_answers = 0, for_names = 0
   for (name, run) in state.runs.all().to_list() {
-    if run.phase is :loading | :running { waiting += state.count_labeled(name, :unfinished) }
+    if run.phase is not :loading | :running { continue }
+    for_answers += state.count_labeled(name, :unfinished) * room_per_answer
+    for_names += state.trials.sum_by(it => it.label, (name, Label.unfinished.name))
   }
 
-  config.has_memory_for_growth(room_for_changes + waiting * room_per_test)
+  // A memory that holds so many answers has room for changes between the 70% that this allows and
+  // the 75% at which the store is full.
+  config.has_memory_for_growth(max(room_for_changes, for_answers) + for_names)
 }
 
 // The policy for the next step of a drop, which has to fit however full the memory is.

@@ -4,6 +4,7 @@ part state_rules
 import server/saved_state
 import server/store
 import ./lanes { Lane, QueueKey }
+import ./memory
 import ./names { Name, TestName }
 import ./rejection { Rejection }
 import ./trials { Answer, Build, Millis, Outcome, Repeats, Trial }
@@ -89,7 +90,7 @@ pub RunnerIndexes is store.Indexes<Name, Runner> {
 pub type TrialKey = (Name, TestName)
 
 pub data TrialIndexes {
-  label: store.Index<(Name, Text)>,         // by run and label
+  label: store.Index<(Name, Text)>,         // by run and label, with the room for its name
   queue: store.Index<QueueKey>,             // by run and lane, with the longest first
   queued_ms: store.Index<Name>,             // for the total of each run's queued estimates
   held: store.Index<(Name, Int, Int)>,      // by run, batch and position
@@ -100,7 +101,7 @@ pub data TrialIndexes {
 pub TrialIndexes is store.Indexes<TrialKey, Trial> {
   fn add_keys(edit self, key: TrialKey, trial: Trial) {
     (run, _) = key
-    @label.add((run, trial.label().name))
+    @label.add_amount((run, trial.label().name), memory.room_for_name(key))
     if trial.hold is some(hold) { @held.add((run, hold.place.batch, hold.place.position)) }
     if trial.is_queued() {
       @queue.add(Lane.of(trial).queue_key(run, trial.estimate))

@@ -14,8 +14,11 @@ import ./support/small_server {
 
 // An ADD leaves room to spare. So the runs are loaded under the higher limit, where they can grow
 // to the size that fills the lower one.
-const loading_limit: Setting = "84M"
+const loading_limit: Setting = "109M"
 const tight_limit: Setting = "64M"
+
+// No room is left for a run that has been answered, so beside one, this limit takes as much.
+const later_loading_limit: Setting = "100M"
 
 // The same runs leave too little of this one for any step of a withdrawal.
 const tightest_limit: Setting = "54M"
@@ -73,7 +76,7 @@ fn withdraw_from_only_run(port: net.Port, edit server: exec.Child) {
 fn withdraw_beside_later_run(port: net.Port, edit server: exec.Child) {
   // The tests have a history, so that withdrawing their answers frees no memory.
   size = 4_000
-  restart(edit server, port, loading_limit)
+  restart(edit server, port, later_loading_limit)
   for run in ["earlier", "main"] {
     if load(port, run, "known", size) != size { panic("the run didn't fit") }
   }

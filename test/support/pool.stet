@@ -45,7 +45,12 @@ pub fn Pool.with_server<T: Owned, E>(self, action: fn() -> T fails E) -> T {
   ]
   program = Env.get("PROGRAM") else panic("PROGRAM isn't set")
   command = exec.any_program(program, [
-    "--listen", "127.0.0.1:{@port}", "--batch-time", @batch_time, "--data", "pool-data",
+    "--listen",
+    "127.0.0.1:{@port}",
+    "--batch-time",
+    @batch_time,
+    "--data",
+    "pool-data",
   ])
   options = exec.Start { output: :pipe, error: :inherit, settings: environment }
   :started(server) = exec.start(command, options) else panic("the server didn't start")
@@ -68,12 +73,13 @@ fn Pool.test_name(self, number: Size) -> Text {
   }
 }
 
-// Creates the run, and adds tests until it has `size` or an ADD is refused. Returns how many it has.
-// Their names are numbered from `first`.
+// Creates the run, and adds tests until it has `size` or an ADD is refused. Returns how many it
+// has. Their names are numbered from `first`.
 pub fn Pool.load(self, size: Size = 5_000_000, first: Size = 0) -> Size {
   expect_ok(ask_as(@port, "team", "CREATE {@run} new old"))
   for done in 0..size by @tests_per_add {
-    lines = List.filled_by(min(@tests_per_add, size - done), i => "pass {@test_name(first + done + i)}")
+    lines =
+      List.filled_by(min(@tests_per_add, size - done), i => "pass {@test_name(first + done + i)}")
     reply = ask_as(@port, "team", "ADD {@run} {lines.size}\n{lines.join("\n")}")
     if reply == "ERR down" { return done }
     expect_ok(reply)
