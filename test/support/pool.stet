@@ -5,7 +5,7 @@ import net
 import random
 import tasks
 import ./client { as_client, ask, expect_ok, read_line }
-import ./small_server { ask_as, fetch }
+import ./small_server { ask_as, drop, fetch }
 
 // A child's settings are built from literals.
 const runner_names: [Literal] = [
@@ -99,6 +99,18 @@ pub fn Pool.finish(self, size: Size) {
   if not status.starts_with("OK finished tests={size} expected={size} ") {
     panic("the run didn't finish: {status}")
   }
+}
+
+// Nine tenths of what a fresh server takes.
+pub fn Pool.nightly_size(self) -> Size { @with_server(() => @load()) * 9 / 10 }
+
+// Expects a suite to be taken and to finish, and then drops it.
+pub fn Pool.play_night(self, size: Size, first: Size = 0) {
+  taken = @load(size, first)
+  Console.print("{@memory} takes {taken} of {size} {@shape.name} names of {@name_size} bytes")
+  if taken < size { panic("the suite was refused") }
+  @finish(size)
+  drop(@port, @run)
 }
 
 // Each batch's results are sent together.
