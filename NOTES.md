@@ -81,6 +81,8 @@
 - A withdrawal puts that estimate back, unless another run has measured a different time since.
 - Durations are remembered after their run is dropped. An ADD that finds memory short first forgets
   those of the tests that are in no run, including any of its own suite that are still to be added.
+  After a drop, an ADD of tests that have never been timed does that once while there's still some room.
+- An ADD waits up to two seconds for room before it gets `ERR down`, and twice that after a drop.
 - A test that was running twice when its batch was lost or given up is dealt last and alone. The
   losses may be any runners', and a withdrawal doesn't clear them.
 - A test that a withdrawal called off is no longer in its batch, so leaving it unanswered doesn't make

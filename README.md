@@ -183,6 +183,11 @@ failure, or if every runner is set aside. It also waits for a runner that holds 
 stale results and no others. Such a runner is active, so it holds up the repeats that are kept for it,
 in any run. An `ASIDE` in the run of its batch ends that batch.
 
+`STET_MEMORY`, as in `512M`, limits the memory. An ADD gets `ERR down` while there's still room to finish
+the tests that were taken, if they go as expected. A suite of up to nine tenths of what a fresh server
+takes is taken every night, once the last run is dropped. That room is judged from measurements. Below
+128M, the few megabytes that a used server never gives back can cost more than that tenth.
+
 ## What's proved, and what isn't
 The proofs take the store's word for how its tables and indexes behave, and for saving a change
 whole or not at all. They're about requests that get a reply, and don't rule out a panic.
@@ -259,6 +264,7 @@ the memory full, and test/full_aside.stet sends ASIDE then.
 test/room_to_finish.stet and test/any_names.stet finish the largest runs that the server will take, with
 names of many sizes, and slow/largest_runs.stet does so with more memory.
 test/many_nights.stet checks that dropped runs give their memory back.
+slow/same_suite.stet and slow/any_suite.stet run nine tenths of what a fresh server takes, night after night.
 test/large_run.stet takes 30,000 tests through the built server with 100 runners, and kills the
 server on the way, once with no repeats and once with ten. With a million tests and no repeats, that
 took about two minutes and 200 MB of memory.

@@ -72,8 +72,9 @@ pub fn add(edit state: State, run: Name, submissions: [Submission]) -> Int {
     match state.trials.get((run, test)) {
       some(trial) => if trial.expected != expected { fail Rejection.conflict }
       none => {
-        estimate = state.durations.get(test) else default_estimate
-        state.trials.insert((run, test), Trial(expected, estimate, row.repeats))
+        known = state.durations.get(test)
+        trial = Trial(expected, known else default_estimate, row.repeats, known is not none)
+        state.trials.insert((run, test), trial)
       }
     }
   }
@@ -163,6 +164,7 @@ pub fn drop_some(edit state: State, policy: Policy, run: Name) {
     surprises: state.surprises,
     unsteady: state.unsteady,
     strike_links: state.strike_links,
+    has_leftovers: state.has_leftovers,
   })
 
   claim every key: TrialKey {
@@ -198,6 +200,7 @@ pub fn drop_some(edit state: State, policy: Policy, run: Name) {
       and not state.has_batches(run)
       and not state.has_standings(run) {
     state.runs.remove(run)
+    state.has_leftovers = true
   }
 }
 

@@ -101,7 +101,7 @@ pub data TrialIndexes {
 pub TrialIndexes is store.Indexes<TrialKey, Trial> {
   fn add_keys(edit self, key: TrialKey, trial: Trial) {
     (run, _) = key
-    @label.add_amount((run, trial.label().name), memory.room_for_name(key))
+    @label.add_amount((run, trial.label().name), memory.room_for_name(key, trial))
     if trial.hold is some(hold) { @held.add((run, hold.place.batch, hold.place.position)) }
     if trial.is_queued() {
       @queue.add(Lane.of(trial).queue_key(run, trial.estimate))
@@ -154,6 +154,9 @@ pub type State {
 
   // How long each test took when it was last finished, in any run.
   pub durations: store.Table<TestName, Millis> = store.Table(),
+
+  // Whether a run has been dropped since the durations of tests in no run were last forgotten.
+  pub has_leftovers: Bool = false,
 
   // By run and runner. These are kept apart from the trials, since discarded answers still count.
   pub tallies: store.Table<(Name, Name), Tally> = store.Table(),

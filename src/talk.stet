@@ -140,7 +140,7 @@ fn serve_team(
     }
     :add(run, count) => {
       submissions = read_submissions(edit connection, count)
-      has_room = find_room_for_tests(policy)
+      has_room = find_room_for_tests(submissions, policy)
       total = change((state, _) => {
         size_before = state.trials.size()
         run_size = runs.add(edit state, run, submissions)
@@ -210,15 +210,32 @@ fn read_submissions(
 
 // Durations outlive their runs, so they would fill the memory as tests are renamed or removed. They
 // only help to balance batches, so they give way to new tests.
-fn find_room_for_tests(policy: Policy) -> Bool {
-  if memory.has_room_for_tests(database.state()) { return true }
+fn find_room_for_tests(submissions: [runs.Submission], policy: Policy) -> Bool {
+  if not memory.is_short(database.state(), submissions) { return true }
+
+  // A run that has just been dropped may have made room enough.
+  if database.state().has_leftovers {
+    _ = wait_for_room()
+    if not memory.is_short(database.state(), submissions) { return true }
+  }
 
   Log.line("memory is short, so the durations of tests that are in no run are being forgotten")
   var last_seen: TestName? = none
   loop {
-    next = make_room(state => memory.forget_some(edit state, policy, last_seen))
-    last_seen = next else return memory.has_room_for_tests(database.state())
+    last_seen = make_room(state => memory.forget_some(edit state, policy, last_seen)) else break
   }
+
+  wait_for_room()
+}
+
+// Memory that's been freed still counts as used for a second or so.
+fn wait_for_room() -> Bool {
+  deadline = Clock.monotonic() + 2s
+  while not memory.has_room_for_tests(database.state()) {
+    if Clock.monotonic() > deadline or tasks.sleep(100ms) is not :woke { return false }
+  }
+
+  true
 }
 
 fn send_report(edit connection: listener.Connection, run: Name) {

@@ -42,6 +42,7 @@ pub type Trial {
   pub readonly hold: Hold? = none,
   pub readonly losses: Size = 0,  // times that a runner vanished during it, since its last answer
   pub readonly repeats: Repeats = 0,
+  pub readonly has_history: Bool = false,  // whether its duration was known when it was added
 }
   claim @answers.size <= 3 + @repeats
   claim every step, answer in @answers { answer.build == build_for(step) }
@@ -84,8 +85,13 @@ fn rules_out_repeats(answer: Answer, first: Answer, expected: Outcome) -> Bool {
   disagrees(answer, first, expected) or (answer.build is :current and answer.outcome is :lost)
 }
 
-pub fn Trial.new(expected: Outcome, estimate: Millis, repeats: Repeats = 0) -> Trial {
-  Trial { expected, estimate, repeats }
+pub fn Trial.new(
+  expected: Outcome,
+  estimate: Millis,
+  repeats: Repeats = 0,
+  has_history: Bool = false,
+) -> Trial {
+  Trial { expected, estimate, repeats, has_history }
 }
 
 // The build that the next answer has to come from, or none if the trial needs no more.

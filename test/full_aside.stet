@@ -30,7 +30,7 @@ fn prepare(port: net.Port) {
 
 fn main() {
   port = settings.port("PORT") else panic("PORT isn't set")
-  var server = start_server(port, "109M", batch_time: "1h")
+  var server = start_server(port, "104M", batch_time: "1h")
   prepare(port)
   _ = fill_memory(port, "ballast")
 

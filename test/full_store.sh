@@ -36,7 +36,7 @@ start() {
 
 # An ADD leaves room to spare, so the run is loaded under a higher limit than the one that it
 # nearly fills. Empty runs then take what's left.
-start 109M
+start 134M
 sign_in
 expect_reply 'CREATE big b2 b1' OK
 for part in $(seq 2000); do

@@ -14,11 +14,11 @@ import ./support/small_server {
 
 // An ADD leaves room to spare. So the runs are loaded under the higher limit, where they can grow
 // to the size that fills the lower one.
-const loading_limit: Setting = "109M"
+const loading_limit: Setting = "134M"
 const tight_limit: Setting = "64M"
 
 // No room is left for a run that has been answered, so beside one, this limit takes as much.
-const later_loading_limit: Setting = "100M"
+const later_loading_limit: Setting = "96M"
 
 // The same runs leave too little of this one for any step of a withdrawal.
 const tightest_limit: Setting = "54M"

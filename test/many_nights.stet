@@ -29,6 +29,11 @@ fn capacity(port: net.Port) -> Int {
 fn main() {
   port = settings.port("PORT") else panic("PORT isn't set")
   var server = start_server(port, "40M", batch_time: "1h")
+
+  // A server takes less until it has had a run, which would hide a loss of room.
+  _ = load(port, "first", "first", 100)
+  answer_all(port, "first")
+  drop(port, "first")
   at_first = capacity(port)
   for night in 0..nights { play_night(port, "night-{night}") }
 

@@ -36,7 +36,7 @@ fn make_repeated_run(port: net.Port) -> Text {
 
 fn main() {
   port = settings.port("PORT") else panic("PORT isn't set")
-  var server = start_server(port, "109M", batch_time: "1h")
+  var server = start_server(port, "104M", batch_time: "1h")
   var runs: List<Text> = [make_repeated_run(port)]
   for name_size in name_sizes { runs += make_runs(port, name_size) }
   _ = fill_memory(port, "ballast")

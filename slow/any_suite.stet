@@ -3,14 +3,14 @@
 //
 // PROGRAM is the server's path, and PORT is a free port.
 import settings
-import ./support/pool { longest, Pool, Shape }
+import /test/support/pool { longest, Pool, Shape }
 
 fn main() {
   port = settings.port("PORT") else panic("PORT isn't set")
   suites: [(Shape, Size, Literal)] = [
-    (:unlike, 60, "32M"),
-    (:same_start, 300, "48M"),
-    (:same_end, 1_024, "96M"),
+    (:unlike, 60, "128M"),
+    (:same_start, 300, "128M"),
+    (:same_end, 1_024, "128M"),
   ]
   for (shape, name_size, memory) in suites {
     pool = Pool {
