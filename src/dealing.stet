@@ -28,7 +28,8 @@ pub fn fetch(
   claim if result is some(deal) { deal.is_held_by(runner, state) }
   claim state.batch_of(runner)?.id == result?.batch and state.batch_of(runner)?.run == result?.run
 
-  // **Doubt.** A doubted runner is dealt no check that an active, undoubted runner could take.
+  // **Doubt.** A doubted runner is dealt no check that an active, undoubted and steady runner could
+  // take.
   claim if result is some(deal) {
     every test in deal.tests {
       not doubts.must_leave(state, policy, runner, (deal.run, test), monotonic_now)
@@ -41,6 +42,16 @@ pub fn fetch(
       not is_kept_from(state, policy, runner, (deal.run, test), monotonic_now)
     }
   }
+
+  // **Unsteadiness.** An unsteady runner is dealt no twice-lost test that an active, steady runner
+  // could take. To give up a test makes it unsteady, and nobody else's standing changes.
+  claim if result is some(deal) {
+    every test in deal.tests {
+      not is_for_steadier(state, policy, runner, (deal.run, test), monotonic_now)
+    }
+  }
+
+  claim steadiness.follows_loss(old state, state, runner)
 
   // Only the run of the last batch can change, by finishing.
   claim identical(state.runs, (old state).runs)
@@ -111,6 +122,12 @@ pub fn fetch(
     }
   }
 
+  prove if deal is some(dealt) {
+    every test in dealt.tests {
+      state.trials.row((dealt.run, test))?.losses == weighed.trials.row((dealt.run, test))?.losses
+    }
+  }
+
   prove every other: Name {
     other == runner or state.batch_of(other) == weighed.batch_of(other)
   }
@@ -139,6 +156,28 @@ spec fn is_kept_from(
     and not state.has_set_aside(key.0, second.runner)
 }
 
+// Whether the runner is unsteady, the test has two losses, and the rules on checks, doubt and
+// repeats would let an active, steady runner take it.
+spec fn is_for_steadier(
+  state: State,
+  policy: Policy,
+  runner: Name,
+  key: TrialKey,
+  now: MonotonicTime,
+) -> Bool {
+  state.is_unsteady(key.0, runner)
+    and state.trials.row(key) is some(trial)
+    and trial.losses >= 2
+    and any other: Name {
+      doubts.is_active(state, policy, other, now)
+        and not state.is_unsteady(key.0, other)
+        and not state.has_set_aside(key.0, other)
+        and trial.checked_runner() != other
+        and not doubts.must_leave(state, policy, other, key, now)
+        and not is_kept_from(state, policy, other, key, now)
+    }
+}
+
 spec fn Deal.has(self, key: TrialKey) -> Bool { key.0 == @run and @tests.has(key.1) }
 
 spec fn Deal.is_held_by(self, runner: Name, state: State) -> Bool {
@@ -158,6 +197,7 @@ spec fn Deal.is_only_edit(self, before: State, after: State) -> Bool {
         and after.trials.row(key) is some(trial)
         and was.hold is none
         and trial.has_record_of(was)
+        and trial.losses == was.losses
     } else {
       identical(after.trials.row(key), before.trials.row(key))
     }
@@ -177,6 +217,7 @@ fn deal_next(edit state: State, policy: Policy, runner: Name, now: MonotonicTime
     not deal.tests.is_empty() and every test in deal.tests {
       not doubts.must_leave(old state, policy, runner, (deal.run, test), now)
         and not is_kept_from(old state, policy, runner, (deal.run, test), now)
+        and not is_for_steadier(old state, policy, runner, (deal.run, test), now)
     }
   }
 
@@ -267,6 +308,12 @@ fn first_lane_for(
     keeper == runner or not can_repeat(state, policy, run, keeper, now)
   }
 
+  claim if result is some(lane) and lane.is_isolated() and state.is_unsteady(run, runner) {
+    (lane.keeper() == runner and can_repeat(state, policy, run, runner, now)) or every other: Name {
+      not (steadiness.is_dependable(state, policy, run, other, now) and lane.is_open_to(other, []))
+    }
+  }
+
   steadier = steadiness.steadier_than(state, policy, run, runner, now)
   var skipped: LaneKey? = none
   loop {
@@ -350,6 +397,8 @@ pub fn expire(edit state: State, policy: Policy, runner: Name) {
       state.phase_of(key.0) != :running or state.trials.row(key)?.hold?.runner != runner
     }
   }
+
+  claim steadiness.follows_loss(old state, state, runner)
 
   // The only answer that a test can gain is this runner's `lost`.
   claim every key: TrialKey {

@@ -69,10 +69,12 @@ pub fn Lane.is_isolated(self) -> Bool { @losses > 0 }
 
 pub fn Lane.is_for_previous_build(self) -> Bool { @answers_left == 1 }
 
-// Whether the trial needs the answer that this lane is for, and names the same runner.
+// Whether the trial needs the answer that this lane is for, names the same runner, and is as
+// isolated.
 pub spec fn Lane.suits(self, trial: Trial) -> Bool {
   @answers_left == max(3 - trial.answers.size, 0)
     and @keeper() == trial.keeper()
+    and @is_isolated() == (trial.losses >= 2)
     and if trial.checked_runner() is some(first) { @runner == first } else { true }
 }
 

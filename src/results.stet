@@ -66,6 +66,12 @@ pub fn record(
       and (row.phase is :running or (row.phase is :finished and runs.is_done(was, state, name)))
   }
 
+  // Its sender is now steady in that run, and nobody else's steadiness changes.
+  claim if succeeds and awaited(old state, runner, given) is some(((name, _), _)) {
+    not state.is_unsteady(name, runner)
+      and state.unsteady.differs_only_at((old state).unsteady, (name, runner))
+  }
+
   claim if succeeds and (old state).holds_are_live() { state.holds_are_live() }
 
   run = dealing.renew(edit state, runner, given.batch, :progress, now)

@@ -42,6 +42,9 @@ fn may_add_up(
   first: Int,
   last: Int,
 ) -> Bool {
+  require first <= last
+  decreases last - first
+
   start = (run, runner, first)
   end = (run, runner, last + policy.window)
   strikes = state.trials.all_by(it => it.strikes).from(start).before(end).count()
