@@ -82,6 +82,13 @@ pub fn unlink(edit state: State, policy: Policy, key: TrialKey, strike: Answer) 
   }
 }
 
+// Whether no other run's links have changed.
+pub spec fn relinks_only(before: State, after: State, run: Name) -> Bool {
+  every key: (Name, Name, Int) {
+    key.0 == run or after.strike_links.row(key) == before.strike_links.row(key)
+  }
+}
+
 // The numbers of the runner's strikes that come just before and after this one in its folder.
 fn neighbors(state: State, key: TrialKey, strike: Answer) -> (Int?, Int?) {
   (run, folder) = (key.0, names.folder_of(key.1))

@@ -80,6 +80,7 @@ pub fn withdraw_some(edit state: State, policy: Policy, run: Name) {
   }
 
   claim forgets_only_suspect_times(old state, state, run)
+  claim strikes.relinks_only(old state, state, run)
 
   claim succeeds and identical(state, State {
     ..old state,
@@ -148,6 +149,7 @@ spec fn spares_other_runs(before: State, after: State, run: Name, runner: Name) 
     durations: after.durations,
     strike_links: after.strike_links,
   })
+    and strikes.relinks_only(before, after, run)
     and (every other: Name {
       other == run or after.runs.row(other) == before.runs.row(other)
     })
