@@ -1,6 +1,9 @@
 # Notes
 
 ## Open questions about the spec
+- **Must nine tenths of a fresh server's suite fit every night with under 128M of memory?** It did in
+  every trial at 128M or more. At 64M and below, some suites of short names were refused up to a tenth
+  short of that, since the runtime keeps a few megabytes after any run. What was taken still finished.
 - **What makes a runner suspect?** The spec doesn't say. Here a runner gets a strike when it alone
   was surprised: another runner got the expected outcome, and so did the previous build. It's set
   aside when its strikes within thirty answers in a row add up to ten, where all but the first in a
@@ -57,7 +60,7 @@
 - An ASIDE of an unknown name gets `ERR unknown` even if the run has finished.
 - Each window is added up by itself, so a strike may count a half in one window and one in the next.
 - Judging strikes takes time in proportion to the results, whatever the flags. It may be slower in a
-  run that has many strikes from before an upgrade to this release, or from before `--window` changed.
+  run that has many strikes from a release that had no folders, or from before `--window` changed.
 - A runner with too few strikes to be set aside leaves its tests labeled flaky.
 - Runners aren't told a test's expected outcome, or that they're checking another's result: no reply
   says so, and a check on the current build is worded just as a first try is. They may work it out,

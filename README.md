@@ -15,8 +15,7 @@ Give each machine a random token of its own, since that's how runners are told a
 TLS, so keep the server on a private network. Guesses aren't throttled there, so a token needs 16
 random bytes or more.
 
-Data from an earlier release opens as it is. Going back to one without `--test-time` takes a backup,
-and so may going back to one without repeats, once a run has asked for them.
+Data from an earlier release opens as it is. Going back to one takes a backup.
 
 | Flag | Default | Meaning |
 |-|-|-|
@@ -69,8 +68,8 @@ have spaces inside.
 A runner goes on to its next test after `ERR stale`, and fetches again after `ERR expired`.
 src/rejection.stet explains the other errors, and says which of them close the connection.
 `ERR down` also closes it, and means that the disk failed, or that it or the memory has no room.
-After that, or no reply, the request may or may not have been saved. Any request is safe to send
-again.
+After that, or no reply, the request may or may not have been saved. Any request may be sent
+again, though a FETCH then counts as a loss.
 
 In a report, the answers are the first runner's, the second runner's, the previous build's and then
 any repeats. An answer may also be `lost`, which no client can send. A test that was running twice
@@ -183,6 +182,12 @@ failure, or if every runner is set aside. It also waits for a runner that holds 
 stale results and no others. Such a runner is active, so it holds up the repeats that are kept for it,
 in any run. An `ASIDE` in the run of its batch ends that batch.
 
+Four more limits:
+- STOP can finish a run at once, and a final report never changes. So send any ASIDE first.
+- A FETCH that's sent again counts as a loss, even if the runner never got the reply that dealt its batch.
+- A runner that keeps answering keeps its batch, however far past its estimate.
+- A request has a minute to arrive, with all of an ADD's lines.
+
 `STET_MEMORY`, as in `512M`, limits the memory. An ADD gets `ERR down` while there's still room to finish
 the tests that were taken, if they go as expected. A suite of up to nine tenths of what a fresh server
 takes is taken every night, once the last run is dropped. That room is judged from measurements. Below
@@ -214,7 +219,7 @@ These are only tested, wherever a rule below depends on them:
 **Every change** (src/state_rules.stet). These are proved for every command and chore, including any
 that's added later. They're also checked as the server runs, and a change that breaks one isn't saved:
 - No test is added to a run after it starts, or removed from it until it's dropped.
-- A run that's gone leaves no test, batch or doubt for the next run of its name.
+- A run that's gone leaves no test, batch, doubt or unsteady runner for the next run of its name.
 - A run never goes back to an earlier phase, and its builds never change.
 - A test's number of repeats, N, is the one that its run was created with.
 - A test is with one runner at a time, and only that runner's answer is saved, once, for the build
@@ -234,8 +239,11 @@ time starts and runs out is only tested.
 - The reply to a FETCH lists exactly the tests that it dealt to that runner, and names the build that
   their answers will be saved under. That a runner gets work whenever there's some for it is only
   tested, as are the order and the balance of batches.
-- A doubted runner is dealt no check that an active, undoubted runner could take. That doubt never
-  stalls a run is only tested.
+- A doubted runner is dealt no check that an active, undoubted and steady runner could take.
+- An unsteady runner is dealt no test with two losses that an active, steady runner could take. That
+  neither doubt nor unsteadiness stalls a run is only tested.
+- Giving up a batch or running out of time makes a runner unsteady exactly if the batch still held a
+  test of a running run. A RESULT that's accepted makes it steady there. Neither affects another runner.
 - A repeat is dealt to no other runner while the test's second runner is active and not set aside.
   It's only tested that repeats come first, don't count toward doubt and never stall a run.
 - When a runner gives up its batch or runs out of time, the only answer that can be saved is its own
@@ -258,7 +266,8 @@ time starts and runs out is only tested.
 tests, and not on the outcome that's expected or given. It's only tested that a FETCH words a check or
 a repeat just as it does a first try. A runner can still work out that it's doing one.
 
-That a run does finish, and that a withdrawal gets to its end, are only tested.
+That a run does finish, that it has the memory to, and that a withdrawal gets to its end, are only
+tested. So is the time that judging strikes takes.
 test/full_store.sh, test/overfull.stet and test/full_withdrawal.stet stop, drop and withdraw with
 the memory full, and test/full_aside.stet sends ASIDE then.
 test/room_to_finish.stet and test/any_names.stet finish the largest runs that the server will take, with
@@ -268,3 +277,8 @@ slow/same_suite.stet and slow/any_suite.stet run nine tenths of what a fresh ser
 test/large_run.stet takes 30,000 tests through the built server with 100 runners, and kills the
 server on the way, once with no repeats and once with ten. With a million tests and no repeats, that
 took about two minutes and 200 MB of memory.
+
+`stet test --scripts` doesn't run the scripts in slow/. Run them after any change to src/memory.stet or
+to what a test's row holds:
+
+    stet build && PROGRAM=tmp/main PORT=7001 stet run slow/largest_runs.stet
