@@ -2,7 +2,7 @@
 
 ## Open questions about the spec
 - **Must nine tenths of a fresh server's suite fit every night with under 128M of memory?** It did in
-  every trial at 128M or more. At 64M and below, some suites of short names were refused up to a tenth
+  every trial at 128M or more. At 64M and below, some suites of short names were refused about a tenth
   short of that, since the runtime keeps a few megabytes after any run. What was taken still finished.
 - **What makes a runner suspect?** The spec doesn't say. Here a runner gets a strike when it alone
   was surprised: another runner got the expected outcome, and so did the previous build. It's set
