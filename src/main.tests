@@ -8,21 +8,15 @@ import server/scenarios {
 
 with scenarios
 
-const runners: List<Text> = ["ann", "bo", "cy"]
+const runners: List<Text> = ["ann", "bo", "cy", "di"]
 const short_lease = 30s
 
 fn token_of(client: Str) -> Text { "secret-token-of-{client}" }
 
-// Starts the server. The team and each runner get a connection by their name, which is signed in.
-fn with_server(lease: Duration = short_lease, strikes: Int = 10, scene: fn()) {
-  with_pool(runners, "--lease {lease} --strikes {strikes}", scene)
-}
-
-// The same with these flags, and a token for Di too, who never connects.
-fn with_four_tokens(flags: Str, scene: fn()) { with_pool(runners + ["di"], flags, scene) }
-
-fn with_pool(pool: [Text], flags: Str, scene: fn()) {
-  runner_tokens = pool.map(name => "{name}:{token_of(name)}").join(",")
+// Starts the server with these flags. The team and each runner get a connection by their name,
+// which is signed in.
+fn with_server(flags: Str = "", scene: fn()) {
+  runner_tokens = runners.map(name => "{name}:{token_of(name)}").join(",")
   team_setting = "TEAM_TOKENS=lead:{token_of("team")}"
   runner_setting = "RUNNER_TOKENS={runner_tokens}"
   var settings: List<Str> = ["--listen", "127.0.0.1:8090", team_setting, runner_setting]
@@ -47,6 +41,14 @@ fn reconnect() {
   }
 }
 
+// Ends the server by `crash`, starts it again on the same disk, and signs everyone back in.
+fn restart_after(crash: fn(), downtime: Duration = 0s) {
+  crash()
+  wait(downtime)
+  start([])
+  reconnect()
+}
+
 // Sends a request on the named connection, which stays open. Returns the reply, which is empty if
 // there wasn't one.
 fn send(connection: Str, request: Str) -> Text {
@@ -59,6 +61,12 @@ fn expect_closed(connection: Str, request: Str, last_reply: Str) {
   expect reply.bytes() == "{last_reply}\n" and reply.is_closed()
   reconnect()
   expect send("team", "CREATE smuggled b2 b1") == "OK"
+}
+
+// Returns the reply that each runner gets. The test runs again for each order that they can come
+// in.
+fn fetch_at_once(fetchers: [Text]) -> List<Text> {
+  simulate(only: [], () => tasks.map(fetchers, runner => send(runner, "FETCH")))
 }
 
 // ## Connections
@@ -259,10 +267,8 @@ test "dropping a large run goes on after a crash" {
     }
 
     expect send("team", "STOP big\nDROP big\nREPORT big") == "OK\nOK\nERR missing"
-    power_loss()
-    start([])
+    restart_after(power_loss)
     wait(2s)
-    reconnect()
     expect send("team", "CREATE big b3 b2\nADD big 0") == "OK\nOK 0"
   })
 }
@@ -320,8 +326,7 @@ test "the team can't answer as a runner" {
 test "when runners fetch at once, only one gets the test" {
   with_server(() => {
     start_nightly(["pass a"])
-    replies = simulate(only: [], () => tasks.map(runners, runner => send(runner, "FETCH")))
-    expect replies.sorted() == ["OK 0", "OK 0", "OK 1 1 nightly b2\na"]
+    expect fetch_at_once(runners).sorted() == ["OK 0", "OK 0", "OK 0", "OK 1 1 nightly b2\na"]
   })
 }
 
@@ -341,8 +346,8 @@ test "when a result races with a STOP, it's in the report exactly if it was conf
 // ## Leases
 
 test "a silent runner's unanswered tests go to another, and its late result doesn't count" {
-  with_server(() => {
-    start_nightly(["pass a", "pass b", "pass c", "pass d", "pass e", "pass f"])
+  with_server("--lease {short_lease}", () => {
+    start_nightly(["pass a", "pass b", "pass c", "pass d", "pass e", "pass f", "pass g", "pass h"])
     expect send("ann", "FETCH") == "OK 2 1 nightly b2\na\nb"
     expect send("ann", "RESULT 1 pass 20 a") == "OK"
     wait(short_lease + 2s)
@@ -352,8 +357,8 @@ test "a silent runner's unanswered tests go to another, and its late result does
 }
 
 test "a result or a RENEW keeps a batch for another lease" {
-  with_server(() => {
-    start_nightly(["pass a", "pass b", "pass c", "pass d", "pass e", "pass f"])
+  with_server("--lease {short_lease}", () => {
+    start_nightly(["pass a", "pass b", "pass c", "pass d", "pass e", "pass f", "pass g", "pass h"])
     expect send("ann", "FETCH") == "OK 2 1 nightly b2\na\nb"
     for request in ["RENEW 1", "RESULT 1 pass 20 a", "RENEW 1", "RESULT 1 pass 20 b"] {
       wait(short_lease - 2s)
@@ -365,8 +370,8 @@ test "a result or a RENEW keeps a batch for another lease" {
 }
 
 test "a runner whose result is stale has still been heard from" {
-  with_server(() => {
-    start_nightly(["pass a", "pass b", "pass c", "pass d", "pass e", "pass f"])
+  with_server("--lease {short_lease}", () => {
+    start_nightly(["pass a", "pass b", "pass c", "pass d", "pass e", "pass f", "pass g", "pass h"])
     expect send("ann", "FETCH\nRESULT 1 pass 20 a") == "OK 2 1 nightly b2\na\nb\nOK"
     wait(short_lease - 2s)
     expect send("ann", "RESULT 1 pass 20 a") == "ERR stale"
@@ -376,7 +381,7 @@ test "a runner whose result is stale has still been heard from" {
 }
 
 test "a dead runner's test is queued again, even if the clock was set back" {
-  with_server(() => {
+  with_server("--lease {short_lease}", () => {
     start_nightly(["pass a"])
     expect send("ann", "FETCH") == "OK 1 1 nightly b2\na"
     step_back = each(24h, 2m, 50s)
@@ -405,8 +410,8 @@ test "a runner loses its batch exactly when it has been silent, or sent no resul
   is_strict: Bool,
 ) {
   test_time = if is_strict { 50s } else { 30m }
-  with_pool(runners, "--lease {short_lease} --test-time {test_time}", () => {
-    tests = List.filled_by(30, i => "pass {i.zero_pad(2)}")
+  with_server("--lease {short_lease} --test-time {test_time}", () => {
+    tests = List.filled_by(40, i => "pass {i.zero_pad(2)}")
     start_nightly(tests.map(test => test[..]))
     expect send("ann", "FETCH").starts_with("OK 10 1 nightly b2\n00\n")
 
@@ -431,10 +436,7 @@ test "a runner loses its batch exactly when it has been silent, or sent no resul
           continue
         }
         :outage => {
-          kill()
-          wait(pause)
-          start([])
-          reconnect()
+          restart_after(kill, downtime: pause)
           silence += pause
           since_result += pause
           uptime = 0s
@@ -464,7 +466,7 @@ test "a runner loses its batch exactly when it has been silent, or sent no resul
 }
 
 test "a batch of a dropped run doesn't come back to life in the next run of that name" {
-  with_server(() => {
+  with_server("--lease {short_lease}", () => {
     start_nightly(["pass a"])
     expect send("ann", "FETCH") == "OK 1 1 nightly b2\na"
     expect send("team", "STOP nightly\nDROP nightly") == "OK\nOK"
@@ -474,14 +476,11 @@ test "a batch of a dropped run doesn't come back to life in the next run of that
 }
 
 test "a runner keeps its batch through a long outage of the server" {
-  with_server(() => {
+  with_server("--lease {short_lease}", () => {
     start_nightly(["pass a"])
     expect send("ann", "FETCH") == "OK 1 1 nightly b2\na"
-    power_loss()
-    wait(1h)
-    start([])
+    restart_after(power_loss, downtime: 1h)
     wait(short_lease - 2s)
-    reconnect()
     expect send("ann", "RESULT 1 pass 20 a") == "OK"
   })
 }
@@ -513,11 +512,11 @@ test "a runner that fails everything is set aside, and the others finish the run
 }
 
 test "a runner's strikes needn't come one after another" {
-  with_server(strikes: 2, () => {
-    tests = List.filled_by(9, i => "pass t{i}")
+  with_server("--strikes 2", () => {
+    tests = List.filled_by(12, i => "pass {i.zero_pad(2)}")
     start_nightly(tests.map(test => test[..]))
-    expect send("cy", "FETCH") == "OK 3 1 nightly b2\nt0\nt1\nt2"
-    expect send("cy", "RESULT 1 fail 20 t0\nRESULT 1 pass 20 t1\nRESULT 1 fail 20 t2")
+    expect send("cy", "FETCH") == "OK 3 1 nightly b2\n00\n01\n02"
+    expect send("cy", "RESULT 1 fail 20 00\nRESULT 1 pass 20 01\nRESULT 1 fail 20 02")
       == "OK\nOK\nOK"
     while work("ann", "pass") > 0 {}
     expect send("team", "STATUS nightly").ends_with(" set_aside=cy")
@@ -533,7 +532,7 @@ test "a runner's further strikes in a folder count a half each" {
     ("a b c", true),
     ("/a/1 /b/1 /c/1", true),
   )
-  with_four_tokens("--strikes 3 --window 10", () => {
+  with_server("--strikes 3 --window 10", () => {
     tests = suite.words().list()
     start_n(tests)
     while work("ann", "fail") > 0 {}
@@ -572,7 +571,7 @@ fn prepare_last_straw() -> Text {
 
 test "whatever fails during a withdrawal, all of the runner's tests are queued again" {
   set_time_limit(120s)
-  with_server(lease: 5m, strikes: 1, () => {
+  with_server("--strikes 1", () => {
     last_straw = prepare_last_straw()
     reply = simulate(() => {
       first_reply = send("ann", last_straw)
@@ -611,15 +610,13 @@ fn surprise_ann_and_bo(outcome: Str) {
 }
 
 test "two runners that crash everything don't check each other, even after a restart" {
-  with_four_tokens("--strikes 1 --window 3", () => {
+  with_server("--strikes 1 --window 3", () => {
     start_n(["a", "b"], waiting: ["cy"])
     surprise_ann_and_bo("crash")
     expect send("ann", "FETCH") == "OK 0" and send("bo", "FETCH") == "OK 0"
     expect send("cy", "FETCH") == "OK 1 3 n new\na"
 
-    kill()
-    start([])
-    reconnect()
+    restart_after(kill)
     expect send("ann", "FETCH") == "OK 0"
 
     expect send("cy", "RESULT 3 pass 20 a") == "OK"
@@ -644,7 +641,7 @@ fn find_regressions(runner: Str) -> Size {
 }
 
 test "doubted runners wait for a silent one for just a lease, however the clock is set" {
-  with_four_tokens("--strikes 1 --window 3 --lease 2s", () => {
+  with_server("--strikes 1 --window 3 --lease 2s", () => {
     has_cy_asked = each(true, false)
     start_n(["a", "b"], waiting: if has_cy_asked { ["cy"] } else { [] })
     surprise_ann_and_bo("fail")
@@ -662,7 +659,7 @@ test "doubted runners wait for a silent one for just a lease, however the clock 
 }
 
 test "a doubted runner still gets first tries, and they can clear it" {
-  with_four_tokens("--strikes 1 --window 2", () => {
+  with_server("--strikes 1 --window 2", () => {
     start_n(["a", "b", "c", "d"], waiting: ["cy"])
     surprise_ann_and_bo("fail")
     expect send("ann", "FETCH\nRESULT 3 pass 20 c") == "OK 1 3 n new\nc\nOK"
@@ -672,11 +669,10 @@ test "a doubted runner still gets first tries, and they can clear it" {
 }
 
 test "when doubted runners and a trusted one fetch at once, only that one gets a check" {
-  with_four_tokens("--strikes 1 --window 3", () => {
+  with_server("--strikes 1 --window 3", () => {
     start_n(["a", "b"], waiting: ["cy"])
     surprise_ann_and_bo("crash")
-    replies = simulate(only: [], () => tasks.map(runners, runner => send(runner, "FETCH")))
-    expect replies == ["OK 0", "OK 0", "OK 1 3 n new\na"]
+    expect fetch_at_once(["ann", "bo", "cy"]) == ["OK 0", "OK 0", "OK 1 3 n new\na"]
   })
 }
 
@@ -700,7 +696,7 @@ fn lose_k(runner: Str, batches: [Int], build: Str = "new") {
 }
 
 test "a test that kills two machines, and passes on the previous build, is a regression" {
-  with_four_tokens("", () => {
+  with_server(() => {
     start_n(["k"])
     lose_k("ann", [1, 2, 3])
     expect send("ann", "FETCH") == "OK 0"
@@ -713,7 +709,7 @@ test "a test that kills two machines, and passes on the previous build, is a reg
 test "a test that only one machine loses is flaky, and a strike against that machine" {
   (flags, line) =
     each(("", "flaky pass ann:lost,bo:pass,bo:pass k"), ("--strikes 1", "expected pass bo:pass k"))
-  with_four_tokens(flags, () => {
+  with_server(flags, () => {
     start_n(["k"])
     lose_k("ann", [1, 2, 3])
     expect send("ann", "FETCH") == "OK 0"
@@ -732,14 +728,12 @@ test "only the server can say that a test was lost" {
 }
 
 test "a test is lost when its third lease runs out, whatever restarts come between" {
-  with_four_tokens("--lease 2s", () => {
+  with_server("--lease 2s", () => {
     start_n(["k"])
     for batch in 1..=3 {
       expect send("ann", "FETCH") == "OK 1 {batch} n new\nk"
-      power_loss()
-      start([])
+      restart_after(power_loss)
       wait(4s)
-      reconnect()
     }
 
     expect send("team", "STOP n\nREPORT n") == "OK\nOK 1\nunfinished pass ann:lost k"
@@ -749,16 +743,12 @@ test "a test is lost when its third lease runs out, whatever restarts come betwe
 // ## Machines that keep rebooting
 
 test "an unsteady runner leaves a twice-lost test to a steady one, even across a restart" {
-  with_four_tokens("", () => {
+  with_server(() => {
     start_n(["k"])
     give("bo", "fail", "k")
     give("cy", "fail", "k")
     lose_k("ann", [3, 4], "old")
-    if each(true, false) {
-      power_loss()
-      start([])
-      reconnect()
-    }
+    if each(true, false) { restart_after(power_loss) }
 
     expect send("ann", "FETCH") == "OK 0"
     give("cy", "pass", "k", "old")
@@ -767,7 +757,7 @@ test "an unsteady runner leaves a twice-lost test to a steady one, even across a
 }
 
 test "a test is still lost when no steady runner could take it" {
-  with_four_tokens("", () => {
+  with_server(() => {
     start_n(["k"])
     lose_k("ann", [1, 2, 3])
     lose_k("bo", [4, 5, 6])
@@ -777,19 +767,18 @@ test "a test is still lost when no steady runner could take it" {
 }
 
 test "when runners fetch at once, only the steady one gets a twice-lost test" {
-  with_four_tokens("", () => {
+  with_server(() => {
     start_n(["k"], waiting: ["cy"])
     lose_k("ann", [1])
     lose_k("bo", [2])
-    replies = simulate(only: [], () => tasks.map(runners, runner => send(runner, "FETCH")))
-    expect replies == ["OK 0", "OK 0", "OK 1 3 n new\nk"]
+    expect fetch_at_once(["ann", "bo", "cy"]) == ["OK 0", "OK 0", "OK 1 3 n new\nk"]
   })
 }
 
 // ## Runners that hang
 
 test "a runner that only sends RENEW loses its batch after half an hour" {
-  with_server(lease: 5m, () => {
+  with_server(() => {
     start_n(["a"])
     expect send("ann", "FETCH") == "OK 1 1 n new\na"
     for _ in 0..7 {
@@ -803,7 +792,7 @@ test "a runner that only sends RENEW loses its batch after half an hour" {
 }
 
 test "a runner that hangs loses its batch, and one that sends results keeps its own" {
-  with_four_tokens("--lease 2s --test-time 4s", () => {
+  with_server("--lease 2s --test-time 4s", () => {
     start_n(["a", "b", "c", "d", "e", "f", "g", "h", "i", "j", "k", "l"])
     expect send("ann", "FETCH") == "OK 3 1 n new\na\nb\nc"
     expect send("bo", "FETCH") == "OK 2 2 n new\nd\ne"
@@ -823,12 +812,10 @@ test "a runner that hangs loses its batch, and one that sends results keeps its 
 }
 
 test "a test time that's shorter than the lease holds from the start, except across a restart" {
-  with_four_tokens("--test-time 2s", () => {
+  with_server("--test-time 2s", () => {
     start_n(["a", "b"])
     expect send("ann", "FETCH") == "OK 1 1 n new\na"
-    kill()
-    start([])
-    reconnect()
+    restart_after(kill)
     expect send("bo", "FETCH") == "OK 1 2 n new\nb"
     wait(4s)
     expect send("ann", "RENEW 1") == "OK" and send("bo", "RENEW 2") == "ERR expired"
@@ -836,7 +823,7 @@ test "a test time that's shorter than the lease holds from the start, except acr
 }
 
 test "a test that hangs its runner three times is lost" {
-  with_four_tokens("--test-time 1s", () => {
+  with_server("--test-time 1s", () => {
     start_n(["k"])
     for batch in 1..=3 {
       expect send("ann", "FETCH") == "OK 1 {batch} n new\nk"
@@ -872,8 +859,7 @@ fn suspect_regression(test: Str) {
 }
 
 test "a regression is reported once its second runner has repeated it, even across a restart" {
-  with_four_tokens("", () => {
-    sign_in("di")
+  with_server(() => {
     start_repeating(2, ["pass a"])
     give("ann", "fail", "a")
     give("bo", "fail", "a")
@@ -890,9 +876,7 @@ test "a regression is reported once its second runner has repeated it, even acro
       return
     }
 
-    kill()
-    start([])
-    reconnect()
+    restart_after(kill)
     expect send("cy", "FETCH") == "OK 0"
     give("bo", "crash", "a")
     expect send("team", "REPORT n")
@@ -901,7 +885,7 @@ test "a regression is reported once its second runner has repeated it, even acro
 }
 
 test "a run that asks for no repeats finishes at the third answer" {
-  with_four_tokens("", () => {
+  with_server(() => {
     expect send("team", "CREATE n new old{each("", " repeats=0")}\nADD n 1\npass a\nSTART n")
       == "OK\nOK 1\nOK"
     give("ann", "fail", "a")
@@ -937,7 +921,7 @@ test "a run finishes at the first repeat that disagrees, or at the last, and no 
     "flaky fail ann:pass,bo:pass,bo:fail,bo:crash a",
     "flaky fail ann:crash,bo:crash,bo:fail,bo:fail a",
   )
-  with_four_tokens("", () => {
+  with_server(() => {
     [_, expected, answers, _] = line.words().list() else panic("a line has four words")
     start_repeating(3, ["{expected} a"])
     for step, answer in answers.split(',').list() {
@@ -951,7 +935,7 @@ test "a run finishes at the first repeat that disagrees, or at the last, and no 
 }
 
 test "once the second runner has been silent for a lease, even the first may repeat a test" {
-  with_four_tokens("--lease 2s", () => {
+  with_server("--lease 2s", () => {
     start_repeating(1, ["pass a"])
     suspect_regression("a")
     expect send("ann", "FETCH") == "OK 0"
@@ -962,7 +946,7 @@ test "once the second runner has been silent for a lease, even the first may rep
 }
 
 test "doubt holds back a check, and not a repeat" {
-  with_four_tokens("--strikes 1 --window 3", () => {
+  with_server("--strikes 1 --window 3", () => {
     expect send("cy", "FETCH") == "OK 0"
     start_repeating(1, ["pass a"])
     give("ann", "fail", "a")
@@ -974,7 +958,7 @@ test "doubt holds back a check, and not a repeat" {
 }
 
 test "repeats come before checks, and don't put their runner in doubt" {
-  with_four_tokens("--strikes 2 --window 3", () => {
+  with_server("--strikes 2 --window 3", () => {
     start_repeating(2, ["pass a", "pass b"])
     expect send("ann", "FETCH") == "OK 1 1 n new\na" and send("cy", "FETCH") == "OK 1 2 n new\nb"
     expect send("ann", "RESULT 1 fail 20 a") == "OK"
@@ -988,8 +972,7 @@ test "repeats come before checks, and don't put their runner in doubt" {
 }
 
 test "a set-aside runner's repeat is withdrawn, though it had made its test flaky" {
-  with_four_tokens("--strikes 1 --lease 2s", () => {
-    sign_in("di")
+  with_server("--strikes 1 --lease 2s", () => {
     start_repeating(1, ["pass a", "pass b"])
     suspect_regression("a")
     wait(4s)
@@ -1010,7 +993,7 @@ test "a set-aside runner's repeat is withdrawn, though it had made its test flak
 }
 
 test "a repeat that's lost is the last" {
-  with_four_tokens("", () => {
+  with_server(() => {
     start_repeating(3, ["pass k"])
     suspect_regression("k")
     lose_k("bo", [4, 5, 6])
@@ -1019,7 +1002,7 @@ test "a repeat that's lost is the last" {
 }
 
 test "a test that was lost on the current build isn't repeated" {
-  with_four_tokens("", () => {
+  with_server(() => {
     start_repeating(3, ["pass k"])
     lose_k("ann", [1, 2, 3])
     give("bo", "fail", "k")
@@ -1029,16 +1012,15 @@ test "a test that was lost on the current build isn't repeated" {
 }
 
 test "when runners fetch at once, only the second gets its repeat" {
-  with_four_tokens("", () => {
+  with_server(() => {
     start_repeating(1, ["pass a"])
     suspect_regression("a")
-    replies = simulate(only: [], () => tasks.map(runners, runner => send(runner, "FETCH")))
-    expect replies == ["OK 0", "OK 1 4 n new\na", "OK 0"]
+    expect fetch_at_once(["ann", "bo", "cy"]) == ["OK 0", "OK 1 4 n new\na", "OK 0"]
   })
 }
 
 test "whatever fails, a result that's sent twice counts as one repeat" {
-  with_server(lease: 5m, () => {
+  with_server(() => {
     start_repeating(2, ["pass a"])
     suspect_regression("a")
     expect send("bo", "FETCH") == "OK 1 4 n new\na"
@@ -1054,16 +1036,8 @@ test "whatever fails, a result that's sent twice counts as one repeat" {
 
 // ## Setting a runner aside by hand
 
-// Starts the server with default flags, and signs in Di too.
-fn with_four_runners(scene: fn()) {
-  with_four_tokens("", () => {
-    sign_in("di")
-    scene()
-  })
-}
-
 test "an ASIDE takes the runner's batch and withdraws its answers, so a hidden regression is found" {
-  with_four_runners(() => {
+  with_server(() => {
     start_n(["a", "b"])
     give("ann", "pass", "a")
     expect send("ann", "FETCH") == "OK 1 2 n new\nb"
@@ -1082,15 +1056,13 @@ test "an ASIDE takes the runner's batch and withdraws its answers, so a hidden r
 }
 
 test "an ASIDE before the start keeps a runner out, even across a restart" {
-  with_four_runners(() => {
+  with_server(() => {
     expect send("team", "CREATE n new old\nADD n 1\npass a") == "OK\nOK 1"
     for runner in ["cy", "ann", "cy"] { expect send("team", "ASIDE n {runner}") == "OK" }
     expect send("team", "STATUS n")
       == "OK loading tests=1 expected=0 regression=0 flaky=0 already_failing=0 unexpected_pass=0 unfinished=1 set_aside=cy,ann"
 
-    kill()
-    start([])
-    reconnect()
+    restart_after(kill)
     expect send("team", "START n") == "OK"
     expect send("ann", "FETCH") == "OK 0" and send("cy", "FETCH") == "OK 0"
     give("bo", "pass", "a")
@@ -1099,7 +1071,7 @@ test "an ASIDE before the start keeps a runner out, even across a restart" {
 }
 
 test "a test isn't flaky once the runner that disagreed is set aside" {
-  with_four_runners(() => {
+  with_server(() => {
     start_n(["a", "b"])
     give("ann", "fail", "a")
     give("bo", "pass", "a")
@@ -1117,7 +1089,7 @@ test "a test isn't flaky once the runner that disagreed is set aside" {
 }
 
 test "a repeat doesn't wait for a second runner that's set aside" {
-  with_four_runners(() => {
+  with_server(() => {
     start_repeating(1, ["pass a"])
     give("ann", "fail", "a")
     give("bo", "fail", "a")
@@ -1133,7 +1105,7 @@ test "a repeat doesn't wait for a second runner that's set aside" {
 }
 
 test "an ASIDE of a missing run or an unknown name is refused, and the connection stays open" {
-  with_four_runners(() => {
+  with_server(() => {
     start_n(["a", "b"])
     expect send("team", "ASIDE x ann") == "ERR missing"
       and send("team", "ASIDE x zed") == "ERR missing"
@@ -1143,7 +1115,7 @@ test "an ASIDE of a missing run or an unknown name is refused, and the connectio
 }
 
 test "an ASIDE of the wrong form, or from a runner, closes the connection" {
-  with_four_runners(() => {
+  with_server(() => {
     start_n(["a", "b"])
     (client, request) = each(
       ("team", "ASIDE n"),
@@ -1158,7 +1130,7 @@ test "an ASIDE of the wrong form, or from a runner, closes the connection" {
 }
 
 test "a runner whose token was taken away can still be set aside, and again" {
-  with_four_runners(() => {
+  with_server(() => {
     start_n(["a", "b"])
     give("ann", "pass", "a")
     kill()
@@ -1174,7 +1146,7 @@ test "a runner whose token was taken away can still be set aside, and again" {
 }
 
 test "an ASIDE leaves the runner its batch of another run" {
-  with_four_runners(() => {
+  with_server(() => {
     start_n(["a"])
     expect send("team", "CREATE m new old\nADD m 1\npass c\nSTART m") == "OK\nOK 1\nOK"
     expect send("ann", "FETCH") == "OK 1 1 n new\na"
@@ -1187,7 +1159,7 @@ test "an ASIDE leaves the runner its batch of another run" {
 }
 
 test "a run whose runners are all set aside waits until it's stopped" {
-  with_server(() => {
+  with_server("--lease {short_lease}", () => {
     start_n(["a", "b"])
     give("ann", "pass", "a")
     for runner in runners { expect send("team", "ASIDE n {runner}") == "OK" }
@@ -1225,10 +1197,11 @@ test "an ASIDE that repeats one that's still being saved isn't confirmed any soo
     }
 
     expect write_bytes("deputy", "", 20s).bytes() == "OK\n"
-    power_loss()
-    set_disk_fault(:ok)
-    start([])
-    reconnect()
+    restart_after(() => {
+      power_loss()
+      set_disk_fault(:ok)
+    })
+
     expect send("team", "STATUS n").ends_with(" set_aside=ann")
   })
 }
@@ -1249,7 +1222,7 @@ test "an ASIDE that the disk has no room for is refused, and changes nothing" {
 
 test "whatever fails, an ASIDE is done whole or not at all, and whole if it was confirmed" {
   set_time_limit(120s)
-  with_server(lease: 5m, () => {
+  with_server(() => {
     // Cy has answered every test, which takes two steps to withdraw.
     _ = prepare_last_straw()
     untouched = send("team", "STATUS nightly")
@@ -1285,7 +1258,7 @@ fn answer_batch(runner: Str, is_truthful: Bool, limit: Int) -> Size {
 
 test "5,000 passes are withdrawn though the server is killed at once, and 100 regressions found" {
   set_time_limit(120s)
-  with_four_runners(() => {
+  with_server(() => {
     size = 10_000
     expect send("team", "CREATE n new old") == "OK"
     for first in 0..size by 1_000 {
@@ -1300,11 +1273,7 @@ test "5,000 passes are withdrawn though the server is killed at once, and 100 re
     }
 
     expect send("team", "ASIDE n ann") == "OK"
-    kill()
-    start([])
-    reconnect()
-    close("di")
-    sign_in("di")
+    restart_after(kill)
     while send("team", "STATUS n").starts_with("OK running") {
       for runner in ["bo", "cy", "di"] { _ = answer_batch(runner, is_truthful: true, limit: size) }
     }
@@ -1324,11 +1293,11 @@ const outcomes: List<Text> = ["pass", "fail", "crash", "timeout", "error"]
 // to a runner. The seed decides who asks for what, and which results are unexpected.
 fn replies_to_runners(expected: [Size], seed: u64) -> List<Text> {
   var replies = List<Text>(), rng = random.new(seed)
-  with_server(strikes: 2, () => {
+  with_server("--strikes 2", () => {
     tests = List.filled_by(expected.size, i => "{outcomes[expected[i]]} {i}")
     start_nightly(tests.map(test => test[..]))
     for _ in 0..16 {
-      runner = runners[rng.below(runners.size)]
+      runner = ["ann", "bo", "cy"][rng.below(3)]
       deal = send(runner, "FETCH")
       replies.push(deal)
       lines = deal.lines()
@@ -1348,8 +1317,8 @@ fn replies_to_runners(expected: [Size], seed: u64) -> List<Text> {
 }
 
 test "the runners are sent the same bytes whichever outcomes are expected" (seed: u64) {
-  expect replies_to_runners([0; 10], seed)
-    == replies_to_runners([0, 1, 2, 3, 4, 4, 3, 2, 1, 1], seed)
+  expect replies_to_runners([0; 12], seed)
+    == replies_to_runners([0, 1, 2, 3, 4, 4, 3, 2, 1, 1, 0, 2], seed)
 }
 
 test "a check on the current build is sent the same bytes as a first try" {
@@ -1372,9 +1341,7 @@ test "a check on the current build is sent the same bytes as a first try" {
 test "a run that was confirmed survives a power failure" {
   with_server(() => {
     expect send("team", "CREATE nightly b2 b1") == "OK"
-    power_loss()
-    start([])
-    reconnect()
+    restart_after(power_loss)
     expect send("team", "CREATE nightly b3 b2") == "ERR exists"
   })
 }
@@ -1393,7 +1360,7 @@ test "a write that can't be saved isn't confirmed" {
 // full disk or a failed sync, at each write and sync in turn.
 test "whatever fails, a confirmed result is kept, and a repeated one counts once" {
   // `simulate` gives the server a minute to recover from a fault, which the lease has to outlast.
-  with_server(lease: 5m, () => {
+  with_server(() => {
     start_nightly(["pass a"])
     expect send("ann", "FETCH") == "OK 1 1 nightly b2\na"
     reply = simulate(() => send("ann", "RESULT 1 fail 20 a"))
