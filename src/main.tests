@@ -57,10 +57,73 @@ fn send(connection: Str, request: Str) -> Text {
 
 // Expects the request to get this last reply, and a CREATE that follows it not to be run.
 fn expect_closed(connection: Str, request: Str, last_reply: Str) {
-  reply = write_bytes(connection, "{request}\nCREATE smuggled b2 b1\n", 1s)
+  reply = write_bytes(connection, "{request}\nCREATE smuggled new old\n", 1s)
   expect reply.bytes() == "{last_reply}\n" and reply.is_closed()
   reconnect()
-  expect send("team", "CREATE smuggled b2 b1") == "OK"
+  expect send("team", "CREATE smuggled new old") == "OK"
+}
+
+// ## What the team does
+
+// An ADD's lines for the tests that these words name, each of which is expected to pass.
+fn passing(names: Str) -> List<Text> { names.words().map(name => "pass {name}") }
+
+// The same for this many tests, whose names count up from 0 and are all of one width.
+fn numbered(size: Size) -> List<Text> {
+  width = "{size - 1}".size
+  List.filled_by(size, i => "pass {i.zero_pad(width)}")
+}
+
+// Creates the run "n", of the build "new" after "old". Each of `tests` is a line of an ADD.
+fn load_run(tests: [Text], repeats: Size = 0) {
+  option = if repeats > 0 { " repeats={repeats}" } else { "" }
+  expect send("team", "CREATE n new old{option}") == "OK"
+  var total = 0
+  for lines in tests.chunks(1_000) {
+    total += lines.size
+    expect send("team", "ADD n {lines.size}\n{lines.join("\n")}") == "OK {total}"
+  }
+}
+
+// Loads the run "n" and starts it. The runners in `waiting` ask for work just before it starts.
+fn start_run(tests: [Text], repeats: Size = 0, waiting: [Str] = []) {
+  load_run(tests, repeats)
+  for runner in waiting { expect send(runner, "FETCH") == "OK 0" }
+  expect send("team", "START n") == "OK"
+}
+
+// ## What runners do
+
+// Has the runner fetch a batch, and give up to `limit` of its tests this outcome, except that it
+// fails `regressions` on the new build. Returns how many it answered.
+fn work(runner: Str, outcome: Str, regressions: [Text] = [], limit: Int? = none) -> Size {
+  reply = send(runner, "FETCH")
+  if reply == "OK 0" { return 0 }
+  lines = reply.lines()
+  ["OK", _, batch, _, build] = lines[0].words().list() else panic("a bad reply: {reply}")
+  results = lines[1..].first_items(limit else lines.size).map(test => {
+    has_regressed = build == "new" and regressions.has(test)
+    "RESULT {batch} {if has_regressed { "fail" } else { outcome }} 20 {test}"
+  })
+
+  expect send(runner, results.join("\n")) == List.filled(results.size, Text("OK")).join("\n")
+  results.size
+}
+
+// Expects the runner to be dealt just this test on this build, and has it give this outcome.
+fn give(runner: Str, outcome: Str, test: Str, build: Str = "new") {
+  reply = send(runner, "FETCH")
+  batch = reply.words().get(2) else panic("there's work for {runner}")
+  expect reply == "OK 1 {batch} n {build}\n{test}"
+  expect send(runner, "RESULT {batch} {outcome} 20 {test}") == "OK"
+}
+
+// The runner is dealt k in each of these batches, and gives it up each time.
+fn lose_k(runner: Str, batches: [Int], build: Str = "new") {
+  for batch in batches {
+    expect send(runner, "FETCH") == "OK 1 {batch} n {build}\nk"
+    expect send(runner, "FETCH") == "OK 0"
+  }
 }
 
 // Returns the reply that each runner gets. The test runs again for each order that they can come
@@ -73,13 +136,13 @@ fn fetch_at_once(fetchers: [Text]) -> List<Text> {
 
 test "a malformed request closes the connection" {
   with_server(() => {
-    request = each("HELLO", "", "CREATE a b", "CREATE a/b b2 b1", "x".repeat(3_000))
+    request = each("HELLO", "", "CREATE a b", "CREATE a/b new old", "x".repeat(3_000))
     expect_closed("team", request, "ERR malformed")
   })
 }
 
 test "a client has to sign in first" {
-  with_server(() => expect_closed("stranger", "CREATE nightly b2 b1", "ERR malformed"))
+  with_server(() => expect_closed("stranger", "CREATE n new old", "ERR malformed"))
 }
 
 test "a wrong token is refused" {
@@ -136,7 +199,7 @@ test "a connection is closed once it has been idle for ten minutes" {
 
 test "a runner can't use the team's commands, or sign in again" {
   with_server(() => {
-    expect_closed("ann", each("CREATE nightly b2 b1", "AUTH {token_of("team")}"), "ERR malformed")
+    expect_closed("ann", each("CREATE n new old", "AUTH {token_of("team")}"), "ERR malformed")
   })
 }
 
@@ -171,21 +234,14 @@ test "the server doesn't start with no lease or test time, or a window too small
 
 // ## Runs
 
-// Creates the run "nightly" and starts it. Each of `tests` is an expected outcome and a name.
-fn start_nightly(tests: [Str]) {
-  expect send("team", "CREATE nightly b2 b1") == "OK"
-  expect send("team", "ADD nightly {tests.size}\n{tests.join("\n")}") == "OK {tests.size}"
-  expect send("team", "START nightly") == "OK"
-}
-
 test "a run that's stopped reports each of its tests as unfinished" {
   with_server(() => {
-    start_nightly(["pass dom/b.html?name=é b", "crash dom/a.html"])
-    expect send("team", "REPORT nightly") == "ERR unfinished"
-    expect send("team", "STOP nightly") == "OK"
-    expect send("team", "STATUS nightly")
+    start_run(["pass dom/b.html?name=é b", "crash dom/a.html"])
+    expect send("team", "REPORT n") == "ERR unfinished"
+    expect send("team", "STOP n") == "OK"
+    expect send("team", "STATUS n")
       == "OK finished tests=2 expected=0 regression=0 flaky=0 already_failing=0 unexpected_pass=0 unfinished=2 set_aside=-"
-    expect send("team", "REPORT nightly")
+    expect send("team", "REPORT n")
       == "OK 2\nunfinished crash - dom/a.html\nunfinished pass - dom/b.html?name=é b"
   })
 }
@@ -193,7 +249,7 @@ test "a run that's stopped reports each of its tests as unfinished" {
 // Creates the run "big" with this many tests, and stops it. Returns the lines of its report.
 fn stop_big_run(size: Size, padding: Size = 0) -> List<Text> {
   tests = List.filled_by(size, i => "{"_".repeat(padding)}{i.zero_pad(4)}")
-  expect send("team", "CREATE big b2 b1") == "OK"
+  expect send("team", "CREATE big new old") == "OK"
   submissions = tests.reversed().map(test => "pass {test}").join("\n")
   expect send("team", "ADD big {size}\n{submissions}") == "OK {size}"
   expect send("team", "STOP big") == "OK"
@@ -214,7 +270,7 @@ test "a report whose run is dropped while it's being sent is cut off" {
 
     // The slow disk holds the replies back until this client has stopped reading.
     set_disk_fault(:slow(2s))
-    expect write_bytes("slow", "CREATE other b2 b1\nREPORT big\n", 1s).bytes().is_empty()
+    expect write_bytes("slow", "CREATE other new old\nREPORT big\n", 1s).bytes().is_empty()
     set_disk_fault(:ok)
     wait(5s)
     expect send("team", "DROP big") == "OK"
@@ -228,39 +284,37 @@ test "a report whose run is dropped while it's being sent is cut off" {
 
 test "an ADD may be repeated, but one that conflicts or comes late adds nothing" {
   with_server(() => {
-    expect send("team", "CREATE nightly b2 b1") == "OK"
-    for _ in 0..2 {
-      expect send("team", "ADD nightly 2\npass a\npass a") == "OK 1"
-    }
+    expect send("team", "CREATE n new old") == "OK"
+    for _ in 0..2 { expect send("team", "ADD n 2\npass a\npass a") == "OK 1" }
 
-    expect send("team", "ADD nightly 2\npass b\nfail a") == "ERR conflict"
-    expect send("team", "ADD nightly 0") == "OK 1"
-    expect send("team", "START nightly") == "OK"
-    expect send("team", "START nightly") == "ERR started"
-    expect send("team", "ADD nightly 1\npass c") == "ERR started"
+    expect send("team", "ADD n 2\npass b\nfail a") == "ERR conflict"
+    expect send("team", "ADD n 0") == "OK 1"
+    expect send("team", "START n") == "OK"
+    expect send("team", "START n") == "ERR started"
+    expect send("team", "ADD n 1\npass c") == "ERR started"
   })
 }
 
 test "a malformed ADD closes the connection" {
   with_server(() => {
     rest = each("1001", "-1", "1\nmaybe a", "1\npass", "1\npass  a", "1\npass a\tb", "2\npass a")
-    expect_closed("team", "ADD nightly {rest}", "ERR malformed")
+    expect_closed("team", "ADD n {rest}", "ERR malformed")
   })
 }
 
 test "a finished run can be dropped, and its name used again" {
   with_server(() => {
-    start_nightly(["pass a"])
-    expect send("team", "DROP nightly") == "ERR unfinished"
-    for request in ["STOP nightly", "DROP nightly"] { expect send("team", request) == "OK" }
-    expect send("team", "REPORT nightly") == "ERR missing"
-    start_nightly(["fail a"])
+    start_run(["pass a"])
+    expect send("team", "DROP n") == "ERR unfinished"
+    for request in ["STOP n", "DROP n"] { expect send("team", request) == "OK" }
+    expect send("team", "REPORT n") == "ERR missing"
+    start_run(["fail a"])
   })
 }
 
 test "dropping a large run goes on after a crash" {
   with_server(() => {
-    expect send("team", "CREATE big b2 b1") == "OK"
+    expect send("team", "CREATE big new old") == "OK"
     for part in 1..=3 {
       tests = List.filled_by(700, i => "pass {part}/{i}").join("\n")
       expect send("team", "ADD big 700\n{tests}") == "OK {700 * part}"
@@ -269,19 +323,17 @@ test "dropping a large run goes on after a crash" {
     expect send("team", "STOP big\nDROP big\nREPORT big") == "OK\nOK\nERR missing"
     restart_after(power_loss)
     wait(2s)
-    expect send("team", "CREATE big b3 b2\nADD big 0") == "OK\nOK 0"
+    expect send("team", "CREATE big newer new\nADD big 0") == "OK\nOK 0"
   })
 }
 
 test "a build can't be compared with itself" {
-  with_server(() => {
-    expect send("team", "CREATE nightly b2 b2") == "ERR same_build"
-  })
+  with_server(() => { expect send("team", "CREATE n new new") == "ERR same_build" })
 }
 
 test "a run with no tests finishes at once" {
   with_server(() => {
-    for request in ["CREATE empty b2 b1", "START empty"] { expect send("team", request) == "OK" }
+    for request in ["CREATE empty new old", "START empty"] { expect send("team", request) == "OK" }
     expect send("team", "REPORT empty") == "OK 0"
   })
 }
@@ -298,16 +350,16 @@ test "a run that doesn't exist is missing" {
 
 test "a failure that's confirmed, and that passes on the previous build, is a regression" {
   with_server(() => {
-    start_nightly(["pass a b"])
-    expect send("ann", "FETCH") == "OK 1 1 nightly b2\na b"
+    start_run(["pass a b"])
+    expect send("ann", "FETCH") == "OK 1 1 n new\na b"
     expect send("ann", "RESULT 1 fail 20 a b") == "OK"
     expect send("ann", "FETCH") == "OK 0"
-    expect send("bo", "FETCH") == "OK 1 2 nightly b2\na b"
+    expect send("bo", "FETCH") == "OK 1 2 n new\na b"
     expect send("bo", "RESULT 2 crash 20 a b") == "OK"
-    expect send("cy", "FETCH") == "OK 1 3 nightly b1\na b"
-    expect send("team", "REPORT nightly") == "ERR unfinished"
+    expect send("cy", "FETCH") == "OK 1 3 n old\na b"
+    expect send("team", "REPORT n") == "ERR unfinished"
     expect send("cy", "RESULT 3 pass 20 a b") == "OK"
-    expect send("team", "REPORT nightly") == "OK 1\nregression pass ann:fail,bo:crash,cy:pass a b"
+    expect send("team", "REPORT n") == "OK 1\nregression pass ann:fail,bo:crash,cy:pass a b"
   })
 }
 
@@ -325,20 +377,20 @@ test "the team can't answer as a runner" {
 
 test "when runners fetch at once, only one gets the test" {
   with_server(() => {
-    start_nightly(["pass a"])
-    expect fetch_at_once(runners).sorted() == ["OK 0", "OK 0", "OK 0", "OK 1 1 nightly b2\na"]
+    start_run(["pass a"])
+    expect fetch_at_once(runners).sorted() == ["OK 0", "OK 0", "OK 0", "OK 1 1 n new\na"]
   })
 }
 
 test "when a result races with a STOP, it's in the report exactly if it was confirmed" {
   with_server(() => {
-    start_nightly(["pass a"])
-    expect send("ann", "FETCH") == "OK 1 1 nightly b2\na"
+    start_run(["pass a"])
+    expect send("ann", "FETCH") == "OK 1 1 n new\na"
     (reply, _) = simulate(only: [], () => {
-      tasks.all(() => send("ann", "RESULT 1 pass 20 a"), () => send("team", "STOP nightly"))
+      tasks.all(() => send("ann", "RESULT 1 pass 20 a"), () => send("team", "STOP n"))
     })
 
-    expect (reply, send("team", "REPORT nightly")) is ("OK", "OK 1\nexpected pass ann:pass a")
+    expect (reply, send("team", "REPORT n")) is ("OK", "OK 1\nexpected pass ann:pass a")
       | ("ERR expired", "OK 1\nunfinished pass - a")
   })
 }
@@ -347,19 +399,19 @@ test "when a result races with a STOP, it's in the report exactly if it was conf
 
 test "a silent runner's unanswered tests go to another, and its late result doesn't count" {
   with_server("--lease {short_lease}", () => {
-    start_nightly(["pass a", "pass b", "pass c", "pass d", "pass e", "pass f", "pass g", "pass h"])
-    expect send("ann", "FETCH") == "OK 2 1 nightly b2\na\nb"
+    start_run(passing("a b c d e f g h"))
+    expect send("ann", "FETCH") == "OK 2 1 n new\na\nb"
     expect send("ann", "RESULT 1 pass 20 a") == "OK"
     wait(short_lease + 2s)
     expect send("ann", "RESULT 1 fail 20 b") == "ERR expired"
-    expect send("bo", "FETCH") == "OK 1 2 nightly b2\nb"
+    expect send("bo", "FETCH") == "OK 1 2 n new\nb"
   })
 }
 
 test "a result or a RENEW keeps a batch for another lease" {
   with_server("--lease {short_lease}", () => {
-    start_nightly(["pass a", "pass b", "pass c", "pass d", "pass e", "pass f", "pass g", "pass h"])
-    expect send("ann", "FETCH") == "OK 2 1 nightly b2\na\nb"
+    start_run(passing("a b c d e f g h"))
+    expect send("ann", "FETCH") == "OK 2 1 n new\na\nb"
     for request in ["RENEW 1", "RESULT 1 pass 20 a", "RENEW 1", "RESULT 1 pass 20 b"] {
       wait(short_lease - 2s)
       expect send("ann", request) == "OK"
@@ -371,8 +423,8 @@ test "a result or a RENEW keeps a batch for another lease" {
 
 test "a runner whose result is stale has still been heard from" {
   with_server("--lease {short_lease}", () => {
-    start_nightly(["pass a", "pass b", "pass c", "pass d", "pass e", "pass f", "pass g", "pass h"])
-    expect send("ann", "FETCH\nRESULT 1 pass 20 a") == "OK 2 1 nightly b2\na\nb\nOK"
+    start_run(passing("a b c d e f g h"))
+    expect send("ann", "FETCH\nRESULT 1 pass 20 a") == "OK 2 1 n new\na\nb\nOK"
     wait(short_lease - 2s)
     expect send("ann", "RESULT 1 pass 20 a") == "ERR stale"
     wait(short_lease - 2s)
@@ -382,14 +434,14 @@ test "a runner whose result is stale has still been heard from" {
 
 test "a dead runner's test is queued again, even if the clock was set back" {
   with_server("--lease {short_lease}", () => {
-    start_nightly(["pass a"])
-    expect send("ann", "FETCH") == "OK 1 1 nightly b2\na"
+    start_run(["pass a"])
+    expect send("ann", "FETCH") == "OK 1 1 n new\na"
     step_back = each(24h, 2m, 50s)
     move_clock(-step_back)
 
     // The store's time stands still through a step of up to a minute.
     wait(short_lease + 3s + if step_back <= 1m { step_back } else { 0s })
-    expect send("bo", "FETCH") == "OK 1 2 nightly b2\na"
+    expect send("bo", "FETCH") == "OK 1 2 n new\na"
   })
 }
 
@@ -411,9 +463,8 @@ test "a runner loses its batch exactly when it has been silent, or sent no resul
 ) {
   test_time = if is_strict { 50s } else { 30m }
   with_server("--lease {short_lease} --test-time {test_time}", () => {
-    tests = List.filled_by(40, i => "pass {i.zero_pad(2)}")
-    start_nightly(tests.map(test => test[..]))
-    expect send("ann", "FETCH").starts_with("OK 10 1 nightly b2\n00\n")
+    start_run(numbered(40))
+    expect send("ann", "FETCH").starts_with("OK 10 1 n new\n00\n")
 
     pause = 20s  // A lease outlasts one of these, and not two.
     var silence = 0s, since_result = 0s, uptime = 0s, answered = 0, has_ended = false
@@ -467,18 +518,18 @@ test "a runner loses its batch exactly when it has been silent, or sent no resul
 
 test "a batch of a dropped run doesn't come back to life in the next run of that name" {
   with_server("--lease {short_lease}", () => {
-    start_nightly(["pass a"])
-    expect send("ann", "FETCH") == "OK 1 1 nightly b2\na"
-    expect send("team", "STOP nightly\nDROP nightly") == "OK\nOK"
-    start_nightly(["pass a"])
+    start_run(["pass a"])
+    expect send("ann", "FETCH") == "OK 1 1 n new\na"
+    expect send("team", "STOP n\nDROP n") == "OK\nOK"
+    start_run(["pass a"])
     expect send("ann", "RENEW 1\nRESULT 1 pass 20 a") == "ERR expired\nERR expired"
   })
 }
 
 test "a runner keeps its batch through a long outage of the server" {
   with_server("--lease {short_lease}", () => {
-    start_nightly(["pass a"])
-    expect send("ann", "FETCH") == "OK 1 1 nightly b2\na"
+    start_run(["pass a"])
+    expect send("ann", "FETCH") == "OK 1 1 n new\na"
     restart_after(power_loss, downtime: 1h)
     wait(short_lease - 2s)
     expect send("ann", "RESULT 1 pass 20 a") == "OK"
@@ -487,39 +538,26 @@ test "a runner keeps its batch through a long outage of the server" {
 
 // ## Suspects
 
-// Has the runner fetch a batch and give all of its tests this outcome. Returns the batch's size.
-fn work(runner: Str, outcome: Str) -> Size {
-  lines = send(runner, "FETCH").lines().map(line => Text(line))
-  batch = lines[0].words().get(2) else return 0
-  for test in lines[1..] {
-    expect send(runner, "RESULT {batch} {outcome} 20 {test}") == "OK"
-  }
-
-  lines.size - 1
-}
-
 test "a runner that fails everything is set aside, and the others finish the run" {
   with_server(() => {
-    tests = List.filled_by(12, i => "pass t{i}")
-    start_nightly(tests.map(test => test[..]))
+    start_run(numbered(12))
     while work("cy", "crash") > 0 {}
     while work("ann", "pass") + work("bo", "pass") > 0 {}
 
-    expect send("team", "STATUS nightly")
+    expect send("team", "STATUS n")
       == "OK finished tests=12 expected=12 regression=0 flaky=0 already_failing=0 unexpected_pass=0 unfinished=0 set_aside=cy"
-    expect not send("team", "REPORT nightly").contains("cy:")
+    expect not send("team", "REPORT n").contains("cy:")
   })
 }
 
 test "a runner's strikes needn't come one after another" {
   with_server("--strikes 2", () => {
-    tests = List.filled_by(12, i => "pass {i.zero_pad(2)}")
-    start_nightly(tests.map(test => test[..]))
-    expect send("cy", "FETCH") == "OK 3 1 nightly b2\n00\n01\n02"
+    start_run(numbered(12))
+    expect send("cy", "FETCH") == "OK 3 1 n new\n00\n01\n02"
     expect send("cy", "RESULT 1 fail 20 00\nRESULT 1 pass 20 01\nRESULT 1 fail 20 02")
       == "OK\nOK\nOK"
     while work("ann", "pass") > 0 {}
-    expect send("team", "STATUS nightly").ends_with(" set_aside=cy")
+    expect send("team", "STATUS n").ends_with(" set_aside=cy")
   })
 }
 
@@ -533,8 +571,8 @@ test "a runner's further strikes in a folder count a half each" {
     ("/a/1 /b/1 /c/1", true),
   )
   with_server("--strikes 3 --window 10", () => {
-    tests = suite.words().list()
-    start_n(tests)
+    tests = passing(suite)
+    start_run(tests)
     while work("ann", "fail") > 0 {}
     while work("bo", "pass") > 0 {}
 
@@ -552,19 +590,16 @@ test "a runner's further strikes in a folder count a half each" {
 // Cy has answered all 61 tests, which take two steps to withdraw. Returns the result that will
 // set Cy aside, for Ann to send.
 fn prepare_last_straw() -> Text {
-  tests = List.filled_by(60, i => "pass t{i}") + ["pass z"]
-  start_nightly(tests.map(test => test[..]))
+  start_run(numbered(60) + ["pass z"])
   var answered = 0
   while answered < 60 {
-    lines = send("cy", "FETCH").lines().map(line => Text(line))
-    batch = lines[0].words().get(2) else panic("there's work for Cy")
-    replies = send("cy", lines[1..].map(test => "RESULT {batch} pass 20 {test}").join("\n"))
-    expect replies.lines().all(reply => reply == "OK")
-    answered += lines.size - 1
+    batch_size = work("cy", "pass")
+    expect batch_size > 0
+    answered += batch_size
   }
 
   expect work("cy", "crash") == 1 and work("ann", "pass") == 1
-  ["OK", "1", batch, "nightly", "b1", "z"] =
+  ["OK", "1", batch, "n", "old", "z"] =
     send("ann", "FETCH").words().list() else panic("z is checked")
   "RESULT {batch} pass 20 z"
 }
@@ -583,23 +618,13 @@ test "whatever fails during a withdrawal, all of the runner's tests are queued a
     repeat_reply = send("ann", last_straw)
     expect repeat_reply == "ERR stale" or (repeat_reply == "OK" and reply != "OK")
     wait(2s)
-    expect send("team", "STATUS nightly")
+    expect send("team", "STATUS n")
       == "OK running tests=61 expected=0 regression=0 flaky=0 already_failing=0 unexpected_pass=0 unfinished=61 set_aside=cy"
     expect send("cy", "FETCH") == "OK 0" and work("bo", "pass") == 12
   })
 }
 
 // ## Doubt
-
-// Starts the run "n", in which each test is expected to pass. The runners in `waiting` ask for work
-// just before it starts.
-fn start_n(tests: [Str], waiting: [Str] = []) {
-  expect send("team", "CREATE n new old") == "OK"
-  submissions = tests.map(test => "pass {test}").join("\n")
-  expect send("team", "ADD n {tests.size}\n{submissions}") == "OK {tests.size}"
-  for runner in waiting { expect send(runner, "FETCH") == "OK 0" }
-  expect send("team", "START n") == "OK"
-}
 
 // Ann is dealt a and Bo is dealt b, and both give this outcome.
 fn surprise_ann_and_bo(outcome: Str) {
@@ -611,7 +636,7 @@ fn surprise_ann_and_bo(outcome: Str) {
 
 test "two runners that crash everything don't check each other, even after a restart" {
   with_server("--strikes 1 --window 3", () => {
-    start_n(["a", "b"], waiting: ["cy"])
+    start_run(["pass a", "pass b"], waiting: ["cy"])
     surprise_ann_and_bo("crash")
     expect send("ann", "FETCH") == "OK 0" and send("bo", "FETCH") == "OK 0"
     expect send("cy", "FETCH") == "OK 1 3 n new\na"
@@ -627,23 +652,10 @@ test "two runners that crash everything don't check each other, even after a res
   })
 }
 
-// Has the runner fetch a batch, and fail its tests unless they're for the previous build. Returns
-// the batch's size.
-fn find_regressions(runner: Str) -> Size {
-  lines = send(runner, "FETCH").lines().map(line => Text(line))
-  ["OK", _, batch, _, build] = lines[0].words().list() else return 0
-  outcome = if build == "new" { "fail" } else { "pass" }
-  for test in lines[1..] {
-    expect send(runner, "RESULT {batch} {outcome} 20 {test}") == "OK"
-  }
-
-  lines.size - 1
-}
-
 test "doubted runners wait for a silent one for just a lease, however the clock is set" {
   with_server("--strikes 1 --window 3 --lease 2s", () => {
     has_cy_asked = each(true, false)
-    start_n(["a", "b"], waiting: if has_cy_asked { ["cy"] } else { [] })
+    start_run(["pass a", "pass b"], waiting: if has_cy_asked { ["cy"] } else { [] })
     surprise_ann_and_bo("fail")
     if has_cy_asked {
       move_clock(each(0s, -24h, 24h))
@@ -652,7 +664,8 @@ test "doubted runners wait for a silent one for just a lease, however the clock 
     }
 
     expect send("ann", "FETCH\nRESULT 3 fail 20 b") == "OK 1 3 n new\nb\nOK"
-    while find_regressions("ann") + find_regressions("bo") > 0 {}
+    regressions: [Text] = ["a", "b"]
+    while work("ann", "pass", regressions) + work("bo", "pass", regressions) > 0 {}
     expect send("team", "REPORT n")
       == "OK 2\nregression pass ann:fail,bo:fail,bo:pass a\nregression pass bo:fail,ann:fail,ann:pass b"
   })
@@ -660,7 +673,7 @@ test "doubted runners wait for a silent one for just a lease, however the clock 
 
 test "a doubted runner still gets first tries, and they can clear it" {
   with_server("--strikes 1 --window 2", () => {
-    start_n(["a", "b", "c", "d"], waiting: ["cy"])
+    start_run(passing("a b c d"), waiting: ["cy"])
     surprise_ann_and_bo("fail")
     expect send("ann", "FETCH\nRESULT 3 pass 20 c") == "OK 1 3 n new\nc\nOK"
     expect send("ann", "FETCH\nRESULT 4 pass 20 d") == "OK 1 4 n new\nd\nOK"
@@ -670,7 +683,7 @@ test "a doubted runner still gets first tries, and they can clear it" {
 
 test "when doubted runners and a trusted one fetch at once, only that one gets a check" {
   with_server("--strikes 1 --window 3", () => {
-    start_n(["a", "b"], waiting: ["cy"])
+    start_run(["pass a", "pass b"], waiting: ["cy"])
     surprise_ann_and_bo("crash")
     expect fetch_at_once(["ann", "bo", "cy"]) == ["OK 0", "OK 0", "OK 1 3 n new\na"]
   })
@@ -679,7 +692,7 @@ test "when doubted runners and a trusted one fetch at once, only that one gets a
 test "asking for work in vain needs no disk" {
   with_server(() => {
     // A new store's first change always writes.
-    expect send("team", "CREATE nightly b2 b1") == "OK"
+    expect send("team", "CREATE n new old") == "OK"
     set_disk_fault(:error, optional: true)
     expect send("ann", "FETCH") == "OK 0"
   })
@@ -687,17 +700,9 @@ test "asking for work in vain needs no disk" {
 
 // ## Tests that kill machines
 
-// The runner is dealt k in each of these batches, and gives it up each time.
-fn lose_k(runner: Str, batches: [Int], build: Str = "new") {
-  for batch in batches {
-    expect send(runner, "FETCH") == "OK 1 {batch} n {build}\nk"
-    expect send(runner, "FETCH") == "OK 0"
-  }
-}
-
 test "a test that kills two machines, and passes on the previous build, is a regression" {
   with_server(() => {
-    start_n(["k"])
+    start_run(["pass k"])
     lose_k("ann", [1, 2, 3])
     expect send("ann", "FETCH") == "OK 0"
     lose_k("bo", [4, 5, 6])
@@ -710,7 +715,7 @@ test "a test that only one machine loses is flaky, and a strike against that mac
   (flags, line) =
     each(("", "flaky pass ann:lost,bo:pass,bo:pass k"), ("--strikes 1", "expected pass bo:pass k"))
   with_server(flags, () => {
-    start_n(["k"])
+    start_run(["pass k"])
     lose_k("ann", [1, 2, 3])
     expect send("ann", "FETCH") == "OK 0"
     while work("bo", "pass") > 0 {}
@@ -729,7 +734,7 @@ test "only the server can say that a test was lost" {
 
 test "a test is lost when its third lease runs out, whatever restarts come between" {
   with_server("--lease 2s", () => {
-    start_n(["k"])
+    start_run(["pass k"])
     for batch in 1..=3 {
       expect send("ann", "FETCH") == "OK 1 {batch} n new\nk"
       restart_after(power_loss)
@@ -744,7 +749,7 @@ test "a test is lost when its third lease runs out, whatever restarts come betwe
 
 test "an unsteady runner leaves a twice-lost test to a steady one, even across a restart" {
   with_server(() => {
-    start_n(["k"])
+    start_run(["pass k"])
     give("bo", "fail", "k")
     give("cy", "fail", "k")
     lose_k("ann", [3, 4], "old")
@@ -758,7 +763,7 @@ test "an unsteady runner leaves a twice-lost test to a steady one, even across a
 
 test "a test is still lost when no steady runner could take it" {
   with_server(() => {
-    start_n(["k"])
+    start_run(["pass k"])
     lose_k("ann", [1, 2, 3])
     lose_k("bo", [4, 5, 6])
     give("cy", "pass", "k", "old")
@@ -768,7 +773,7 @@ test "a test is still lost when no steady runner could take it" {
 
 test "when runners fetch at once, only the steady one gets a twice-lost test" {
   with_server(() => {
-    start_n(["k"], waiting: ["cy"])
+    start_run(["pass k"], waiting: ["cy"])
     lose_k("ann", [1])
     lose_k("bo", [2])
     expect fetch_at_once(["ann", "bo", "cy"]) == ["OK 0", "OK 0", "OK 1 3 n new\nk"]
@@ -779,7 +784,7 @@ test "when runners fetch at once, only the steady one gets a twice-lost test" {
 
 test "a runner that only sends RENEW loses its batch after half an hour" {
   with_server(() => {
-    start_n(["a"])
+    start_run(["pass a"])
     expect send("ann", "FETCH") == "OK 1 1 n new\na"
     for _ in 0..7 {
       wait(4m + 15s)
@@ -793,7 +798,7 @@ test "a runner that only sends RENEW loses its batch after half an hour" {
 
 test "a runner that hangs loses its batch, and one that sends results keeps its own" {
   with_server("--lease 2s --test-time 4s", () => {
-    start_n(["a", "b", "c", "d", "e", "f", "g", "h", "i", "j", "k", "l"])
+    start_run(passing("a b c d e f g h i j k l"))
     expect send("ann", "FETCH") == "OK 3 1 n new\na\nb\nc"
     expect send("bo", "FETCH") == "OK 2 2 n new\nd\ne"
     for second in 1..=7 {
@@ -813,7 +818,7 @@ test "a runner that hangs loses its batch, and one that sends results keeps its 
 
 test "a test time that's shorter than the lease holds from the start, except across a restart" {
   with_server("--test-time 2s", () => {
-    start_n(["a", "b"])
+    start_run(["pass a", "pass b"])
     expect send("ann", "FETCH") == "OK 1 1 n new\na"
     restart_after(kill)
     expect send("bo", "FETCH") == "OK 1 2 n new\nb"
@@ -824,7 +829,7 @@ test "a test time that's shorter than the lease holds from the start, except acr
 
 test "a test that hangs its runner three times is lost" {
   with_server("--test-time 1s", () => {
-    start_n(["k"])
+    start_run(["pass k"])
     for batch in 1..=3 {
       expect send("ann", "FETCH") == "OK 1 {batch} n new\nk"
       wait(3s)
@@ -836,21 +841,6 @@ test "a test that hangs its runner three times is lost" {
 
 // ## Repeats
 
-// Starts the run "n" with this many repeats. Each of `tests` is an expected outcome and a name.
-fn start_repeating(repeats: Int, tests: [Str]) {
-  expect send("team", "CREATE n new old repeats={repeats}") == "OK"
-  expect send("team", "ADD n {tests.size}\n{tests.join("\n")}") == "OK {tests.size}"
-  expect send("team", "START n") == "OK"
-}
-
-// Expects the runner to be dealt just this test on this build, and has it give this outcome.
-fn give(runner: Str, outcome: Str, test: Str, build: Str = "new") {
-  reply = send(runner, "FETCH")
-  batch = reply.words().get(2) else panic("there's work for {runner}")
-  expect reply == "OK 1 {batch} n {build}\n{test}"
-  expect send(runner, "RESULT {batch} {outcome} 20 {test}") == "OK"
-}
-
 // Ann fails the test, and Bo fails it and then passes it on the previous build.
 fn suspect_regression(test: Str) {
   give("ann", "fail", test)
@@ -860,7 +850,7 @@ fn suspect_regression(test: Str) {
 
 test "a regression is reported once its second runner has repeated it, even across a restart" {
   with_server(() => {
-    start_repeating(2, ["pass a"])
+    start_run(["pass a"], repeats: 2)
     give("ann", "fail", "a")
     give("bo", "fail", "a")
     give("cy", "pass", "a", "old")
@@ -923,7 +913,7 @@ test "a run finishes at the first repeat that disagrees, or at the last, and no 
   )
   with_server(() => {
     [_, expected, answers, _] = line.words().list() else panic("a line has four words")
-    start_repeating(3, ["{expected} a"])
+    start_run(["{expected} a"], repeats: 3)
     for step, answer in answers.split(',').list() {
       expect send("team", "REPORT n") == "ERR unfinished"
       [runner, outcome] = answer.split(':').list() else panic("an answer has two parts")
@@ -936,7 +926,7 @@ test "a run finishes at the first repeat that disagrees, or at the last, and no 
 
 test "once the second runner has been silent for a lease, even the first may repeat a test" {
   with_server("--lease 2s", () => {
-    start_repeating(1, ["pass a"])
+    start_run(["pass a"], repeats: 1)
     suspect_regression("a")
     expect send("ann", "FETCH") == "OK 0"
     wait(4s)
@@ -948,7 +938,7 @@ test "once the second runner has been silent for a lease, even the first may rep
 test "doubt holds back a check, and not a repeat" {
   with_server("--strikes 1 --window 3", () => {
     expect send("cy", "FETCH") == "OK 0"
-    start_repeating(1, ["pass a"])
+    start_run(["pass a"], repeats: 1)
     give("ann", "fail", "a")
     give("bo", "fail", "a")
     expect send("bo", "FETCH") == "OK 0"
@@ -959,7 +949,7 @@ test "doubt holds back a check, and not a repeat" {
 
 test "repeats come before checks, and don't put their runner in doubt" {
   with_server("--strikes 2 --window 3", () => {
-    start_repeating(2, ["pass a", "pass b"])
+    start_run(["pass a", "pass b"], repeats: 2)
     expect send("ann", "FETCH") == "OK 1 1 n new\na" and send("cy", "FETCH") == "OK 1 2 n new\nb"
     expect send("ann", "RESULT 1 fail 20 a") == "OK"
     give("bo", "fail", "a")
@@ -973,7 +963,7 @@ test "repeats come before checks, and don't put their runner in doubt" {
 
 test "a set-aside runner's repeat is withdrawn, though it had made its test flaky" {
   with_server("--strikes 1 --lease 2s", () => {
-    start_repeating(1, ["pass a", "pass b"])
+    start_run(["pass a", "pass b"], repeats: 1)
     suspect_regression("a")
     wait(4s)
     give("cy", "pass", "a")
@@ -994,7 +984,7 @@ test "a set-aside runner's repeat is withdrawn, though it had made its test flak
 
 test "a repeat that's lost is the last" {
   with_server(() => {
-    start_repeating(3, ["pass k"])
+    start_run(["pass k"], repeats: 3)
     suspect_regression("k")
     lose_k("bo", [4, 5, 6])
     expect send("team", "REPORT n") == "OK 1\nregression pass ann:fail,bo:fail,bo:pass,bo:lost k"
@@ -1003,7 +993,7 @@ test "a repeat that's lost is the last" {
 
 test "a test that was lost on the current build isn't repeated" {
   with_server(() => {
-    start_repeating(3, ["pass k"])
+    start_run(["pass k"], repeats: 3)
     lose_k("ann", [1, 2, 3])
     give("bo", "fail", "k")
     give("bo", "pass", "k", "old")
@@ -1013,7 +1003,7 @@ test "a test that was lost on the current build isn't repeated" {
 
 test "when runners fetch at once, only the second gets its repeat" {
   with_server(() => {
-    start_repeating(1, ["pass a"])
+    start_run(["pass a"], repeats: 1)
     suspect_regression("a")
     expect fetch_at_once(["ann", "bo", "cy"]) == ["OK 0", "OK 1 4 n new\na", "OK 0"]
   })
@@ -1021,7 +1011,7 @@ test "when runners fetch at once, only the second gets its repeat" {
 
 test "whatever fails, a result that's sent twice counts as one repeat" {
   with_server(() => {
-    start_repeating(2, ["pass a"])
+    start_run(["pass a"], repeats: 2)
     suspect_regression("a")
     expect send("bo", "FETCH") == "OK 1 4 n new\na"
     reply = simulate(() => send("bo", "RESULT 4 fail 20 a"))
@@ -1038,7 +1028,7 @@ test "whatever fails, a result that's sent twice counts as one repeat" {
 
 test "an ASIDE takes the runner's batch and withdraws its answers, so a hidden regression is found" {
   with_server(() => {
-    start_n(["a", "b"])
+    start_run(["pass a", "pass b"])
     give("ann", "pass", "a")
     expect send("ann", "FETCH") == "OK 1 2 n new\nb"
     expect send("team", "ASIDE n ann") == "OK"
@@ -1072,7 +1062,7 @@ test "an ASIDE before the start keeps a runner out, even across a restart" {
 
 test "a test isn't flaky once the runner that disagreed is set aside" {
   with_server(() => {
-    start_n(["a", "b"])
+    start_run(["pass a", "pass b"])
     give("ann", "fail", "a")
     give("bo", "pass", "a")
     give("cy", "pass", "a", "old")
@@ -1090,7 +1080,7 @@ test "a test isn't flaky once the runner that disagreed is set aside" {
 
 test "a repeat doesn't wait for a second runner that's set aside" {
   with_server(() => {
-    start_repeating(1, ["pass a"])
+    start_run(["pass a"], repeats: 1)
     give("ann", "fail", "a")
     give("bo", "fail", "a")
     give("cy", "pass", "a", "old")
@@ -1106,7 +1096,7 @@ test "a repeat doesn't wait for a second runner that's set aside" {
 
 test "an ASIDE of a missing run or an unknown name is refused, and the connection stays open" {
   with_server(() => {
-    start_n(["a", "b"])
+    start_run(["pass a", "pass b"])
     expect send("team", "ASIDE x ann") == "ERR missing"
       and send("team", "ASIDE x zed") == "ERR missing"
     for name in ["zed", "lead"] { expect send("team", "ASIDE n {name}") == "ERR unknown" }
@@ -1116,7 +1106,7 @@ test "an ASIDE of a missing run or an unknown name is refused, and the connectio
 
 test "an ASIDE of the wrong form, or from a runner, closes the connection" {
   with_server(() => {
-    start_n(["a", "b"])
+    start_run(["pass a", "pass b"])
     (client, request) = each(
       ("team", "ASIDE n"),
       ("team", "ASIDE n ann bo"),
@@ -1131,7 +1121,7 @@ test "an ASIDE of the wrong form, or from a runner, closes the connection" {
 
 test "a runner whose token was taken away can still be set aside, and again" {
   with_server(() => {
-    start_n(["a", "b"])
+    start_run(["pass a", "pass b"])
     give("ann", "pass", "a")
     kill()
     start(["RUNNER_TOKENS=bo:{token_of("bo")},cy:{token_of("cy")},di:{token_of("di")}"])
@@ -1147,7 +1137,7 @@ test "a runner whose token was taken away can still be set aside, and again" {
 
 test "an ASIDE leaves the runner its batch of another run" {
   with_server(() => {
-    start_n(["a"])
+    start_run(["pass a"])
     expect send("team", "CREATE m new old\nADD m 1\npass c\nSTART m") == "OK\nOK 1\nOK"
     expect send("ann", "FETCH") == "OK 1 1 n new\na"
     expect send("team", "ASIDE m ann") == "OK"
@@ -1160,7 +1150,7 @@ test "an ASIDE leaves the runner its batch of another run" {
 
 test "a run whose runners are all set aside waits until it's stopped" {
   with_server("--lease {short_lease}", () => {
-    start_n(["a", "b"])
+    start_run(["pass a", "pass b"])
     give("ann", "pass", "a")
     for runner in runners { expect send("team", "ASIDE n {runner}") == "OK" }
     wait(short_lease + 2s)
@@ -1172,7 +1162,7 @@ test "a run whose runners are all set aside waits until it's stopped" {
 
 test "when an ASIDE races with the run's last result, the report is clean exactly if it got OK" {
   with_server(() => {
-    start_n(["a"])
+    start_run(["pass a"])
     expect send("ann", "FETCH") == "OK 1 1 n new\na"
     (result_reply, reply) = simulate(only: [], () => {
       tasks.all(() => send("ann", "RESULT 1 pass 20 a"), () => send("team", "ASIDE n ann"))
@@ -1189,7 +1179,7 @@ test "when an ASIDE races with the run's last result, the report is clean exactl
 
 test "an ASIDE that repeats one that's still being saved isn't confirmed any sooner" {
   with_server(() => {
-    start_n(["a"])
+    start_run(["pass a"])
     expect send("deputy", "AUTH {token_of("team")}") == "OK team"
     set_disk_fault(:slow(5s))
     for client in ["team", "deputy"] {
@@ -1208,7 +1198,7 @@ test "an ASIDE that repeats one that's still being saved isn't confirmed any soo
 
 test "an ASIDE that the disk has no room for is refused, and changes nothing" {
   with_server(() => {
-    start_n(["a", "b"])
+    start_run(["pass a", "pass b"])
     give("ann", "pass", "a")
     expect send("ann", "FETCH") == "OK 1 2 n new\nb"
     set_disk_fault(:full)
@@ -1225,16 +1215,16 @@ test "whatever fails, an ASIDE is done whole or not at all, and whole if it was 
   with_server(() => {
     // Cy has answered every test, which takes two steps to withdraw.
     _ = prepare_last_straw()
-    untouched = send("team", "STATUS nightly")
+    untouched = send("team", "STATUS n")
     reply = simulate(() => {
-      first_reply = send("team", "ASIDE nightly cy")
+      first_reply = send("team", "ASIDE n cy")
       wait(2s)
       first_reply
     })
 
     reconnect()
     wait(2s)
-    status = send("team", "STATUS nightly")
+    status = send("team", "STATUS n")
     if reply.starts_with("ERR") { expect status == untouched }
     if reply != "OK" and status == untouched { return }
     expect status
@@ -1242,40 +1232,19 @@ test "whatever fails, an ASIDE is done whole or not at all, and whole if it was 
   })
 }
 
-// Has the runner fetch a batch, and answer up to `limit` of its tests at once. If it's truthful, it
-// fails every hundredth test on the current build. Returns how many it answered.
-fn answer_batch(runner: Str, is_truthful: Bool, limit: Int) -> Size {
-  lines = send(runner, "FETCH").lines().map(line => Text(line))
-  ["OK", _, batch, _, build] = lines[0].words().list() else return 0
-  results = lines[1..].first_items(limit).map(test => {
-    has_regressed = build == "new" and test.ends_with("00")
-    "RESULT {batch} {if is_truthful and has_regressed { "fail" } else { "pass" }} 20 {test}"
-  })
-
-  expect send(runner, results.join("\n")) == List.filled(results.size, Text("OK")).join("\n")
-  results.size
-}
-
 test "5,000 passes are withdrawn though the server is killed at once, and 100 regressions found" {
   set_time_limit(120s)
   with_server(() => {
     size = 10_000
-    expect send("team", "CREATE n new old") == "OK"
-    for first in 0..size by 1_000 {
-      lines = List.filled_by(1_000, i => "pass {(first + i).zero_pad(4)}")
-      expect send("team", "ADD n 1000\n{lines.join("\n")}") == "OK {first + 1_000}"
-    }
-
-    expect send("team", "START n") == "OK"
+    start_run(numbered(size))
     var passed = 0
-    while passed < 5_000 {
-      passed += answer_batch("ann", is_truthful: false, limit: 5_000 - passed)
-    }
+    while passed < 5_000 { passed += work("ann", "pass", limit: 5_000 - passed) }
 
     expect send("team", "ASIDE n ann") == "OK"
     restart_after(kill)
+    regressions = List.filled_by(100, i => (100 * i).zero_pad(4))
     while send("team", "STATUS n").starts_with("OK running") {
-      for runner in ["bo", "cy", "di"] { _ = answer_batch(runner, is_truthful: true, limit: size) }
+      for runner in ["bo", "cy", "di"] { _ = work(runner, "pass", regressions) }
     }
 
     expect send("team", "STATUS n")
@@ -1295,7 +1264,7 @@ fn replies_to_runners(expected: [Size], seed: u64) -> List<Text> {
   var replies = List<Text>(), rng = random.new(seed)
   with_server("--strikes 2", () => {
     tests = List.filled_by(expected.size, i => "{outcomes[expected[i]]} {i}")
-    start_nightly(tests.map(test => test[..]))
+    start_run(tests)
     for _ in 0..16 {
       runner = ["ann", "bo", "cy"][rng.below(3)]
       deal = send(runner, "FETCH")
@@ -1323,13 +1292,13 @@ test "the runners are sent the same bytes whichever outcomes are expected" (seed
 
 test "a check on the current build is sent the same bytes as a first try" {
   with_server(() => {
-    start_nightly(["{each(outcomes[..4])} a"])
-    expect send("ann", "FETCH") == "OK 1 1 nightly b2\na"
+    start_run(["{each(outcomes[..4])} a"])
+    expect send("ann", "FETCH") == "OK 1 1 n new\na"
     is_check = each(true, false)
     if is_check { expect send("ann", "RESULT 1 error 20 a") == "OK" }
     expect send("ann", "FETCH") == "OK 0"
 
-    expect send("bo", "FETCH") == "OK 1 2 nightly b2\na"
+    expect send("bo", "FETCH") == "OK 1 2 n new\na"
     expect send("bo", "RENEW 2\nRESULT 2 pass 20 b\nRESULT 1 pass 20 a")
       == "OK\nERR stale\nERR expired"
     expect send("bo", "RESULT 2 {each("pass", "fail")} 20 a") == "OK"
@@ -1340,19 +1309,19 @@ test "a check on the current build is sent the same bytes as a first try" {
 
 test "a run that was confirmed survives a power failure" {
   with_server(() => {
-    expect send("team", "CREATE nightly b2 b1") == "OK"
+    expect send("team", "CREATE n new old") == "OK"
     restart_after(power_loss)
-    expect send("team", "CREATE nightly b3 b2") == "ERR exists"
+    expect send("team", "CREATE n newer new") == "ERR exists"
   })
 }
 
 test "a write that can't be saved isn't confirmed" {
   with_server(() => {
     set_disk_fault(:full)
-    expect send("team", "CREATE nightly b2 b1") == "ERR down"
+    expect send("team", "CREATE n new old") == "ERR down"
     set_disk_fault(:ok)
     reconnect()
-    expect send("team", "CREATE nightly b2 b1") == "OK"
+    expect send("team", "CREATE n new old") == "OK"
   })
 }
 
@@ -1361,13 +1330,13 @@ test "a write that can't be saved isn't confirmed" {
 test "whatever fails, a confirmed result is kept, and a repeated one counts once" {
   // `simulate` gives the server a minute to recover from a fault, which the lease has to outlast.
   with_server(() => {
-    start_nightly(["pass a"])
-    expect send("ann", "FETCH") == "OK 1 1 nightly b2\na"
+    start_run(["pass a"])
+    expect send("ann", "FETCH") == "OK 1 1 n new\na"
     reply = simulate(() => send("ann", "RESULT 1 fail 20 a"))
 
     reconnect()
     repeat_reply = send("ann", "RESULT 1 fail 20 a")
     expect repeat_reply == "ERR stale" or (repeat_reply == "OK" and reply != "OK")
-    expect send("team", "STOP nightly\nREPORT nightly") == "OK\nOK 1\nunfinished pass ann:fail a"
+    expect send("team", "STOP n\nREPORT n") == "OK\nOK 1\nunfinished pass ann:fail a"
   })
 }
