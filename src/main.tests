@@ -94,7 +94,13 @@ pub fn start_run(tests: [Text], repeats: Size = 0, waiting: [Str] = []) {
 
 // Has the runner fetch a batch, and give up to `limit` of its tests this outcome, except that it
 // fails `regressions` on the new build. Returns how many it answered.
-pub fn work(runner: Str, outcome: Str, regressions: [Text] = [], limit: Int? = none) -> Size {
+pub fn work(
+  runner: Str,
+  outcome: Str,
+  regressions: [Text] = [],
+  limit: Int? = none,
+  may_be_called_off: Bool = false,
+) -> Size {
   reply = send(runner, "FETCH")
   if reply == "OK 0" { return 0 }
   lines = reply.lines()
@@ -104,7 +110,9 @@ pub fn work(runner: Str, outcome: Str, regressions: [Text] = [], limit: Int? = n
     "RESULT {batch} {if has_regressed { "fail" } else { outcome }} 20 {test}"
   })
 
-  expect send(runner, results.join("\n")) == List.filled(results.size, Text("OK")).join("\n")
+  replies = send(runner, results.join("\n"))
+  expect replies.lines().size == results.size
+  expect replies.lines().all(line => line == "OK" or (may_be_called_off and line == "ERR stale"))
   results.size
 }
 
@@ -116,10 +124,10 @@ pub fn give(runner: Str, outcome: Str, test: Str, build: Str = "new") {
   expect send(runner, "RESULT {batch} {outcome} 20 {test}") == "OK"
 }
 
-// The runner is dealt k in each of these batches, and gives it up each time.
-pub fn lose_k(runner: Str, batches: [Int], build: Str = "new") {
+// The runner is dealt just this test in each of these batches, and gives it up each time.
+pub fn lose(runner: Str, test: Str, batches: [Int], build: Str = "new") {
   for batch in batches {
-    expect send(runner, "FETCH") == "OK 1 {batch} n {build}\nk"
+    expect send(runner, "FETCH") == "OK 1 {batch} n {build}\n{test}"
     expect send(runner, "FETCH") == "OK 0"
   }
 }

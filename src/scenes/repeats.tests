@@ -1,8 +1,7 @@
 // Runs that repeat their unexpected results.
 import server/scenarios { kill, wait }
 import /src/main {
-  expect_closed, fetch_at_once, give, lose_k, reconnect, restart_after, send, start_run,
-  with_server,
+  expect_closed, fetch_at_once, give, lose, reconnect, restart_after, send, start_run, with_server,
 }
 
 with scenarios
@@ -152,7 +151,7 @@ test "a repeat that's lost is the last" {
   with_server(() => {
     start_run(["pass k"], repeats: 3)
     suspect_regression("k")
-    lose_k("bo", [4, 5, 6])
+    lose("bo", "k", [4, 5, 6])
     expect send("team", "REPORT n") == "OK 1\nregression pass ann:fail,bo:fail,bo:pass,bo:lost k"
   })
 }
@@ -160,7 +159,7 @@ test "a repeat that's lost is the last" {
 test "a test that was lost on the current build isn't repeated" {
   with_server(() => {
     start_run(["pass k"], repeats: 3)
-    lose_k("ann", [1, 2, 3])
+    lose("ann", "k", [1, 2, 3])
     give("bo", "fail", "k")
     give("bo", "pass", "k", "old")
     expect send("team", "REPORT n") == "OK 1\nregression pass ann:lost,bo:fail,bo:pass k"

@@ -1,6 +1,8 @@
 // The life of a run, and what survives when the disk fails.
 import server/scenarios { power_loss, set_disk_fault, wait, write_bytes }
-import /src/main { expect_closed, reconnect, restart_after, send, start_run, token_of, with_server }
+import /src/main {
+  expect_closed, load_run, reconnect, restart_after, send, start_run, token_of, with_server,
+}
 
 with scenarios
 
@@ -15,6 +17,15 @@ test "a run that's stopped reports each of its tests as unfinished" {
       == "OK finished tests=2 expected=0 regression=0 flaky=0 already_failing=0 unexpected_pass=0 unfinished=2 set_aside=-"
     expect send("team", "REPORT n")
       == "OK 2\nunfinished crash - dom/a.html\nunfinished pass - dom/b.html?name=é b"
+  })
+}
+
+test "a run that's stopped before it starts can't be started, and reports in the order of bytes" {
+  with_server(() => {
+    load_run(["pass é", "pass a/9", "pass a/10", "pass a b", "pass Z"])
+    expect send("team", "STOP n\nSTOP n\nSTART n") == "OK\nOK\nERR started"
+    lines = ["Z", "a b", "a/10", "a/9", "é"].map(test => "unfinished pass - {test}")
+    expect send("team", "REPORT n") == "OK 5\n{lines.join("\n")}"
   })
 }
 
@@ -71,6 +82,42 @@ test "a malformed ADD closes the connection" {
   with_server(() => {
     rest = each("1001", "-1", "1\nmaybe a", "1\npass", "1\npass  a", "1\npass a\tb", "2\npass a")
     expect_closed("team", "ADD n {rest}", "ERR malformed")
+  })
+}
+
+test "a run's name may have 64 letters, and a test's 1,024 bytes" {
+  with_server(() => {
+    (run, test) = ("r".repeat(64), "é".repeat(512))
+    exchanges: [(Text, Str)] = [
+      ("CREATE {run} new old", "OK"),
+      ("CREATE {run}r new old", "ERR malformed"),
+      ("ADD {run} 1\npass {test}", "OK 1"),
+      ("ADD {run} 2\npass b\npass x{test}", "ERR malformed"),
+      ("ADD {run} 0", "OK 1"),
+    ]
+    for (request, reply) in exchanges {
+      expect send("team", request) == reply
+      reconnect()
+    }
+  })
+}
+
+test "an ADD has a minute for all of its lines to arrive" {
+  with_server(() => {
+    load_run([])
+    expect send("deputy", "AUTH {token_of("team")}") == "OK team"
+    expect write_bytes("team", "ADD n 2\npass a\n", 100ms).bytes().is_empty()
+    expect write_bytes("deputy", "ADD n 3\npass c\n", 100ms).bytes().is_empty()
+
+    wait(40s)
+    expect send("team", "pass b") == "OK 2"
+    early = write_bytes("deputy", "pass d\n", 100ms)
+    expect early.bytes().is_empty() and not early.is_closed()
+
+    wait(30s)
+    late = write_bytes("deputy", "", 100ms)
+    expect late.bytes().is_empty() and late.is_closed()
+    expect send("team", "ADD n 0") == "OK 2"
   })
 }
 

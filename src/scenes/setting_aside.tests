@@ -2,13 +2,26 @@
 import tasks
 import server/scenarios { close, kill, power_loss, set_disk_fault, start, wait, write_bytes }
 import /src/main {
-  expect_closed, give, numbered, passing, reconnect, restart_after, runners, send, sign_in,
+  expect_closed, give, lose, numbered, passing, reconnect, restart_after, runners, send, sign_in,
   start_run, token_of, with_server, work,
 }
 
 with scenarios
 
 // ## By strikes
+
+// Ann fails the test, and Bo passes it on both builds.
+fn strike_ann(test: Str) {
+  give("ann", "fail", test)
+  give("bo", "pass", test)
+  give("bo", "pass", test, "old")
+}
+
+// The STATUS of a run of this size, once Ann has failed every test and Bo has passed them all.
+fn status_after_contradicting_ann(size: Int, is_set_aside: Bool) -> Text {
+  (expected, flaky, aside) = if is_set_aside { (size, 0, "ann") } else { (0, size, "-") }
+  "OK finished tests={size} expected={expected} regression=0 flaky={flaky} already_failing=0 unexpected_pass=0 unfinished=0 set_aside={aside}"
+}
 
 test "a runner that fails everything is set aside, and the others finish the run" {
   with_server(() => {
@@ -47,15 +60,34 @@ test "a runner's further strikes in a folder count a half each" {
     start_run(tests)
     while work("ann", "fail") > 0 {}
     while work("bo", "pass") > 0 {}
+    expect send("team", "STATUS n") == status_after_contradicting_ann(tests.size, is_set_aside)
+  })
+}
 
-    (expected, flaky, aside) = if is_set_aside {
-      (tests.size, 0, "ann")
-    } else {
-      (0, tests.size, "-")
-    }
+test "by default it takes 19 strikes in one folder, and a window that holds them" {
+  (flags, size, is_set_aside) =
+    each(("", 18, false), ("", 19, true), ("--window 18", 100, false), ("--window 19", 100, true))
+  with_server(flags, () => {
+    start_run(List.filled_by(size, i => "pass w/{i.zero_pad(2)}"))
+    while work("ann", "fail") > 0 {}
+    while work("bo", "pass", may_be_called_off: is_set_aside) > 0 {}
+    expect send("team", "STATUS n") == status_after_contradicting_ann(size, is_set_aside)
+  })
+}
 
+test "strikes and unsteadiness survive a crash" {
+  with_server("--strikes 2", () => {
+    start_run(passing("w/1 w/2 w/3"))
+    for test in ["w/1", "w/2"] { strike_ann(test) }
+    lose("cy", "w/3", [7, 8])
+
+    restart_after(kill)
     expect send("team", "STATUS n")
-      == "OK finished tests={tests.size} expected={expected} regression=0 flaky={flaky} already_failing=0 unexpected_pass=0 unfinished=0 set_aside={aside}"
+      == "OK running tests=3 expected=0 regression=0 flaky=2 already_failing=0 unexpected_pass=0 unfinished=1 set_aside=-"
+    expect send("cy", "FETCH") == "OK 0"
+
+    strike_ann("w/3")
+    expect send("team", "STATUS n").ends_with(" unfinished=3 set_aside=ann")
   })
 }
 
@@ -147,6 +179,21 @@ test "a test isn't flaky once the runner that disagreed is set aside" {
     give("di", "pass", "b")
     expect send("team", "REPORT n")
       == "OK 2\nregression pass ann:fail,di:fail,di:pass a\nexpected pass di:pass b"
+  })
+}
+
+test "a runner stays set aside after an ASIDE of the one that contradicted it" {
+  with_server("--strikes 1", () => {
+    start_run(["pass a"])
+    strike_ann("a")
+    expect send("team", "ASIDE n bo") == "OK"
+    expect send("team", "STATUS n").ends_with(" set_aside=ann,bo")
+    expect send("ann", "FETCH") == "OK 0"
+
+    give("cy", "fail", "a")
+    give("di", "fail", "a")
+    give("di", "pass", "a", "old")
+    expect send("team", "REPORT n") == "OK 1\nregression pass cy:fail,di:fail,di:pass a"
   })
 }
 
