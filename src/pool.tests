@@ -338,50 +338,101 @@ fn play(
     == List.filled_by(suite_size, i => "t{i}").sorted()
 }
 
-// ## Machines that crash everything
+// ## Faulty machines
+
+type Condition =
+  | healthy    // It answers truly.
+  | crashing   // It says that every test crashed.
+  | rebooting  // It forgets each batch as soon as it's dealt.
 
 // A runner that's working through a batch.
-type Machine { name: Name, is_broken: Bool, deal: Deal? = none, answered: Size = 0 }
+type Machine { name: Name, condition: Condition, deal: Deal? = none, answered: Size = 0 }
 
-// Answers one test, after fetching more if it has none. Returns false if there was no work.
-fn Machine.step(edit self, edit state: State, policy: Policy) -> Bool {
-  if @answered == (@deal?.tests.size else 0) {
-    @deal = helpers.fetch(edit state, @name, policy)
-    @answered = 0
+// The first two have this fault, and the rest are healthy.
+fn machines_with(fault: Condition, pool_size: Size) -> List<Machine> {
+  List.filled_by(pool_size, i => Machine {
+    name: Name.of("r{i}") else panic("it's a name"),
+    condition: if i < 2 { fault } else { :healthy },
+  })
+}
+
+// Answers the test that it was running, and fetches more if it then has none.
+fn Machine.step(
+  edit self,
+  edit state: State,
+  policy: Policy,
+  regressions: Set<Text>,
+  elapsed: Duration = 0s,
+) {
+  if @deal is some(deal) {
+    test = deal.tests[@answered]
+    outcome: Outcome = if @condition is :crashing {
+      :crash
+    } else if regressions.has(test) and deal.build == "b2" {
+      :fail
+    } else {
+      :pass
+    }
+
+    helpers.answer(edit state, @name, deal, test, outcome, policy) catch Rejection(reason) {
+      // Only setting a runner aside takes a test away from the machine that's running it.
+      if state.run(deal.run).set_aside.is_empty() { fail reason }
+    }
+
+    @answered += 1
+    if @answered < deal.tests.size { return }
   }
 
-  deal = @deal else return false
-  test = deal.tests[@answered]
-  has_regressed = test.ends_with("00") and deal.build == "b2"
-  outcome: Outcome = if @is_broken { :crash } else if has_regressed { :fail } else { :pass }
-  helpers.answer(edit state, @name, deal, test, outcome, policy) catch Rejection(_) {}
-  @answered += 1
-  true
+  dealt = helpers.fetch(edit state, @name, policy, elapsed)
+  @deal = if @condition is :rebooting { none } else { dealt }
+  @answered = 0
 }
 
 test "two quick machines that crash everything are set aside, and every regression is found" {
   policy = Policy { ..helpers.roomy, pool_size: 22, batch_time: 1m, strikes: 10, window: 30 }
-  var machines = List.filled_by(policy.pool_size, i => {
-    Machine { name: Name.of("r{i}") else panic("it's a name"), is_broken: i < 2 }
-  })
-
-  var state = State()
-  for edit machine in machines { expect not machine.step(edit state, policy) }
   tests = List.filled_by(5_000, i => i.zero_pad(4))
+  regressions = Set.of(tests.filter(test => test.ends_with("00")))
+  var state = State(), machines = machines_with(:crashing, policy.pool_size)
+  for edit machine in machines { machine.step(edit state, policy, regressions) }
+  expect machines.all(machine => machine.deal is none)
   helpers.start_run(edit state, "nightly", tests.map(test => test[..]))
 
-  // A broken machine answers 200 tests in the time that a healthy one takes for one. The healthy
+  // A crashing machine answers 200 tests in the time that a healthy one takes for one. The healthy
   // ones are out of step with each other.
   for tick in 0..200 * tests.size {
     if state.phase_of("nightly") == :finished { break }
     suspects.withdraw_some(edit state, policy, "nightly")
     for i, edit machine in machines {
-      if machine.is_broken or tick % 200 == i * 9 { _ = machine.step(edit state, policy) }
+      if machine.condition is :crashing or tick % 200 == i * 9 {
+        machine.step(edit state, policy, regressions)
+      }
     }
   }
 
   expect report.status(state, "nightly")
     == "finished tests=5000 expected=4950 regression=50 flaky=0 already_failing=0 unexpected_pass=0 unfinished=0 set_aside=r0,r1"
+}
+
+test "two machines that only send FETCH hide none of 40 regressions" {
+  policy = Policy { ..helpers.roomy, pool_size: 10, batch_time: 1m, strikes: 10, window: 30 }
+  tests = List.filled_by(2_000, i => i.zero_pad(4))
+  var state = helpers.nightly(tests.map(test => test[..]))
+  var rng = random.new(u64(each(0..8))), regressions = Set<Text>()
+  while regressions.size < 40 { regressions.add(tests[rng.below(tests.size)]) }
+
+  var machines = machines_with(:rebooting, policy.pool_size)
+  var wakes_at = machines.map(_ => rng.below(10))
+  for second in 0..3_600 {
+    for i, edit machine in machines {
+      if wakes_at[i] != second { continue }
+      machine.step(edit state, policy, regressions, Duration.from_seconds(second))
+      wakes_at[i] += if machine.deal is none { 10 } else { 5 }
+    }
+  }
+
+  expect report.status(state, "nightly")
+    == "finished tests=2000 expected=1960 regression=40 flaky=0 already_failing=0 unexpected_pass=0 unfinished=0 set_aside=-"
+  expect state.trials.all().values().all(trial => trial.answers.all(said => said.outcome != :lost))
 }
 
 // ## Flaky tests
@@ -482,43 +533,4 @@ test "whichever tests kill machines, each try costs three, and the run ends" (
     expect helpers.label_of(state, test_name(names[i])) == danger.label
     expect deaths[i] == danger.deaths
   }
-}
-
-// ## Machines that keep rebooting
-
-test "two machines that only send FETCH hide none of 40 regressions" {
-  policy = Policy { ..helpers.roomy, pool_size: 10, batch_time: 1m, strikes: 10, window: 30 }
-  tests = List.filled_by(2_000, i => i.zero_pad(4))
-  var state = helpers.nightly(tests.map(test => test[..]))
-  var rng = random.new(u64(each(0..8))), regressions = Set<Text>()
-  while regressions.size < 40 { regressions.add(tests[rng.below(tests.size)]) }
-
-  var machines = List.filled_by(policy.pool_size, i => {
-    Machine { name: Name.of("r{i}") else panic("it's a name"), is_broken: i < 2 }
-  })
-
-  var wakes_at = machines.map(_ => rng.below(10))
-  for second in 0..3_600 {
-    for i, edit machine in machines {
-      if wakes_at[i] != second { continue }
-      if machine.deal is some(deal) {
-        test = deal.tests[machine.answered]
-        outcome: Outcome = if regressions.has(test) and deal.build == "b2" { :fail } else { :pass }
-        helpers.answer(edit state, machine.name, deal, test, outcome, policy)
-        machine.answered += 1
-      }
-
-      if machine.answered == (machine.deal?.tests.size else 0) {
-        dealt = helpers.fetch(edit state, machine.name, policy, Duration.from_seconds(second))
-        machine.deal = if machine.is_broken { none } else { dealt }
-        machine.answered = 0
-      }
-
-      wakes_at[i] += if machine.deal is none { 10 } else { 5 }
-    }
-  }
-
-  expect report.status(state, "nightly")
-    == "finished tests=2000 expected=1960 regression=40 flaky=0 already_failing=0 unexpected_pass=0 unfinished=0 set_aside=-"
-  expect state.trials.all().values().all(trial => trial.answers.all(said => said.outcome != :lost))
 }
