@@ -1,5 +1,6 @@
 // Deals batches of tests to runners, and takes back the tests that they leave unanswered.
 import ./doubts
+import ./eligibility { Candidate }
 import ./lanes { Lane, LaneKey }
 import ./names { Name, TestName }
 import ./policy { Policy }
@@ -32,14 +33,14 @@ pub fn fetch(
   // take.
   claim if result is some(deal) {
     every test in deal.tests {
-      not doubts.must_leave(state, policy, runner, (deal.run, test), monotonic_now)
+      not eligibility.must_leave_check(state, policy, runner, (deal.run, test), monotonic_now)
     }
   }
 
   // **Repeats.** None goes to another runner while its second runner is active and not set aside.
   claim if result is some(deal) {
     every test in deal.tests {
-      not is_kept_from(state, policy, runner, (deal.run, test), monotonic_now)
+      not eligibility.must_leave_repeat(state, policy, runner, (deal.run, test), monotonic_now)
     }
   }
 
@@ -47,7 +48,7 @@ pub fn fetch(
   // could take. To give up a test makes it unsteady, and nobody else's standing changes.
   claim if result is some(deal) {
     every test in deal.tests {
-      not is_for_steadier(state, policy, runner, (deal.run, test), monotonic_now)
+      not eligibility.must_leave_twice_lost(state, policy, runner, (deal.run, test), monotonic_now)
     }
   }
 
@@ -107,7 +108,7 @@ pub fn fetch(
 
   if lost is some((run, _)) { finish_after_loss(edit state, run) }
 
-  // Nothing since the deal has changed who's trusted, or whose results are being checked.
+  // Nothing since the deal has changed who's doubted, or whose results are being checked.
   prove if deal is some(dealt) { state.runs.row(dealt.run) == weighed.runs.row(dealt.run) }
   prove if deal is some(dealt) {
     every test in dealt.tests {
@@ -138,44 +139,6 @@ pub fn fetch(
 // Whether the trial is `was`, which this runner held after two losses, and has now lost again.
 spec fn is_lost_by(runner: Name, was: Trial, trial: Trial) -> Bool {
   was.losses >= 2 and was.hold?.runner == runner and trial.is_lost_from(was)
-}
-
-// Whether the test is due a repeat, and its second answer is from another runner that could give
-// it.
-spec fn is_kept_from(
-  state: State,
-  policy: Policy,
-  runner: Name,
-  key: TrialKey,
-  now: MonotonicTime,
-) -> Bool {
-  state.trials.row(key) is some(trial)
-    and trial.answers[..] is [_, second, _, ..]
-    and second.runner != runner
-    and doubts.is_active(state, policy, second.runner, now)
-    and not state.has_set_aside(key.0, second.runner)
-}
-
-// Whether the runner is unsteady, the test has two losses, and the rules on checks, doubt and
-// repeats would let an active, steady runner take it.
-spec fn is_for_steadier(
-  state: State,
-  policy: Policy,
-  runner: Name,
-  key: TrialKey,
-  now: MonotonicTime,
-) -> Bool {
-  state.is_unsteady(key.0, runner)
-    and state.trials.row(key) is some(trial)
-    and trial.losses >= 2
-    and any other: Name {
-      doubts.is_active(state, policy, other, now)
-        and not state.is_unsteady(key.0, other)
-        and not state.has_set_aside(key.0, other)
-        and trial.checked_runner() != other
-        and not doubts.must_leave(state, policy, other, key, now)
-        and not is_kept_from(state, policy, other, key, now)
-    }
 }
 
 spec fn Deal.has(self, key: TrialKey) -> Bool { key.0 == @run and @tests.has(key.1) }
@@ -215,16 +178,16 @@ fn deal_next(edit state: State, policy: Policy, runner: Name, now: MonotonicTime
 
   claim if result is some(deal) {
     not deal.tests.is_empty() and every test in deal.tests {
-      not doubts.must_leave(old state, policy, runner, (deal.run, test), now)
-        and not is_kept_from(old state, policy, runner, (deal.run, test), now)
-        and not is_for_steadier(old state, policy, runner, (deal.run, test), now)
+      not eligibility.must_leave_check(old state, policy, runner, (deal.run, test), now)
+        and not eligibility.must_leave_repeat(old state, policy, runner, (deal.run, test), now)
+        and not eligibility.must_leave_twice_lost(old state, policy, runner, (deal.run, test), now)
     }
   }
 
   for (name, run) in state.runs.all_by(it => it.active).to_list() {
     if not run.is_open_to(runner) { continue }
-    preferred = doubts.preferred_to(state, policy, name, runner, now)
-    lane = first_lane_for(state, policy, name, runner, preferred, now) else continue
+    candidate = Candidate(state, policy, name, runner, now)
+    lane = first_lane_for(state, policy, candidate, now) else continue
     budget = policy.batch_ms(state.trials.sum_by(it => it.queued_ms, name))
     build = if lane.is_for_previous_build() { run.previous_build } else { run.build }
     state.batches_dealt += 1
@@ -233,8 +196,8 @@ fn deal_next(edit state: State, policy: Policy, runner: Name, now: MonotonicTime
     fill(edit state, edit deal, runner, lane, budget, proof_only(old state))
 
     // A batch of repeats takes no first tries while its runner has anything more urgent to do.
-    has_urgent_work = lane.keeper() is not none
-      and first_lane_for(state, policy, name, runner, preferred, now) != Lane.first_tries()
+    has_urgent_work = lane.need is :repeat(_)
+      and first_lane_for(state, policy, candidate, now) != Lane.first_tries()
     if not lane.is_for_previous_build() and not lane.is_isolated() and not has_urgent_work {
       fill(edit state, edit deal, runner, Lane.first_tries(), budget, proof_only(old state))
     }
@@ -295,44 +258,19 @@ fn longest_within(state: State, run: Name, lane: Lane, room: Int) -> (TrialKey, 
 
 // Finds the most urgent lane that this runner may take tests from. It steps over a whole lane at
 // once, since a faulty runner may have a great many results waiting for others to check.
-fn first_lane_for(
-  state: State,
-  policy: Policy,
-  run: Name,
-  runner: Name,
-  preferred: [Name],
-  now: MonotonicTime,
-) -> Lane? {
-  claim if result is some(lane) { lane.is_open_to(runner, preferred) }
-  claim if result?.keeper() is some(keeper) {
-    keeper == runner or not can_repeat(state, policy, run, keeper, now)
+fn first_lane_for(state: State, policy: Policy, candidate: Candidate, now: MonotonicTime) -> Lane? {
+  proved require candidate.is_up_to_date(state, policy, now)
+  claim if result is some(lane) {
+    eligibility.allows(state, policy, candidate.run, candidate.runner, lane, now)
   }
 
-  claim if result is some(lane) and lane.is_isolated() and state.is_unsteady(run, runner) {
-    (lane.keeper() == runner and can_repeat(state, policy, run, runner, now)) or every other: Name {
-      not (steadiness.is_dependable(state, policy, run, other, now) and lane.is_open_to(other, []))
-    }
-  }
-
-  steadier = steadiness.steadier_than(state, policy, run, runner, now)
   var skipped: LaneKey? = none
   loop {
-    var waiting = state.trials.all_by(it => it.queue).under(run).after(skipped)
+    var waiting = state.trials.all_by(it => it.queue).under(candidate.run).after(skipped)
     lane = Lane.of_key((try waiting.next()).walk_key())
-    may_take = if lane.keeper() is some(keeper) and can_repeat(state, policy, run, keeper, now) {
-      keeper == runner
-    } else {
-      lane.is_open_to(runner, preferred) and not lane.is_left_to(steadier)
-    }
-
-    if may_take { return lane }
-    skipped = lane.key(run)
+    if candidate.may_take(lane, state, policy, now) { return lane }
+    skipped = lane.key(candidate.run)
   }
-}
-
-// Whether the repeats that are kept for this runner have to wait for it.
-fn can_repeat(state: State, policy: Policy, run: Name, keeper: Name, now: MonotonicTime) -> Bool {
-  doubts.is_active(state, policy, keeper, now) and not state.has_set_aside(run, keeper)
 }
 
 // ## Leases

@@ -1,8 +1,6 @@
 // Keeps a test's last chance from the runners that have just lost a batch, so that a machine which
 // keeps rebooting can't make the test `lost`. One result makes a runner steady again.
-import ./doubts
 import ./names { Name }
-import ./policy { Policy }
 import ./state { State, TrialKey }
 
 // Takes account of the batch that the runner is about to lose or give up.
@@ -28,34 +26,4 @@ pub spec fn follows_loss(before: State, after: State, runner: Name) -> Bool {
   } else {
     identical(after.unsteady, before.unsteady)
   }
-}
-
-// The runners that come before this one for the run's twice-lost tests. Some may be listed twice.
-pub fn steadier_than(
-  state: State,
-  policy: Policy,
-  run: Name,
-  runner: Name,
-  now: MonotonicTime,
-) -> List<Name> {
-  claim every other: Name {
-    result.has(other)
-      == (state.is_unsteady(run, runner) and is_dependable(state, policy, run, other, now))
-  }
-
-  if not state.is_unsteady(run, runner) { return [] }
-  state.known_runners().filter(other => is_dependable(state, policy, run, other, now))
-}
-
-// Whether the run's tests may be kept waiting for this runner.
-pub fn is_dependable(
-  state: State,
-  policy: Policy,
-  run: Name,
-  runner: Name,
-  now: MonotonicTime,
-) -> Bool {
-  doubts.is_active(state, policy, runner, now)
-    and not state.has_set_aside(run, runner)
-    and not state.is_unsteady(run, runner)
 }

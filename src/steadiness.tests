@@ -1,5 +1,6 @@
 import ./dealing
 import ./helpers { answer, fetch, must_fetch, nightly, roomy, start_run, work }
+import ./policy { Policy }
 import ./runs
 
 test "a runner is unsteady from when it leaves a test unanswered until a result of its is taken" {

@@ -3,7 +3,7 @@ import runtime
 import system { FakeDisk }
 import server/rules
 import server/saved_state
-import ./doubts
+import ./eligibility { Candidate }
 import ./policy { Count }
 import ./helpers { answer, fetch, label_of, must_fetch, nightly, roomy, start_run, work }
 import ./results
@@ -468,7 +468,7 @@ test "a runner that's set aside by hand keeps its answers, strikes and doubt in 
   _ = work(edit state, "ann", :fail)
   set_aside_by_hand(edit state, policy, "later", "ann", has_token: true)
   expect label_of(state, "x") == :flaky and not state.has_set_aside("nightly", "ann")
-  expect doubts.preferred_to(state, policy, "nightly", "ann", helpers.start_time).has("bo")
+  expect Candidate(state, policy, "nightly", "ann", helpers.start_time).leaves_checks_to.has("bo")
 
   // Her second strike there adds to her first.
   answer(edit state, "bo", previous, "y", :pass, policy)

@@ -114,7 +114,7 @@ pub fn Trial.checked_runner(self) -> Name? {
 }
 
 // The runner that a repeat is kept for. It's the second, where the test has already gone wrong.
-pub fn Trial.keeper(self) -> Name? {
+pub spec fn Trial.keeper(self) -> Name? {
   if @is_repeating() { @answers[1].runner } else { none }
 }
 
