@@ -1,13 +1,12 @@
 // Deals batches of tests to runners, and takes back the tests that they leave unanswered.
-import ./doubts
 import ./eligibility { Candidate }
 import ./lanes { Lane, LaneKey }
 import ./names { Name, TestName }
 import ./policy { Policy }
 import ./rejection { Rejection }
 import ./runs
+import ./standing
 import ./state { Batch, State, TrialKey }
-import ./steadiness
 import ./trials { Place, Trial }
 
 const max_batch_size = 500
@@ -52,7 +51,7 @@ pub fn fetch(
     }
   }
 
-  claim steadiness.follows_loss(old state, state, runner)
+  claim standing.follows_loss(old state, state, runner)
 
   // Only the run of the last batch can change, by finishing.
   claim identical(state.runs, (old state).runs)
@@ -82,11 +81,10 @@ pub fn fetch(
   if last_batch is some(batch) and batch.id > state.batches_dealt { panic("ids only rise") }
 
   state.fetched_at.put(runner, monotonic_now)
-  steadiness.weigh_loss(edit state, runner)
 
   // A test that's lost by this FETCH may put the runner in doubt, which decides what it's dealt.
   lost = last_chance(state, runner)
-  if lost is some(key) { doubts.weigh(edit state, policy, key, :lost) }
+  standing.weigh_loss(edit state, policy, runner, lost)
 
   spec weighed = state
 
@@ -336,7 +334,7 @@ pub fn expire(edit state: State, policy: Policy, runner: Name) {
     }
   }
 
-  claim steadiness.follows_loss(old state, state, runner)
+  claim standing.follows_loss(old state, state, runner)
 
   // The only answer that a test can gain is this runner's `lost`.
   claim every key: TrialKey {
@@ -349,13 +347,9 @@ pub fn expire(edit state: State, policy: Policy, runner: Name) {
   claim identical(state.runs, (old state).runs)
     or ((old state).batch_of(runner) is some(last) and runs.is_settled(old state, state, last.run))
 
-  steadiness.weigh_loss(edit state, runner)
   lost = last_chance(state, runner)
-  if lost is some(key) {
-    doubts.weigh(edit state, policy, key, :lost)
-    save_loss(edit state, key)
-  }
-
+  standing.weigh_loss(edit state, policy, runner, lost)
+  if lost is some(key) { save_loss(edit state, key) }
   take_back(edit state, runner)
   if lost is some((run, _)) { finish_after_loss(edit state, run) }
 }

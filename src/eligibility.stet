@@ -1,9 +1,9 @@
 // Decides who may take a queued test, by the rules on checks, doubt, unsteadiness and repeats. A
 // test only ever waits for an active runner that could take it, so that none of them stalls a run.
-import ./doubts
 import ./lanes { Lane }
 import ./names { Name }
 import ./policy { Policy }
+import ./standing
 import ./state { State, TrialKey }
 
 // A runner that's asking a run for work, and the others that come before it there. Finding those
@@ -24,20 +24,20 @@ pub fn Candidate.new(
 ) -> Candidate {
   claim result.run == run and result.runner == runner and result.is_up_to_date(state, policy, now)
 
-  is_doubted = doubts.is_doubted(state, policy, run, runner)
-  is_unsteady = state.is_unsteady(run, runner)
+  is_doubted = standing.is_doubted(state, policy, run, runner)
+  is_unsteady = standing.is_unsteady(state, run, runner)
   if not is_doubted and not is_unsteady { return Candidate { run, runner } }
 
   steady = state.known_runners().filter(other => {
     is_active(state, policy, other, now)
       and not state.has_set_aside(run, other)
-      and not state.is_unsteady(run, other)
+      and not standing.is_unsteady(state, run, other)
   })
 
   var candidate = Candidate { run, runner }
   if is_doubted {
     candidate.leaves_checks_to =
-      steady.filter(other => not doubts.is_doubted(state, policy, run, other))
+      steady.filter(other => not standing.is_doubted(state, policy, run, other))
   }
 
   if is_unsteady { candidate.leaves_twice_lost_to = steady }
@@ -106,12 +106,12 @@ pub spec fn must_leave_check(
   key: TrialKey,
   now: MonotonicTime,
 ) -> Bool {
-  doubts.is_doubted(state, policy, key.0, runner)
+  standing.is_doubted(state, policy, key.0, runner)
     and state.trials.row(key)?.checked_runner() is some(checked)
     and any other: Name {
       other != checked
         and is_active_and_steady(state, policy, key.0, other, now)
-        and not doubts.is_doubted(state, policy, key.0, other)
+        and not standing.is_doubted(state, policy, key.0, other)
     }
 }
 
@@ -140,7 +140,7 @@ pub spec fn must_leave_twice_lost(
   key: TrialKey,
   now: MonotonicTime,
 ) -> Bool {
-  state.is_unsteady(key.0, runner)
+  standing.is_unsteady(state, key.0, runner)
     and state.trials.row(key) is some(trial)
     and trial.losses >= 2
     and any other: Name {
@@ -161,7 +161,7 @@ spec fn is_active_and_steady(
 ) -> Bool {
   is_active(state, policy, runner, now)
     and not state.has_set_aside(run, runner)
-    and not state.is_unsteady(run, runner)
+    and not standing.is_unsteady(state, run, runner)
 }
 
 // Whether its two lists have just the runners that come before it.
@@ -173,11 +173,11 @@ pub spec fn Candidate.is_up_to_date(
 ) -> Bool {
   every other: Name {
     @leaves_checks_to.has(other)
-        == (doubts.is_doubted(state, policy, @run, @runner)
+        == (standing.is_doubted(state, policy, @run, @runner)
           and is_active_and_steady(state, policy, @run, other, now)
-          and not doubts.is_doubted(state, policy, @run, other))
+          and not standing.is_doubted(state, policy, @run, other))
       and @leaves_twice_lost_to.has(other)
-        == (state.is_unsteady(@run, @runner)
+        == (standing.is_unsteady(state, @run, @runner)
           and is_active_and_steady(state, policy, @run, other, now))
   }
 }

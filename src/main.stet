@@ -21,7 +21,7 @@ data Options is cli.Cli {
   batch_time: Duration = 1m,  // how long a batch should take
   lease: Duration = 5m,       // how long a runner may be silent and keep its batch
   test_time: Duration = 30m,  // how long a runner may send no result and keep its batch
-  strikes: Count = 10,        // how many strikes within a window set a runner aside
+  strikes: Count = 10,        // the sum of a window's strikes that sets a runner aside
   window: Count = 30,         // how many of a runner's answers in a row make a window
 }
 

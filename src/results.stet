@@ -1,12 +1,11 @@
 // Takes in the runners' results.
 import ./dealing
-import ./doubts
 import ./names { Name, TestName }
 import ./policy { Policy }
 import ./rejection { Rejection }
 import ./runs
+import ./standing
 import ./state { Run, State, TrialKey }
-import ./strikes
 import ./suspects
 import ./trials { GivenOutcome, Millis, Trial }
 
@@ -68,7 +67,7 @@ pub fn record(
 
   // Its sender is now steady in that run, and nobody else's steadiness changes.
   claim if succeeds and awaited(old state, runner, given) is some(((name, _), _)) {
-    not state.is_unsteady(name, runner)
+    not standing.is_unsteady(state, name, runner)
       and state.unsteady.differs_only_at((old state).unsteady, (name, runner))
   }
 
@@ -79,12 +78,11 @@ pub fn record(
   hold = state.trials.get(key)?.hold else fail Rejection.stale
   if hold.runner != runner or hold.place.batch != given.batch { fail Rejection.stale }
 
-  state.unsteady.remove((run, runner))
-  doubts.weigh(edit state, policy, key, given.outcome)
+  standing.weigh_result(edit state, policy, runner, key, given.outcome)
   state.save_answer(key, given.outcome, given.duration)
   if state.trial(key).strike() is some(strike) {
-    strikes.link(edit state, policy, key, strike)
-    if strikes.is_last_straw(state, policy, run, strike) {
+    is_last_straw = standing.add_strike(edit state, policy, key, strike)
+    if is_last_straw {
       suspects.set_aside(edit state, policy, run, strike.runner)
       return strike.runner
     }

@@ -1,8 +1,8 @@
 // The life of a run. Each function edits a draft of the State, which is discarded if it fails.
-import ./doubts
 import ./names { Name, TestName }
 import ./policy { Policy }
 import ./rejection { Rejection }
+import ./standing
 import ./state { Phase, Run, State, TrialKey }
 import ./trials { GivenOutcome, Millis, Repeats, Trial }
 
@@ -193,9 +193,7 @@ pub fn drop_some(edit state: State, policy: Policy, run: Name) {
   runners = state.runners.all_with_key(it => it.run, run).limit(policy.rows_per_change).keys()
   for runner in runners { state.set_batch(runner, none) }
 
-  doubts.forget_some(edit state, policy, run)
-  _ = state.unsteady.remove_range(:under(run), policy.rows_per_change)
-  _ = state.strike_links.remove_range(:under(run), policy.rows_per_change)
+  standing.forget_some(edit state, policy, run)
   if state.trials.count_under(run) == 0
       and not state.has_batches(run)
       and not state.has_standings(run) {

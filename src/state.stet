@@ -126,7 +126,7 @@ fn add_runners(edit index: store.Index<(Name, Name)>, run: Name, answers: [Answe
 // How many answers a runner has given on a run's current build, and how many were unexpected.
 pub data Tally { answers: Size = 0, surprises: Size = 0 }
 
-// A strike's folder, and the number of the strike that it's linked to. See strikes.stet.
+// A strike's folder, and the number of the strike that it's linked to. See standing/strikes.stet.
 pub data StrikeLink { folder: Text, earlier: Int? }
 
 // Each is by run and runner, and ends with a strike's number.
@@ -249,8 +249,6 @@ pub fn State.has_standings(self, run: Name) -> Bool {
     or @unsteady.count_under(run) > 0
     or @strike_links.count_under(run) > 0
 }
-
-pub fn State.is_unsteady(self, run: Name, runner: Name) -> Bool { @unsteady.has((run, runner)) }
 
 // Every runner that may be active. Some may be listed twice.
 pub fn State.known_runners(self) -> List<Name> { @runners.all().keys() + @fetched_at.all().keys() }

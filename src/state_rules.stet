@@ -11,7 +11,7 @@ pub State is saved_state.Stored {
     proved require kept_suite
 
     left_nothing = tx.keeps_rule(
-      "a run that's gone leaves no tests, batches or doubts for the next of its name",
+      "a run that's gone leaves no tests, batches or standings for the next of its name",
       nothing_is_left(before, after),
     )
     proved require left_nothing

@@ -8,8 +8,8 @@ import ./names { Name, TestName }
 import ./policy { Policy }
 import ./rejection { Rejection }
 import ./runs
+import ./standing
 import ./state { Run, State, TrialKey }
-import ./strikes
 
 // Carries out the team's ASIDE. A runner whose token was taken away is still known to a run in
 // which it has a part.
@@ -80,7 +80,7 @@ pub fn withdraw_some(edit state: State, policy: Policy, run: Name) {
   }
 
   claim forgets_only_suspect_times(old state, state, run)
-  claim strikes.relinks_only(old state, state, run)
+  claim standing.relinks_only(old state, state, run)
 
   claim succeeds and identical(state, State {
     ..old state,
@@ -113,7 +113,7 @@ pub fn withdraw_some(edit state: State, policy: Policy, run: Name) {
       runs.restore_estimate(edit state, key.1, trial.estimate)
     }
 
-    if trial.strike() is some(strike) { strikes.unlink(edit state, policy, key, strike) }
+    if trial.strike() is some(strike) { standing.withdraw_strike(edit state, policy, key, strike) }
     state.update_trial(key, answered_trial => answered_trial.withdraw(runner))
   }
 
@@ -138,8 +138,8 @@ spec fn joins_set_aside(before: State, after: State, run: Name, runner: Name) ->
     and (row.phase == was.phase or (row.phase is :finished and runs.is_done(was, after, run)))
 }
 
-// Whether every other run is as it was, with its tests, batches and doubts. Of this run's batches,
-// only the runner's may have changed.
+// Whether every other run is as it was, with its tests, batches and standings. Of this run's
+// batches, only the runner's may have changed.
 spec fn spares_other_runs(before: State, after: State, run: Name, runner: Name) -> Bool {
   identical(after, State {
     ..before,
@@ -149,7 +149,7 @@ spec fn spares_other_runs(before: State, after: State, run: Name, runner: Name) 
     durations: after.durations,
     strike_links: after.strike_links,
   })
-    and strikes.relinks_only(before, after, run)
+    and standing.relinks_only(before, after, run)
     and (every other: Name {
       other == run or after.runs.row(other) == before.runs.row(other)
     })

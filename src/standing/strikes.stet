@@ -6,13 +6,20 @@
 //
 // A link may be missing, for a strike that was found by an earlier release or with a narrower
 // window. That rules out fewer windows, and never changes the answer.
-import ./names { Name }
-import ./policy { Policy, Strike }
-import ./state { State, StrikeLink, TrialKey }
-import ./trials { Answer }
+part of standing
+
+// The number of the answer that earned a strike, and its test's folder.
+pub data Strike { number: Size, folder: Text }
+
+// Takes account of the strike that this test has just earned. Returns whether its runner is now to
+// be set aside.
+pub fn add_strike(edit state: State, policy: Policy, key: TrialKey, strike: Answer) -> Bool {
+  link(edit state, policy, key, strike)
+  is_last_straw(state, policy, key.0, strike)
+}
 
 // Whether a new strike, along with those near it, is enough to set its runner aside.
-pub fn is_last_straw(state: State, policy: Policy, run: Name, strike: Answer) -> Bool {
+fn is_last_straw(state: State, policy: Policy, run: Name, strike: Answer) -> Bool {
   first_start = strike.number - policy.window + 1
   if not may_add_up(state, policy, run, strike.runner, first_start, strike.number) { return false }
 
@@ -29,7 +36,27 @@ pub fn is_last_straw(state: State, policy: Policy, run: Name, strike: Answer) ->
     strikes.push(Strike { number: row.walk_key().2, folder: names.folder_of(row.key().1) })
   }
 
-  policy.is_suspect(strikes)
+  adds_up(policy, strikes)
+}
+
+// Whether some window has enough of one runner's strikes, which are given in rising order. They're
+// added up in halves: one for each strike, and one more for each folder.
+fn adds_up(policy: Policy, strikes: [Strike]) -> Bool {
+  var in_folder = Map<Text, Int>(), first = 0
+  for last, strike in strikes {
+    in_folder.increment(strike.folder)
+    while strike.number - strikes[first].number >= policy.window {
+      folder = strikes[first].folder
+      edit count = in_folder.get(folder) else panic("each strike in the window is counted")
+      count -= 1
+      if count == 0 { _ = in_folder.swap_remove(folder) }
+      first += 1
+    }
+
+    if last - first + 1 + in_folder.size >= 2 * policy.strikes { return true }
+  }
+
+  false
 }
 
 // Whether a window that starts at an answer from `first` to `last` may have enough strikes. None
@@ -61,7 +88,7 @@ fn may_add_up(
 }
 
 // Links in the strike that this test has just earned.
-pub fn link(edit state: State, policy: Policy, key: TrialKey, strike: Answer) {
+fn link(edit state: State, policy: Policy, key: TrialKey, strike: Answer) {
   claim identical(state, State { ..old state, strike_links: state.strike_links })
 
   (earlier, later) = neighbors(state, key, strike)
@@ -72,7 +99,7 @@ pub fn link(edit state: State, policy: Policy, key: TrialKey, strike: Answer) {
 }
 
 // Closes the gap that's left when this test's strike is withdrawn.
-pub fn unlink(edit state: State, policy: Policy, key: TrialKey, strike: Answer) {
+pub fn withdraw_strike(edit state: State, policy: Policy, key: TrialKey, strike: Answer) {
   claim identical(state, State { ..old state, strike_links: state.strike_links })
 
   (earlier, later) = neighbors(state, key, strike)

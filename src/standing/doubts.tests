@@ -1,6 +1,6 @@
-import ./helpers { fetch, must_fetch, nightly, roomy, start_run, work }
-import ./runs
-import ./suspects
+import ../helpers { fetch, must_fetch, nightly, roomy, start_run, work }
+import ../runs
+import ../suspects
 
 const wary = Policy { ..roomy, strikes: 1, window: 3 }
 

@@ -1,10 +1,13 @@
 // Keeps a test's last chance from the runners that have just lost a batch, so that a machine which
 // keeps rebooting can't make the test `lost`. One result makes a runner steady again.
-import ./names { Name }
-import ./state { State, TrialKey }
+part of standing
 
-// Takes account of the batch that the runner is about to lose or give up.
-pub fn weigh_loss(edit state: State, runner: Name) {
+pub fn is_unsteady(state: State, run: Name, runner: Name) -> Bool {
+  state.unsteady.has((run, runner))
+}
+
+// This has to come before the batch's tests are released, since it looks for one that's held.
+fn make_unsteady_if_unanswered(edit state: State, runner: Name) {
   claim identical(state, State { ..old state, unsteady: state.unsteady })
   claim follows_loss(old state, state, runner)
 
@@ -14,6 +17,8 @@ pub fn weigh_loss(edit state: State, runner: Name) {
   if held.next() is not none { state.unsteady.put((batch.run, runner), ()) }
 }
 
+fn make_steady(edit state: State, run: Name, runner: Name) { state.unsteady.remove((run, runner)) }
+
 // Whether the same runners are unsteady, and this one too if its batch had a test unanswered.
 pub spec fn follows_loss(before: State, after: State, runner: Name) -> Bool {
   if before.batch_of(runner) is some(batch)
@@ -21,7 +26,7 @@ pub spec fn follows_loss(before: State, after: State, runner: Name) -> Bool {
       and (any key: TrialKey {
         key.0 == batch.run and before.trials.row(key)?.hold?.place.batch == batch.id
       }) {
-    after.is_unsteady(batch.run, runner)
+    is_unsteady(after, batch.run, runner)
       and after.unsteady.differs_only_at(before.unsteady, (batch.run, runner))
   } else {
     identical(after.unsteady, before.unsteady)

@@ -1,13 +1,10 @@
 // Keeps checks from the runners that are surprised too often, so that two faulty machines can't
 // confirm each other. Doubt isn't blame: it costs a runner none of its answers, and it passes.
-import ./names { Name }
-import ./policy { Policy }
-import ./state { State, Tally, TrialKey }
-import ./trials { Outcome }
+part of standing
 
 // Takes account of the answer that the test's holder is about to give. Repeats are left out,
 // since they're mostly of tests that really are broken.
-pub fn weigh(edit state: State, policy: Policy, key: TrialKey, outcome: Outcome) {
+fn count_toward_doubt(edit state: State, policy: Policy, key: TrialKey, outcome: Outcome) {
   claim identical(state, State { ..old state, tallies: state.tallies, surprises: state.surprises })
 
   trial = state.trial(key)
@@ -34,10 +31,4 @@ pub fn is_doubted(state: State, policy: Policy, run: Name, runner: Name) -> Bool
   tally = state.tallies.get((run, runner)) else return false
   state.surprises.get((run, runner, tally.surprises - policy.strikes)) is some(number)
     and tally.answers - number <= policy.window
-}
-
-// Takes one step in deleting the run's tallies and surprises.
-pub fn forget_some(edit state: State, policy: Policy, run: Name) {
-  _ = state.tallies.remove_range(:under(run), policy.rows_per_change)
-  _ = state.surprises.remove_range(:under(run), policy.rows_per_change)
 }

@@ -1,12 +1,11 @@
-import ./dealing
-import ./helpers { answer, fetch, must_fetch, nightly, roomy, start_run, work }
-import ./policy { Policy }
-import ./runs
+import ../dealing
+import ../helpers { answer, fetch, must_fetch, nightly, roomy, start_run, work }
+import ../runs
 
 test "a runner is unsteady from when it leaves a test unanswered until a result of its is taken" {
   var state = nightly(["a", "b", "c"])
   answer(edit state, "ann", must_fetch(edit state, "ann"), "a", :pass)
-  expect not state.is_unsteady("nightly", "ann")
+  expect not is_unsteady(state, "nightly", "ann")
   if each(true, false) {
     dealing.expire(edit state, roomy, "ann")
   } else {
@@ -16,9 +15,9 @@ test "a runner is unsteady from when it leaves a test unanswered until a result 
   deal = must_fetch(edit state, "ann")
   _ = dealing.renew(edit state, "ann", deal.batch, :heartbeat, Moment.epoch())
   expect answer(edit state, "ann", deal, "a", :pass) fails :stale
-  expect state.is_unsteady("nightly", "ann")
+  expect is_unsteady(state, "nightly", "ann")
   answer(edit state, "ann", deal, "b", each(:pass, :fail))
-  expect not state.is_unsteady("nightly", "ann")
+  expect not is_unsteady(state, "nightly", "ann")
 }
 
 test "a batch that was answered in full leaves its runner steady, however it ends" {
@@ -30,7 +29,7 @@ test "a batch that was answered in full leaves its runner steady, however it end
     _ = fetch(edit state, "ann")
   }
 
-  expect not state.is_unsteady("nightly", "ann")
+  expect not is_unsteady(state, "nightly", "ann")
 }
 
 test "unsteadiness belongs to one run, and is dropped with it" {
@@ -38,9 +37,9 @@ test "unsteadiness belongs to one run, and is dropped with it" {
   start_run(edit state, "later", ["a", "b"])
   _ = must_fetch(edit state, "ann")
   deal = must_fetch(edit state, "ann")
-  expect deal.run == "later" and not state.is_unsteady("later", "ann")
+  expect deal.run == "later" and not is_unsteady(state, "later", "ann")
   answer(edit state, "ann", deal, "a", :pass)
-  expect state.is_unsteady("nightly", "ann")
+  expect is_unsteady(state, "nightly", "ann")
 
   runs.stop(edit state, "nightly")
   runs.drop(edit state, roomy, "nightly")
