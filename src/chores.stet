@@ -2,7 +2,8 @@
 import error
 import tasks
 import server/rules
-import ./dealing
+import ./leases
+import ./losses
 import ./memory
 import ./names { Name }
 import ./policy { Policy }
@@ -41,14 +42,14 @@ fn catch_up(policy: Policy, uptime: Duration) {
       tx.allow_when_full()  // A run can't be dropped to make room until its chores are done.
       match next_chore(state, policy, uptime, tx.now) else return false {
         :expire(runner, is_hung) => {
-          dealing.expire(edit state, policy, runner)
+          losses.expire(edit state, policy, runner)
           if is_hung {
             tx.log_after_commit("the test time of {runner} ran out")
           } else {
             tx.log_after_commit("the lease of {runner} ran out")
           }
         }
-        :restart_lease(runner) => dealing.restart_lease(edit state, runner, tx.now)
+        :restart_lease(runner) => leases.restart_lease(edit state, runner, tx.now)
         :withdraw(run) => suspects.withdraw_some(edit state, policy, run)
       }
 
@@ -66,16 +67,16 @@ fn next_chore(state: State, policy: Policy, uptime: Duration, now: Moment) -> Ch
   // Runners can't be heard while the server is down, so each gets a whole lease after it starts.
   // A test that began since then needs no such allowance.
   ends_leases = uptime > policy.lease
-  if ends_leases and dealing.overdue_runner(state, policy, now) is some(runner) {
+  if ends_leases and leases.overdue_runner(state, policy, now) is some(runner) {
     return :expire(runner, is_hung: false)
   }
 
   since = if ends_leases { none } else { some(now - uptime) }
-  if dealing.hung_runner(state, policy, since, now) is some(runner) {
+  if leases.hung_runner(state, policy, since, now) is some(runner) {
     return :expire(runner, is_hung: true)
   }
 
-  if dealing.runner_heard_after(state, now) is some(runner) { return :restart_lease(runner) }
+  if leases.runner_heard_after(state, now) is some(runner) { return :restart_lease(runner) }
 
   for run in state.runs.all_by(it => it.active).keys() {
     if state.phase_of(run) == :dropping { continue }

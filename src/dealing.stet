@@ -1,9 +1,10 @@
-// Deals batches of tests to runners, and takes back the tests that they leave unanswered.
+// Fills batches from the queue, and deals them to runners.
 import ./eligibility { Candidate }
 import ./lanes { Lane, LaneKey }
+import ./leases
+import ./losses
 import ./names { Name, TestName }
 import ./policy { Policy }
-import ./rejection { Rejection }
 import ./runs
 import ./standing
 import ./state { Batch, State, TrialKey }
@@ -62,11 +63,11 @@ pub fn fetch(
   claim every key: TrialKey {
     if (old state).trials.row(key) is some(was)
         and (old state).batch_of(runner) is some(last)
-        and is_in_batch(key, was, last)
+        and losses.is_in_batch(key, was, last)
         and (old state).phase_of(last.run) == :running {
       state.trials.row(key) is some(trial)
         and trial.hold is none
-        and (trial.has_record_of(was) or is_lost_by(runner, was, trial))
+        and (trial.has_record_of(was) or losses.is_lost_by(runner, was, trial))
     } else if result is some(deal) and deal.has(key) {
       (old state).trials.row(key) is some(was)
         and state.trials.row(key) is some(trial)
@@ -83,15 +84,15 @@ pub fn fetch(
   state.fetched_at.put(runner, monotonic_now)
 
   // A test that's lost by this FETCH may put the runner in doubt, which decides what it's dealt.
-  lost = last_chance(state, runner)
+  lost = losses.last_chance(state, runner)
   standing.weigh_loss(edit state, policy, runner, lost)
 
   spec weighed = state
 
   // Deal first, or a machine that keeps restarting would always win its own tests back.
   deal = deal_next(edit state, policy, runner, monotonic_now)
-  if lost is some(key) { save_loss(edit state, key) }
-  if last_batch is some(batch) { abandon(edit state, batch) }
+  if lost is some(key) { losses.save_loss(edit state, key) }
+  if last_batch is some(batch) { losses.abandon(edit state, batch) }
 
   next_batch =
     deal.map(dealt => Batch { id: dealt.batch, run: dealt.run, heard_at: now, progressed_at: now })
@@ -104,7 +105,7 @@ pub fn fetch(
     state.trials.row((dealt.run, dealt.tests[0]))?.hold is not none
   }
 
-  if lost is some((run, _)) { finish_after_loss(edit state, run) }
+  if lost is some((run, _)) { losses.finish_after_loss(edit state, run) }
 
   // Nothing since the deal has changed who's doubted, or whose results are being checked.
   prove if deal is some(dealt) { state.runs.row(dealt.run) == weighed.runs.row(dealt.run) }
@@ -132,11 +133,6 @@ pub fn fetch(
   }
 
   deal
-}
-
-// Whether the trial is `was`, which this runner held after two losses, and has now lost again.
-spec fn is_lost_by(runner: Name, was: Trial, trial: Trial) -> Bool {
-  was.losses >= 2 and was.hold?.runner == runner and trial.is_lost_from(was)
 }
 
 spec fn Deal.has(self, key: TrialKey) -> Bool { key.0 == @run and @tests.has(key.1) }
@@ -269,206 +265,4 @@ fn first_lane_for(state: State, policy: Policy, candidate: Candidate, now: Monot
     if candidate.may_take(lane, state, policy, now) { return lane }
     skipped = lane.key(candidate.run)
   }
-}
-
-// ## Leases
-
-// What a runner sent. Either keeps its lease, but only a result shows that it hasn't hung.
-pub type Sign = heartbeat | progress
-
-// Notes that the runner is still at work on the batch with this id, and returns the batch's run.
-pub fn renew(edit state: State, runner: Name, id: Int, sign: Sign, now: Moment) -> Name {
-  claim if has_batch(old state, runner, id) { succeeds } else { fails Rejection.expired }
-
-  batch = state.batch_of(runner) else fail Rejection.expired
-  is_open = state.runs.get(batch.run) is some(run) and run.is_open_to(runner)
-  if batch.id != id or not is_open { fail Rejection.expired }
-  var renewed = batch.renewed(now)
-  if sign is :progress { renewed.progressed_at = now }
-  state.set_batch(runner, renewed)
-  batch.run
-}
-
-// Whether the batch with this id is the runner's, and its run still takes that runner's results.
-pub spec fn has_batch(state: State, runner: Name, id: Int) -> Bool {
-  state.batch_of(runner) is some(batch)
-    and batch.id == id
-    and state.phase_of(batch.run) == :running
-    and not state.has_set_aside(batch.run, runner)
-}
-
-// Finds a runner that has a batch, and has been silent for longer than a lease.
-pub fn overdue_runner(state: State, policy: Policy, now: Moment) -> Name? {
-  var by_silence = state.runners.all_by(it => it.heard_at)
-  quietest = try by_silence.next()
-  if now - quietest.walk_key() > policy.lease { quietest.key() } else { none }
-}
-
-// Finds a runner that has been on one test for too long, and began it after `since` if that's
-// given.
-pub fn hung_runner(state: State, policy: Policy, since: Moment?, now: Moment) -> Name? {
-  var by_start = state.runners.all_by(it => it.test_start).after(since)
-  slowest = try by_start.next()
-  if now - slowest.walk_key() > policy.test_time { slowest.key() } else { none }
-}
-
-// Finds a runner that seems to have been heard in the future, since the clock has been set back.
-pub fn runner_heard_after(state: State, now: Moment) -> Name? {
-  var later = state.runners.all_by(it => it.heard_at).after(now)
-  later.next().map(row => row.key())
-}
-
-pub fn restart_lease(edit state: State, runner: Name, now: Moment) {
-  batch = state.batch_of(runner) else panic("a runner with a lease has a batch")
-  state.set_batch(runner, batch.renewed(now))
-}
-
-// Ends the batch of a runner that's taken to be dead.
-pub fn expire(edit state: State, policy: Policy, runner: Name) {
-  claim if (old state).holds_are_live() { state.holds_are_live() }
-
-  // **A dead machine.** It's left with no test of a running run.
-  claim if (old state).holds_are_live() {
-    every key: TrialKey {
-      state.phase_of(key.0) != :running or state.trials.row(key)?.hold?.runner != runner
-    }
-  }
-
-  claim standing.follows_loss(old state, state, runner)
-
-  // The only answer that a test can gain is this runner's `lost`.
-  claim every key: TrialKey {
-    if (old state).trials.row(key) is some(was) {
-      state.trials.row(key) is some(trial)
-        and (trial.has_record_of(was) or is_lost_by(runner, was, trial))
-    }
-  }
-
-  claim identical(state.runs, (old state).runs)
-    or ((old state).batch_of(runner) is some(last) and runs.is_settled(old state, state, last.run))
-
-  lost = last_chance(state, runner)
-  standing.weigh_loss(edit state, policy, runner, lost)
-  if lost is some(key) { save_loss(edit state, key) }
-  take_back(edit state, runner)
-  if lost is some((run, _)) { finish_after_loss(edit state, run) }
-}
-
-// The test that the runner is running, if it has been lost so often that it was dealt alone. To
-// lose it again is to answer it.
-fn last_chance(state: State, runner: Name) -> TrialKey? {
-  claim if result is some(key) {
-    state.batch_of(runner) is some(batch)
-      and has_batch(state, runner, batch.id)
-      and state.trials.row(key) is some(trial)
-      and is_in_batch(key, trial, batch)
-      and trial.hold?.runner == runner
-      and trial.losses >= 2
-  }
-
-  batch = try state.batch_of(runner)
-  if not (try state.runs.get(batch.run)).is_open_to(runner) { return none }
-  var held = state.trials.all_by(it => it.held).under((batch.run, batch.id))
-  key = (try held.next()).key()
-  trial = state.trial(key)
-  if trial.hold?.runner != runner { panic("a batch has one runner") }
-  if Lane.of(trial).is_isolated() { key } else { none }
-}
-
-// This can't earn anyone a strike, since that takes a last answer that's as expected.
-fn save_loss(edit state: State, key: TrialKey) {
-  claim (old state).trials.row(key) is some(was)
-    and state.trials.row(key) is some(trial)
-    and trial.is_lost_from(was)
-
-  claim state.trials.differs_only_at((old state).trials, key)
-  claim every runner: Name { state.batch_of(runner) == (old state).batch_of(runner) }
-  claim identical(state, State {
-    ..old state,
-    trials: state.trials,
-    runners: state.runners,
-    durations: state.durations,
-  })
-
-  claim if (old state).holds_are_live() { state.holds_are_live() }
-
-  state.save_answer(key, :lost, state.trial(key).estimate)
-}
-
-// A loss on the previous build, or of a repeat, may be the last answer that its run needs.
-fn finish_after_loss(edit state: State, run: Name) {
-  claim identical(state, State { ..old state, runs: state.runs })
-  claim runs.is_settled(old state, state, run)
-  claim every key: TrialKey {
-    if (old state).phase_of(key.0) == :running and state.trials.row(key)?.hold is not none {
-      state.runs.row(key.0) == (old state).runs.row(key.0)
-    }
-  }
-
-  claim if (old state).holds_are_live() { state.holds_are_live() }
-
-  runs.finish_if_done(edit state, run) catch Rejection(_) { panic("the run exists") }
-}
-
-// Ends the runner's batch, and takes no answer from it.
-pub fn take_back(edit state: State, runner: Name) {
-  claim if (old state).holds_are_live() { state.holds_are_live() }
-
-  // **A dead machine.** All that it had of a running run is back in the queue.
-  claim if (old state).holds_are_live() {
-    every key: TrialKey {
-      state.phase_of(key.0) != :running or state.trials.row(key)?.hold?.runner != runner
-    }
-  }
-
-  abandon(edit state, state.batch_of(runner) else return)
-  state.set_batch(runner, none)
-}
-
-// Puts a batch's unanswered tests back in the queue. Runners go through a batch in order, so the
-// first of those is the one that was running.
-fn abandon(edit state: State, batch: Batch) {
-  claim identical(state, State { ..old state, trials: state.trials })
-  claim every key: TrialKey {
-    if (old state).trials.row(key) is some(was)
-        and is_in_batch(key, was, batch)
-        and state.phase_of(batch.run) == :running {
-      state.trials.row(key) is some(now) and now.has_record_of(was) and now.hold is none
-    } else {
-      identical(state.trials.row(key), (old state).trials.row(key))
-    }
-  }
-
-  if state.phase_of(batch.run) != :running { return }
-  held = state.trials.all_by(it => it.held).under((batch.run, batch.id)).keys()
-  prove every key in held {
-    state.trials.row(key) is some(trial) and is_in_batch(key, trial, batch)
-  }
-
-  prove every key: TrialKey {
-    if state.trials.row(key) is some(trial) and is_in_batch(key, trial, batch) { held.has(key) }
-  }
-
-  for index, key in held {
-    invariant identical(state, State { ..old state, trials: state.trials })
-    invariant every other: TrialKey {
-      if held[..index].has(other) {
-        (old state).trials.row(other) is some(was)
-          and state.trials.row(other) is some(now)
-          and now.has_record_of(was)
-          and now.hold is none
-      } else {
-        identical(state.trials.row(other), (old state).trials.row(other))
-      }
-    }
-
-    state.update_trial(key, trial => {
-      trial.release()
-      if index == 0 { trial.count_loss() }
-    })
-  }
-}
-
-spec fn is_in_batch(key: TrialKey, trial: Trial, batch: Batch) -> Bool {
-  key.0 == batch.run and trial.hold?.place.batch == batch.id
 }

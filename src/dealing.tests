@@ -1,6 +1,8 @@
-import ./helpers { answer, label_of, must_fetch, nightly, roomy, start_run, test_name, work }
-import ./trials { Millis, Repeats }
-import ./suspects
+import ./helpers {
+  answer, label_of, lose, must_fetch, nightly, roomy, start_run, with_history, work,
+}
+import ./losses
+import ./trials { Millis }
 
 test "checks come before new tests, and never go to the runner that's being checked" {
   var state = nightly(List.filled_by(2 * max_batch_size + 1, i => "t{i}").map(name => name[..]))
@@ -54,15 +56,6 @@ test "dropping a run ends its batches, a step at a time, and no other run's" {
 
 // ## Balance
 
-// Starts a run whose tests, t0, t1 and so on, took this long last time.
-fn with_history(durations: [Millis], repeats: Repeats = 0) -> State {
-  var state = State()
-  names = List.filled_by(durations.size, i => "t{i}")
-  for i, name in names { state.durations.put(test_name(name), durations[i]) }
-  start_run(edit state, "nightly", names.map(name => name[..]), repeats)
-  state
-}
-
 test "a batch begins with the longest test, and is topped up with those that fit" {
   var state = with_history([10, 70, 40, 500, 30, 50, 20])
   policy = Policy { ..roomy, batch_time: 100ms }
@@ -108,112 +101,6 @@ test "runners that keep to the estimates finish at about the same time" (
   expect busy_until.all(ms => ms <= durations.sum().ceil_div(3) + longest)
 }
 
-// ## Leases
-
-test "a test that keeps killing its runner is dealt last and alone" {
-  var state = nightly(["killer", "x", "y"])
-  for _ in 0..2 {
-    expect must_fetch(edit state, "ann").tests == ["killer", "x", "y"]
-    expire(edit state, roomy, "ann")
-  }
-
-  expect work(edit state, "ann", :pass).tests == ["x", "y"]
-  expect must_fetch(edit state, "ann").tests == ["killer"]
-}
-
-test "isolated tests take turns, so a killer doesn't hold up one that was unlucky" {
-  var state = nightly(["killer", "unlucky"])
-  for _ in 0..4 {
-    _ = must_fetch(edit state, "ann")
-    expire(edit state, roomy, "ann")
-  }
-
-  expect must_fetch(edit state, "ann").tests == ["killer"]
-  expire(edit state, roomy, "ann")
-  expect work(edit state, "ann", :pass).tests == ["unlucky"]
-}
-
-test "an isolated check still goes to another runner, and to the right build" {
-  var state = nightly(["a"])
-  _ = work(edit state, "ann", :fail)
-  _ = work(edit state, "bo", :fail)
-  for _ in 0..3 {
-    expect helpers.fetch(edit state, "ann") is none
-    expect must_fetch(edit state, "bo").build == "b1"
-    expire(edit state, roomy, "bo")
-  }
-
-  expect label_of(state, "a") == :already_failing and state.phase_of("nightly") == :finished
-}
-
-test "an isolated test that gets an answer is checked as promptly as any other" {
-  var state = nightly(["a"])
-  for _ in 0..2 {
-    _ = must_fetch(edit state, "ann")
-    expire(edit state, roomy, "ann")
-  }
-
-  _ = work(edit state, "ann", :fail)
-  expect not Lane.of(state.trial(("nightly", "a"))).is_isolated()
-}
-
-// Has the runner fetch and then fall silent, this many times.
-fn lose(edit state: State, runner: Name, times: Int, policy: Policy = roomy) {
-  for _ in 0..times {
-    _ = must_fetch(edit state, runner, policy)
-    expire(edit state, policy, runner)
-  }
-}
-
-test "the third loss is the answer of whoever has the test then, and takes its estimate" {
-  var state = with_history([700])
-  lose(edit state, "ann", 2)
-  lose(edit state, "bo", 1)
-  trial = state.trial(("nightly", "t0"))
-  expect trial.losses == 0
-    and trial.answers
-      == [trials.Answer { runner: "bo", number: 0, build: :current, outcome: :lost, duration: 700 }]
-
-  for _ in 0..2 { _ = work(edit state, "ann", :pass) }
-  expect state.durations.get("t0") == 700
-}
-
-test "a FETCH that loses a run's last test finishes the run" {
-  var state = nightly(["k"])
-  lose(edit state, "ann", 3)
-  lose(edit state, "bo", 5)
-  expect must_fetch(edit state, "bo").build == "b1" and helpers.fetch(edit state, "bo") is none
-  expect label_of(state, "k") == :already_failing and state.phase_of("nightly") == :finished
-}
-
-test "a FETCH that puts its runner in doubt, by losing a test, isn't dealt a check" {
-  var state = nightly(["a", "k"])
-  policy = Policy { ..roomy, batch_time: 1ms, strikes: 1 }
-  first = must_fetch(edit state, "bo", policy)
-  lose(edit state, "di", 2, policy)
-  expect must_fetch(edit state, "ann", policy).tests == ["k"]
-  is_cy_active = each(true, false)
-  if is_cy_active { expect helpers.fetch(edit state, "cy", policy) is none }
-
-  answer(edit state, "bo", first, "a", :fail, policy)
-  expect (helpers.fetch(edit state, "ann", policy) is none) == is_cy_active
-}
-
-test "a runner that's set aside, or whose run is stopped, doesn't answer the test that it had" {
-  var state = nightly(["k"])
-  lose(edit state, "ann", 2)
-  _ = must_fetch(edit state, "ann")
-  if each(true, false) {
-    suspects.set_aside(edit state, roomy, "nightly", "ann")
-  } else {
-    runs.stop(edit state, "nightly")
-  }
-
-  expect helpers.fetch(edit state, "ann") is none
-  trial = state.trial(("nightly", "k"))
-  expect trial.answers.is_empty() and Lane.of(trial).is_isolated()
-}
-
 // ## Repeats
 
 const one_at_a_time = Policy { ..roomy, batch_time: 1ms }
@@ -229,7 +116,7 @@ test "a repeat waits for its second runner while that one has a batch, or fetche
   var state = nightly(["a"], repeats: 1)
   find_regression(edit state)
   has_batch = each(true, false)
-  if not has_batch { expire(edit state, roomy, "bo") }
+  if not has_batch { losses.expire(edit state, roomy, "bo") }
   elapsed = each(roomy.lease, roomy.lease + 1ms)
   expect (helpers.fetch(edit state, each("ann", "cy", "di"), roomy, elapsed) is none)
     == (has_batch or elapsed == roomy.lease)
@@ -254,7 +141,7 @@ test "a first try isn't dealt ahead of a repeat that's in another lane" {
   var state = nightly(["a", "b", "c"], repeats: 1)
   find_regression(edit state, keeper: "bo")
   find_regression(edit state, keeper: "di")
-  expire(edit state, roomy, "di")
+  losses.expire(edit state, roomy, "di")
   for tests in ["a", "b c"] {
     deal = helpers.fetch(edit state, "bo", roomy, elapsed: 1h) else panic("there's work")
     expect deal.tests.join(" ") == tests

@@ -1,11 +1,12 @@
 // Helpers for the tests that work on a plain State, with no server.
 import ./dealing { Deal }
+import ./losses
 import ./names { Name, TestName }
 import ./policy { Policy }
 import ./results { Result }
 import ./runs { Submission }
 import ./state { State }
-import ./trials { Label, Outcome, Repeats }
+import ./trials { Label, Millis, Outcome, Repeats }
 
 // With a pool of one, batches don't shrink at the end of a run.
 pub const roomy = Policy {
@@ -70,6 +71,23 @@ pub fn work(edit state: State, runner: Name, outcome: Outcome, policy: Policy = 
   deal = must_fetch(edit state, runner, policy)
   for test in deal.tests { answer(edit state, runner, deal, test, outcome, policy) }
   deal
+}
+
+// Starts a run whose tests, t0, t1 and so on, took this long last time.
+pub fn with_history(durations: [Millis], repeats: Repeats = 0) -> State {
+  var state = State()
+  names = List.filled_by(durations.size, i => "t{i}")
+  for i, name in names { state.durations.put(test_name(name), durations[i]) }
+  start_run(edit state, "nightly", names.map(name => name[..]), repeats)
+  state
+}
+
+// Has the runner fetch and then fall silent, this many times.
+pub fn lose(edit state: State, runner: Name, times: Int, policy: Policy = roomy) {
+  for _ in 0..times {
+    _ = must_fetch(edit state, runner, policy)
+    losses.expire(edit state, policy, runner)
+  }
 }
 
 pub fn label_of(state: State, test: TestName) -> Label? {

@@ -4,6 +4,7 @@ import random
 import server/saved_state
 import ./dealing { Deal }
 import ./helpers { test_name }
+import ./losses
 import ./names { Name, TestName }
 import ./policy { Policy }
 import ./rejection { Rejection }
@@ -148,7 +149,7 @@ fn Pool.foresee_loss(edit self, runner: Name) {
 
 fn Pool.expire(edit self, runner: Name) {
   @foresee_loss(runner)
-  dealing.expire(edit @state, touchy, runner)
+  losses.expire(edit @state, touchy, runner)
 }
 
 // The runner has to be dealt something if any test may go to it, and nothing that may not.
@@ -524,7 +525,7 @@ test "whichever tests kill machines, each try costs three, and the run ends" (
       expect deaths[i] <= dangers[i].deaths
 
       // Its lease runs out, or else it restarts and gives the batch up with its next FETCH.
-      if rng.below(2) == 0 { dealing.expire(edit state, helpers.roomy, runner) }
+      if rng.below(2) == 0 { losses.expire(edit state, helpers.roomy, runner) }
       break
     }
   }

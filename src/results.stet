@@ -1,5 +1,5 @@
 // Takes in the runners' results.
-import ./dealing
+import ./leases
 import ./names { Name, TestName }
 import ./policy { Policy }
 import ./rejection { Rejection }
@@ -24,7 +24,7 @@ pub fn record(
   // depends on the expected outcome, or on whether the test is being checked.
   claim if awaited(old state, runner, given) is not none {
     succeeds
-  } else if dealing.has_batch(old state, runner, given.batch) {
+  } else if leases.has_batch(old state, runner, given.batch) {
     fails Rejection.stale
   } else {
     fails Rejection.expired
@@ -73,7 +73,7 @@ pub fn record(
 
   claim if succeeds and (old state).holds_are_live() { state.holds_are_live() }
 
-  run = dealing.renew(edit state, runner, given.batch, :progress, now)
+  run = leases.renew(edit state, runner, given.batch, :progress, now)
   key = (run, given.test)
   hold = state.trials.get(key)?.hold else fail Rejection.stale
   if hold.runner != runner or hold.place.batch != given.batch { fail Rejection.stale }
@@ -99,7 +99,7 @@ spec fn awaited(state: State, runner: Name, given: Result) -> (TrialKey, Trial)?
   trial = try state.trials.row(key)
   hold = try trial.hold
   is_held = hold.place.batch == given.batch and hold.runner == runner
-  if is_held and dealing.has_batch(state, runner, given.batch) { (key, trial) } else { none }
+  if is_held and leases.has_batch(state, runner, given.batch) { (key, trial) } else { none }
 }
 
 spec fn is_answered(was: Trial, trial: Trial, runner: Name, given: Result) -> Bool {

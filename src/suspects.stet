@@ -3,7 +3,7 @@
 //
 // A runner may have answered more tests than one change can edit. So it's set aside at once, and
 // its answers are withdrawn in steps. A run can't finish until the last of those.
-import ./dealing
+import ./losses
 import ./names { Name, TestName }
 import ./policy { Policy }
 import ./rejection { Rejection }
@@ -64,7 +64,7 @@ pub fn set_aside(edit state: State, policy: Policy, run: Name, runner: Name) {
   claim spares_other_runs(old state, state, run, runner)
   claim only_takes_back(old state, state, run)
 
-  if state.batch_of(runner)?.run == run { dealing.take_back(edit state, runner) }
+  if state.batch_of(runner)?.run == run { losses.take_back(edit state, runner) }
   state.update_run(run, row => row.set_aside.push(runner))
   prove if (old state).holds_are_live() { state.holds_are_live() }
   withdraw_some(edit state, policy, run)

@@ -4,10 +4,11 @@ import system { FakeDisk }
 import server/rules
 import server/saved_state
 import ./eligibility { Candidate }
-import ./policy { Count }
 import ./helpers { answer, fetch, label_of, must_fetch, nightly, roomy, start_run, work }
-import ./results
+import ./losses
+import ./policy { Count }
 import ./report
+import ./results
 import ./state { database }
 import ./trials
 
@@ -429,7 +430,7 @@ test "a runner with no token is known only to a run in which it has an answer or
   deal = must_fetch(edit state, "ann")
   (has_answer, has_batch) = (each(true, false), each(true, false))
   if has_answer { answer(edit state, "ann", deal, "a", :pass) }
-  if not has_batch { dealing.expire(edit state, roomy, "ann") }
+  if not has_batch { losses.expire(edit state, roomy, "ann") }
 
   expect set_aside_by_hand(edit state, roomy, "later", "ann", has_token: false) fails :unknown
   if has_answer or has_batch {
@@ -486,7 +487,7 @@ test "a set-aside runner's repeat is withdrawn, whichever of the ten it was" {
   for _ in 0..earlier { _ = work(edit state, "bo", :fail) }
 
   // Bo falls silent, so Cy gets the next repeat.
-  dealing.expire(edit state, roomy, "bo")
+  losses.expire(edit state, roomy, "bo")
   deal = fetch(edit state, "cy", roomy, elapsed: 1h) else panic("there's a repeat")
   answer(edit state, "cy", deal, "a", :pass)
   expect label_of(state, "a") == :flaky

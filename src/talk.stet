@@ -8,6 +8,7 @@ import server/rules
 import server/saved_state
 import ./access { Client, Roster }
 import ./dealing
+import ./leases
 import ./memory
 import ./names { Name, TestName }
 import ./policy { Policy }
@@ -32,7 +33,7 @@ pub const options: listener.Options = listener.Options {
 pub fn handle_connection(edit connection: listener.Connection, roster: Roster, policy: Policy) {
   // **Roles.** A runner acts only as the one whose token it gave, and only the team manages runs.
   claim before dealing.fetch(_, _, runner, _, _) { Roster.identify returned :runner(runner) }
-  claim before dealing.renew(_, runner, _, _, _) { Roster.identify returned :runner(runner) }
+  claim before leases.renew(_, runner, _, _, _) { Roster.identify returned :runner(runner) }
   claim before results.record(_, _, runner, _, _) { Roster.identify returned :runner(runner) }
   claim before serve_team(_, _, _, _) { Roster.identify returned :team }
   claim Roster.identify.calls.size <= 1
@@ -281,7 +282,7 @@ fn serve_runner(runner: Name, request: protocol.RunnerRequest, policy: Policy) -
 
   claim if succeeds and request is :record(_) { results.record returned _ and result == "OK\n" }
 
-  claim if succeeds and request is :renew(_) { dealing.renew returned _ and result == "OK\n" }
+  claim if succeeds and request is :renew(_) { leases.renew returned _ and result == "OK\n" }
 
   // A runner is told the batch that it was dealt, and nothing else.
   claim if succeeds and request is :fetch {
@@ -306,7 +307,7 @@ fn serve_runner(runner: Name, request: protocol.RunnerRequest, policy: Policy) -
         (state, now) => results.record(edit state, policy, runner, given, now)
       ) catch Rejection.stale {
         // The result is no use, but it shows that the runner is still at work on its batch.
-        _ = change((state, now) => dealing.renew(edit state, runner, given.batch, :progress, now))
+        _ = change((state, now) => leases.renew(edit state, runner, given.batch, :progress, now))
         fail Rejection.stale
       }
 
@@ -314,7 +315,7 @@ fn serve_runner(runner: Name, request: protocol.RunnerRequest, policy: Policy) -
       "OK\n"
     }
     :renew(batch) => {
-      _ = change((state, now) => dealing.renew(edit state, runner, batch, :heartbeat, now))
+      _ = change((state, now) => leases.renew(edit state, runner, batch, :heartbeat, now))
       "OK\n"
     }
   }

@@ -1,5 +1,6 @@
-import ../dealing
 import ../helpers { answer, fetch, must_fetch, nightly, roomy, start_run, work }
+import ../leases
+import ../losses
 import ../runs
 
 test "a runner is unsteady from when it leaves a test unanswered until a result of its is taken" {
@@ -7,13 +8,13 @@ test "a runner is unsteady from when it leaves a test unanswered until a result 
   answer(edit state, "ann", must_fetch(edit state, "ann"), "a", :pass)
   expect not is_unsteady(state, "nightly", "ann")
   if each(true, false) {
-    dealing.expire(edit state, roomy, "ann")
+    losses.expire(edit state, roomy, "ann")
   } else {
     _ = fetch(edit state, "ann")
   }
 
   deal = must_fetch(edit state, "ann")
-  _ = dealing.renew(edit state, "ann", deal.batch, :heartbeat, Moment.epoch())
+  _ = leases.renew(edit state, "ann", deal.batch, :heartbeat, Moment.epoch())
   expect answer(edit state, "ann", deal, "a", :pass) fails :stale
   expect is_unsteady(state, "nightly", "ann")
   answer(edit state, "ann", deal, "b", each(:pass, :fail))
@@ -24,7 +25,7 @@ test "a batch that was answered in full leaves its runner steady, however it end
   var state = nightly(["a"])
   _ = work(edit state, "ann", :fail)
   if each(true, false) {
-    dealing.expire(edit state, roomy, "ann")
+    losses.expire(edit state, roomy, "ann")
   } else {
     _ = fetch(edit state, "ann")
   }
