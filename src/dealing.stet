@@ -78,61 +78,47 @@ pub fn fetch(
     }
   }
 
-  last_batch = state.batch_of(runner)
-  if last_batch is some(batch) and batch.id > state.batches_dealt { panic("ids only rise") }
+  if state.batch_of(runner) is some(last) and last.id > state.batches_dealt {
+    panic("ids only rise")
+  }
 
   state.fetched_at.put(runner, monotonic_now)
 
-  // A test that's lost by this FETCH may put the runner in doubt, which decides what it's dealt.
-  lost = losses.last_chance(state, runner)
-  standing.weigh_loss(edit state, policy, runner, lost)
-
-  spec weighed = state
-
-  // Deal first, or a machine that keeps restarting would always win its own tests back.
+  // Giving up the last batch may make the runner doubted or unsteady, which decides what it's
+  // dealt. But it keeps those tests until after the deal, or a machine that keeps restarting would
+  // always win them back.
+  loss = losses.begin(edit state, policy, runner)
+  spec judged = state
   deal = deal_next(edit state, policy, runner, monotonic_now)
-  if lost is some(key) { losses.save_loss(edit state, key) }
-  if last_batch is some(batch) { losses.abandon(edit state, batch) }
-
   next_batch =
     deal.map(dealt => Batch { id: dealt.batch, run: dealt.run, heard_at: now, progressed_at: now })
-  if next_batch != last_batch { state.set_batch(runner, next_batch) }
+  losses.complete(edit state, loss, next_batch)
 
-  // The run that was dealt from now has a held test, so it can't finish.
-  prove if (old state).holds_are_live() { state.holds_are_live() }
-  prove if deal is some(dealt) { dealt.is_held_by(runner, state) }
+  // For the right build, and the next step. A run that has a held test can't have finished.
   prove if deal is some(dealt) {
     state.trials.row((dealt.run, dealt.tests[0]))?.hold is not none
   }
 
-  if lost is some((run, _)) { losses.finish_after_loss(edit state, run) }
-
-  // Nothing since the deal has changed who's doubted, or whose results are being checked.
-  prove if deal is some(dealt) { state.runs.row(dealt.run) == weighed.runs.row(dealt.run) }
-  prove if deal is some(dealt) {
-    every test in dealt.tests {
-      state.trials.row((dealt.run, test))?.checked_runner()
-        == weighed.trials.row((dealt.run, test))?.checked_runner()
-    }
-  }
-
-  prove if deal is some(dealt) {
-    every test in dealt.tests {
-      state.trials.row((dealt.run, test))?.answers == weighed.trials.row((dealt.run, test))?.answers
-    }
-  }
-
-  prove if deal is some(dealt) {
-    every test in dealt.tests {
-      state.trials.row((dealt.run, test))?.losses == weighed.trials.row((dealt.run, test))?.losses
-    }
-  }
-
-  prove every other: Name {
-    other == runner or state.batch_of(other) == weighed.batch_of(other)
-  }
+  // For the claims on doubt, repeats and unsteadiness, which `deal_next` gives for `judged`.
+  prove if deal is some(dealt) { dealt.has_same_takers(runner, judged, state) }
 
   deal
+}
+
+// Whether the two states agree on the runs, tests and batches that decide who else could take the
+// deal's tests.
+spec fn Deal.has_same_takers(self, runner: Name, before: State, after: State) -> Bool {
+  after.runs.row(@run) == before.runs.row(@run)
+    and (every other: Name {
+      other == runner or after.batch_of(other) == before.batch_of(other)
+    })
+    and every test in @tests {
+      before.trials.row((@run, test)) is some(was)
+        and after.trials.row((@run, test)) is some(trial)
+        and trial.answers == was.answers
+        and trial.checked_runner() == was.checked_runner()
+        and trial.losses == was.losses
+    }
 }
 
 spec fn Deal.has(self, key: TrialKey) -> Bool { key.0 == @run and @tests.has(key.1) }

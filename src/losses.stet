@@ -9,11 +9,6 @@ import ./standing
 import ./state { Batch, State, TrialKey }
 import ./trials { Trial }
 
-// Whether the trial is `was`, which this runner held after two losses, and has now lost again.
-pub spec fn is_lost_by(runner: Name, was: Trial, trial: Trial) -> Bool {
-  was.losses >= 2 and was.hold?.runner == runner and trial.is_lost_from(was)
-}
-
 // Ends the batch of a runner that's taken to be dead.
 pub fn expire(edit state: State, policy: Policy, runner: Name) {
   claim if (old state).holds_are_live() { state.holds_are_live() }
@@ -38,16 +33,34 @@ pub fn expire(edit state: State, policy: Policy, runner: Name) {
   claim identical(state.runs, (old state).runs)
     or ((old state).batch_of(runner) is some(last) and runs.is_settled(old state, state, last.run))
 
-  lost = last_chance(state, runner)
-  standing.weigh_loss(edit state, policy, runner, lost)
-  if lost is some(key) { save_loss(edit state, key) }
-  take_back(edit state, runner)
-  if lost is some((run, _)) { finish_after_loss(edit state, run) }
+  loss = begin(edit state, policy, runner)
+  complete(edit state, loss, next_batch: none)
+}
+
+// A batch that its runner is giving up, or has run out of time for. That takes two steps, `begin`
+// and `complete`, so that a FETCH can be dealt its next batch between them.
+pub type Loss {
+  runner: Name,
+  lost_test: TrialKey?,  // the test, if any, that this gives the answer `lost`
+}
+
+// Counts the loss against the runner's standing. Its tests stay with it for now.
+pub fn begin(edit state: State, policy: Policy, runner: Name) -> Loss {
+  lost_test = last_chance(state, runner)
+  standing.weigh_loss(edit state, policy, runner, lost_test)
+  Loss { runner, lost_test }
+}
+
+// Saves any `lost` answer, queues the unanswered tests again, and gives the runner its next batch.
+pub fn complete(edit state: State, loss: Loss, next_batch: Batch?) {
+  if loss.lost_test is some(key) { save_lost_answer(edit state, key) }
+  replace_batch(edit state, loss.runner, next_batch)
+  if loss.lost_test is some((run, _)) { finish_after_loss(edit state, run) }
 }
 
 // The test that the runner is running, if it has been lost so often that it was dealt alone. To
 // lose it again is to answer it.
-pub fn last_chance(state: State, runner: Name) -> TrialKey? {
+fn last_chance(state: State, runner: Name) -> TrialKey? {
   claim if result is some(key) {
     state.batch_of(runner) is some(batch)
       and leases.has_batch(state, runner, batch.id)
@@ -67,7 +80,7 @@ pub fn last_chance(state: State, runner: Name) -> TrialKey? {
 }
 
 // This can't earn anyone a strike, since that takes a last answer that's as expected.
-pub fn save_loss(edit state: State, key: TrialKey) {
+fn save_lost_answer(edit state: State, key: TrialKey) {
   claim (old state).trials.row(key) is some(was)
     and state.trials.row(key) is some(trial)
     and trial.is_lost_from(was)
@@ -87,7 +100,7 @@ pub fn save_loss(edit state: State, key: TrialKey) {
 }
 
 // A loss on the previous build, or of a repeat, may be the last answer that its run needs.
-pub fn finish_after_loss(edit state: State, run: Name) {
+fn finish_after_loss(edit state: State, run: Name) {
   claim identical(state, State { ..old state, runs: state.runs })
   claim runs.is_settled(old state, state, run)
   claim every key: TrialKey {
@@ -112,13 +125,20 @@ pub fn take_back(edit state: State, runner: Name) {
     }
   }
 
-  abandon(edit state, state.batch_of(runner) else return)
-  state.set_batch(runner, none)
+  replace_batch(edit state, runner, none)
+}
+
+fn replace_batch(edit state: State, runner: Name, next_batch: Batch?) {
+  last_batch = state.batch_of(runner)
+  if last_batch is some(batch) { abandon(edit state, batch) }
+
+  // Asking for work in vain mustn't write anything.
+  if next_batch != last_batch { state.set_batch(runner, next_batch) }
 }
 
 // Puts a batch's unanswered tests back in the queue. Runners go through a batch in order, so the
 // first of those is the one that was running.
-pub fn abandon(edit state: State, batch: Batch) {
+fn abandon(edit state: State, batch: Batch) {
   claim identical(state, State { ..old state, trials: state.trials })
   claim every key: TrialKey {
     if (old state).trials.row(key) is some(was)
@@ -162,4 +182,9 @@ pub fn abandon(edit state: State, batch: Batch) {
 
 pub spec fn is_in_batch(key: TrialKey, trial: Trial, batch: Batch) -> Bool {
   key.0 == batch.run and trial.hold?.place.batch == batch.id
+}
+
+// Whether the trial is `was`, which this runner held after two losses, and has now lost again.
+pub spec fn is_lost_by(runner: Name, was: Trial, trial: Trial) -> Bool {
+  was.losses >= 2 and was.hold?.runner == runner and trial.is_lost_from(was)
 }
