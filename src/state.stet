@@ -90,7 +90,7 @@ pub RunnerIndexes is store.Indexes<Name, Runner> {
 pub type TrialKey = (Name, TestName)
 
 pub data TrialIndexes {
-  label: store.Index<(Name, Text)>,         // by run and label, with the room for its name
+  label: store.Index<(Name, Text)>,         // by run and label, with the bytes kept for names
   queue: store.Index<QueueKey>,             // by run and lane, with the longest first
   queued_ms: store.Index<Name>,             // for the total of each run's queued estimates
   held: store.Index<(Name, Int, Int)>,      // by run, batch and position
@@ -228,6 +228,12 @@ pub fn State.count_labeled(self, run: Name, label: trials.Label) -> Int {
   claim (result == 0) == every key: TrialKey { key.0 != run or @trials.row(key)?.label() != label }
 
   @trials.count_by(it => it.label, (run, label.name))
+}
+
+// The total of `memory.room_for_name` for the run's unfinished tests. The label index adds it up,
+// since an index of its own would take more memory for every test.
+pub fn State.bytes_for_unfinished_names(self, run: Name) -> Int {
+  @trials.sum_by(it => it.label, (run, trials.Label.unfinished.name))
 }
 
 // A runner has no row until it's first dealt a batch.

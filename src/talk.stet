@@ -7,10 +7,11 @@ import server/listener
 import server/rules
 import server/saved_state
 import ./access { Client, Roster }
+import ./changes { change, make_room }
 import ./dealing
 import ./leases
 import ./memory
-import ./names { Name, TestName }
+import ./names { Name }
 import ./policy { Policy }
 import ./protocol
 import ./rejection { Rejection }
@@ -141,14 +142,7 @@ fn serve_team(
     }
     :add(run, count) => {
       submissions = read_submissions(edit connection, count)
-      has_room = find_room_for_tests(submissions, policy)
-      total = change((state, _) => {
-        size_before = state.trials.size()
-        run_size = runs.add(edit state, run, submissions)
-        if not has_room and state.trials.size() > size_before { fail Rejection.down }
-        run_size
-      })
-
+      total = memory.add_if_room(run, submissions, policy)
       connection.send("OK {total}\n")
     }
     :start(run) => {
@@ -207,36 +201,6 @@ fn read_submissions(
   }
 
   submissions
-}
-
-// Durations outlive their runs, so they would fill the memory as tests are renamed or removed. They
-// only help to balance batches, so they give way to new tests.
-fn find_room_for_tests(submissions: [runs.Submission], policy: Policy) -> Bool {
-  if not memory.is_short(database.state(), submissions) { return true }
-
-  // A run that has just been dropped may have made room enough.
-  if database.state().has_leftovers {
-    _ = wait_for_room()
-    if not memory.is_short(database.state(), submissions) { return true }
-  }
-
-  Log.line("memory is short, so the durations of tests that are in no run are being forgotten")
-  var last_seen: TestName? = none
-  loop {
-    last_seen = make_room(state => memory.forget_some(edit state, policy, last_seen)) else break
-  }
-
-  wait_for_room()
-}
-
-// Memory that's been freed still counts as used for a second or so.
-fn wait_for_room() -> Bool {
-  deadline = Clock.monotonic() + 2s
-  while not memory.has_room_for_tests(database.state()) {
-    if Clock.monotonic() > deadline or tasks.sleep(100ms) is not :woke { return false }
-  }
-
-  true
 }
 
 fn send_report(edit connection: listener.Connection, run: Name) {
@@ -319,25 +283,6 @@ fn serve_runner(runner: Name, request: protocol.RunnerRequest, policy: Policy) -
       "OK\n"
     }
   }
-}
-
-// Runs `apply` on a draft of the State, and waits until its edits are on disk.
-fn change<T: Copy + Owned>(
-  apply: pure fn(edit State, Moment) -> T fails Rejection uses nothing,
-) -> T {
-  claim if succeeds { last saved_state.Database.change returned _ }
-
-  database.change(rules.no_caller(), (state, tx) => apply(edit state, tx.now))
-}
-
-// Like `change`, for the steps of getting rid of data, which have to work when the store is full.
-fn make_room<T: Copy + Owned>(apply: pure fn(edit State) -> T fails Rejection uses nothing) -> T {
-  claim if succeeds { last saved_state.Database.change returned _ }
-
-  database.change(rules.no_caller(), (state, tx) => {
-    tx.allow_when_full()
-    apply(edit state)
-  })
 }
 
 // The listener calls this whenever a connection ends, unless handle_connection returned normally.
