@@ -16,7 +16,7 @@ fn main() {
         shape,
         runner_padding: longest,
         run: "run{longest}",
-        batch_time: "1h",
+        batch_time: 1h,
       }
 
       pool.with_server(() => {

@@ -2,12 +2,12 @@
 // there can be. The team has to get a reply, and to be able to make room and try again.
 //
 // PROGRAM is the server's path, and PORT is a free port.
-import exec
 import net
 import settings
 import ./support/client { as_client, ask, expect_ok }
+import ./support/server { Server }
 import ./support/small_server {
-  ask_as, drop, fetch, fill_memory, load, restart, start_server, wait_for_status,
+  ask_as, drop, fetch, fill_memory, load, small_setup, wait_for_status,
 }
 
 const largest_batch = 500
@@ -30,11 +30,11 @@ fn prepare(port: net.Port) {
 
 fn main() {
   port = settings.port("PORT") else panic("PORT isn't set")
-  var server = start_server(port, "104M", batch_time: "1h")
+  var server = Server.start(small_setup(port, "104M", batch_time: 1h))
   prepare(port)
   _ = fill_memory(port, "ballast")
 
-  restart(edit server, port, "56M")
+  server.restart("56M")
   status = ask_as(port, "team", "STATUS n")
   expect_reply(port, "ASIDE n cy", "ERR down")
   expect_reply(port, "ASIDE n ann", "OK")
@@ -49,5 +49,5 @@ fn main() {
     "n",
     "OK running tests=2000 expected=0 regression=0 flaky=0 already_failing=0 unexpected_pass=0 unfinished=2000 set_aside=ann,cy",
   )
-  if exec.stop(server, :term, 10s) is not :exited(0) { panic("the server didn't stop cleanly") }
+  server.stop()
 }

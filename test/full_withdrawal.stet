@@ -2,14 +2,14 @@
 // than a finished one, so a withdrawal may need room that isn't there.
 //
 // PROGRAM is the server's path, and PORT is a free port.
-import exec
 import net
 import settings
 import tasks
 import ./support/client { as_client, ask, expect_ok, read_line }
+import ./support/server { Server }
 import ./support/small_server {
-  answer_all, ask_as, drop, fetch, fill_memory, load, restart, start_server, test_name,
-  tests_per_add, wait_for_status,
+  answer_all, ask_as, drop, fetch, fill_memory, load, small_setup, test_name, tests_per_add,
+  wait_for_status,
 }
 
 // An ADD leaves room to spare. So the runs are loaded under the higher limit, where they can grow
@@ -58,13 +58,13 @@ fn contradict(port: net.Port) {
 // ## The cases
 
 // There's no other run to drop, so the withdrawal has to fit in what the run took at its start.
-fn withdraw_from_only_run(port: net.Port, edit server: exec.Child) {
+fn withdraw_from_only_run(port: net.Port, edit server: Server) {
   capacity = fill_memory(port, "probe")
   drop(port, "probe")
 
   size = (capacity * 9 / 10).round_up(tests_per_add)
   if load(port, "only", "only", size) != size { panic("the run didn't fit") }
-  restart(edit server, port, tight_limit)
+  server.restart(tight_limit)
   answer_all(port, "only", test_name("only", 0))
   contradict(port)
   expect_ok(ask_as(port, "team", "STOP only"))
@@ -73,10 +73,10 @@ fn withdraw_from_only_run(port: net.Port, edit server: exec.Child) {
 }
 
 // The withdrawal can't fit until a later run is dropped, so it mustn't hold that up.
-fn withdraw_beside_later_run(port: net.Port, edit server: exec.Child) {
+fn withdraw_beside_later_run(port: net.Port, edit server: Server) {
   // The tests have a history, so that withdrawing their answers frees no memory.
   size = 4_000
-  restart(edit server, port, later_loading_limit)
+  server.restart(later_loading_limit)
   for run in ["earlier", "main"] {
     if load(port, run, "known", size) != size { panic("the run didn't fit") }
   }
@@ -88,9 +88,9 @@ fn withdraw_beside_later_run(port: net.Port, edit server: exec.Child) {
   _ = fill_memory(port, "later")
 
   // A full server refuses results, so Cy is set aside by one that has more memory.
-  restart(edit server, port, "256M")
+  server.restart("256M")
   contradict(port)
-  restart(edit server, port, tightest_limit)
+  server.restart(tightest_limit)
   expect_ok(ask_as(port, "team", "STOP main"))
   expect_stuck(port, "main")
   drop(port, "later")
@@ -99,8 +99,8 @@ fn withdraw_beside_later_run(port: net.Port, edit server: exec.Child) {
 
 fn main() {
   port = settings.port("PORT") else panic("PORT isn't set")
-  var server = start_server(port, loading_limit)
+  var server = Server.start(small_setup(port, loading_limit))
   withdraw_from_only_run(port, edit server)
   withdraw_beside_later_run(port, edit server)
-  if exec.stop(server, :term, 10s) is not :exited(0) { panic("the server didn't stop cleanly") }
+  server.stop()
 }

@@ -4,46 +4,17 @@
 // It's played with no repeats, and then with the most that a run may ask for.
 //
 // PROGRAM is the server's path, PORT is a free port, and TESTS may set the size of the suite.
-import exec
 import net
 import settings
 import tasks
 import server/listener
 import ./support/client { as_client, ask, expect_ok, read_line }
+import ./support/server { numbered_runners, Server, Setup }
 
-// A child's settings are built from literals. The healthy runners are r00 to r99.
-const digits: [Literal] = ["0", "1", "2", "3", "4", "5", "6", "7", "8", "9"]
 const healthy_runners = 100
 
 const longest_name = 1_024
 const tests_per_add = 1_000
-
-fn start_server(port: net.Port) -> exec.Child {
-  var runners: Setting = "broken:secret-token-of-broken,vanishing:secret-token-of-vanishing"
-  for tens in digits {
-    for ones in digits {
-      runners = "{runners},r{tens}{ones}:secret-token-of-r{tens}{ones}"
-    }
-  }
-
-  tokens = [
-    exec.EnvVar { name: "TEAM_TOKENS", value: "lead:secret-token-of-team" },
-    exec.EnvVar { name: "RUNNER_TOKENS", value: runners },
-  ]
-  program = Env.get("PROGRAM") else panic("PROGRAM isn't set")
-  command = exec.any_program(program, [
-    "--listen",
-    "127.0.0.1:{port}",
-    "--lease",
-    "5s",
-    "--batch-time",
-    "1h",
-  ])
-  options = exec.Start { output: :pipe, error: :inherit, settings: tokens }
-  :started(server) = exec.start(command, options) else panic("the server didn't start")
-  if Exec.stream(server, :output)?.next() is none { panic("the server didn't start") }
-  server
-}
 
 // ## The suite
 
@@ -136,16 +107,13 @@ fn timed<E>(step: Literal, action: fn() fails E) {
 }
 
 fn play(port: net.Port, size: Int, repeats: Int) {
-  var server = start_server(port)
+  runners = numbered_runners(healthy_runners) + ["broken", "vanishing"]
+  var server = Server.start(Setup { port, runners, flags: "--lease 5s --batch-time 1h" })
   timed("submit", () => as_client(port, "team", team => submit(edit team, size, repeats)))
   as_client(port, "broken", runner => break_down(edit runner))
   as_client(port, "vanishing", runner => expect_ok(ask(edit runner, "FETCH")))
 
-  timed("restart", () => {
-    _ = exec.stop(server, :kill, 10s)
-    server = start_server(port)
-  })
-
+  timed("restart", () => server.restart())
   timed("run", () => _ = tasks.map_index(healthy_runners, i => {
     work_until_finished(port, "r{i.zero_pad(2)}") catch e { panic("a runner lost the server: {e}") }
   }))
@@ -161,7 +129,7 @@ fn play(port: net.Port, size: Int, repeats: Int) {
     while ask(edit team, "STATUS big") != "ERR missing" { _ = tasks.sleep(200ms) }
   }))
 
-  if exec.stop(server, :term, 10s) is not :exited(0) { panic("the server didn't stop cleanly") }
+  server.stop()
 }
 
 fn main() {

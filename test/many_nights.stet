@@ -2,11 +2,11 @@
 // those together are more than the server's memory can hold.
 //
 // PROGRAM is the server's path, and PORT is a free port.
-import exec
 import net
 import settings
+import ./support/server { Server }
 import ./support/small_server {
-  answer_all, ask_as, drop, fill_memory, load, start_server, wait_for_status,
+  answer_all, ask_as, drop, fill_memory, load, small_setup, wait_for_status,
 }
 
 const nights = 20
@@ -28,7 +28,7 @@ fn capacity(port: net.Port) -> Int {
 
 fn main() {
   port = settings.port("PORT") else panic("PORT isn't set")
-  var server = start_server(port, "40M", batch_time: "1h")
+  server = Server.start(small_setup(port, "40M", batch_time: 1h))
 
   // A server takes less until it has had a run, which would hide a loss of room.
   _ = load(port, "first", "first", 100)
@@ -43,5 +43,5 @@ fn main() {
     panic("it took {at_first} tests at first, and now {at_last}")
   }
 
-  if exec.stop(server, :term, 10s) is not :exited(0) { panic("the server didn't stop cleanly") }
+  server.stop()
 }

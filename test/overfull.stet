@@ -2,12 +2,12 @@
 // data. A withdrawal can take it there, and so can a restart with a lower limit.
 //
 // PROGRAM is the server's path, and PORT is a free port.
-import exec
 import net
 import settings
 import ./support/client { expect_ok }
+import ./support/server { Server }
 import ./support/small_server {
-  answer_all, ask_as, drop, fail_all, fill_memory, load, restart, start_server, test_name,
+  answer_all, ask_as, drop, fail_all, fill_memory, load, small_setup, test_name,
 }
 
 const name_sizes = [40, 300, 1_024]
@@ -36,17 +36,17 @@ fn make_repeated_run(port: net.Port) -> Text {
 
 fn main() {
   port = settings.port("PORT") else panic("PORT isn't set")
-  var server = start_server(port, "104M", batch_time: "1h")
+  var server = Server.start(small_setup(port, "104M", batch_time: 1h))
   var runs: List<Text> = [make_repeated_run(port)]
   for name_size in name_sizes { runs += make_runs(port, name_size) }
   _ = fill_memory(port, "ballast")
 
-  restart(edit server, port, "52M")
+  server.restart("52M")
   for run in runs + ["ballast"] {
     if ask_as(port, "team", "CREATE other b2 b1") != "ERR down" { panic("the memory isn't full") }
     drop(port, run)
   }
 
   expect_ok(ask_as(port, "team", "CREATE other b2 b1"))
-  if exec.stop(server, :term, 10s) is not :exited(0) { panic("the server didn't stop cleanly") }
+  server.stop()
 }

@@ -1,10 +1,10 @@
 // Submits tests until the server refuses them, and checks that it can finish those that it took.
 //
 // PROGRAM is the server's path, and PORT is a free port.
-import exec
 import net
 import settings
-import ./support/small_server { answer_all, drop, fill_memory, load, start_server, wait_for_status }
+import ./support/server { Server }
+import ./support/small_server { answer_all, drop, fill_memory, load, small_setup, wait_for_status }
 
 fn finish(port: net.Port, run: Str, size: Int) {
   answer_all(port, run)
@@ -29,8 +29,8 @@ fn finish_beside_oversized_run(port: net.Port) {
 
 fn main() {
   port = settings.port("PORT") else panic("PORT isn't set")
-  var server = start_server(port, "32M", batch_time: "1h")
+  server = Server.start(small_setup(port, "32M", batch_time: 1h))
   finish_beside_oversized_run(port)
   finish_largest_runs(port)
-  if exec.stop(server, :term, 10s) is not :exited(0) { panic("the server didn't stop cleanly") }
+  server.stop()
 }

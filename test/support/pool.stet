@@ -1,17 +1,10 @@
 // Takes large suites through a fresh server whose runners all work at once, and pass every test.
-import exec
-import io
 import net
 import random
 import tasks
 import ./client { as_client, ask, expect_ok, read_line }
+import ./server { numbered_runners, remove_data, Server, Setup }
 import ./small_server { ask_as, drop, fetch }
-
-// A child's settings are built from literals.
-const runner_names: [Literal] = [
-  "r00", "r01", "r02", "r03", "r04", "r05", "r06", "r07", "r08", "r09",
-  "r10", "r11", "r12", "r13", "r14", "r15", "r16", "r17", "r18", "r19",
-]
 
 // This makes a name of three letters as long as a name may be.
 pub const longest: Literal = "yyyyyyyyyyyyyyyyyyyyyyyyyyyyyyyyyyyyyyyyyyyyyyyyyyyyyyyyyyyyy"
@@ -28,36 +21,18 @@ pub data Pool {
   runner_padding: Literal = "",
   run: Text = "n",
   tests_per_add: Size = 1_000,
-  batch_time: Literal = "1m",
+  batch_time: Duration = 1m,
   has_varied_times: Bool = false,
 }
 
-pub fn Pool.with_server<T: Owned, E>(self, action: fn() -> T fails E) -> T {
-  var tokens: Setting = "r00{@runner_padding}:secret-token-of-r00"
-  for name in runner_names[1..@runners] {
-    tokens = "{tokens},{name}{@runner_padding}:secret-token-of-{name}"
-  }
+fn Pool.runner_names(self) -> List<Setting> { numbered_runners(@runners, @runner_padding) }
 
-  environment = [
-    exec.EnvVar { name: "TEAM_TOKENS", value: "lead:secret-token-of-team" },
-    exec.EnvVar { name: "RUNNER_TOKENS", value: tokens },
-    exec.EnvVar { name: "STET_MEMORY", value: "{@memory}" },
-  ]
-  program = Env.get("PROGRAM") else panic("PROGRAM isn't set")
-  command = exec.any_program(program, [
-    "--listen",
-    "127.0.0.1:{@port}",
-    "--batch-time",
-    @batch_time,
-    "--data",
-    "pool-data",
-  ])
-  options = exec.Start { output: :pipe, error: :inherit, settings: environment }
-  :started(server) = exec.start(command, options) else panic("the server didn't start")
-  if Exec.stream(server, :output)?.next() is none { panic("the server didn't start") }
+pub fn Pool.with_server<T: Owned, E>(self, action: fn() -> T fails E) -> T {
+  flags = "--batch-time {@batch_time}"
+  server = Server.start(Setup { port: @port, runners: @runner_names(), memory: "{@memory}", flags })
   outcome = action()
-  if exec.stop(server, :term, 10s) is not :exited(0) { panic("the server didn't stop cleanly") }
-  io.remove_tree("pool-data")
+  server.stop()
+  remove_data()
   outcome
 }
 
@@ -92,7 +67,7 @@ pub fn Pool.load(self, size: Size = 5_000_000, first: Size = 0) -> Size {
 pub fn Pool.finish(self, size: Size) {
   expect_ok(ask_as(@port, "team", "START {@run}"))
   _ = tasks.map_index(@runners, i => {
-    @work(runner_names[i], seed: u64(i)) catch e { panic("a runner lost the server: {e}") }
+    @work(@runner_names()[i], seed: u64(i)) catch e { panic("a runner lost the server: {e}") }
   })
 
   status = ask_as(@port, "team", "STATUS {@run}")

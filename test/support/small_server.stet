@@ -1,38 +1,17 @@
 // Drives a built server that has little memory, for the scripts in test/.
-import exec
 import net
 import tasks
 import server/listener
 import ./client { as_client, ask, expect_ok, read_line }
+import ./server { Server, Setup }
 
 const longest_name = 1_024
 pub const tests_per_add = 100
 const results_per_connection = 50
 
-pub fn start_server(port: net.Port, memory: Setting, batch_time: Literal = "1m") -> exec.Child {
-  environment = [
-    exec.EnvVar { name: "TEAM_TOKENS", value: "lead:secret-token-of-team" },
-    exec.EnvVar { name: "RUNNER_TOKENS", value: "ann:secret-token-of-ann,cy:secret-token-of-cy" },
-    exec.EnvVar { name: "STET_MEMORY", value: memory },
-  ]
-  program = Env.get("PROGRAM") else panic("PROGRAM isn't set")
-  command = exec.any_program(program, [
-    "--listen",
-    "127.0.0.1:{port}",
-    "--strikes",
-    "1",
-    "--batch-time",
-    batch_time,
-  ])
-  options = exec.Start { output: :pipe, error: :inherit, settings: environment }
-  :started(server) = exec.start(command, options) else panic("the server didn't start")
-  if Exec.stream(server, :output)?.next() is none { panic("the server didn't start") }
-  server
-}
-
-pub fn restart(edit server: exec.Child, port: net.Port, memory: Setting) {
-  _ = exec.stop(server, :kill, 10s)
-  server = start_server(port, memory)
+pub fn small_setup(port: net.Port, memory: Setting, batch_time: Duration = 1m) -> Setup {
+  flags = "--strikes 1 --batch-time {batch_time}"
+  Setup { port, runners: ["ann", "cy"], memory, flags }
 }
 
 // Sends one request on a connection of its own, and returns the first line of the reply.
