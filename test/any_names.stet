@@ -19,12 +19,7 @@ fn main() {
         batch_time: 1h,
       }
 
-      pool.with_server(() => {
-        size = pool.load()
-        Console.print("{memory} takes {size} tests with {shape.name} names of {name_size} bytes")
-        if size < 5_000 { panic("that's too few") }
-        pool.finish(size)
-      })
+      pool.finish_largest(at_least: 5_000)
     }
   }
 }

@@ -4,11 +4,11 @@
 // PROGRAM is the server's path, and PORT is a free port.
 import net
 import settings
-import ./support/client { as_client, ask, expect_ok }
+import ./support/client { as_client, ask_as }
+import ./support/runner { answer, fetch }
 import ./support/server { Server }
-import ./support/small_server {
-  ask_as, drop, fetch, fill_memory, load, small_setup, wait_for_status,
-}
+import ./support/small_server { small_setup, small_suite }
+import ./support/team { fill_memory, load, status_of, stop_and_drop, wait_for_status }
 
 const largest_batch = 500
 
@@ -19,12 +19,12 @@ fn expect_reply(port: net.Port, request: Str, expected: Str) {
 
 // Has Cy answer one batch of the run "n", and hold another. Ann is kept out of it.
 fn prepare(port: net.Port) {
-  if load(port, "n", "suite", 2_000) != 2_000 { panic("the run didn't fit") }
+  load(port, small_suite("n", "suite"), 2_000)
   for request in ["ASIDE n ann", "START n"] { expect_reply(port, request, "OK") }
   as_client(port, "cy", cy => {
-    (batch, tests) = fetch(edit cy) else panic("there's work for Cy")
-    for test in tests { expect_ok(ask(edit cy, "RESULT {batch} pass 1000 {test}")) }
-    if fetch(edit cy)?.1.size != largest_batch { panic("the batch is too small") }
+    batch = fetch(edit cy) else panic("there's work for Cy")
+    answer(edit cy, batch, _ => ("pass", 1_000))
+    if fetch(edit cy)?.tests.size != largest_batch { panic("the batch is too small") }
   })
 }
 
@@ -32,17 +32,17 @@ fn main() {
   port = settings.port("PORT") else panic("PORT isn't set")
   var server = Server.start(small_setup(port, "104M", batch_time: 1h))
   prepare(port)
-  _ = fill_memory(port, "ballast")
+  _ = fill_memory(port, small_suite("ballast"))
 
   server.restart("56M")
-  status = ask_as(port, "team", "STATUS n")
+  status = status_of(port, "n")
   expect_reply(port, "ASIDE n cy", "ERR down")
   expect_reply(port, "ASIDE n ann", "OK")
   expect_reply(port, "ASIDE n zed", "ERR unknown")
   expect_reply(port, "ASIDE x cy", "ERR missing")
   expect_reply(port, "STATUS n", status)
 
-  drop(port, "ballast")
+  stop_and_drop(port, "ballast")
   expect_reply(port, "ASIDE n cy", "OK")
   wait_for_status(
     port,

@@ -5,12 +5,11 @@
 import net
 import settings
 import tasks
-import ./support/client { as_client, ask, expect_ok, read_line }
+import ./support/client { as_client, ask, ask_as, expect_ok, read_line }
+import ./support/runner { answer, fetch }
 import ./support/server { Server }
-import ./support/small_server {
-  answer_all, ask_as, drop, fetch, fill_memory, load, small_setup, test_name, tests_per_add,
-  wait_for_status,
-}
+import ./support/small_server { answer_all, small_setup, small_suite, test_name, tests_per_add }
+import ./support/team { drop, fill_memory, load, status_of, stop_and_drop, wait_for_status }
 
 // An ADD leaves room to spare. So the runs are loaded under the higher limit, where they can grow
 // to the size that fills the lower one.
@@ -38,9 +37,9 @@ fn expect_withdrawn(port: net.Port, run: Str, suite: Str, size: Int) {
 // Expects the run's withdrawal to get nowhere in a few tries, or else the case would show nothing.
 fn expect_stuck(port: net.Port, run: Str) {
   _ = tasks.sleep(2s)
-  status = ask_as(port, "team", "STATUS {run}")
+  status = status_of(port, run)
   _ = tasks.sleep(3s)
-  if not status.starts_with("OK stopping") or ask_as(port, "team", "STATUS {run}") != status {
+  if not status.starts_with("OK stopping") or status_of(port, run) != status {
     panic("the withdrawal had room")
   }
 }
@@ -49,8 +48,8 @@ fn expect_stuck(port: net.Port, run: Str) {
 fn contradict(port: net.Port) {
   as_client(port, "ann", ann => {
     for _ in 0..2 {
-      (batch, tests) = fetch(edit ann) else panic("there's a test to check")
-      expect_ok(ask(edit ann, "RESULT {batch} pass 1000 {tests[0]}"))
+      batch = fetch(edit ann) else panic("there's a test to check")
+      answer(edit ann, batch, _ => ("pass", 1_000))
     }
   })
 }
@@ -59,17 +58,17 @@ fn contradict(port: net.Port) {
 
 // There's no other run to drop, so the withdrawal has to fit in what the run took at its start.
 fn withdraw_from_only_run(port: net.Port, edit server: Server) {
-  capacity = fill_memory(port, "probe")
-  drop(port, "probe")
+  capacity = fill_memory(port, small_suite("probe"))
+  stop_and_drop(port, "probe")
 
   size = (capacity * 9 / 10).round_up(tests_per_add)
-  if load(port, "only", "only", size) != size { panic("the run didn't fit") }
+  load(port, small_suite("only"), size)
   server.restart(tight_limit)
   answer_all(port, "only", test_name("only", 0))
   contradict(port)
   expect_ok(ask_as(port, "team", "STOP only"))
   expect_withdrawn(port, "only", "only", size)
-  drop(port, "only")
+  stop_and_drop(port, "only")
 }
 
 // The withdrawal can't fit until a later run is dropped, so it mustn't hold that up.
@@ -77,15 +76,12 @@ fn withdraw_beside_later_run(port: net.Port, edit server: Server) {
   // The tests have a history, so that withdrawing their answers frees no memory.
   size = 4_000
   server.restart(later_loading_limit)
-  for run in ["earlier", "main"] {
-    if load(port, run, "known", size) != size { panic("the run didn't fit") }
-  }
+  for run in ["earlier", "main"] { load(port, small_suite(run, "known"), size) }
 
   answer_all(port, "earlier")
-  expect_ok(ask_as(port, "team", "DROP earlier"))
-  wait_for_status(port, "earlier", "ERR missing")
+  drop(port, "earlier")
   answer_all(port, "main", test_name("known", 0))
-  _ = fill_memory(port, "later")
+  _ = fill_memory(port, small_suite("later"))
 
   // A full server refuses results, so Cy is set aside by one that has more memory.
   server.restart("256M")
@@ -93,7 +89,7 @@ fn withdraw_beside_later_run(port: net.Port, edit server: Server) {
   server.restart(tightest_limit)
   expect_ok(ask_as(port, "team", "STOP main"))
   expect_stuck(port, "main")
-  drop(port, "later")
+  stop_and_drop(port, "later")
   expect_withdrawn(port, "main", "known", size)
 }
 

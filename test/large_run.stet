@@ -9,7 +9,9 @@ import settings
 import tasks
 import server/listener
 import ./support/client { as_client, ask, expect_ok, read_line }
+import ./support/runner { answer, fetch }
 import ./support/server { numbered_runners, Server, Setup }
+import ./support/team { drop, load, start, status_of, Suite }
 
 const healthy_runners = 100
 
@@ -19,7 +21,7 @@ const tests_per_add = 1_000
 // ## The suite
 
 // Each test's name ends with the label that it should get. The first ADD is the largest allowed.
-fn test_name(number: Int) -> Text {
+fn test_name(number: Size) -> Text {
   label = match number % 100 {
     1 => "regression"
     2 => "already_failing"
@@ -32,18 +34,8 @@ fn test_name(number: Int) -> Text {
 
 fn true_outcome(test: Str, build: Str) -> Str {
   is_broken =
-    test.ends_with("#already_failing") or (test.ends_with("#regression") and build == "b2")
+    test.ends_with("#already_failing") or (test.ends_with("#regression") and build == "new")
   if is_broken { "fail" } else { "pass" }
-}
-
-fn submit(edit team: listener.Connection, size: Int, repeats: Int) {
-  expect_ok(ask(edit team, "CREATE big b2 b1 repeats={repeats}"))
-  for first in 0..size by tests_per_add {
-    lines = List.filled_by(min(tests_per_add, size - first), i => "pass {test_name(first + i)}")
-    expect_ok(ask(edit team, "ADD big {lines.size}\n{lines.join("\n")}"))
-  }
-
-  expect_ok(ask(edit team, "START big"))
 }
 
 fn check_report(edit team: listener.Connection, size: Int, repeats: Int) {
@@ -63,21 +55,17 @@ fn check_report(edit team: listener.Connection, size: Int, repeats: Int) {
 
 // Fetches a batch and answers it. Returns how many tests it had.
 fn work(edit runner: listener.Connection, crashes: Bool = false) -> Int {
-  header = ask(edit runner, "FETCH")
-  if header == "OK 0" { return 0 }
-  ["OK", count, batch, "big", build] = header.words().list() else panic("a bad reply: {header}")
+  batch = fetch(edit runner) else return 0
+  if batch.run != "big" { panic("a batch of the wrong run") }
 
-  var tests = List<Text>()
-  for _ in 0..(count.to_int() else panic("a bad count")) { tests.push(read_line(edit runner)) }
-  for test in tests {
-    outcome = if crashes { "crash" } else { true_outcome(test, build) }
-    reply = ask(edit runner, "RESULT {batch} {outcome} 250 {test}")
-
-    // A withdrawal may have called the test off, or a slow machine may have outlasted the lease.
-    if reply is not "ERR stale" | "ERR expired" { expect_ok(reply) }
-  }
-
-  tests.size
+  // A withdrawal may call a test off, or a slow machine may outlast the lease.
+  answer(
+    edit runner,
+    batch,
+    test => (if crashes { "crash" } else { true_outcome(test, batch.build) }, 250),
+    may_lose_tests: true,
+  )
+  batch.tests.size
 }
 
 // Does more good work than one change can withdraw, and then crashes every test.
@@ -94,9 +82,7 @@ fn work_until_finished(port: net.Port, name: Str) {
     })
 
     _ = tasks.sleep(200ms)
-    as_client(port, "team", team => {
-      is_finished = ask(edit team, "STATUS big").starts_with("OK finished")
-    })
+    is_finished = status_of(port, "big").starts_with("OK finished")
   }
 }
 
@@ -109,7 +95,8 @@ fn timed<E>(step: Literal, action: fn() fails E) {
 fn play(port: net.Port, size: Int, repeats: Int) {
   runners = numbered_runners(healthy_runners) + ["broken", "vanishing"]
   var server = Server.start(Setup { port, runners, flags: "--lease 5s --batch-time 1h" })
-  timed("submit", () => as_client(port, "team", team => submit(edit team, size, repeats)))
+  timed("submit", () => load(port, Suite { run: "big", test_name, tests_per_add, repeats }, size))
+  start(port, "big")
   as_client(port, "broken", runner => break_down(edit runner))
   as_client(port, "vanishing", runner => expect_ok(ask(edit runner, "FETCH")))
 
@@ -124,11 +111,7 @@ fn play(port: net.Port, size: Int, repeats: Int) {
     check_report(edit team, size, repeats)
   }))
 
-  timed("drop", () => as_client(port, "team", team => {
-    expect_ok(ask(edit team, "DROP big"))
-    while ask(edit team, "STATUS big") != "ERR missing" { _ = tasks.sleep(200ms) }
-  }))
-
+  timed("drop", () => drop(port, "big"))
   server.stop()
 }
 

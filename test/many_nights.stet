@@ -5,24 +5,23 @@
 import net
 import settings
 import ./support/server { Server }
-import ./support/small_server {
-  answer_all, ask_as, drop, fill_memory, load, small_setup, wait_for_status,
-}
+import ./support/small_server { answer_all, small_setup, small_suite }
+import ./support/team { fill_memory, load, stop_and_drop, wait_for_status }
 
 const nights = 20
 const suite_size = 1_000
 
-fn play_night(port: net.Port, suite: Str) {
-  if load(port, "nightly", suite, suite_size) != suite_size { panic("{suite} didn't fit") }
+fn play_night(port: net.Port, stem: Str) {
+  load(port, small_suite("nightly", stem), suite_size)
   answer_all(port, "nightly")
   wait_for_status(port, "nightly", "OK finished tests={suite_size} expected={suite_size} ")
-  drop(port, "nightly")
+  stop_and_drop(port, "nightly")
 }
 
 // How many tests the server takes.
 fn capacity(port: net.Port) -> Int {
-  size = fill_memory(port, "probe")
-  drop(port, "probe")
+  size = fill_memory(port, small_suite("probe"))
+  stop_and_drop(port, "probe")
   size
 }
 
@@ -31,9 +30,9 @@ fn main() {
   server = Server.start(small_setup(port, "40M", batch_time: 1h))
 
   // A server takes less until it has had a run, which would hide a loss of room.
-  _ = load(port, "first", "first", 100)
+  load(port, small_suite("first"), 100)
   answer_all(port, "first")
-  drop(port, "first")
+  stop_and_drop(port, "first")
   at_first = capacity(port)
   for night in 0..nights { play_night(port, "night-{night}") }
 

@@ -4,7 +4,8 @@
 import net
 import settings
 import ./support/server { Server }
-import ./support/small_server { answer_all, drop, fill_memory, load, small_setup, wait_for_status }
+import ./support/small_server { answer_all, small_setup, small_suite }
+import ./support/team { fill_memory, load, stop_and_drop, wait_for_status }
 
 fn finish(port: net.Port, run: Str, size: Int) {
   answer_all(port, run)
@@ -14,17 +15,17 @@ fn finish(port: net.Port, run: Str, size: Int) {
 // Long names make the largest changes, and short ones make a run grow the most as it's answered.
 fn finish_largest_runs(port: net.Port) {
   for name_size in [1_024, 300, 40] {
-    finish(port, "largest", fill_memory(port, "largest", name_size))
-    drop(port, "largest")
+    finish(port, "largest", fill_memory(port, small_suite("largest", name_size: name_size)))
+    stop_and_drop(port, "largest")
   }
 }
 
 fn finish_beside_oversized_run(port: net.Port) {
   size = 1_000
-  if load(port, "small", "small", size) != size { panic("the run didn't fit") }
-  _ = fill_memory(port, "oversized")
+  load(port, small_suite("small"), size)
+  _ = fill_memory(port, small_suite("oversized"))
   finish(port, "small", size)
-  for run in ["small", "oversized"] { drop(port, run) }
+  for run in ["small", "oversized"] { stop_and_drop(port, run) }
 }
 
 fn main() {

@@ -1,4 +1,4 @@
-// Talks to the built server, for the scripts in test/.
+// Talks to the built server, for the scripts.
 import net
 import server/listener
 
@@ -22,6 +22,13 @@ pub fn read_line(edit connection: listener.Connection) -> Text {
 pub fn ask(edit connection: listener.Connection, request: Str) -> Text {
   connection.send("{request}\n")
   read_line(edit connection)
+}
+
+// Sends one request on a connection of its own, and returns the first line of the reply.
+pub fn ask_as(port: net.Port, name: Str, request: Str) -> Text {
+  var reply = ""
+  as_client(port, name, connection => { reply = ask(edit connection, request) })
+  reply
 }
 
 pub fn expect_ok(reply: Str) {

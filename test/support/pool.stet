@@ -2,9 +2,10 @@
 import net
 import random
 import tasks
-import ./client { as_client, ask, expect_ok, read_line }
+import ./client { as_client }
+import ./runner { answer, fetch }
 import ./server { numbered_runners, remove_data, Server, Setup }
-import ./small_server { ask_as, drop, fetch }
+import ./team { fill_memory, load, start, status_of, stop_and_drop, Suite }
 
 // This makes a name of three letters as long as a name may be.
 pub const longest: Literal = "yyyyyyyyyyyyyyyyyyyyyyyyyyyyyyyyyyyyyyyyyyyyyyyyyyyyyyyyyyyyy"
@@ -36,69 +37,67 @@ pub fn Pool.with_server<T: Owned, E>(self, action: fn() -> T fails E) -> T {
   outcome
 }
 
-fn Pool.test_name(self, number: Size) -> Text {
-  match @shape {
-    :same_end => "{number.zero_pad(7)}/".pad_end(@name_size, 'x')
-    :same_start => "/{number.zero_pad(7)}".pad_start(@name_size, 'x')
+fn test_name(shape: Shape, name_size: Size, number: Size) -> Text {
+  match shape {
+    :same_end => "{number.zero_pad(7)}/".pad_end(name_size, 'x')
+    :same_start => "/{number.zero_pad(7)}".pad_start(name_size, 'x')
     :unlike => {
       var name = "", rng = random.new(u64(number))
-      while name.size < @name_size { name.add(rng.below(1 << 32).hex(8)) }
-      name.first_bytes(@name_size)
+      while name.size < name_size { name.add(rng.below(1 << 32).hex(8)) }
+      name.first_bytes(name_size)
     }
   }
 }
 
-// Creates the run, and adds tests until it has `size` or an ADD is refused. Returns how many it
-// has. Their names are numbered from `first`.
-pub fn Pool.load(self, size: Size = 5_000_000, first: Size = 0) -> Size {
-  expect_ok(ask_as(@port, "team", "CREATE {@run} new old"))
-  for done in 0..size by @tests_per_add {
-    lines =
-      List.filled_by(min(@tests_per_add, size - done), i => "pass {@test_name(first + done + i)}")
-    reply = ask_as(@port, "team", "ADD {@run} {lines.size}\n{lines.join("\n")}")
-    if reply == "ERR down" { return done }
-    expect_ok(reply)
-  }
+fn Pool.suite(self) -> Suite {
+  Suite { run: @run, test_name: test_name(@shape, @name_size, _), tests_per_add: @tests_per_add }
+}
 
-  size
+// Expects a fresh server to take at least this many tests, and to finish all that it takes.
+pub fn Pool.finish_largest(self, at_least: Size) {
+  @with_server(() => {
+    size = fill_memory(@port, @suite())
+    Console.print("{@memory} takes {size} tests with {@shape.name} names of {@name_size} bytes")
+    if size < at_least { panic("that's too few") }
+    @finish(size)
+  })
 }
 
 // Starts the run, and expects it to finish with no request refused.
-pub fn Pool.finish(self, size: Size) {
-  expect_ok(ask_as(@port, "team", "START {@run}"))
+fn Pool.finish(self, size: Size) {
+  start(@port, @run)
   _ = tasks.map_index(@runners, i => {
     @work(@runner_names()[i], seed: u64(i)) catch e { panic("a runner lost the server: {e}") }
   })
 
-  status = ask_as(@port, "team", "STATUS {@run}")
+  status = status_of(@port, @run)
   if not status.starts_with("OK finished tests={size} expected={size} ") {
     panic("the run didn't finish: {status}")
   }
 }
 
 // Nine tenths of what a fresh server takes.
-pub fn Pool.nightly_size(self) -> Size { @with_server(() => @load()) * 9 / 10 }
+pub fn Pool.nightly_size(self) -> Size { @with_server(() => fill_memory(@port, @suite())) * 9 / 10 }
 
 // Expects a suite to be taken and to finish, and then drops it.
 pub fn Pool.play_night(self, size: Size, first: Size = 0) {
-  taken = @load(size, first)
-  Console.print("{@memory} takes {taken} of {size} {@shape.name} names of {@name_size} bytes")
-  if taken < size { panic("the suite was refused") }
+  Console.print("{@memory} is given {size} tests with {@shape.name} names of {@name_size} bytes")
+  load(@port, @suite(), size, first)
   @finish(size)
-  drop(@port, @run)
+  stop_and_drop(@port, @run)
 }
 
 // Each batch's results are sent together.
 fn Pool.work(self, name: Str, seed: u64) {
   var rng = random.new(seed)
-  as_client(@port, name, runner => {
-    while fetch(edit runner) is some((batch, tests)) {
-      for test in tests {
-        millis = if @has_varied_times { rng.below(10_000) } else { 5_000 }
-        runner.send("RESULT {batch} pass {millis} {test}\n")
-      }
-
-      for _ in tests { expect_ok(read_line(edit runner)) }
+  as_client(@port, name, connection => {
+    while fetch(edit connection) is some(batch) {
+      answer(
+        edit connection,
+        batch,
+        _ => ("pass", if @has_varied_times { rng.below(10_000) } else { 5_000 }),
+        at_once: batch.tests.size,
+      )
     }
   })
 }
