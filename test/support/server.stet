@@ -4,7 +4,7 @@ import io
 import net
 
 // Not the default, since the scripts in slow/ run in the project's folder.
-const data_folder: Literal = "script-data"
+const data_folder: Path = "script-data"
 
 pub data Setup {
   port: net.Port,
@@ -29,7 +29,8 @@ pub fn Server.start(setup: Setup) -> Server {
 // Kills it and starts it again, with another memory limit if one is given.
 pub fn Server.restart(edit self, memory: Setting? = none) {
   _ = exec.stop(@process, :kill, 10s)
-  self = Server.start(Setup { ..@setup, memory: memory else @setup.memory })
+  if memory is not none { @setup.memory = memory }
+  self = Server.start(@setup)
 }
 
 pub fn Server.stop(self) {
@@ -37,7 +38,7 @@ pub fn Server.stop(self) {
 }
 
 // Leaves the next server to start with nothing.
-pub fn remove_data() { io.remove_tree("{data_folder}") }
+pub fn remove_data() { io.remove_tree(data_folder) }
 
 fn Setup.environment(self) -> List<exec.EnvVar> {
   var tokens: Setting = "{@runners[0]}:secret-token-of-{@runners[0]}"
