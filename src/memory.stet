@@ -87,8 +87,8 @@ pub fn room_for_name(key: TrialKey, trial: Trial) -> Size {
 
 // Runs leave gaps in the memory, which count as used, so a suite takes up more on later nights than
 // on its first. A server that has had no run allows for them, so as to take no more than it will
-// then. Two fifths isn't derived from anything. It was fitted to measurements, so that nine tenths
-// of what a fresh server takes fits every night, which slow/any_suite.stet checks.
+// then. The gaps grow with the data, so it allows a share of that. Two fifths is a margin that was
+// chosen by measuring, for nine tenths of what a fresh server takes to fit every night.
 fn room_for_gaps(state: State) -> Int {
   if state.batches_dealt > 0 { return 0 }
   used = runtime.read(:memory_long_lived) else return 0  // There's no limit.
@@ -100,10 +100,10 @@ fn room_for_gaps(state: State) -> Int {
 // Durations outlive their runs, so they would fill the memory as tests are renamed or removed. They
 // only help to balance batches, so they give way to new tests.
 
-// Forgetting leaves gaps, which count as used until later ADDs fill them. So it's too late to do it
-// once the room has run out. Counting the names' room three times brings it on while part of a
-// large suite is still to come. The 3 was fitted as the two fifths were, for nights when tests are
-// renamed.
+// Forgetting leaves gaps, which count as used until later ADDs fill them, so it may be too late
+// once the room has run out. Counting the names' room three times brings it on while enough of a
+// large suite is still to come. Like the two fifths, 3 is a margin, and isn't derived from
+// anything.
 const early_name_factor = 3
 
 // It's true whenever the room has run out, and sooner for tests with new names after a drop.
