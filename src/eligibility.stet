@@ -28,7 +28,8 @@ pub fn Candidate.new(
   is_unsteady = standing.is_unsteady(state, run, runner)
   if not is_doubted and not is_unsteady { return Candidate { run, runner } }
 
-  steady = state.known_runners().filter(other => {
+  var steady = state.known_runners()
+  steady.retain(other => {
     is_active(state, policy, other, now)
       and not state.has_set_aside(run, other)
       and not standing.is_unsteady(state, run, other)
