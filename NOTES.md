@@ -58,7 +58,7 @@
 
 ### Leases and losses
 - A runner holds a batch, and so is active, until it fetches again, the batch's time runs out, or the
-  batch's run sets it aside or is dropped. Neither closing the connection nor the run's end ends it.
+  batch's run sets it aside or is dropped. It keeps it if its connection closes or the run finishes.
 - Being active belongs to no run. A runner that loses its batch by being set aside is active only until
   a lease after its last FETCH, and its repeats in other runs may then go to others.
 - Any RESULT for a batch renews its lease, even a stale one, and starts its `--test-time` again.
@@ -101,5 +101,6 @@
 - An ADD waits up to two seconds for room, and twice that after a drop. It then gets `ERR down` only
   if it has a test that its run doesn't have yet.
 - Runs are kept in memory until they're dropped. If it fills, runners' requests fail or are reset, but
-  STOP and DROP work. An ASIDE, a withdrawal or the end of a lease may then not fit until a run is dropped.
+  STOP and DROP work. An ASIDE, a withdrawal or the end of a lease may then not fit until a run is
+  dropped.
 - An ASIDE that's stopped for lack of memory while it's already being saved gets no reply.

@@ -124,9 +124,9 @@ stays `unfinished`, and is tried up to five more times on the current build, one
 A test that has a `lost` answer on the current build gets no more repeats, and is labeled by the
 answers that it has.
 
-A repeat is kept for the runner that gave the second answer, while that runner is [active](#active-runners)
-and not set aside. Otherwise any runner that isn't set aside may take it, even the first. A runner is
-dealt its repeats before checks and first tries.
+A repeat is kept for the runner that gave the second answer, while that runner is
+[active](#active-runners) and not set aside. Otherwise any runner that isn't set aside may take it, even
+the first. A runner is dealt its repeats before checks and first tries.
 
 A repeat isn't a check. Doubt doesn't hold it back, it doesn't count toward doubt, and it earns nobody
 a strike, though it takes its place in the window for strikes. It's withdrawn like any other answer.
@@ -150,7 +150,7 @@ repeats only ever keep a test for a runner that's active. A restart keeps doubts
 it forgets an idle runner's FETCH.
 
 ### Doubt
-Doubt keeps two faulty machines from confirming each other.
+Doubt is meant to keep two faulty machines from confirming each other.
 
 A runner is *doubted* in a run while at least `--strikes` of its last `--window` answers on that
 run's current build weren't the expected outcome, even if they've since been discarded. It keeps its
@@ -158,7 +158,7 @@ batch and still gets first tries. But it isn't dealt a check while an active, un
 runner could take it. Folders don't affect doubt.
 
 ### Unsteadiness
-Unsteadiness keeps a machine that reboots over and over from making a test `lost`.
+Unsteadiness is meant to keep a machine that reboots over and over from making a test `lost`.
 
 A runner is *unsteady* in a run from when it loses or gives up a batch of it with a test unanswered,
 until its next RESULT there gets `OK`. The FETCH that gives up the batch is already judged so. It isn't
